@@ -1,0 +1,36 @@
+// A client for scenes. The library's own takes 50 ms or more for each step, which is too coarse for
+// rules about a frame's age.
+import net
+import tasks
+
+pub type Client { socket: net.Conn, pub readonly is_closed: Bool = false }
+
+pub fn Client.new(port: net.Port) -> Client { Client { socket: net.connect("127.0.0.1", port) } }
+
+// Returns what has arrived once `time` has passed.
+pub fn Client.receive(edit self, time: Duration = 4ms) -> Text {
+  var bytes = List<u8>()
+  deadline = Clock.monotonic() + time
+  while not @is_closed and Clock.monotonic() < deadline {
+    match tasks.limit_waits(
+      deadline - Clock.monotonic(),
+      () => Net.read(@socket, edit bytes, 65_536),
+    ) {
+      :closed | :malformed => @is_closed = true
+      else => {}
+    }
+  }
+
+  bytes.utf8_lossy()
+}
+
+// Sends a line, and returns what has arrived a moment later.
+pub fn Client.send(edit self, line: Str, time: Duration = 4ms) -> Text {
+  @socket.add("{line}\n")
+  @receive(time)
+}
+
+pub fn Client.hang_up(edit self) {
+  _ = Net.close(@socket)
+  _ = tasks.sleep(4ms)
+}

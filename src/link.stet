@@ -1,0 +1,39 @@
+// What every connection needs, whoever is at the other end.
+import tasks
+import server/auth_throttle
+import server/config
+import server/listener
+import ./wire { Goodbye }
+
+// The settings for a listener whose connections each carry lines of up to `max_line_size` bytes.
+pub fn options(max_line_size: Size) -> listener.Options {
+  listener.Options {
+    idle_timeout: 10s,
+    request_read_timeout: 10s,
+    write_timeout: 5s,
+    shutdown_timeout: 4s,
+    files_per_connection: 0,
+    memory_per_connection: (20 << 10) + 4 * max_line_size,
+    limits: tasks.Limits { cpu: :per_slice(10s), memory: (1 << 20) + 16 * max_line_size },
+  }
+}
+
+// Returns the name that the token belongs to.
+pub fn sign_in(connection: listener.Connection, token: Str, tokens: config.Tokens) -> Text {
+  match auth_throttle.verify_token_text(connection.socket, token, tokens) {
+    :valid(name) => name
+    :invalid => fail Goodbye.bad_token
+    :try_later => fail Goodbye.try_later
+  }
+}
+
+// What to tell a client when the listener ends its connection, if it can still be told.
+pub fn goodbye_for(reason: listener.EndReason) -> Goodbye? {
+  match reason {
+    :full => :try_later
+    :idle => :silent
+    :draining => :shutdown
+    :too_long => :bad_line
+    :stopped(_) | :closed | :aborted => none
+  }
+}

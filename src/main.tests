@@ -1,0 +1,83 @@
+// These tests run the real main on a simulated network and clock.
+import tasks
+import server/scenarios { checkpoint, send_sigterm }
+import ./client { Client }
+
+with scenarios
+
+const robot_port = 8090
+
+fn with_relay(scenario: fn()) {
+  scenarios.run(
+    main,
+    settings: [
+      "--robots",
+      "127.0.0.1:8090",
+      "ROBOT_TOKENS=r1:r1-0123456789abcdef,r2:r2-0123456789abcdef",
+    ],
+    scenario,
+  )
+}
+
+fn token(name: Str) -> Text { "{name}-0123456789abcdef" }
+
+// Signs in a robot whose top speed is 1000 mm/s, and that brakes at 1000 mm/s².
+fn robot_hello(name: Str) -> Text { "robot {token(name)} 1000 1000" }
+
+fn new_robot(name: Str) -> Client {
+  var robot = Client(robot_port)
+  expect robot.send(robot_hello(name)) == "welcome {name}\n"
+  robot
+}
+
+test "a robot with the wrong token is turned away" {
+  with_relay(() => {
+    var stranger = Client(robot_port)
+    expect stranger.send(robot_hello("r9")) == "stop closing\nbye bad_token\n"
+    expect stranger.is_closed
+  })
+}
+
+test "a robot that can't say how it moves is turned away" {
+  with_relay(() => {
+    drivetrain = each("", "1000", "1000 0", "-1 1000", "10001 1000", "1000 100001", "fast 1000")
+    var robot = Client(robot_port)
+    expect robot.send("robot {token("r1")} {drivetrain}") == "stop closing\nbye bad_line\n"
+  })
+}
+
+test "a robot has one connection at a time" {
+  with_relay(() => {
+    replies = simulate(only: [], () => tasks.map_index(3, _ => {
+      var robot = Client(robot_port)
+      reply = robot.send(robot_hello("r1"), 2s)
+      robot.hang_up()
+      reply
+    }))
+
+    expect replies.count(reply => reply.starts_with("welcome r1\n")) == 1
+    expect replies.count(reply => reply == "stop closing\nbye already_connected\n") == 2
+
+    _ = tasks.sleep(1s)
+    _ = new_robot("r1")
+  })
+}
+
+test "a robot that says nothing for ten seconds is dropped" {
+  with_relay(() => {
+    var robot = new_robot("r1")
+    expect not robot.receive(9900ms).contains("bye")
+    expect robot.receive(200ms).ends_with("stop closing\nbye silent\n")
+  })
+}
+
+test "a shutdown stops every robot" {
+  with_relay(() => {
+    var first = new_robot("r1"), second = new_robot("r2")
+    since = checkpoint()
+    send_sigterm()
+    expect since.exit_codes() == [0]
+    expect first.receive() == "stop closing\nbye shutdown\n"
+    expect second.receive() == "stop closing\nbye shutdown\n"
+  })
+}
