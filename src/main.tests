@@ -40,7 +40,8 @@ test "a robot with the wrong token is turned away" {
 
 test "a robot that can't say how it moves is turned away" {
   with_relay(() => {
-    drivetrain = each("", "1000", "1000 0", "-1 1000", "10001 1000", "1000 100001", "fast 1000")
+    drivetrain =
+      each("", "1000", "1000 0", "0 1000", "-1 1000", "10001 1000", "1000 100001", "fast 1000")
     var robot = Client(robot_port)
     expect robot.send("robot {token("r1")} {drivetrain}") == "stop closing\nbye bad_line\n"
   })

@@ -5,7 +5,7 @@ pub type Braking = Int where 1 <= it <= 100_000  // mm/s²
 pub type MoveTime = Int where 1 <= it <= 500     // ms
 
 // `braking` is the least that the robot can count on, with any load and on any floor.
-pub data Drivetrain { top_speed: Speed, braking: Braking }
+pub data Drivetrain { top_speed: Speed, braking: Braking } where top_speed > 0
 
 // Whether a robot stays within `room` mm if it holds `speed` for `time` ms and then brakes to a
 // standstill. That's speed × time / 1000 + speed² / (2 × braking), multiplied out so that nothing

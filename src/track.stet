@@ -1,8 +1,9 @@
 // A robot's recent frames and moves, and the clearance that they leave.
-import ./motion { Drivetrain, MoveTime, Speed, stops_within, travel }
+import ./motion { Drivetrain, MoveTime, Speed, safe_speed, stops_within, travel }
 
 pub const max_frame_age = 500  // ms
 const max_views = 256
+const max_moves = 256
 
 pub type Time = Int where 0 <= it <= 1 << 48         // ms since the relay started
 pub type Clearance = Int where 0 <= it <= 1_000_000  // mm
@@ -49,6 +50,26 @@ pub data Budget {
 }
 
 pub fn Budget.remaining(self) -> Int { @clearance - @drift - @ordered }
+
+// What a driver asks for, and the number of the frame that they were looking at.
+pub data Command { number: Size, frame: Size, direction: Direction, speed: Speed, time: MoveTime }
+  where speed > 0
+
+// What held a move below the speed that was asked for.
+pub type Trim = top_speed | clearance
+
+pub data Grant { move: Move, trim: Trim?, budget: Budget }
+
+pub type Refusal =
+  | not_driving
+  | out_of_order
+  | stale
+  | unknown_frame
+  | other_direction
+  | too_many_moves
+  | no_clearance(Budget)
+
+pub type Verdict = granted(Grant) | refused(Refusal)
 
 pub type Track {
   pub readonly drivetrain: Drivetrain,
@@ -119,4 +140,119 @@ fn Track.budget(self, view: View, direction: Direction, now: Time) -> Budget {
     drift: (age * @approach_speed).ceil_div(1000),
     ordered: travel(frame.speed, 0, @drivetrain.braking) + unended.sum(move => move.travel),
   }
+}
+
+// A clearance is measured along one direction, so it says nothing once the robot has gone another.
+pub spec fn Track.kept_to(self, frame: Frame, direction: Direction) -> Bool {
+  (frame.speed == 0 or frame.direction == direction)
+    and every move in @moves_after(frame) { move.direction == direction }
+}
+
+fn Track.has_kept_to(self, view: View, direction: Direction) -> Bool {
+  proved require @views.has(view)
+  claim result == @kept_to(view.frame, direction)
+
+  frame = view.frame
+  (frame.speed == 0 or frame.direction == direction)
+    and @moves[frame.moves_ended - @forgotten..].all(move => move.direction == direction)
+}
+
+// Whether this frame shows that a move at that speed is safe now.
+pub spec fn Track.allows(self, frame: Frame, command: Command, speed: Int, now: Int) -> Bool {
+  @kept_to(frame, command.direction)
+    and stops_within(speed, command.time, @drivetrain.braking, @room(frame, command.direction, now))
+}
+
+// Whether the frame that the driver named is fresh and allows that speed. The latest frame has to
+// allow it too, since it may show an obstacle that the driver hasn't seen yet.
+pub spec fn Track.is_safe(self, command: Command, speed: Int, now: Int) -> Bool {
+  @views.first_where(view => view.number == command.frame) is some(seen)
+    and @views.last() is some(latest)
+    and now - seen.frame.taken_at <= 500
+    and @allows(seen.frame, command, speed, now)
+    and @allows(latest.frame, command, speed, now)
+}
+
+fn Track.judge(self, command: Command, now: Time) -> Verdict {
+  claim if result is :granted(grant) { @is_fair(grant.move, command, now) }
+  claim if result is :granted(grant) { (grant.trim is none) == (grant.move.speed == command.speed) }
+  claim if result is :refused(why) {
+    not @is_safe(command, 1, now) or (why is :too_many_moves and @moves.size >= 256)
+  }
+
+  seen = @views.first_where(view => view.number == command.frame) else {
+    is_forgotten = @views.first() is some(oldest) and command.frame < oldest.number
+    return :refused(if is_forgotten { :stale } else { :unknown_frame })
+  }
+
+  if seen.frame.is_stale(now) { return :refused(:stale) }
+
+  latest = @views[@views.size - 1]
+  direction = command.direction
+  if not (@has_kept_to(seen, direction) and @has_kept_to(latest, direction)) {
+    return :refused(:other_direction)
+  }
+
+  if @moves.size >= max_moves { return :refused(:too_many_moves) }
+
+  as_seen = @budget(seen, direction, now)
+  as_latest = @budget(latest, direction, now)
+  budget = if as_latest.remaining() < as_seen.remaining() { as_latest } else { as_seen }
+  limit = min(command.speed, @drivetrain.top_speed)
+  speed = safe_speed(limit, command.time, @drivetrain.braking, budget.remaining())
+  if speed == 0 { return :refused(:no_clearance(budget)) }
+
+  move = Move {
+    number: @forgotten + @moves.size + 1,
+    direction,
+    speed,
+    time: command.time,
+    travel: travel(speed, command.time, @drivetrain.braking),
+  }
+
+  trim: Trim? = if speed < limit {
+    :clearance
+  } else if speed < command.speed {
+    :top_speed
+  } else {
+    none
+  }
+
+  :granted(Grant { move, trim, budget })
+}
+
+// Whether a move is the one that was asked for, at the highest speed that's safe.
+pub spec fn Track.is_fair(self, move: Move, command: Command, now: Int) -> Bool {
+  limit = min(command.speed, @drivetrain.top_speed)
+  move.number == @history.size + 1
+    and move.direction == command.direction
+    and move.time == command.time
+    and 0 < move.speed <= limit
+    and stops_within(move.speed, move.time, @drivetrain.braking, move.travel)
+    and @is_safe(command, move.speed, now)
+    and (move.speed == limit or not @is_safe(command, move.speed + 1, now))
+}
+
+// Decides on a command. A move that's granted counts against every later one.
+pub fn Track.decide(edit self, command: Command, now: Time) -> Verdict {
+  claim match result {
+    :granted(grant) =>
+      (old self).is_fair(grant.move, command, now) and @history == old @history + [grant.move]
+    :refused(_) => identical(self, old self)
+  }
+
+  // Whatever else is charged, all that the robot may still do fits in what it last saw.
+  claim if result is :granted(grant) {
+    @views.last() is some(latest)
+      and @moves_after(latest.frame).sum(move => move.travel)
+        <= latest.frame.clearances.toward(grant.move.direction)
+  }
+
+  verdict = @judge(command, now)
+  if verdict is :granted(grant) {
+    @moves.push(grant.move)
+    @history = proof_only(@history + [grant.move])
+  }
+
+  verdict
 }

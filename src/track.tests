@@ -37,3 +37,92 @@ test "only fresh views are kept, and not too many" {
   expect track.add_view(view(301, 700, 900), 799)
   expect track.views.map(kept => kept.number) == [299, 300, 301]
 }
+
+fn drive(frame: Size, speed: Speed, direction: Direction = :forward) -> Command {
+  Command { number: 1, frame, direction, speed, time: 500 }
+}
+
+fn granted(verdict: Verdict) -> (Speed, Trim?) {
+  :granted(grant) = verdict else panic("the command was refused")
+  (grant.move.speed, grant.trim)
+}
+
+test "the older the frame, the lower the speed" {
+  (age, speed) = each((0, 1000), (100, 966), (500, 822))
+  var track = new_track()
+  expect track.add_view(view(1, 0, 1000), 0)
+  expect granted(track.decide(drive(1, 1000), age)).0 == speed
+}
+
+test "a driver is told what trimmed a move" {
+  var track = new_track()
+  expect track.add_view(view(1, 0, 1620), 0)
+  expect granted(track.decide(drive(1, 4000), 0)) == (1000, :top_speed)
+  expect granted(track.decide(drive(1, 618), 0)) == (618, none)
+  expect granted(track.decide(drive(1, 4000), 0)) == (200, :clearance)
+  expect track.decide(drive(1, 1), 0) == :refused(:no_clearance(Budget {
+    frame: 1,
+    age: 0,
+    clearance: 1620,
+    drift: 0,
+    ordered: 1620,
+  }))
+}
+
+test "a move counts against a later frame until the robot says that it had ended" {
+  var track = new_track()
+  expect track.add_view(view(1, 0, 1000), 0)
+  expect granted(track.decide(drive(1, 1000), 0)) == (1000, none)
+
+  expect track.add_view(view(2, 50, 1000), 50)
+  expect track.decide(drive(2, 200), 50) is :refused(:no_clearance(_))
+
+  expect track.add_view(view(3, 100, 1000, moves_ended: 1), 100)
+  expect track.decide(drive(2, 200), 100) is :refused(:no_clearance(_))
+  expect granted(track.decide(drive(3, 1000), 100)) == (1000, none)
+  expect not track.add_view(view(4, 100, 1000, moves_ended: 0), 100)
+}
+
+test "an obstacle that the driver hasn't seen yet still counts" {
+  var track = new_track()
+  expect track.add_view(view(1, 0, 5000), 0)
+  expect track.add_view(view(2, 100, 120), 100)
+  :granted(grant) = track.decide(drive(1, 1000), 100) else panic("refused")
+  expect grant.move.speed == 200 and grant.budget.frame == 2
+}
+
+test "a frame has to be known, and at most 500 ms old" {
+  var track = new_track()
+  expect track.decide(drive(5, 100), 0) == :refused(:unknown_frame)
+  expect track.add_view(view(5, 0, 5000), 0)
+  expect track.decide(drive(6, 100), 0) == :refused(:unknown_frame)
+  expect track.decide(drive(5, 100), 500) is :granted(_)
+  expect track.decide(drive(5, 100), each(501, 1 << 48)) == :refused(:stale)
+
+  expect track.add_view(view(7, 1 << 48, 5000), 1 << 48)
+  expect track.decide(drive(5, 100), 1 << 48) == :refused(:stale)
+}
+
+test "a robot changes direction only after it's been seen at rest" {
+  var track = new_track()
+  expect track.add_view(view(1, 0, 5000), 0)
+  expect track.decide(drive(1, 100), 0) is :granted(_)
+  expect track.decide(drive(1, 100, :back), 0) == :refused(:other_direction)
+
+  expect track.add_view(view(2, 50, 5000, moves_ended: 1, speed: 1), 50)
+  expect track.decide(drive(2, 100, :back), 50) == :refused(:other_direction)
+
+  expect track.add_view(view(3, 100, 5000, moves_ended: 1), 100)
+  expect track.decide(drive(2, 100, :back), 100) == :refused(:other_direction)
+  expect track.decide(drive(3, 100, :back), 100) is :granted(_)
+}
+
+test "moves that never end can't pile up" {
+  var track = new_track()
+  expect track.add_view(view(1, 0, 5000), 0)
+  for _ in 0..256 { expect track.decide(drive(1, 1), 0) is :granted(_) }
+  expect track.decide(drive(1, 1), 0) == :refused(:too_many_moves)
+
+  expect track.add_view(view(2, 501, 5000, moves_ended: 256), 501)
+  expect track.decide(drive(2, 1), 501) is :granted(Grant { move: Move { number: 257, .. }, .. })
+}

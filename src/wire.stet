@@ -14,12 +14,10 @@ fn words(line: [u8]) -> List<Str> {
 }
 
 pub fn parse_robot_hello(line: [u8]) -> RobotHello? {
-  ["robot", token, top_speed, braking] = words(line) else return none
-  drivetrain = Drivetrain {
-    top_speed: try Speed.of(try top_speed.parse_digits(10)),
-    braking: try Braking.of(try braking.parse_digits(10)),
-  }
-
+  ["robot", token, speed, braking] = words(line) else return none
+  top_speed = try Speed.of(try speed.parse_digits(10))
+  if top_speed == 0 { return none }
+  drivetrain = Drivetrain { top_speed, braking: try Braking.of(try braking.parse_digits(10)) }
   RobotHello { token, drivetrain }
 }
 
