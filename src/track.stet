@@ -82,6 +82,13 @@ pub type Track {
   // No move is forgotten while it still counts against a view.
   claim @forgotten <= @history.size and @moves == @history[@forgotten..]
   claim every view in @views { @forgotten <= view.frame.moves_ended <= @history.size }
+
+  // The latest view is the freshest.
+  claim every view in @views {
+    view.frame.taken_at <= @views[@views.size - 1].frame.taken_at
+  }
+
+  // No move is charged less than it can travel.
   claim every move in @history {
     stops_within(move.speed, move.time, @drivetrain.braking, move.travel)
   }

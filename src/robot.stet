@@ -1,0 +1,190 @@
+// One robot's controls: who has them, and what the robot is to be told next.
+//
+// A driver's commands wait here, and each is judged only when the robot's connection is ready to
+// send it. So no decision can grow old in a queue.
+import ./track { Command, Grant, Refusal, Time, Track, View }
+
+const max_silence = 500  // ms
+
+pub type Request = drive(Command) | stop
+
+pub type StopReason =
+  | connected
+  | new_driver
+  | driver_left
+  | driver_silent
+  | robot_silent
+  | requested
+
+// A refusal stops the robot too. Otherwise it would go on with a move that its driver no longer
+// wants.
+pub type Order = move(Command, Grant) | refuse(Command, Refusal) | stop(StopReason)
+
+pub type Pairing {
+  pub readonly driver: Text,
+  pub readonly heard_at: Time,
+  pub readonly waiting: List<Request> = [],
+  next_number: Int = 0,  // A command with a lower number is out of order,
+  oldest_frame: Size,    // and so is one that names an earlier frame.
+  judged: ProofOnly<List<Command>> = proof_only([]),
+  forwarded: ProofOnly<List<Command>> = proof_only([]),
+}
+  claim every command in @judged { command.number < @next_number }
+  claim every command in @forwarded { command.frame <= @oldest_frame }
+
+fn Pairing.is_silent(self, now: Time) -> Bool { now - @heard_at > max_silence }
+
+pub type Robot {
+  pub readonly track: Track,
+  pub readonly pairing: Pairing? = none,
+  now: Time = 0,
+  stop_due: StopReason? = :connected,
+  moved_by: ProofOnly<Text?> = proof_only(none),  // the driver, if the last order was a move
+}
+  // A robot that's moving, with no stop on its way, still has the driver who moved it, and has
+  // heard from them and sent a fresh frame within the last 500 ms.
+  claim if @moved_by is some(driver) and @stop_due is none {
+    @pairing is some(pairing)
+      and pairing.driver == driver
+      and @now - pairing.heard_at <= 500
+      and @track.views.last() is some(latest)
+      and @now - latest.frame.taken_at <= 500
+  }
+
+  // Silence or a change of driver makes a stop due, and only sending it takes it away.
+  claim every method except [next_order] {
+    if (old self).must_stop(@now) or @driver() != (old self).driver() { @stop_due is not none }
+  }
+
+pub fn Robot.new(take track: Track) -> Robot { Robot { track } }
+
+pub fn Robot.driver(self) -> Str? { @pairing?.driver }
+
+// Whether a stop is due, or either side has gone silent since the last time that we looked.
+spec fn Robot.must_stop(self, now: Int) -> Bool {
+  @stop_due is not none
+    or (@pairing is some(pairing) and @now <= pairing.heard_at + 500 < now)
+    or (@track.views.last() is some(latest) and @now <= latest.frame.taken_at + 500 < now)
+}
+
+// Everything that's told the time does this first, so input that comes late can't hide a silence.
+fn Robot.advance(edit self, now: Time) {
+  require now >= @now
+  claim @now == now
+
+  if @pairing is some(pairing) and pairing.is_silent(now) and not pairing.is_silent(@now) {
+    @stop_due = :driver_silent
+  }
+
+  if @track.views.last() is some(latest)
+      and latest.frame.is_stale(now)
+      and not latest.frame.is_stale(@now) {
+    @stop_due = :robot_silent
+  }
+
+  @now = now
+}
+
+// Returns false if the frame contradicts what came before it.
+pub fn Robot.report(edit self, view: View, now: Time) -> Bool {
+  claim @now == now and @driver() == (old self).driver()
+
+  @advance(now)
+  @track.add_view(view, now)
+}
+
+pub fn Robot.pair(edit self, driver: Str, now: Time) {
+  require @pairing is none
+  claim @now == now and @driver() == driver
+  claim @pairing is some(pairing) and pairing.waiting.is_empty()
+
+  @advance(now)
+
+  // The new driver hasn't been shown any of the frames so far.
+  oldest_frame = if @track.views.last() is some(latest) { latest.number + 1 } else { 0 }
+  @pairing = Pairing { driver, heard_at: now, oldest_frame }
+  @stop_due = :new_driver
+}
+
+// Whatever the driver still had waiting is dropped.
+pub fn Robot.unpair(edit self) {
+  claim @pairing is none
+
+  @pairing = none
+  @stop_due = :driver_left
+}
+
+pub fn Robot.submit(edit self, driver: Str, request: Request, now: Time) {
+  require @driver() == driver
+  claim @now == now and @driver() == driver
+
+  @advance(now)
+  edit pairing = @pairing else panic("the robot has a driver")
+  pairing.heard_at = now
+  pairing.waiting.push(request)
+}
+
+pub fn Robot.has_order(self) -> Bool {
+  @stop_due is not none or (@pairing is some(pairing) and not pairing.waiting.is_empty())
+}
+
+// Returns the next order, which the caller has to send at once.
+pub fn Robot.next_order(edit self, now: Time) -> Order? {
+  claim @now == now and @stop_due is none and @driver() == (old self).driver()
+  claim if (old self).must_stop(now) { result is some(:stop(_)) }
+  claim if (old self).has_order() { result is not none }
+  claim match result {
+    some(:move(_, _)) => @moved_by == @driver()
+    some(_) => @moved_by is none
+    none => @moved_by == old @moved_by
+  }
+
+  // A move is safe and fresh at this instant, and is the only thing that adds to the history.
+  claim match result {
+    some(:move(command, grant)) => (old @track).is_fair(grant.move, command, now)
+      and @track.history == (old @track).history + [grant.move]
+    else => @track.history == (old @track).history
+  }
+
+  // It comes from the robot's driver, and in order.
+  claim if result is some(:move(command, _)) {
+    old @pairing is some(before)
+      and before.waiting.first() == :drive(command)
+      and (every earlier in before.judged { earlier.number < command.number })
+      and (every earlier in before.forwarded { earlier.frame <= command.frame })
+      and @pairing is some(after)
+      and after.judged == before.judged + [command]
+      and after.forwarded == before.forwarded + [command]
+  }
+
+  @advance(now)
+  order: Order = if @stop_due.take() is some(reason) {
+    :stop(reason)
+  } else {
+    edit pairing = try @pairing
+    try pairing.next_order(edit @track, now)
+  }
+
+  @moved_by = proof_only(if order is :move(_, _) { @driver() } else { none })
+  order
+}
+
+fn Pairing.next_order(edit self, edit track: Track, now: Time) -> Order? {
+  if @waiting.is_empty() { return none }
+  :drive(command) = @waiting.remove(0) else return :stop(:requested)
+
+  is_in_order = command.number >= @next_number and command.frame >= @oldest_frame
+  @next_number = max(@next_number, command.number + 1)
+  @judged = proof_only(@judged + [command])
+  if not is_in_order { return :refuse(command, :out_of_order) }
+  if @is_silent(now) { return :refuse(command, :stale) }
+
+  match track.decide(command, now) {
+    :refused(why) => :refuse(command, why)
+    :granted(grant) => {
+      @oldest_frame = command.frame
+      @forwarded = proof_only(@forwarded + [command])
+      :move(command, grant)
+    }
+  }
+}
