@@ -3,11 +3,15 @@
 import net
 import tasks
 
-pub type Client { socket: net.Conn, pub readonly is_closed: Bool = false }
+pub type Client {
+  socket: net.Conn,
+  pub readonly is_closed: Bool = false,
+  pub readonly ticks: List<Int> = [],
+}
 
 pub fn Client.new(port: net.Port) -> Client { Client { socket: net.connect("127.0.0.1", port) } }
 
-// Returns what has arrived once `time` has passed.
+// Returns what has arrived once `time` has passed, apart from ticks, which go in `ticks`.
 pub fn Client.receive(edit self, time: Duration = 4ms) -> Text {
   var bytes = List<u8>()
   deadline = Clock.monotonic() + time
@@ -21,7 +25,16 @@ pub fn Client.receive(edit self, time: Duration = 4ms) -> Text {
     }
   }
 
-  bytes.utf8_lossy()
+  var text = ""
+  for line in bytes.utf8_lossy().lines() {
+    if line.strip_prefix("tick ") is some(tick) {
+      @ticks.push(tick.to_int() else panic("a bad tick"))
+    } else {
+      text.add("{line}\n")
+    }
+  }
+
+  text
 }
 
 // Sends a line, and returns what has arrived a moment later.
@@ -29,6 +42,8 @@ pub fn Client.send(edit self, line: Str, time: Duration = 4ms) -> Text {
   @socket.add("{line}\n")
   @receive(time)
 }
+
+pub fn Client.tick(self) -> Int { @ticks.last() else panic("no tick yet") }
 
 pub fn Client.hang_up(edit self) {
   _ = Net.close(@socket)

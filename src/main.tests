@@ -26,7 +26,7 @@ fn robot_hello(name: Str) -> Text { "robot {token(name)} 1000 1000" }
 
 fn new_robot(name: Str) -> Client {
   var robot = Client(robot_port)
-  expect robot.send(robot_hello(name)) == "welcome {name}\n"
+  expect robot.send(robot_hello(name)) == "welcome {name}\nstop connected\n"
   robot
 }
 
@@ -67,8 +67,8 @@ test "a robot has one connection at a time" {
 test "a robot that says nothing for ten seconds is dropped" {
   with_relay(() => {
     var robot = new_robot("r1")
-    expect not robot.receive(9900ms).contains("bye")
-    expect robot.receive(200ms).ends_with("stop closing\nbye silent\n")
+    expect robot.receive(9900ms) == ""
+    expect robot.receive(200ms) == "stop closing\nbye silent\n"
   })
 }
 
@@ -80,5 +80,68 @@ test "a shutdown stops every robot" {
     expect since.exit_codes() == [0]
     expect first.receive() == "stop closing\nbye shutdown\n"
     expect second.receive() == "stop closing\nbye shutdown\n"
+  })
+}
+
+// Sends a frame that's as fresh as can be, of a robot at rest, and returns what the robot is sent.
+fn Client.send_frame(edit self, forward: Int, ended: Int = 0) -> Text {
+  before = @receive()
+  before + @send("frame {@tick()} {ended} forward 0 {forward} 2000 30 40 aW1hZ2U=")
+}
+
+test "a robot hears a tick every 50 ms" {
+  with_relay(() => {
+    var robot = new_robot("r1")
+    expect robot.receive(1s) == ""
+    expect robot.ticks.size == 21
+    for i in 2..21 { expect robot.ticks[i] - robot.ticks[i - 1] == 50 }
+  })
+}
+
+test "a robot whose frames stop is sent a stop" {
+  with_relay(() => {
+    var robot = new_robot("r1")
+    for _ in 0..10 { expect robot.receive(300ms) + robot.send_frame(900) == "" }
+    expect robot.receive(440ms) == ""
+    expect robot.receive(110ms) == "stop robot_silent\n"
+  })
+}
+
+test "frames that are held up on their way count as silence" {
+  with_relay(() => {
+    var robot = new_robot("r1"), heard = ""
+    frame = "frame {robot.tick()} 0 forward 0 900 900 900 900 -"
+    for _ in 0..10 { heard.add(robot.send(frame, 100ms)) }
+    expect heard == "stop robot_silent\n"
+  })
+}
+
+test "a frame that can't be true ends the connection" {
+  with_relay(() => {
+    var robot = new_robot("r1")
+    expect robot.receive(100ms) + robot.send_frame(900) == ""
+    tick = robot.tick()
+    start = each("{tick + 1} 0", "{tick - 1} 0", "{tick} 1")
+    expect robot.send("frame {start} forward 0 1 1 1 1 -") == "stop closing\nbye bad_frame\n"
+    expect robot.is_closed
+  })
+}
+
+test "a line that isn't a frame ends a robot's connection" {
+  with_relay(() => {
+    var robot = new_robot("r1")
+    line = each(
+      "",
+      "ready",
+      "frame 0 0 forward 0 1 1 1 1",
+      "frame 0 0 forward 0 1 1 1 1 two words",
+      "frame 0 0 forward 0 1 1 1 1 a\rb",
+      "frame 0 0 up 0 1 1 1 1 -",
+      "frame 0 0 forward 10001 1 1 1 1 -",
+      "frame 0 0 forward 0 -1 1 1 1 -",
+      "frame 0 0 forward 0 1 1 1 1000001 -",
+      "frame 99999999999999999999 0 forward 0 1 1 1 1 -",
+    )
+    expect robot.send(line) == "stop closing\nbye bad_line\n"
   })
 }

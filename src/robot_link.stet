@@ -1,19 +1,22 @@
 // One robot's connection.
 import net
 import shared_state
+import tasks
 import server/config
 import server/listener
 import ./link
 import ./relay { Shared }
 import ./wire { Goodbye }
 
-pub const options: listener.Options = link.options(wire.max_short_line_size)
+const tick_interval = 50ms
+
+pub const options: listener.Options = link.options(wire.max_frame_line_size)
 
 // However the connection ends, dropping this takes the robot out of the relay.
 unique type Session { name: Text } cleanup leave(name)
 
 fn leave(name: Str) {
-  shared_state.change(Shared, (relay, _) => relay.remove_robot(name))
+  shared_state.change(Shared, (state, _) => state.remove_robot(name))
 }
 
 pub fn handle_connection(edit connection: listener.Connection, tokens: config.Tokens) {
@@ -25,15 +28,41 @@ fn serve(edit connection: listener.Connection, tokens: config.Tokens) {
   hello = wire.parse_robot_hello(connection.read_line(wire.max_short_line_size))
     else fail Goodbye.bad_line
   name = link.sign_in(connection, hello.token, tokens)
-  if not shared_state.change(Shared, (relay, _) => relay.add_robot(name, hello.drivetrain)) {
+  if not shared_state.change(Shared, (state, _) => state.add_robot(name, hello.drivetrain)) {
     fail Goodbye.already_connected
   }
 
   session = Session { name }
   connection.send("welcome {session.name}\n")
-  connection.mark_idle()
-  _ = connection.read_line(wire.max_short_line_size)
-  fail Goodbye.bad_line
+  loop {
+    send_output(edit connection, name)
+    connection.mark_idle()
+    line = connection.read_line_or(
+      wire.max_frame_line_size,
+      relay.robot_key(name),
+      () => shared_state.read(Shared, state => state.has_robot_output(name)),
+    ) else continue
+
+    report = wire.parse_report(line) else fail Goodbye.bad_line
+    if not shared_state.change(Shared, (state, _) => state.report(name, report.frame)) {
+      fail Goodbye.bad_frame
+    }
+  }
+}
+
+// The orders are judged as they're taken, so nothing may wait between that and sending them.
+fn send_output(edit connection: listener.Connection, name: Str) {
+  output = shared_state.change(Shared, (state, _) => state.take_robot_output(name))
+  var lines = output.orders.map(wire.order_line).join("")
+  if output.tick is some(now) { lines.add(wire.tick_line(now)) }
+  connection.send(lines)
+  connection.flush()
+}
+
+pub fn keep_ticking() {
+  while tasks.sleep(tick_interval) is :woke {
+    shared_state.change(Shared, (state, tx) => state.start_beat(edit tx))
+  }
 }
 
 // A robot is never left with a move as its last order, if it can still be reached.
