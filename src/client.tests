@@ -37,9 +37,11 @@ pub fn Client.receive(edit self, time: Duration = 4ms) -> Text {
   text
 }
 
+pub fn Client.post(self, line: Str) { @socket.add("{line}\n") }
+
 // Sends a line, and returns what has arrived a moment later.
 pub fn Client.send(edit self, line: Str, time: Duration = 4ms) -> Text {
-  @socket.add("{line}\n")
+  @post(line)
   @receive(time)
 }
 

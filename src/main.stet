@@ -1,4 +1,4 @@
-// relay --robots HOST:PORT [--approach-speed MM_PER_S]
+// relay --robots HOST:PORT --drivers HOST:PORT [--approach-speed MM_PER_S]
 //
 // Pairs stuck robots with remote drivers. README.md describes the protocol.
 
@@ -7,28 +7,50 @@ import net
 import tasks
 import server/config
 import server/listener
+import ./driver_link
 import ./motion { Speed }
 import ./relay { Shared }
 import ./robot_link
 
 data Options is cli.Cli {
   robots: net.Address,          // where robots connect
+  drivers: net.Address,         // where drivers connect
   approach_speed: Speed = 500,  // how fast an obstacle may come closer, in mm/s
 }
 
 fn main() {
   options = cli.read<Options>("relay")
   robot_tokens = config.tokens_from_env("ROBOT_TOKENS")
+  driver_tokens = config.tokens_from_env("DRIVER_TOKENS")
   with Shared = relay.new(options.approach_speed) {
-    has_listened = listener.serve(
-      options.robots.host,
-      options.robots.port,
-      robot_link.options,
-      port => Console.line("robots: listening on {options.robots.line_with_port(port)}"),
-      connection => robot_link.handle_connection(edit connection, robot_tokens),
-      robot_link.send_goodbye,
-      background: robot_link.keep_ticking,
+    _ = tasks.all(
+      () => serve_robots(options.robots, robot_tokens),
+      () => serve_drivers(options.drivers, driver_tokens),
     )
-    if not has_listened { tasks.quit(1) }
   }
+}
+
+fn serve_robots(address: net.Address, tokens: config.Tokens) {
+  has_listened = listener.serve(
+    address.host,
+    address.port,
+    robot_link.options,
+    port => Console.line("robots: listening on {address.line_with_port(port)}"),
+    connection => robot_link.handle_connection(edit connection, tokens),
+    robot_link.send_goodbye,
+    background: robot_link.keep_ticking,
+  )
+  if not has_listened { tasks.quit(1) }
+}
+
+fn serve_drivers(address: net.Address, tokens: config.Tokens) {
+  has_listened = listener.serve(
+    address.host,
+    address.port,
+    driver_link.options,
+    port => Console.line("drivers: listening on {address.line_with_port(port)}"),
+    connection => driver_link.handle_connection(edit connection, tokens),
+    driver_link.send_goodbye,
+  )
+  if not has_listened { tasks.quit(1) }
 }

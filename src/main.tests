@@ -6,6 +6,7 @@ import ./client { Client }
 with scenarios
 
 const robot_port = 8090
+const driver_port = 9000
 
 fn with_relay(scenario: fn()) {
   scenarios.run(
@@ -13,6 +14,9 @@ fn with_relay(scenario: fn()) {
     settings: [
       "--robots",
       "127.0.0.1:8090",
+      "--drivers",
+      "127.0.0.1:9000",
+      "DRIVER_TOKENS=ann:ann-0123456789abcdef,bob:bob-0123456789abcdef,cy:cy-0123456789abcdef",
       "ROBOT_TOKENS=r1:r1-0123456789abcdef,r2:r2-0123456789abcdef",
     ],
     scenario,
@@ -143,5 +147,106 @@ test "a line that isn't a frame ends a robot's connection" {
       "frame 99999999999999999999 0 forward 0 1 1 1 1 -",
     )
     expect robot.send(line) == "stop closing\nbye bad_line\n"
+  })
+}
+
+fn new_driver(name: Str) -> Client {
+  var driver = Client(driver_port)
+  expect driver.send("driver {token(name)}") == "welcome {name}\n"
+  driver
+}
+
+fn paired_with(robot: Str) -> Text { "paired {robot} 1000 1000\n" }
+
+// Returns r1, and ann, who is driving it.
+fn new_pair() -> (Client, Client) {
+  var robot = new_robot("r1"), ann = new_driver("ann")
+  expect ann.send("ready") == "waiting\n" + paired_with("r1")
+  expect robot.receive() == "stop new_driver\n"
+  (robot, ann)
+}
+
+test "a driver needs a driver's token, and has one connection at a time" {
+  with_relay(() => {
+    (hello, why) = each(
+      ("driver {token("r1")}", "bad_token"),
+      ("driver {token("ann")}", "already_connected"),
+      ("ready", "bad_line"),
+    )
+    var ann = new_driver("ann"), other = Client(driver_port), robot = Client(robot_port)
+    expect other.send(hello) == "bye {why}\n"
+    expect robot.send(robot_hello("ann")) == "stop closing\nbye bad_token\n"
+    expect ann.send("ping") == "pong\n"
+  })
+}
+
+test "the robot that has waited longest is paired first" {
+  with_relay(() => {
+    _second = new_robot("r2")
+    _first = new_robot("r1")
+    var ann = new_driver("ann")
+    expect ann.send("ready") == "waiting\n" + paired_with("r2")
+    expect ann.send("ready") == "error already_driving\n"
+    expect ann.send("release\nready") == "idle released\nwaiting\n" + paired_with("r1")
+  })
+}
+
+test "the driver who has waited longest is paired first" {
+  with_relay(() => {
+    var ann = new_driver("ann"), bob = new_driver("bob"), cy = new_driver("cy")
+    expect cy.send("ready") + bob.send("ready") + ann.send("ready") == "waiting\n".repeat(3)
+    expect bob.send("ready\ndone") == "waiting\nerror not_driving\n"
+    expect cy.send("release") == "idle released\n"
+
+    var robot = Client(robot_port)
+    expect robot.send(robot_hello("r1")) == "welcome r1\nstop new_driver\n"
+    expect bob.receive() == paired_with("r1")
+    expect ann.receive() + cy.receive() == ""
+  })
+}
+
+test "of drivers who ask at once, only one gets the robot" {
+  with_relay(() => {
+    _robot = new_robot("r1")
+    var drivers = ["ann", "bob", "cy"].map(new_driver), replies = List<Text>()
+    simulate(only: [], () => tasks.each(edit drivers, (_, driver) => driver.post("ready")))
+    for edit driver in drivers { replies.push(driver.receive(300ms)) }
+    expect replies.count(reply => reply.contains("paired")) == 1
+    expect replies.count(reply => reply == "waiting\n") == 2
+  })
+}
+
+test "however a driver goes, the robot is stopped and can be paired again" {
+  with_relay(() => {
+    var (robot, ann) = new_pair()
+    match each("release", "nonsense", "hang up") {
+      "release" => expect ann.send("release") == "idle released\n"
+      "nonsense" => expect ann.send("fly") == "bye bad_line\n"
+      else => ann.hang_up()
+    }
+
+    expect robot.receive() == "stop driver_left\n"
+    var bob = new_driver("bob")
+    expect bob.send("ready") == "waiting\n" + paired_with("r1")
+    expect robot.receive() == "stop new_driver\n"
+  })
+}
+
+test "a driver is told when the robot goes" {
+  with_relay(() => {
+    var (robot, ann) = new_pair()
+    robot.hang_up()
+    expect ann.receive() == "idle robot_left\n"
+    _again = new_robot("r1")
+    expect ann.receive() == ""
+  })
+}
+
+test "a robot that's been driven clear is let go" {
+  with_relay(() => {
+    var (robot, ann) = new_pair()
+    expect ann.send("done\nready") == "idle done\nwaiting\n"
+    expect robot.receive() == "stop driver_left\nstop closing\nbye cleared\n"
+    expect robot.is_closed
   })
 }

@@ -58,7 +58,7 @@ pub type Robot {
 
 pub fn Robot.new(take track: Track) -> Robot { Robot { track } }
 
-pub fn Robot.driver(self) -> Str? { @pairing?.driver }
+pub fn Robot.driver(self) -> Text? { @pairing?.driver }
 
 // Whether a stop is due, or either side has gone silent since the last time that we looked.
 spec fn Robot.must_stop(self, now: Int) -> Bool {

@@ -16,7 +16,7 @@ pub const options: listener.Options = link.options(wire.max_frame_line_size)
 unique type Session { name: Text } cleanup leave(name)
 
 fn leave(name: Str) {
-  shared_state.change(Shared, (state, _) => state.remove_robot(name))
+  shared_state.change(Shared, (state, tx) => state.remove_robot(edit tx, name))
 }
 
 pub fn handle_connection(edit connection: listener.Connection, tokens: config.Tokens) {
@@ -28,7 +28,10 @@ fn serve(edit connection: listener.Connection, tokens: config.Tokens) {
   hello = wire.parse_robot_hello(connection.read_line(wire.max_short_line_size))
     else fail Goodbye.bad_line
   name = link.sign_in(connection, hello.token, tokens)
-  if not shared_state.change(Shared, (state, _) => state.add_robot(name, hello.drivetrain)) {
+  if not shared_state.change(
+    Shared,
+    (state, tx) => state.add_robot(edit tx, name, hello.drivetrain),
+  ) {
     fail Goodbye.already_connected
   }
 
@@ -57,6 +60,7 @@ fn send_output(edit connection: listener.Connection, name: Str) {
   if output.tick is some(now) { lines.add(wire.tick_line(now)) }
   connection.send(lines)
   connection.flush()
+  if output.is_cleared { fail Goodbye.cleared }
 }
 
 pub fn keep_ticking() {

@@ -1,5 +1,6 @@
 // The protocol's lines, apart from the connections that carry them.
 import ./motion { Braking, Drivetrain, Speed }
+import ./relay { DriverMessage, Notice }
 import ./robot { Order }
 import ./track { Clearance, Clearances, Direction, Frame, Time }
 
@@ -9,6 +10,7 @@ const max_words = 10
 
 // Why the relay is closing a connection.
 pub type Goodbye =
+  | cleared
   | bad_line
   | bad_frame
   | bad_token
@@ -63,6 +65,33 @@ pub fn parse_report(line: [u8]) -> Report? {
   }
 
   Report { frame, sensor_data }
+}
+
+// Returns the token.
+pub fn parse_driver_hello(line: [u8]) -> Text? {
+  ["driver", token] = words(line) else return none
+  token
+}
+
+pub fn parse_driver_message(line: [u8]) -> DriverMessage? {
+  match words(line) {
+    ["ready"] => :ready
+    ["release"] => :release
+    ["done"] => :done
+    ["ping"] => :ping
+    else => none
+  }
+}
+
+pub fn notice_line(notice: Notice) -> Text {
+  match notice {
+    :waiting => "waiting\n"
+    :paired(name, drivetrain) => "paired {name} {drivetrain.top_speed} {drivetrain.braking}\n"
+    :idle(why) => "idle {why.name}\n"
+    :not_driving => "error not_driving\n"
+    :already_driving => "error already_driving\n"
+    :pong => "pong\n"
+  }
 }
 
 pub fn order_line(order: Order) -> Text {

@@ -6,11 +6,16 @@ import settings
 fn main() {
   program = Env.get("PROGRAM") else panic("PROGRAM isn't set")
   port = settings.port("PORT") else panic("PORT isn't set")
-  command = exec.any_program(program, ["--robots", "127.0.0.1:{port}"])
-  tokens = exec.EnvVar { name: "ROBOT_TOKENS", value: "r1:r1-0123456789abcdef" }
-  start = exec.Start { output: :pipe, error: :inherit, settings: [tokens] }
+  command =
+    exec.any_program(program, ["--robots", "127.0.0.1:{port}", "--drivers", "127.0.0.1:{port + 1}"])
+  drivers = exec.EnvVar { name: "DRIVER_TOKENS", value: "ann:ann-0123456789abcdef" }
+  robots = exec.EnvVar { name: "ROBOT_TOKENS", value: "r1:r1-0123456789abcdef" }
+  start = exec.Start { output: :pipe, error: :inherit, settings: [robots, drivers] }
   :started(server) = exec.start(command, start) else panic("the relay didn't start")
-  if Exec.stream(server, :output)?.next() is none { panic("the relay didn't start") }
+  var printed = List<u8>()
+  while printed.count(byte => byte == '\n') < 2 {  // one line for each listener
+    printed.extend(Exec.stream(server, :output)?.next() else panic("the relay didn't start"))
+  }
 
   robot = net.connect("127.0.0.1", port)
   robot.add("robot r1-0123456789abcdef 1000 1000\n")
