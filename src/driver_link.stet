@@ -47,8 +47,10 @@ fn serve(edit connection: listener.Connection, tokens: config.Tokens) {
 }
 
 fn send_output(edit connection: listener.Connection, name: Str) {
-  notices = shared_state.change(Shared, (state, _) => state.take_driver_output(name))
-  connection.send(notices.map(wire.notice_line).join(""))
+  output = shared_state.change(Shared, (state, _) => state.take_driver_output(name))
+  var lines = output.notices.map(wire.notice_line).join("")
+  if output.sighting is some(sighting) { lines.add(wire.sighting_line(sighting, output.now)) }
+  connection.send(lines)
 }
 
 pub fn send_goodbye(socket: net.Conn, reason: listener.EndReason) {

@@ -1,19 +1,23 @@
 // These tests run the real main on a simulated network and clock.
+import random
 import tasks
 import server/scenarios { checkpoint, send_sigterm }
 import ./client { Client }
+import ./corridor { Corridor, Delay }
 
 with scenarios
 
 const robot_port = 8090
 const driver_port = 9000
 
-fn with_relay(scenario: fn()) {
+fn with_relay(scenario: fn(), approach_speed: Str = "500") {
   scenarios.run(
     main,
     settings: [
       "--robots",
       "127.0.0.1:8090",
+      "--approach-speed",
+      approach_speed,
       "--drivers",
       "127.0.0.1:9000",
       "DRIVER_TOKENS=ann:ann-0123456789abcdef,bob:bob-0123456789abcdef,cy:cy-0123456789abcdef",
@@ -156,7 +160,7 @@ fn new_driver(name: Str) -> Client {
   driver
 }
 
-fn paired_with(robot: Str) -> Text { "paired {robot} 1000 1000\n" }
+fn paired_with(robot: Str) -> Text { "paired {robot} 1000 1000\nstopped new_driver\n" }
 
 // Returns r1, and ann, who is driving it.
 fn new_pair() -> (Client, Client) {
@@ -248,5 +252,144 @@ test "a robot that's been driven clear is let go" {
     expect ann.send("done\nready") == "idle done\nwaiting\n"
     expect robot.receive() == "stop driver_left\nstop closing\nbye cleared\n"
     expect robot.is_closed
+  })
+}
+
+// Has the robot send a frame, and returns the number that it reaches the driver with.
+fn show(edit robot: Client, edit driver: Client, forward: Int, ended: Int = 0) -> Int {
+  expect robot.send_frame(forward, ended) == ""
+  seen = driver.receive()
+  ["frame", number, ..] = seen.words().list() else panic("the driver got no frame")
+  number.to_int() else panic("a bad frame number")
+}
+
+// The ages in these tests are exact because the clock is simulated. Each step takes 4 ms.
+test "a frame reaches the robot's own driver, with its age" {
+  with_relay(() => {
+    var (robot, ann) = new_pair()
+    var other = new_robot("r2"), bob = new_driver("bob")
+    expect bob.send("ready") == "waiting\n" + paired_with("r2")
+    expect other.send_frame(77) == "stop new_driver\n"
+    expect bob.receive() == "frame 1 15 forward 0 77 2000 30 40 aW1hZ2U=\n"
+
+    robot.post("frame {robot.tick()} 0 left 12 1 2 3 4 data")
+    expect ann.receive() == "frame 2 40 left 12 1 2 3 4 data\n"
+    expect bob.send("drive 1 2 back 100 100") == "refused 1 unknown_frame\n"
+    expect robot.receive() == ""
+  })
+}
+
+test "a command is forwarded, trimmed or refused, and the driver is told why" {
+  with_relay(() => {
+    var (robot, ann) = new_pair()
+    expect show(edit robot, edit ann, 400) == 1
+    expect ann.send("drive 1 1 forward 300 500")
+      == "sent 1 speed=300 frame=1 age=27 clearance=400 drift=14 ordered=0 remaining=386\n"
+    expect ann.send("drive 2 1 forward 600 500")
+      == "trimmed 2 clearance speed=292 frame=1 age=31 clearance=400 drift=16 ordered=195 remaining=189\n"
+    expect ann.send("drive 3 1 forward 600 500")
+      == "refused 3 no_clearance frame=1 age=35 clearance=400 drift=18 ordered=384 remaining=-2\n"
+    expect ann.send("drive 4 1 back 600 500") == "refused 4 other_direction\n"
+    expect robot.receive()
+      == "move 1 forward 300 500\nmove 2 forward 292 500\nstop refused\nstop refused\n"
+
+    expect show(edit robot, edit ann, 20, ended: 2) == 2
+    expect ann.send("drive 5 2 back 2000 100").starts_with("trimmed 5 top_speed speed=1000 ")
+    expect ann.send("stop") == "stopped requested\n"
+    expect robot.receive() == "move 3 back 1000 100\nstop requested\n"
+  })
+}
+
+test "a stale or out-of-order command isn't forwarded" {
+  with_relay(() => {
+    var (robot, ann) = new_pair()
+    first = show(edit robot, edit ann, 5000)
+    expect robot.receive(300ms) == ""
+    second = show(edit robot, edit ann, 5000)
+    expect ann.send("stop", 250ms) == "stopped requested\n"
+    expect ann.send("drive 2 {first} forward 100 100") == "refused 2 stale\n"
+    expect ann.send("drive 1 {second} forward 100 100") == "refused 1 out_of_order\n"
+    expect robot.receive() == "stop requested\nstop refused\nstop refused\n"
+  })
+}
+
+test "nobody but its driver can move or stop a robot" {
+  with_relay(() => {
+    var (robot, ann) = new_pair()
+    var bob = new_driver("bob")
+    frame = show(edit robot, edit ann, 5000)
+    expect bob.send("ready\ndrive 1 {frame} forward 100 100\nstop")
+      == "waiting\nrefused 1 not_driving\nerror not_driving\n"
+    expect robot.receive() == ""
+
+    expect ann.send("release\ndrive 1 {frame} forward 100 100")
+      == "idle released\nrefused 1 not_driving\n"
+    expect robot.receive() == "stop new_driver\n"
+    expect bob.receive() == paired_with("r1")
+  })
+}
+
+test "a driver who only pings is silent, and one who sends nothing loses the robot" {
+  with_relay(() => {
+    var (robot, ann) = new_pair()
+    for _ in 0..4 { expect ann.send("ping", 120ms) == "pong\n" }
+    expect ann.send("ping", 70ms) == "pong\nstopped driver_silent\n"
+    expect robot.receive() == "stop driver_silent\n"
+
+    var heard = ""
+    for _ in 0..51 { heard.add(robot.send_frame(900) + robot.receive(192ms)) }
+    expect heard == "stop driver_left\n"
+    expect ann.receive().ends_with("bye silent\n")
+  })
+}
+
+test "a command that's out of range ends the driver's connection" {
+  with_relay(() => {
+    var (robot, ann) = new_pair()
+    rest =
+      each("up 1 1", "back 0 1", "back -1 1", "back 10001 1", "back 1 0", "back 1 501", "back 1")
+    expect ann.send("drive 1 1 {rest}") == "bye bad_line\n"
+    expect robot.receive() == "stop driver_left\n"
+  })
+}
+
+// Nothing is charged for age here, so there's no margin to hide a mistake in the rest.
+test "a reckless driver on a bad network reaches both walls, and hits neither" {
+  set_time_limit(120s)
+  seed = each(0..4)
+  max_delay = each(1, 60, 150)
+  with_relay(approach_speed: "0", scenario: () => {
+    var (robot, ann) = new_pair()
+    var rng = random.new(u64(seed)), world = Corridor(1500, robot.tick())
+    var to_robot = Delay(), from_robot = Delay(), from_driver = Delay()
+    var frame = "0", closest_ahead = 750, closest_behind = 750
+    for step in 0..1200 {
+      now = step * 10
+      direction = if now < 5000 { "forward" } else { "back" }
+      if rng.below(8) == 0 {
+        command = "drive {step} {frame} {direction} {1 + rng.below(3000)} {1 + rng.below(500)}"
+        from_driver.add(command, now + rng.below(max_delay))
+      }
+
+      // Now and then the robot is handed over, at whatever speed it has.
+      if rng.below(300) == 0 { from_driver.add("release\nready", now) }
+      if rng.below(3) == 0 { from_robot.add(world.frame(), now + rng.below(max_delay)) }
+      while from_robot.next(now) is some(line) { robot.post(line) }
+      while from_driver.next(now) is some(line) { ann.post(line) }
+
+      for line in ann.receive(5ms).lines() {
+        if line.words().list() is ["frame", number, ..] { frame = copy number }
+      }
+
+      for line in robot.receive(5ms).lines() { to_robot.add(line, now + rng.below(max_delay)) }
+      to_robot.add("tick {robot.tick()}", now)
+      while to_robot.next(now) is some(line) { world.obey(line) }
+      for _ in 0..10 { world.run_one_ms() }
+      closest_ahead = min(closest_ahead, world.ahead())
+      closest_behind = min(closest_behind, world.behind())
+    }
+
+    expect not robot.is_closed and not ann.is_closed
+    expect closest_ahead < 20 and closest_behind < 20
   })
 }

@@ -3,28 +3,38 @@
 import shared_state { KeyQueue, SharedState, Table, Tx, Visitor }
 import tasks
 import ./motion { Drivetrain, Speed }
-import ./robot { Order, Robot }
+import ./robot { Order, Request, Robot }
 import ./track { Frame, Time, Track, View }
 
+const max_backlog = 256  // requests that a robot's connection has yet to take
 const robot_news = tasks.Notify.new()
 const driver_news = tasks.Notify.new()
 
 pub shared port Shared = SharedState<Relay>
 
-pub type DriverMessage = ready | release | done | ping
+pub type DriverMessage = ready | release | done | ping | request(Request)
 
 // Why a driver no longer has a robot.
-pub type IdleReason = released | done | robot_left
+pub type IdleReason = released | done | robot_left | backlog
 
 pub type Notice =
   | waiting
   | paired(robot: Text, drivetrain: Drivetrain)
   | idle(IdleReason)
+  | ordered(Order)
   | not_driving
   | already_driving
   | pong
 
-data DriverRow { robot: Text? = none, notices: List<Notice> = [] }
+pub data Sighting { view: View, sensor_data: Frozen<Text> }
+
+data DriverRow {
+  robot: Text? = none,
+  notices: List<Notice> = [],
+  sighting: Sighting? = none,  // Only the newest is kept, so a slow driver skips frames.
+}
+
+pub data DriverOutput { notices: List<Notice>, sighting: Sighting?, now: Time }
 
 data RobotRow {
   robot: Robot,
@@ -88,12 +98,25 @@ pub fn Relay.remove_robot(edit self, edit tx: Tx, name: Str) {
 }
 
 // Returns false if the frame can't be true.
-pub fn Relay.report(edit self, name: Str, frame: Frame) -> Bool {
+pub fn Relay.report(
+  edit self,
+  edit tx: Tx,
+  name: Str,
+  frame: Frame,
+  sensor_data: Frozen<Text>,
+) -> Bool {
   now = @now()
   @frame_count += 1
   view = View { number: @frame_count, frame }
   edit row = @robots.at_to_edit(name)
-  frame.taken_at <= row.last_tick and row.robot.report(view, now)
+  if frame.taken_at > row.last_tick or not row.robot.report(view, now) { return false }
+
+  if row.robot.driver() is some(driver) {
+    @drivers.at_to_edit(driver).sighting = Sighting { view, sensor_data }
+    tx.wake_all(driver_key(driver))
+  }
+
+  true
 }
 
 pub fn Relay.has_robot_output(self, name: Str) -> Bool {
@@ -101,7 +124,7 @@ pub fn Relay.has_robot_output(self, name: Str) -> Bool {
   row.beat != @beat or row.robot.has_order()
 }
 
-pub fn Relay.take_robot_output(edit self, name: Str) -> RobotOutput {
+pub fn Relay.take_robot_output(edit self, edit tx: Tx, name: Str) -> RobotOutput {
   now = @now()
   edit row = @robots.at_to_edit(name)
   var output = RobotOutput { is_cleared: row.is_cleared }
@@ -110,6 +133,10 @@ pub fn Relay.take_robot_output(edit self, name: Str) -> RobotOutput {
     row.beat = @beat
     row.last_tick = now
     output.tick = now
+  }
+
+  if row.robot.driver() is some(driver) {
+    for order in output.orders { @tell(edit tx, driver, :ordered(order)) }
   }
 
   output
@@ -140,13 +167,32 @@ pub fn Relay.hear_driver(edit self, edit tx: Tx, name: Str, message: DriverMessa
     :done if is_driving => @make_idle(edit tx, name, :done)
     :done => @tell(edit tx, name, :not_driving)
     :ping => @tell(edit tx, name, :pong)
+    :request(request) => @submit(edit tx, name, request)
   }
 }
 
-pub fn Relay.has_driver_output(self, name: Str) -> Bool { not @drivers.at(name).notices.is_empty() }
+fn Relay.submit(edit self, edit tx: Tx, driver: Str, request: Request) {
+  name = @drivers.at(driver).robot else return @tell(edit tx, driver, match request {
+    :drive(command) => :ordered(:refuse(command, :not_driving))
+    :stop => :not_driving
+  })
 
-pub fn Relay.take_driver_output(edit self, name: Str) -> List<Notice> {
-  replace(edit @drivers.at_to_edit(name).notices, [])
+  now = @now()
+  edit controls = @robots.at_to_edit(name).robot
+  if controls.backlog() >= max_backlog { return @make_idle(edit tx, driver, :backlog) }
+  controls.submit(driver, request, now)
+  tx.wake_all(robot_key(name))
+}
+
+pub fn Relay.has_driver_output(self, name: Str) -> Bool {
+  row = @drivers.at(name)
+  not row.notices.is_empty() or row.sighting is not none
+}
+
+pub fn Relay.take_driver_output(edit self, name: Str) -> DriverOutput {
+  now = @now()
+  edit row = @drivers.at_to_edit(name)
+  DriverOutput { notices: replace(edit row.notices, []), sighting: row.sighting.take(), now }
 }
 
 fn Relay.tell(edit self, edit tx: Tx, driver: Str, take notice: Notice) {
@@ -171,12 +217,13 @@ fn Relay.pair_waiting(edit self, edit tx: Tx) {
 fn Relay.make_idle(edit self, edit tx: Tx, driver: Str, why: IdleReason) {
   @waiting_drivers.remove(driver)
   @tell(edit tx, driver, :idle(why))
+  @drivers.at_to_edit(driver).sighting = none
   name = @drivers.at_to_edit(driver).robot.take() else return
   @robots.at_to_edit(name).robot.unpair()
   tx.wake_all(robot_key(name))
   tx.log_after_commit("{driver} is no longer driving {name}: {why}")
   match why {
-    :released => {
+    :released | :backlog => {
       @waiting_robots.push_back(name)
       @pair_waiting(edit tx)
     }

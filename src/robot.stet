@@ -124,9 +124,11 @@ pub fn Robot.submit(edit self, driver: Str, request: Request, now: Time) {
   pairing.waiting.push(request)
 }
 
-pub fn Robot.has_order(self) -> Bool {
-  @stop_due is not none or (@pairing is some(pairing) and not pairing.waiting.is_empty())
+pub fn Robot.backlog(self) -> Size {
+  if @pairing is some(pairing) { pairing.waiting.size } else { 0 }
 }
+
+pub fn Robot.has_order(self) -> Bool { @stop_due is not none or @backlog() > 0 }
 
 // Returns the next order, which the caller has to send at once.
 pub fn Robot.next_order(edit self, now: Time) -> Order? {

@@ -47,15 +47,17 @@ fn serve(edit connection: listener.Connection, tokens: config.Tokens) {
     ) else continue
 
     report = wire.parse_report(line) else fail Goodbye.bad_line
-    if not shared_state.change(Shared, (state, _) => state.report(name, report.frame)) {
-      fail Goodbye.bad_frame
-    }
+    is_possible = shared_state.change(
+      Shared,
+      (state, tx) => state.report(edit tx, name, report.frame, report.sensor_data),
+    )
+    if not is_possible { fail Goodbye.bad_frame }
   }
 }
 
 // The orders are judged as they're taken, so nothing may wait between that and sending them.
 fn send_output(edit connection: listener.Connection, name: Str) {
-  output = shared_state.change(Shared, (state, _) => state.take_robot_output(name))
+  output = shared_state.change(Shared, (state, tx) => state.take_robot_output(edit tx, name))
   var lines = output.orders.map(wire.order_line).join("")
   if output.tick is some(now) { lines.add(wire.tick_line(now)) }
   connection.send(lines)

@@ -1,8 +1,8 @@
 // The protocol's lines, apart from the connections that carry them.
-import ./motion { Braking, Drivetrain, Speed }
-import ./relay { DriverMessage, Notice }
+import ./motion { Braking, Drivetrain, MoveTime, Speed }
+import ./relay { DriverMessage, Notice, Sighting }
 import ./robot { Order }
-import ./track { Clearance, Clearances, Direction, Frame, Time }
+import ./track { Budget, Clearance, Clearances, Command, Direction, Frame, Time }
 
 pub const max_short_line_size = 1024
 pub const max_frame_line_size = 256 << 10
@@ -22,7 +22,7 @@ pub type Goodbye =
 pub data RobotHello { token: Text, drivetrain: Drivetrain }
 
 // A frame, and the sensor data that's passed on with it.
-pub data Report { frame: Frame, sensor_data: Text }
+pub data Report { frame: Frame, sensor_data: Frozen<Text> }
 
 // Returns no words if the line can't be a message. Some of a robot's text is passed to its driver,
 // so it mustn't hold a control character.
@@ -64,7 +64,7 @@ pub fn parse_report(line: [u8]) -> Report? {
     },
   }
 
-  Report { frame, sensor_data }
+  Report { frame, sensor_data: Frozen.of(copy sensor_data) }
 }
 
 // Returns the token.
@@ -79,6 +79,18 @@ pub fn parse_driver_message(line: [u8]) -> DriverMessage? {
     ["release"] => :release
     ["done"] => :done
     ["ping"] => :ping
+    ["stop"] => :request(:stop)
+    ["drive", number, frame, direction, asked, time] => {
+      speed = try Speed.of(try asked.parse_digits(10))
+      if speed == 0 { return none }
+      :request(:drive(Command {
+        number: try Size.of(try number.parse_digits(10)),
+        frame: try Size.of(try frame.parse_digits(10)),
+        direction: try Direction.from_name(direction),
+        speed,
+        time: try MoveTime.of(try time.parse_digits(10)),
+      }))
+    }
     else => none
   }
 }
@@ -88,10 +100,40 @@ pub fn notice_line(notice: Notice) -> Text {
     :waiting => "waiting\n"
     :paired(name, drivetrain) => "paired {name} {drivetrain.top_speed} {drivetrain.braking}\n"
     :idle(why) => "idle {why.name}\n"
+    :ordered(order) => outcome_line(order)
     :not_driving => "error not_driving\n"
     :already_driving => "error already_driving\n"
     :pong => "pong\n"
   }
+}
+
+// Tells a driver what the robot was sent, and why.
+fn outcome_line(order: Order) -> Text {
+  match order {
+    :move(command, grant) => {
+      figures = "speed={grant.move.speed} {budget_words(grant.budget)}"
+      match grant.trim {
+        none => "sent {command.number} {figures}\n"
+        some(why) => "trimmed {command.number} {why.name} {figures}\n"
+      }
+    }
+    :refuse(command, :no_clearance(budget)) =>
+      "refused {command.number} no_clearance {budget_words(budget)}\n"
+    :refuse(command, why) => "refused {command.number} {why}\n"
+    :stop(reason) => "stopped {reason.name}\n"
+  }
+}
+
+fn budget_words(budget: Budget) -> Text {
+  "frame={budget.frame} age={budget.age} clearance={budget.clearance} drift={budget.drift}"
+    + " ordered={budget.ordered} remaining={budget.remaining()}"
+}
+
+pub fn sighting_line(sighting: Sighting, now: Time) -> Text {
+  frame = sighting.view.frame
+  Clearances { forward, back, left, right } = frame.clearances
+  "frame {sighting.view.number} {now - frame.taken_at} {frame.direction.name} {frame.speed}"
+    + " {forward} {back} {left} {right} {sighting.sensor_data.value}\n"
 }
 
 pub fn order_line(order: Order) -> Text {
