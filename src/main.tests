@@ -393,3 +393,79 @@ test "a reckless driver on a bad network reaches both walls, and hits neither" {
     expect closest_ahead < 20 and closest_behind < 20
   })
 }
+
+test "a driver who falls behind skips frames, and doesn't hold up the robot" {
+  with_relay(() => {
+    var (robot, ann) = new_pair()
+    sensor_data = "x".repeat(100_000)
+    for _ in 0..20 {
+      expect robot.send("frame {robot.tick()} 0 forward 0 900 0 0 0 {sensor_data}", 20ms) == ""
+    }
+
+    expect robot.ticks.size >= 8
+    seen = ann.receive(50ms)
+    expect seen.count("\n") < 5
+    expect (seen.lines().last() else "").starts_with("frame 20 ")
+  })
+}
+
+test "commands for a robot that isn't reading can't pile up, and end in a stop" {
+  set_time_limit(120s)
+  with_relay(() => {
+    var (robot, ann) = new_pair()
+    var heard = ""
+    while not heard.contains("idle") { heard = ann.send("stop\n".repeat(99) + "stop") }
+    expect heard.contains("idle backlog\n")
+    expect robot.receive(50ms).ends_with("stop requested\nstop driver_left\n")
+  })
+}
+
+test "a burst of commands is answered in order" {
+  with_relay(() => {
+    var (robot, ann) = new_pair()
+    burst = List.filled_by(1000, i => "drive {i} 77 forward 100 100").join("\n")
+    expect ann.send(burst, 50ms)
+      == List.filled_by(1000, i => "refused {i} unknown_frame\n").join("")
+    expect robot.receive() == "stop refused\n".repeat(1000)
+  })
+}
+
+// Each driver asks for a speed of their own, so the robot's orders show whose they are.
+test "however drivers race to take and drive a robot, there's a stop between their moves" {
+  with_relay(() => {
+    var robot = new_robot("r1"), orders = ""
+    simulate(only: [], () => {
+      _ = tasks.all(
+        () => {
+          for _ in 0..60 { orders.add(robot.send_frame(90_000) + robot.receive(10ms)) }
+        },
+        () => tasks.map(
+          [("ann", 100), ("bob", 101), ("cy", 102)],
+          ((name, speed)) => take_turns(name, speed),
+        ),
+      )
+    })
+
+    var moving_at = ""
+    for line in orders.lines() {
+      speed = if line.words().list() is ["move", _, _, asked, _] { asked } else { "" }
+      expect speed == "" or moving_at == "" or speed == moving_at
+      moving_at = copy speed
+    }
+
+    for speed in 100..103 { expect orders.contains(" forward {speed} ") }
+  })
+}
+
+fn take_turns(name: Str, speed: Int) {
+  var driver = Client(driver_port)
+  driver.post("driver {token(name)}\nready")
+  for round in 0..40 {
+    for line in driver.receive(20ms).lines() {
+      if line.words().list() is ["frame", frame, ..] {
+        driver.post("drive {round} {frame} forward {speed} 500")
+        if round % 3 == 0 { driver.post("release\nready") }
+      }
+    }
+  }
+}
