@@ -1,24 +1,115 @@
-// Runs the built relay on real sockets. The program's path is in PROGRAM, and a free port in PORT.
+// Runs the built relay on real sockets, with many pairs at once and the largest frames. The
+// program's path is in PROGRAM, and two free ports start at PORT.
 import exec
 import net
 import settings
+import tasks
+
+const pair_count = 100
+const max_line_size = 256 << 10
+
+type Peer { socket: net.Conn, unread: List<u8> = [] }
+
+fn connect(port: net.Port, hello: Str) -> Peer {
+  peer = Peer { socket: net.connect("127.0.0.1", port) }
+  peer.socket.add("{hello}\n")
+  peer
+}
+
+// Skips lines until one starts with `prefix`, and returns the rest of it.
+fn Peer.wait_for(edit self, prefix: Str) -> Text {
+  loop {
+    while @unread.find('\n') is some(end) {
+      line = @unread[..end].utf8_lossy()
+      @unread.remove_range(0, end + 1)
+      if line.strip_prefix(prefix) is some(rest) { return rest }
+    }
+
+    @unread.extend(@socket.next() else panic("the relay hung up before the line that was due"))
+  }
+}
+
+fn token(name: Str) -> Text { "{name}-0123456789abcdef" }
+
+fn tokens(prefix: Str) -> Text {
+  List.filled_by(pair_count + 1, i => "{prefix}{i}:{token("{prefix}{i}")}").join(",")
+}
+
+// A frame that's `size` bytes long. Its sensor data starts with `#`.
+fn frame(tick: Str, size: Size) -> Text {
+  "frame {tick} 0 forward 0 900 900 0 0 #".pad_end(size, 'x')
+}
+
+// Sends the largest frames until it's told to move, and then waits for the stop that has to follow.
+fn be_robot(port: net.Port, name: Str) {
+  var robot = connect(port, "robot {token(name)} 1000 1000"), tick = robot.wait_for("tick ")
+  loop {
+    robot.socket.add(frame(tick, max_line_size) + "\n")
+    var line = robot.wait_for("")
+    while not line.starts_with("tick ") {
+      if line == "move 1 back 200 300" {
+        _ = robot.wait_for("stop ")
+        return
+      }
+
+      line = robot.wait_for("")
+    }
+
+    tick = line.trim_prefix("tick ")
+  }
+}
+
+// On a busy machine a frame may be stale, so this tries again as a person would.
+fn be_driver(port: net.Port, name: Str) {
+  var driver = connect(port, "driver {token(name)}\nready"), number = 0
+  loop {
+    line = driver.wait_for("")
+    if line.starts_with("sent ") { break }
+    ["frame", seen, _, "forward", "0", "900", "900", "0", "0", sensor_data] =
+      line.words().list() else continue
+    if sensor_data.size < max_line_size - 50 { panic("a frame was cut short") }
+    number += 1
+    driver.socket.add("drive {number} {seen} back 200 300\n")
+  }
+
+  driver.socket.add("done\n")
+  _ = driver.wait_for("idle ")
+}
 
 fn main() {
   program = Env.get("PROGRAM") else panic("PROGRAM isn't set")
-  port = settings.port("PORT") else panic("PORT isn't set")
-  command =
-    exec.any_program(program, ["--robots", "127.0.0.1:{port}", "--drivers", "127.0.0.1:{port + 1}"])
-  drivers = exec.EnvVar { name: "DRIVER_TOKENS", value: "ann:ann-0123456789abcdef" }
-  robots = exec.EnvVar { name: "ROBOT_TOKENS", value: "r1:r1-0123456789abcdef" }
-  start = exec.Start { output: :pipe, error: :inherit, settings: [robots, drivers] }
-  :started(server) = exec.start(command, start) else panic("the relay didn't start")
+  robot_port = settings.port("PORT") else panic("PORT isn't set")
+  driver_port = net.Port(robot_port + 1)
+  command = exec.any_program(program, [
+    "--robots",
+    "127.0.0.1:{robot_port}",
+    "--drivers",
+    "127.0.0.1:{driver_port}",
+  ])
+  variables = [
+    exec.Variable { name: "ROBOT_TOKENS", value: tokens("r") },
+    exec.Variable { name: "DRIVER_TOKENS", value: tokens("d") },
+  ]
+
+  :started(relay) = exec.start(command, exec.Start {
+    output: :pipe,
+    error: :inherit,
+    env: variables,
+  }) else panic("the relay didn't start")
+
   var printed = List<u8>()
   while printed.count(byte => byte == '\n') < 2 {  // one line for each listener
-    printed.extend(Exec.stream(server, :output)?.next() else panic("the relay didn't start"))
+    printed.extend(Exec.stream(relay, :output)?.next() else panic("the relay didn't start"))
   }
 
-  robot = net.connect("127.0.0.1", port)
-  robot.add("robot r1-0123456789abcdef 1000 1000\n")
-  if not (robot.next() else []).starts_with("welcome r1\n") { panic("the robot wasn't welcomed") }
-  if exec.stop(server, :term, 10s) is not :exited(0) { panic("the relay didn't stop cleanly") }
+  var oversized = connect(robot_port, "robot {token("r{pair_count}")} 1000 1000")
+  oversized.socket.add(frame(oversized.wait_for("tick "), max_line_size + 1) + "\n")
+  if oversized.wait_for("bye ") != "bad_line" { panic("a frame that's too large was taken") }
+
+  _ = tasks.all(
+    () => tasks.map_index(pair_count, i => be_robot(robot_port, "r{i}")),
+    () => tasks.map_index(pair_count, i => be_driver(driver_port, "d{i}")),
+  )
+
+  if exec.stop(relay, :term, 10s) is not :exited(0) { panic("the relay didn't stop cleanly") }
 }
