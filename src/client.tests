@@ -47,6 +47,18 @@ pub fn Client.send(edit self, line: Str, time: Duration = 4ms) -> Text {
 
 pub fn Client.tick(self) -> Int { @ticks.last() else panic("no tick yet") }
 
+// Returns what arrives up to the next tick.
+pub fn Client.await_tick(edit self) -> Text {
+  var text = @receive()
+  tick_count = @ticks.size
+  while @ticks.size == tick_count { text.add(@receive(1ms)) }
+  text
+}
+
+pub fn Client.post_part(self, text: Str) { @socket.add(text) }
+
+pub fn Client.stop_sending(self) { _ = Net.shutdown(@socket) }
+
 pub fn Client.hang_up(edit self) {
   _ = Net.close(@socket)
   _ = tasks.sleep(4ms)

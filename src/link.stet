@@ -31,9 +31,9 @@ pub fn sign_in(connection: listener.Connection, token: Str, tokens: config.Token
 pub fn goodbye_for(reason: listener.EndReason) -> Goodbye? {
   match reason {
     :full => :try_later
-    :idle => :silent
+    :idle | :closed => :silent  // A client that has closed its side may still be reading.
     :draining => :shutdown
     :too_long => :bad_line
-    :stopped(_) | :closed | :aborted => none
+    :stopped(_) | :aborted => none
   }
 }

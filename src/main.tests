@@ -91,6 +91,24 @@ test "a shutdown stops every robot" {
   })
 }
 
+test "a shutdown stops a robot that's partway through a frame" {
+  with_relay(() => {
+    var robot = new_robot("r1")
+    robot.post_part("frame 0 0 forw")
+    expect robot.receive() == ""
+    (heard, _) = tasks.all(() => robot.receive(100ms), send_sigterm)
+    expect heard == "stop closing\nbye shutdown\n"
+  })
+}
+
+test "a robot that closes its own side is still sent a stop" {
+  with_relay(() => {
+    var robot = new_robot("r1")
+    robot.stop_sending()
+    expect robot.receive() == "stop closing\nbye silent\n"
+  })
+}
+
 // Sends a frame that's as fresh as can be, of a robot at rest, and returns what the robot is sent.
 fn Client.send_frame(edit self, forward: Int, ended: Int = 0) -> Text {
   before = @receive()
@@ -100,9 +118,10 @@ fn Client.send_frame(edit self, forward: Int, ended: Int = 0) -> Text {
 test "a robot hears a tick every 50 ms" {
   with_relay(() => {
     var robot = new_robot("r1")
-    expect robot.receive(1s) == ""
-    expect robot.ticks.size == 21
-    for i in 2..21 { expect robot.ticks[i] - robot.ticks[i - 1] == 50 }
+    expect robot.await_tick() == ""
+    first = robot.tick()
+    expect robot.receive(1025ms) == ""
+    expect robot.ticks.last_items(21) == List.filled_by(21, i => first + 50 * i)
   })
 }
 
@@ -127,7 +146,7 @@ test "frames that are held up on their way count as silence" {
 test "a frame that can't be true ends the connection" {
   with_relay(() => {
     var robot = new_robot("r1")
-    expect robot.receive(100ms) + robot.send_frame(900) == ""
+    expect robot.await_tick() + robot.send_frame(900) == ""
     tick = robot.tick()
     start = each("{tick + 1} 0", "{tick - 1} 0", "{tick} 1")
     expect robot.send("frame {start} forward 0 1 1 1 1 -") == "stop closing\nbye bad_frame\n"
@@ -263,17 +282,39 @@ fn show(edit robot: Client, edit driver: Client, forward: Int, ended: Int = 0) -
   number.to_int() else panic("a bad frame number")
 }
 
-// The ages in these tests are exact because the clock is simulated. Each step takes 4 ms.
+// Reads an age, and checks it against the time that the test has spent since it noticed the tick.
+// The simulated network may add 1 ms to the tick and 1 ms to our line, and noticing takes up to 1
+// ms.
+fn checked_age(line: Str, after: Str, spent: Int) -> Int {
+  age = (line.cut_text(after).1 else "").cut(' ').0.to_int() else panic("the line has no age")
+  expect spent <= age <= spent + 3
+  age
+}
+
+// The figures in the answer to a command that names frame 1, which had 400 mm of clearance.
+fn figures(answer: Str, spent: Int, ordered: Int) -> (Text, Int) {
+  age = checked_age(answer, "age=", spent)
+  drift = (age + 1) / 2
+  remaining = 400 - drift - ordered
+  (
+    "frame=1 age={age} clearance=400 drift={drift} ordered={ordered} remaining={remaining}\n",
+    remaining,
+  )
+}
+
 test "a frame reaches the robot's own driver, with its age" {
   with_relay(() => {
     var (robot, ann) = new_pair()
     var other = new_robot("r2"), bob = new_driver("bob")
     expect bob.send("ready") == "waiting\n" + paired_with("r2")
-    expect other.send_frame(77) == "stop new_driver\n"
-    expect bob.receive() == "frame 1 15 forward 0 77 2000 30 40 aW1hZ2U=\n"
+    expect other.await_tick() + other.send_frame(77) == "stop new_driver\n"
+    bobs = bob.receive()
+    expect bobs == "frame 1 {checked_age(bobs, "frame 1 ", 4)} forward 0 77 2000 30 40 aW1hZ2U=\n"
 
+    expect robot.await_tick() + robot.receive(30ms) == ""
     robot.post("frame {robot.tick()} 0 left 12 1 2 3 4 data")
-    expect ann.receive() == "frame 2 40 left 12 1 2 3 4 data\n"
+    anns = ann.receive()
+    expect anns == "frame 2 {checked_age(anns, "frame 2 ", 30)} left 12 1 2 3 4 data\n"
     expect bob.send("drive 1 2 back 100 100") == "refused 1 unknown_frame\n"
     expect robot.receive() == ""
   })
@@ -282,16 +323,22 @@ test "a frame reaches the robot's own driver, with its age" {
 test "a command is forwarded, trimmed or refused, and the driver is told why" {
   with_relay(() => {
     var (robot, ann) = new_pair()
+    expect robot.await_tick() == ""
     expect show(edit robot, edit ann, 400) == 1
-    expect ann.send("drive 1 1 forward 300 500")
-      == "sent 1 speed=300 frame=1 age=27 clearance=400 drift=14 ordered=0 remaining=386\n"
-    expect ann.send("drive 2 1 forward 600 500")
-      == "trimmed 2 clearance speed=292 frame=1 age=31 clearance=400 drift=16 ordered=195 remaining=189\n"
-    expect ann.send("drive 3 1 forward 600 500")
-      == "refused 3 no_clearance frame=1 age=35 clearance=400 drift=18 ordered=384 remaining=-2\n"
+    sent = ann.send("drive 1 1 forward 300 500")
+    expect sent == "sent 1 speed=300 " + figures(sent, 12, ordered: 0).0
+
+    // A move of 500 ms at v mm/s travels v / 2 + v² / 2000 mm, which is 195 for the first.
+    trimmed = ann.send("drive 2 1 forward 600 500")
+    (budget, remaining) = figures(trimmed, 16, ordered: 195)
+    speed = (250_000 + 2000 * remaining).isqrt() - 500
+    expect trimmed == "trimmed 2 clearance speed={speed} {budget}"
+
+    refused = ann.send("drive 3 1 forward 600 500")
+    expect refused == "refused 3 no_clearance " + figures(refused, 20, ordered: 195 + remaining).0
     expect ann.send("drive 4 1 back 600 500") == "refused 4 other_direction\n"
     expect robot.receive()
-      == "move 1 forward 300 500\nmove 2 forward 292 500\nstop refused\nstop refused\n"
+      == "move 1 forward 300 500\nmove 2 forward {speed} 500\nstop refused\nstop refused\n"
 
     expect show(edit robot, edit ann, 20, ended: 2) == 2
     expect ann.send("drive 5 2 back 2000 100").starts_with("trimmed 5 top_speed speed=1000 ")

@@ -38,6 +38,8 @@ fn serve(edit connection: listener.Connection, tokens: config.Tokens) {
   session = Session { name }
   connection.send("welcome {session.name}\n")
   loop {
+    // A shutdown waits for the rest of a frame, and the stop mustn't wait with it.
+    if listener.is_draining() { fail Goodbye.shutdown }
     send_output(edit connection, name)
     connection.mark_idle()
     line = connection.read_line_or(
