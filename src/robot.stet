@@ -56,6 +56,29 @@ pub type Robot {
     if (old self).must_stop(@now) or @driver() != (old self).driver() { @stop_due is not none }
   }
 
+  // Nothing rewrites the past that later commands are judged against.
+  claim every method {
+    only_grew((old @track).history, @track.history)
+      and @track.drivetrain == (old @track).drivetrain
+      and @track.approach_speed == (old @track).approach_speed
+  }
+  claim every method {
+    if old @pairing is some(before) and @pairing is some(after) {
+      only_grew(before.judged, after.judged) and only_grew(before.forwarded, after.forwarded)
+    }
+  }
+
+  // Only a request from the driver ends their silence.
+  claim every method except [submit] {
+    if old @pairing is some(before) and @pairing is some(after) {
+      after.heard_at == before.heard_at
+    }
+  }
+
+spec fn only_grew<T: Exact + Equal>(before: [T], after: [T]) -> Bool {
+  before.size <= after.size and after[..before.size] == before
+}
+
 pub fn Robot.new(take track: Track) -> Robot { Robot { track } }
 
 pub fn Robot.driver(self) -> Text? { @pairing?.driver }
@@ -88,6 +111,7 @@ fn Robot.advance(edit self, now: Time) {
 // Returns false if the frame contradicts what came before it.
 pub fn Robot.report(edit self, view: View, now: Time) -> Bool {
   claim @now == now and @driver() == (old self).driver()
+  claim if result { @track.views.last() == view }
 
   @advance(now)
   @track.add_view(view, now)
@@ -96,7 +120,7 @@ pub fn Robot.report(edit self, view: View, now: Time) -> Bool {
 pub fn Robot.pair(edit self, driver: Str, now: Time) {
   require @pairing is none
   claim @now == now and @driver() == driver
-  claim @pairing is some(pairing) and pairing.waiting.is_empty()
+  claim @pairing is some(pairing) and pairing.waiting.is_empty() and pairing.heard_at == now
 
   @advance(now)
 
@@ -117,6 +141,7 @@ pub fn Robot.unpair(edit self) {
 pub fn Robot.submit(edit self, driver: Str, request: Request, now: Time) {
   require @driver() == driver
   claim @now == now and @driver() == driver
+  claim @pairing is some(after) and after.heard_at == now
 
   @advance(now)
   edit pairing = @pairing else panic("the robot has a driver")

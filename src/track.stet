@@ -248,6 +248,9 @@ pub fn Track.decide(edit self, command: Command, now: Time) -> Verdict {
     :refused(_) => identical(self, old self)
   }
 
+  // A command that's safe at any speed is granted, unless too many moves are still counted.
+  claim if (old self).is_safe(command, 1, now) and old @moves.size < 256 { result is :granted(_) }
+
   // Whatever else is charged, all that the robot may still do fits in what it last saw.
   claim if result is :granted(grant) {
     @views.last() is some(latest)
