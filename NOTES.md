@@ -17,3 +17,16 @@
 5. When its driver goes silent, or its frames do, a robot is sent a stop.
 6. When its driver changes, a robot is sent a stop before any other move.
 7. A driver gets all the speed that's safe, and is told why a command was trimmed or refused.
+
+## Other rules that a user would notice
+- Only `drive` and `stop` end a driver's silence. `ping` keeps the connection, and the robot is still stopped.
+- Silence is noticed at the next tick, so its stop may come 50 ms late. Each silence sends one stop, and the pairing goes on.
+- If several stops fall due before one is sent, the robot gets one, with the latest reason.
+- A new frame doesn't cut short a move that's already been sent. It limits the next command.
+- A robot that's released goes to the back of the line. A driver who becomes idle has to say `ready` again.
+- Requests that are still waiting when a pairing ends are dropped, and `idle` is their only answer.
+- A driver who reads slowly skips frames, and gets the newest. Frame numbers rise, with gaps.
+- Only a robot's last 256 frames can be named, and an earlier one is refused as stale.
+- A second connection under the same name is turned away, so a robot or driver whose link died may wait 10 s to get back in.
+- A frame whose `TICK` or `ENDED` goes back, or is ahead of what was sent, ends the connection as `bad_frame`.
+- A client that reads nothing for 5 s while the relay is waiting to write is dropped, with no `bye`.

@@ -1,4 +1,110 @@
 # Remote Hands for Robots
 
-A relay that pairs stuck warehouse robots with remote drivers, and limits each driving command by
-the age of the view that the driver was seeing.
+A relay that pairs stuck warehouse robots with remote drivers. It passes sensor frames one way and
+driving commands the other, and limits each command by the age of the view that the driver was seeing.
+
+    stet build
+    ./demo.sh tmp/main    # plays a robot and a driver, and prints what they say and hear
+
+To run it yourself, give each robot and each driver a name and a random token of 16 bytes or more:
+
+    export ROBOT_TOKENS=r1:$(openssl rand -hex 16),r2:$(openssl rand -hex 16)
+    export DRIVER_TOKENS=ann:$(openssl rand -hex 16)
+    tmp/main --robots 127.0.0.1:7000 --drivers 127.0.0.1:7001 --approach-speed 500
+
+It saves nothing, and it doesn't encrypt, so reach it through a VPN or a TLS tunnel.
+
+## The safe speed
+
+A move holds a speed for a time, and then the robot brakes. The relay forwards the highest speed, up
+to the one that was asked for and the robot's top speed, whose travel fits in what remains:
+
+    travel    = speed × time + speed² / (2 × braking)
+    remaining = clearance − drift − ordered
+
+- `clearance` is what the frame reported in that direction.
+- `drift` is the frame's age × `--approach-speed`: how much closer something may have come.
+- `ordered` is the braking distance at the speed in the frame, and the whole travel of each move that
+  hadn't ended by then, including those that were still on their way to the robot.
+
+This is worked out as the move is sent, for both the frame that the driver named and the latest one,
+and the smaller result counts.
+
+## The protocol
+
+Both ports speak lines of printable ASCII over TCP. Numbers are whole, in mm, mm/s, mm/s² and ms. A
+direction is `forward`, `back`, `left` or `right`. For a robot that turns on the spot, measure left
+and right along the arc of its outermost corner.
+
+Before it closes a connection, the relay sends `bye WHY`: `cleared`, `bad_line`, `bad_frame`,
+`bad_token`, `already_connected`, `try_later`, `shutdown`, or `silent` after 10 s without input.
+
+### Robots
+
+A robot dials in when it's stuck, and then sends frames, ten or more each second.
+
+| It sends | |
+|-|-|
+| `robot TOKEN TOP_SPEED BRAKING` | First. `BRAKING` (1 to 100,000) is the least it can count on, allowing for any lag. Speeds go up to 10,000. |
+| `frame TICK ENDED DIRECTION SPEED FORWARD BACK LEFT RIGHT DATA` | `TICK` is the last tick that it heard before it took the frame. `ENDED` is how many moves had run out, or been replaced or stopped. Then come how it was moving (rounded up), its four clearances (rounded down, to at most 1,000,000), and one word of sensor data, such as base64. The line may be 256 KiB. |
+
+| It hears | |
+|-|-|
+| `welcome NAME` | It's in line for a driver. |
+| `tick TICK` | Every 50 ms. A frame's age counts from its tick, so it includes delay on the network, and no clocks need to agree. |
+| `move NUMBER DIRECTION SPEED TIME` | Go at this speed for this long, in place of any earlier move, and then brake. Moves count from 1 on each connection. |
+| `stop WHY` | Brake now: `connected`, `new_driver`, `driver_left`, `driver_silent`, `robot_silent`, `requested`, `refused` or `closing`. |
+
+The relay has to trust a robot's reports, and can't reach it over a dead link. **So a robot must end
+each move by its own timer, and brake and hang up if it has heard nothing for 500 ms.**
+
+### Drivers
+
+| They send | They hear |
+|-|-|
+| `driver TOKEN`, first | `welcome NAME` |
+| `ready` | `waiting`, and in their turn `paired ROBOT TOP_SPEED BRAKING`. Or `error already_driving` |
+| `drive NUMBER FRAME DIRECTION SPEED TIME`, with a `SPEED` of 1 to 10,000 and a `TIME` of 1 to 500 | `sent NUMBER speed=… FIGURES`, `trimmed NUMBER WHY speed=… FIGURES` or `refused NUMBER WHY` |
+| `stop`, which needs no frame | `stopped requested`, or `error not_driving` |
+| `release`, to give the robot back or leave the line | `idle released` |
+| `done`, once the robot is clear | `idle done`, and the robot hears `bye cleared`. Or `error not_driving` |
+| `ping`, to stay connected | `pong` |
+| | `frame FRAME AGE DIRECTION SPEED FORWARD BACK LEFT RIGHT DATA` |
+| | `stopped WHY`, when the relay stops the robot |
+| | `idle robot_left`, or `idle backlog` if 256 requests are waiting for a robot that isn't reading |
+
+`FIGURES` are `frame=… age=… clearance=… drift=… ordered=… remaining=…`, for the frame that left less
+room. A command is trimmed by `top_speed` or by `clearance`. A refusal of the robot's own driver also
+stops the robot.
+
+| Refused as | Because |
+|-|-|
+| `stale` | The frame is over 500 ms old, or the command waited that long. |
+| `out_of_order` | Its number isn't above every earlier one in this pairing, or its frame is from before the pairing or before the last forwarded command's. |
+| `no_clearance FIGURES` | No speed fits. |
+| `other_direction` | The robot was moving another way in that frame, or has been told to since. Wait for a frame that shows it at rest. |
+| `unknown_frame` | This robot sent no such frame. |
+| `too_many_moves` | 256 moves are still counted against recent frames. |
+| `not_driving` | The driver has no robot. |
+
+## What's proved
+
+These hold of every order that a robot's controls (src/robot.stet) give out, for the frames, requests
+and times that they're given:
+
+- A move's travel, with braking, fits in the clearance that remains of both the named frame and the
+  latest, counting every move that those frames don't report as ended.
+- Its frame is at most 500 ms old. Its number is above that of every command forwarded earlier in the
+  pairing, and its frame is no earlier than theirs.
+- It has the direction and time that were asked for, and the highest speed that's safe.
+- After a change of driver, or when the driver's last request or the latest frame becomes over 500 ms
+  old, the next order is a stop.
+
+**Checked on every call:** a robot isn't paired while it has a driver, only that driver's requests are
+taken, and time doesn't go back.
+
+**Only tested:** reading and writing lines, signing in, who is paired with whom, getting each order to
+the right socket at once, looking for silence every 50 ms, the stop when a connection ends, picking the
+clearance for a direction, and the reasons that drivers are given. So is the formula's fit to a real
+robot: a model robot with a reckless driver and a slow network gets within 20 mm of two walls, and hits
+neither.
