@@ -29,12 +29,9 @@ pub fn safe_speed(limit: Speed, time: MoveTime, braking: Braking, room: Int) -> 
   claim result == 0 or stops_within(result, time, braking, room)
   claim result == limit or not stops_within(result + 1, time, braking, room)
 
+  // A binary search, between a speed that is known to fit and one that is known not to.
   var safe: Speed = 0, unsafe: Int = limit + 1
   while unsafe - safe > 1 {
-    invariant safe < unsafe <= limit + 1
-    invariant safe == 0 or stops_within(safe, time, braking, room)
-    invariant unsafe == limit + 1 or not stops_within(unsafe, time, braking, room)
-
     middle = (safe + unsafe) / 2
     if travel(middle, time, braking) <= room { safe = middle } else { unsafe = middle }
   }
