@@ -347,6 +347,27 @@ test "a command is forwarded, trimmed or refused, and the driver is told why" {
   })
 }
 
+// Each speed is the highest at which 500 ms and then braking fit in 400 mm, or else the top speed.
+test "a robot is held to the top speed and the brakes that it signed in with" {
+  (top_speed, braking, trim, speed) = each(
+    (1000, 1, "clearance", 27),
+    (1000, 100, "clearance", 237),
+    (10_000, 100_000, "clearance", 793),
+    (1, 1000, "top_speed", 1),
+  )
+  with_relay(approach_speed: "0", scenario: () => {
+    var robot = Client(robot_port), ann = new_driver("ann")
+    robot.post("robot {token("r1")} {top_speed} {braking}")
+    expect robot.receive() == "welcome r1\nstop connected\n"
+    expect ann.send("ready") == "waiting\npaired r1 {top_speed} {braking}\nstopped new_driver\n"
+    expect robot.receive() == "stop new_driver\n"
+
+    expect show(edit robot, edit ann, 400) == 1
+    expect ann.send("drive 1 1 forward 10000 500").starts_with("trimmed 1 {trim} speed={speed} ")
+    expect robot.receive() == "move 1 forward {speed} 500\n"
+  })
+}
+
 test "a stale or out-of-order command isn't forwarded" {
   with_relay(() => {
     var (robot, ann) = new_pair()

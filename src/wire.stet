@@ -24,9 +24,38 @@ pub data RobotHello { token: Text, drivetrain: Drivetrain }
 // A frame, and the sensor data that's passed on with it.
 pub data Report { frame: Frame, sensor_data: Frozen<Text> }
 
+// The words of a line, or none at all unless it's printable ASCII.
+spec fn words_of(line: [u8]) -> List<List<u8>> {
+  if every byte in line { 32 <= byte <= 126 } { line.word_list() } else { [] }
+}
+
+spec fn says(line: [u8], word: [u8]) -> Bool { words_of(line) is [only] and only == word }
+
+spec fn is_number(word: [u8], low: Int, high: Int) -> Bool {
+  word.size > 0 and (every byte in word { '0' <= byte <= '9' }) and low <= number_of(word) <= high
+}
+
+spec fn number_of(word: [u8]) -> Int { value_of_digits(word, 10) }
+
+spec fn word_for(direction: Direction) -> [u8] {
+  match direction {
+    :forward => "forward"
+    :back => "back"
+    :left => "left"
+    :right => "right"
+  }
+}
+
+spec fn is_direction(word: [u8]) -> Bool {
+  word == "forward" or word == "back" or word == "left" or word == "right"
+}
+
 // Returns no words if the line can't be a message. Some of a robot's text is passed to its driver,
 // so it mustn't hold a control character.
 fn words(line: [u8]) -> List<Str> {
+  claim result.size == if words_of(line).size <= 10 { words_of(line).size } else { 0 }
+  claim every i, word in result { word.bytes == words_of(line)[i] }
+
   if not line.all(byte => byte is ' '..='~') { return [] }
   text = line.utf8() else panic("ASCII is UTF-8")
   var found = List<Str>()
@@ -39,6 +68,18 @@ fn words(line: [u8]) -> List<Str> {
 }
 
 pub fn parse_robot_hello(line: [u8]) -> RobotHello? {
+  claim (result is not none)
+    == (words_of(line) is [first, _, top_speed, braking]
+      and first == "robot"
+      and is_number(top_speed, 1, 10_000)
+      and is_number(braking, 1, 100_000))
+  claim if result is some(hello) {
+    words_of(line) is [_, token, top_speed, braking]
+      and hello.token.bytes == token
+      and hello.drivetrain.top_speed == number_of(top_speed)
+      and hello.drivetrain.braking == number_of(braking)
+  }
+
   ["robot", token, speed, braking] = words(line) else return none
   top_speed = try Speed.of(try speed.parse_digits(10))
   if top_speed == 0 { return none }
@@ -49,6 +90,30 @@ pub fn parse_robot_hello(line: [u8]) -> RobotHello? {
 fn parse_clearance(word: Str) -> Clearance? { Clearance.of(try word.parse_digits(10)) }
 
 pub fn parse_report(line: [u8]) -> Report? {
+  claim (result is not none)
+    == (words_of(line) is [first, tick, ended, direction, speed, forward, back, left, right, _]
+      and first == "frame"
+      and is_number(tick, 0, 1 << 48)
+      and is_number(ended, 0, 1 << 56)
+      and is_direction(direction)
+      and is_number(speed, 0, 10_000)
+      and is_number(forward, 0, 1_000_000)
+      and is_number(back, 0, 1_000_000)
+      and is_number(left, 0, 1_000_000)
+      and is_number(right, 0, 1_000_000))
+  claim if result is some(report) {
+    words_of(line) is [_, tick, ended, direction, speed, forward, back, left, right, sensor_data]
+      and report.frame.taken_at == number_of(tick)
+      and report.frame.moves_ended == number_of(ended)
+      and word_for(report.frame.direction) == direction
+      and report.frame.speed == number_of(speed)
+      and report.frame.clearances.forward == number_of(forward)
+      and report.frame.clearances.back == number_of(back)
+      and report.frame.clearances.left == number_of(left)
+      and report.frame.clearances.right == number_of(right)
+      and report.sensor_data.value.bytes == sensor_data
+  }
+
   ["frame", tick, ended, direction, speed, forward, back, left, right, sensor_data] =
     words(line) else return none
   frame = Frame {
@@ -69,11 +134,36 @@ pub fn parse_report(line: [u8]) -> Report? {
 
 // Returns the token.
 pub fn parse_driver_hello(line: [u8]) -> Text? {
+  claim (result is not none) == (words_of(line) is [first, _] and first == "driver")
+  claim if result is some(token) { words_of(line) is [_, word] and token.bytes == word }
+
   ["driver", token] = words(line) else return none
   token
 }
 
 pub fn parse_driver_message(line: [u8]) -> DriverMessage? {
+  claim (result is some(:ready)) == says(line, "ready")
+  claim (result is some(:release)) == says(line, "release")
+  claim (result is some(:done)) == says(line, "done")
+  claim (result is some(:ping)) == says(line, "ping")
+  claim (result is some(:request(:stop))) == says(line, "stop")
+  claim (result is some(:request(:drive(_))))
+    == (words_of(line) is [first, number, frame, direction, speed, time]
+      and first == "drive"
+      and is_number(number, 0, 1 << 56)
+      and is_number(frame, 0, 1 << 56)
+      and is_direction(direction)
+      and is_number(speed, 1, 10_000)
+      and is_number(time, 1, 500))
+  claim if result is some(:request(:drive(command))) {
+    words_of(line) is [_, number, frame, direction, speed, time]
+      and command.number == number_of(number)
+      and command.frame == number_of(frame)
+      and word_for(command.direction) == direction
+      and command.speed == number_of(speed)
+      and command.time == number_of(time)
+  }
+
   match words(line) {
     ["ready"] => :ready
     ["release"] => :release
