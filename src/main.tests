@@ -368,6 +368,19 @@ test "a robot is held to the top speed and the brakes that it signed in with" {
   })
 }
 
+// A move of 500 ms at v mm/s travels v / 2 + v² / 2000 mm, so each speed uses all of its clearance.
+test "a robot goes the way that was asked for, as fast as that side's clearance allows" {
+  (direction, speed) = each(("forward", 100), ("back", 200), ("left", 300), ("right", 400))
+  with_relay(approach_speed: "0", scenario: () => {
+    var (robot, ann) = new_pair()
+    expect robot.send("frame {robot.tick()} 0 {direction} 0 55 120 195 280 -") == ""
+    expect ann.receive().ends_with(" {direction} 0 55 120 195 280 -\n")
+    expect ann.send("drive 1 1 {direction} 1000 500")
+      .starts_with("trimmed 1 clearance speed={speed} ")
+    expect robot.receive() == "move 1 {direction} {speed} 500\n"
+  })
+}
+
 test "a stale or out-of-order command isn't forwarded" {
   with_relay(() => {
     var (robot, ann) = new_pair()

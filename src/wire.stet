@@ -1,8 +1,10 @@
 // The protocol's lines, apart from the connections that carry them.
+part wire_spec
+
 import ./motion { Braking, Drivetrain, MoveTime, Speed }
 import ./relay { DriverMessage, Notice, Sighting }
-import ./robot { Order }
-import ./track { Budget, Clearance, Clearances, Command, Direction, Frame, Time }
+import ./robot { Order, StopReason }
+import ./track { Budget, Clearance, Clearances, Command, Direction, Frame, Grant, Refusal, Time }
 
 pub const max_short_line_size = 1024
 pub const max_frame_line_size = 256 << 10
@@ -23,32 +25,6 @@ pub data RobotHello { token: Text, drivetrain: Drivetrain }
 
 // A frame, and the sensor data that's passed on with it.
 pub data Report { frame: Frame, sensor_data: Frozen<Text> }
-
-// The words of a line, or none at all unless it's printable ASCII.
-spec fn words_of(line: [u8]) -> List<List<u8>> {
-  if every byte in line { 32 <= byte <= 126 } { line.word_list() } else { [] }
-}
-
-spec fn says(line: [u8], word: [u8]) -> Bool { words_of(line) is [only] and only == word }
-
-spec fn is_number(word: [u8], low: Int, high: Int) -> Bool {
-  word.size > 0 and (every byte in word { '0' <= byte <= '9' }) and low <= number_of(word) <= high
-}
-
-spec fn number_of(word: [u8]) -> Int { value_of_digits(word, 10) }
-
-spec fn word_for(direction: Direction) -> [u8] {
-  match direction {
-    :forward => "forward"
-    :back => "back"
-    :left => "left"
-    :right => "right"
-  }
-}
-
-spec fn is_direction(word: [u8]) -> Bool {
-  word == "forward" or word == "back" or word == "left" or word == "right"
-}
 
 // Returns no words if the line can't be a message. Some of a robot's text is passed to its driver,
 // so it mustn't hold a control character.
@@ -186,6 +162,8 @@ pub fn parse_driver_message(line: [u8]) -> DriverMessage? {
 }
 
 pub fn notice_line(notice: Notice) -> Text {
+  claim if notice is :ordered(order) { result.bytes == outcome_text(order) }
+
   match notice {
     :waiting => "waiting\n"
     :paired(name, drivetrain) => "paired {name} {drivetrain.top_speed} {drivetrain.braking}\n"
@@ -199,6 +177,8 @@ pub fn notice_line(notice: Notice) -> Text {
 
 // Tells a driver what the robot was sent, and why.
 fn outcome_line(order: Order) -> Text {
+  claim result.bytes == outcome_text(order)
+
   match order {
     :move(command, grant) => {
       figures = "speed={grant.move.speed} {budget_words(grant.budget)}"
@@ -227,6 +207,21 @@ pub fn sighting_line(sighting: Sighting, now: Time) -> Text {
 }
 
 pub fn order_line(order: Order) -> Text {
+  // A robot is sent the very move that was granted, and anything else stops it.
+  claim result.bytes == match order {
+    :move(_, Grant { move, .. }) => "move "
+      + signed_decimal(move.number)
+      + " "
+      + word_for(move.direction)
+      + " "
+      + signed_decimal(move.speed)
+      + " "
+      + signed_decimal(move.time)
+      + "\n"
+    :refuse(_, _) => "stop refused\n"
+    :stop(reason) => "stop " + stop_text(reason) + "\n"
+  }
+
   match order {
     :move(_, grant) => {
       move = grant.move

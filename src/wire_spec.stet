@@ -1,0 +1,85 @@
+// The protocol's words as README.md gives them, for the claims in wire.stet. They're spelled out,
+// so that a claim doesn't depend on how the code names its cases.
+part of wire
+
+// The words of a line, or none at all unless it's printable ASCII.
+spec fn words_of(line: [u8]) -> List<List<u8>> {
+  if every byte in line { 32 <= byte <= 126 } { line.word_list() } else { [] }
+}
+
+spec fn says(line: [u8], word: [u8]) -> Bool { words_of(line) is [only] and only == word }
+
+spec fn is_number(word: [u8], low: Int, high: Int) -> Bool {
+  word.size > 0 and (every byte in word { '0' <= byte <= '9' }) and low <= number_of(word) <= high
+}
+
+spec fn number_of(word: [u8]) -> Int { value_of_digits(word, 10) }
+
+spec fn word_for(direction: Direction) -> [u8] {
+  match direction {
+    :forward => "forward"
+    :back => "back"
+    :left => "left"
+    :right => "right"
+  }
+}
+
+spec fn is_direction(word: [u8]) -> Bool {
+  word == "forward" or word == "back" or word == "left" or word == "right"
+}
+
+// What a driver is told of an order.
+spec fn outcome_text(order: Order) -> [u8] {
+  match order {
+    :move(command, grant) => {
+      start = match grant.trim {
+        none => "sent " + signed_decimal(command.number)
+        some(:top_speed) => "trimmed " + signed_decimal(command.number) + " top_speed"
+        some(:clearance) => "trimmed " + signed_decimal(command.number) + " clearance"
+      }
+
+      start + " speed=" + signed_decimal(grant.move.speed) + " " + figures_text(grant.budget) + "\n"
+    }
+    :refuse(command, why) =>
+      "refused " + signed_decimal(command.number) + " " + refusal_text(why) + "\n"
+    :stop(reason) => "stopped " + stop_text(reason) + "\n"
+  }
+}
+
+spec fn refusal_text(why: Refusal) -> [u8] {
+  match why {
+    :not_driving => "not_driving"
+    :out_of_order => "out_of_order"
+    :stale => "stale"
+    :unknown_frame => "unknown_frame"
+    :other_direction => "other_direction"
+    :too_many_moves => "too_many_moves"
+    :no_clearance(budget) => "no_clearance " + figures_text(budget)
+  }
+}
+
+spec fn stop_text(reason: StopReason) -> [u8] {
+  match reason {
+    :connected => "connected"
+    :new_driver => "new_driver"
+    :driver_left => "driver_left"
+    :driver_silent => "driver_silent"
+    :robot_silent => "robot_silent"
+    :requested => "requested"
+  }
+}
+
+spec fn figures_text(budget: Budget) -> [u8] {
+  "frame="
+    + signed_decimal(budget.frame)
+    + " age="
+    + signed_decimal(budget.age)
+    + " clearance="
+    + signed_decimal(budget.clearance)
+    + " drift="
+    + signed_decimal(budget.drift)
+    + " ordered="
+    + signed_decimal(budget.ordered)
+    + " remaining="
+    + signed_decimal(budget.clearance - budget.drift - budget.ordered)
+}
