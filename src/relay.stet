@@ -40,7 +40,7 @@ data RobotRow {
   robot: Robot,
   beat: Int = -1,  // the beat at which it was last sent a tick
   last_tick: Time = 0,
-  is_cleared: Bool = false,  // Its driver has finished, so it's no longer stuck.
+  is_cleared: Bool = false,  // Its driver has finished or it's leaving, so it needs no driver.
 }
 
 // What to send to a robot, at once.
@@ -56,6 +56,60 @@ pub type Relay {
   drivers: Table<Text, DriverRow> = Table(),
   waiting_robots: KeyQueue<Text> = KeyQueue(),
   waiting_drivers: KeyQueue<Text> = KeyQueue(),
+}
+  // Robots and drivers agree about who has whom. So no robot has two drivers, no driver has two
+  // robots, and neither has a partner who has left.
+  claim every name: Text {
+    if @driver_of(name) is some(driver) { @robot_of(driver) == name }
+  }
+  claim every driver: Text {
+    if @robot_of(driver) is some(name) { @driver_of(name) == driver }
+  }
+
+  // The robots in line are exactly those that are here, still stuck, and without a driver.
+  claim every name: Text {
+    @waiting_robots.has(name) == (@is_stuck(name) and @driver_of(name) is none)
+  }
+  claim every name: Text {
+    if @driver_of(name) is not none { @is_stuck(name) }
+  }
+
+  // A driver in line is here, and has no robot.
+  claim every driver: Text {
+    if @waiting_drivers.has(driver) { @drivers.has(driver) and @robot_of(driver) is none }
+  }
+
+spec fn Relay.driver_of(self, robot: Str) -> Text? {
+  if @robots.get(robot) is some(row) and row.robot.pairing is some(pairing) {
+    pairing.driver
+  } else {
+    none
+  }
+}
+
+spec fn Relay.robot_of(self, driver: Str) -> Text? { @drivers.get(driver)?.robot }
+
+spec fn Relay.is_stuck(self, robot: Str) -> Bool {
+  @robots.get(robot) is some(row) and not row.is_cleared
+}
+
+// Whether every robot that had a driver in `before` is just as it was, apart from `driver`'s.
+spec fn Relay.keeps_robots(self, before: Relay, driver: Text?) -> Bool {
+  every name: Text {
+    if before.driver_of(name) is not none and before.driver_of(name) != driver {
+      identical(@robots.get(name), before.robots.get(name))
+    }
+  }
+}
+
+// Whether every driver who wasn't in line in `before` is just as they were.
+spec fn Relay.keeps_drivers_out_of_line(self, before: Relay) -> Bool {
+  every driver: Text {
+    if not before.waiting_drivers.has(driver) {
+      not @waiting_drivers.has(driver)
+        and identical(@drivers.get(driver), before.drivers.get(driver))
+    }
+  }
 }
 
 fn Relay.visit_tables(edit self, edit visitor: Visitor) {
@@ -84,6 +138,10 @@ pub fn Relay.start_beat(edit self, edit tx: Tx) {
 
 // Returns false if that robot is already connected.
 pub fn Relay.add_robot(edit self, edit tx: Tx, name: Str, drivetrain: Drivetrain) -> Bool {
+  claim result == not (old @robots).has(name)
+  claim if result { @is_stuck(name) } else { identical(self, old self) }
+  claim @keeps_robots(old self, none)
+
   if @robots.has(name) { return false }
   @robots.put(name, RobotRow { robot: Robot(Track(drivetrain, @approach_speed)) })
   @waiting_robots.push_back(name)
@@ -92,6 +150,8 @@ pub fn Relay.add_robot(edit self, edit tx: Tx, name: Str, drivetrain: Drivetrain
 }
 
 pub fn Relay.remove_robot(edit self, edit tx: Tx, name: Str) {
+  claim not @robots.has(name) and @keeps_robots(old self, (old self).driver_of(name))
+
   if @robots.at(name).robot.driver() is some(driver) { @make_idle(edit tx, driver, :robot_left) }
   @waiting_robots.remove(name)
   @robots.remove(name)
@@ -150,11 +210,16 @@ pub fn Relay.add_driver(edit self, name: Str) -> Bool {
 }
 
 pub fn Relay.remove_driver(edit self, edit tx: Tx, name: Str) {
+  claim not @drivers.has(name) and @keeps_robots(old self, name)
+
   @make_idle(edit tx, name, :released)
   @drivers.remove(name)
 }
 
 pub fn Relay.hear_driver(edit self, edit tx: Tx, name: Str, message: DriverMessage) {
+  // Nothing that a driver says touches a robot that another driver has.
+  claim @keeps_robots(old self, name)
+
   is_driving = @drivers.at(name).robot is not none
   match message {
     :ready if is_driving => @tell(edit tx, name, :already_driving)
@@ -172,6 +237,8 @@ pub fn Relay.hear_driver(edit self, edit tx: Tx, name: Str, message: DriverMessa
 }
 
 fn Relay.submit(edit self, edit tx: Tx, driver: Str, request: Request) {
+  claim @keeps_robots(old self, driver)
+
   name = @drivers.at(driver).robot else return @tell(edit tx, driver, match request {
     :drive(command) => :ordered(:refuse(command, :not_driving))
     :stop => :not_driving
@@ -202,32 +269,83 @@ fn Relay.tell(edit self, edit tx: Tx, driver: Str, take notice: Notice) {
 
 // Gives the robot that has waited longest to the driver who has.
 fn Relay.pair_waiting(edit self, edit tx: Tx) {
-  while @waiting_robots.first() is some(name) and @waiting_drivers.pop_front() is some(driver) {
-    now = @now()
-    @waiting_robots.remove(name)
-    @robots.at_to_edit(name).robot.pair(driver, now)
-    @drivers.at_to_edit(driver).robot = name
-    @tell(edit tx, driver, :paired(name, @robots.at(name).robot.track.drivetrain))
-    tx.wake_all(robot_key(name))
-    tx.log_after_commit("{driver} is driving {name}")
+  claim @waiting_robots.first() is none or @waiting_drivers.first() is none
+  claim @keeps_robots(old self, none)
+  claim @keeps_drivers_out_of_line(old self)
+  claim every robot: Text { @is_stuck(robot) == (old self).is_stuck(robot) }
+
+  while @waiting_robots.first() is some(name) and @waiting_drivers.first() is some(driver) {
+    invariant @keeps_robots(old self, none)
+    invariant @keeps_drivers_out_of_line(old self)
+    invariant every robot: Text { @is_stuck(robot) == (old self).is_stuck(robot) }
+
+    // KeyQueue has no claim that says this, and the proofs need it.
+    if not (@waiting_robots.has(name) and @waiting_drivers.has(driver)) {
+      panic("the first key of a queue is in that queue")
+    }
+
+    @pair(edit tx, name, driver)
   }
+}
+
+fn Relay.pair(edit self, edit tx: Tx, name: Str, driver: Str) {
+  proved require @waiting_robots.has(name) and @waiting_drivers.has(driver)
+  claim @driver_of(name) == driver
+  claim @keeps_robots(old self, none)
+  claim @keeps_drivers_out_of_line(old self)
+  claim every robot: Text { @is_stuck(robot) == (old self).is_stuck(robot) }
+
+  now = @now()
+  @waiting_robots.remove(name)
+  @waiting_drivers.remove(driver)
+  @robots.at_to_edit(name).robot.pair(driver, now)
+  @drivers.at_to_edit(driver).robot = name
+  @tell(edit tx, driver, :paired(name, @robots.at(name).robot.track.drivetrain))
+  tx.wake_all(robot_key(name))
+  tx.log_after_commit("{driver} is driving {name}")
 }
 
 // Takes a driver out of line, or away from their robot. If that's still stuck, it waits again.
 fn Relay.make_idle(edit self, edit tx: Tx, driver: Str, why: IdleReason) {
+  claim @robot_of(driver) is none and not @waiting_drivers.has(driver)
+  claim if why is :done | :robot_left and (old self).robot_of(driver) is some(name) {
+    not @is_stuck(name)
+  }
+
+  claim @keeps_robots(old self, driver)
+
   @waiting_drivers.remove(driver)
   @tell(edit tx, driver, :idle(why))
+  name = @drivers.at(driver).robot else return
+  @unpair(edit tx, name, driver, why)
+  @pair_waiting(edit tx)
+}
+
+fn Relay.unpair(edit self, edit tx: Tx, name: Str, driver: Str, why: IdleReason) {
+  proved require @robot_of(driver) == name
+  claim @robot_of(driver) is none and not @waiting_drivers.has(driver)
+  claim @driver_of(name) is none and @is_stuck(name) == (why is :released | :backlog)
+  claim @keeps_robots(old self, driver)
+
+  prove @driver_of(name) == driver
+  spec before = self
+  @drivers.at_to_edit(driver).robot = none
   @drivers.at_to_edit(driver).sighting = none
-  name = @drivers.at_to_edit(driver).robot.take() else return
-  @robots.at_to_edit(name).robot.unpair()
+  edit row = @robots.at_to_edit(name)
+  row.robot.unpair()
+  match why {
+    :released | :backlog => @waiting_robots.push_back(name)
+    :done | :robot_left => row.is_cleared = true
+  }
+
+  prove every other: Text {
+    other == name or identical(@robots.get(other), before.robots.get(other))
+  }
+
+  prove every other: Text {
+    other == driver or identical(@drivers.get(other), before.drivers.get(other))
+  }
+
   tx.wake_all(robot_key(name))
   tx.log_after_commit("{driver} is no longer driving {name}: {why}")
-  match why {
-    :released | :backlog => {
-      @waiting_robots.push_back(name)
-      @pair_waiting(edit tx)
-    }
-    :done => @robots.at_to_edit(name).is_cleared = true
-    :robot_left => {}
-  }
 }

@@ -119,6 +119,7 @@ pub fn Robot.report(edit self, view: View, now: Time) -> Bool {
 
 pub fn Robot.pair(edit self, driver: Str, now: Time) {
   require @pairing is none
+  proved require @pairing is none
   claim @now == now and @driver() == driver
   claim @pairing is some(pairing) and pairing.waiting.is_empty() and pairing.heard_at == now
 
@@ -140,6 +141,7 @@ pub fn Robot.unpair(edit self) {
 
 pub fn Robot.submit(edit self, driver: Str, request: Request, now: Time) {
   require @driver() == driver
+  proved require @driver() == driver
   claim @now == now and @driver() == driver
   claim @pairing is some(after) and after.heard_at == now
 
