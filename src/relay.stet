@@ -79,6 +79,11 @@ pub type Relay {
     if @waiting_drivers.has(driver) { @drivers.has(driver) and @robot_of(driver) is none }
   }
 
+  // No frame number is given twice.
+  claim every name: Text {
+    if @robots.get(name) is some(row) { row.robot.track.last_number() <= @frame_count }
+  }
+
 spec fn Relay.driver_of(self, robot: Str) -> Text? {
   if @robots.get(robot) is some(row) and row.robot.pairing is some(pairing) {
     pairing.driver

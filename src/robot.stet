@@ -110,6 +110,7 @@ fn Robot.advance(edit self, now: Time) {
 
 // Returns false if the frame contradicts what came before it.
 pub fn Robot.report(edit self, view: View, now: Time) -> Bool {
+  proved require @track.last_number() < view.number
   claim @now == now and @driver() == (old self).driver()
   claim if result { @track.views.last() == view }
 

@@ -75,6 +75,8 @@ pub type Track {
   pub readonly drivetrain: Drivetrain,
   pub readonly approach_speed: Speed,
   pub readonly views: List<View> = [],  // oldest first
+  pub readonly reported: ProofOnly<List<View>> = proof_only([]),  // every view there has been
+  last_dropped: View? = none,  // the newest view that's no longer kept
   pub readonly history: ProofOnly<List<Move>> = proof_only([]),  // every move there has been
   forgotten: Size = 0,  // This many moves had ended before the oldest view, so they aren't kept.
   moves: List<Move> = [],
@@ -82,6 +84,15 @@ pub type Track {
   // No move is forgotten while it still counts against a view.
   claim @forgotten <= @history.size and @moves == @history[@forgotten..]
   claim every view in @views { @forgotten <= view.frame.moves_ended <= @history.size }
+
+  claim @views.size > 0 or (@reported.size == 0 and @forgotten == 0)
+
+  // The views that are kept are the newest, and a number names one view at most.
+  claim @views.size <= @reported.size and @views == @reported[@reported.size - @views.size..]
+  claim @last_dropped == @reported[..@reported.size - @views.size].last()
+  claim every later in 0..@reported.size {
+    every earlier in 0..later { @reported[earlier].number < @reported[later].number }
+  }
 
   // The latest view is the freshest.
   claim every view in @views {
@@ -109,11 +120,27 @@ pub spec fn Track.moves_after(self, frame: Frame) -> [Move] {
   @history[min(frame.moves_ended, @history.size)..]
 }
 
+pub spec fn Track.last_number(self) -> Int { @views.last()?.number else -1 }
+
 // Returns false if the frame goes back in time, or has ended a move that was never ordered.
 pub fn Track.add_view(edit self, view: View, now: Time) -> Bool {
+  proved require @last_number() < view.number
+  claim result
+    == (view.frame.moves_ended <= (old @history).size
+      and if (old @views).last() is some(latest) {
+        latest.frame.taken_at <= view.frame.taken_at
+          and latest.frame.moves_ended <= view.frame.moves_ended
+      })
+
   claim if result { @views.last() == view } else { identical(self, old self) }
+  claim if result { @reported == old @reported + [view] }
   claim @history == old @history
   claim every kept in @views { kept == view or (old @views).has(kept) }
+
+  // A view is dropped only when it's stale, or there are 256 newer ones.
+  claim if @last_dropped != old @last_dropped {
+    @last_dropped is some(dropped) and (now - dropped.frame.taken_at > 500 or @views.size == 256)
+  }
 
   frame = view.frame
   if not (@forgotten <= frame.moves_ended <= @forgotten + @moves.size) { return false }
@@ -122,9 +149,12 @@ pub fn Track.add_view(edit self, view: View, now: Time) -> Bool {
     if frame.moves_ended < latest.frame.moves_ended { return false }
   }
 
-  @views.retain(kept => not kept.frame.is_stale(now))
-  if @views.size >= max_views { _ = @views.remove(0) }
+  stale_count = @views.find_where(kept => not kept.frame.is_stale(now)) else @views.size
+  drop_count = max(stale_count, @views.size + 1 - max_views)
+  if drop_count > 0 { @last_dropped = @views[drop_count - 1] }
+  @views.remove_range(0, drop_count)
   @views.push(view)
+  @reported = proof_only(@reported + [view])
 
   ended = @views.map(kept => kept.frame.moves_ended).min() else panic("a view was just added")
   @moves.remove_range(0, ended - @forgotten)
@@ -188,7 +218,7 @@ fn Track.judge(self, command: Command, now: Time) -> Verdict {
   }
 
   seen = @views.first_where(view => view.number == command.frame) else {
-    is_forgotten = @views.first() is some(oldest) and command.frame < oldest.number
+    is_forgotten = @last_dropped is some(dropped) and command.frame <= dropped.number
     return :refused(if is_forgotten { :stale } else { :unknown_frame })
   }
 

@@ -103,6 +103,16 @@ test "a frame has to be known, and at most 500 ms old" {
   expect track.decide(drive(5, 100), 1 << 48) == :refused(:stale)
 }
 
+test "a frame that the robot never sent is unknown, unless a later one has been dropped" {
+  var track = new_track()
+  expect track.add_view(view(5, 0, 5000), 0)
+  expect track.decide(drive(each(0, 4), 100), 0) == :refused(:unknown_frame)
+
+  expect track.add_view(view(8, 501, 5000), 501)
+  expect track.decide(drive(each(4, 5), 100), 501) == :refused(:stale)
+  expect track.decide(drive(each(6, 7, 9), 100), 501) == :refused(:unknown_frame)
+}
+
 test "a robot changes direction only after it's been seen at rest" {
   var track = new_track()
   expect track.add_view(view(1, 0, 5000), 0)
