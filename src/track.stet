@@ -12,6 +12,12 @@ pub type Direction = forward | back | left | right
 pub data Clearances { forward: Clearance, back: Clearance, left: Clearance, right: Clearance }
 
 pub fn Clearances.toward(self, direction: Direction) -> Clearance {
+  // The other claims find a direction's clearance by this function too, so it needs its own.
+  claim (direction is :forward and result == @forward)
+    or (direction is :back and result == @back)
+    or (direction is :left and result == @left)
+    or (direction is :right and result == @right)
+
   match direction {
     :forward => @forward
     :back => @back
@@ -85,7 +91,11 @@ pub type Track {
   claim @forgotten <= @history.size and @moves == @history[@forgotten..]
   claim every view in @views { @forgotten <= view.frame.moves_ended <= @history.size }
 
-  claim @views.size > 0 or (@reported.size == 0 and @forgotten == 0)
+  claim if @views.is_empty() {
+    @reported.size == 0 and @forgotten == 0
+  } else {
+    any view in @views { view.frame.moves_ended == @forgotten }
+  }
 
   // The views that are kept are the newest, and a number names one view at most.
   claim @views.size <= @reported.size and @views == @reported[@reported.size - @views.size..]
@@ -162,10 +172,26 @@ pub fn Track.add_view(edit self, view: View, now: Time) -> Bool {
   true
 }
 
+// Whether each figure in a budget is the true one for that view.
+spec fn Track.is_budget_of(
+  self,
+  budget: Budget,
+  view: View,
+  direction: Direction,
+  now: Int,
+) -> Bool {
+  budget.frame == view.number
+    and budget.age == now - view.frame.taken_at
+    and budget.clearance == view.frame.clearances.toward(direction)
+    and budget.drift == (budget.age * @approach_speed).ceil_div(1000)
+    and budget.clearance - budget.drift - budget.ordered == @room(view.frame, direction, now)
+}
+
 fn Track.budget(self, view: View, direction: Direction, now: Time) -> Budget {
   require view.frame.taken_at <= now
   proved require @views.has(view)
   claim result.remaining() == @room(view.frame, direction, now)
+  claim @is_budget_of(result, view, direction, now)
 
   frame = view.frame
   age = now - frame.taken_at
@@ -200,17 +226,64 @@ pub spec fn Track.allows(self, frame: Frame, command: Command, speed: Int, now: 
     and stops_within(speed, command.time, @drivetrain.braking, @room(frame, command.direction, now))
 }
 
+pub spec fn Track.view_named_by(self, command: Command) -> View? {
+  @views.first_where(view => view.number == command.frame)
+}
+
 // Whether the frame that the driver named is fresh and allows that speed. The latest frame has to
 // allow it too, since it may show an obstacle that the driver hasn't seen yet.
 pub spec fn Track.is_safe(self, command: Command, speed: Int, now: Int) -> Bool {
-  @views.first_where(view => view.number == command.frame) is some(seen)
+  @view_named_by(command) is some(seen)
     and @views.last() is some(latest)
     and now - seen.frame.taken_at <= 500
     and @allows(seen.frame, command, speed, now)
     and @allows(latest.frame, command, speed, now)
 }
 
+// Whether these are the figures of the named frame or the latest, whichever leaves less room.
+spec fn Track.is_true_budget(self, budget: Budget, command: Command, now: Int) -> Bool {
+  direction = command.direction
+  @view_named_by(command) is some(seen)
+    and @views.last() is some(latest)
+    and (@is_budget_of(budget, seen, direction, now)
+      or @is_budget_of(budget, latest, direction, now))
+    and budget.remaining()
+      == min(@room(seen.frame, direction, now), @room(latest.frame, direction, now))
+}
+
+// Whether a grant has the true figures, and names what held its speed down, if anything did.
+pub spec fn Track.explains_grant(self, grant: Grant, command: Command, now: Int) -> Bool {
+  speed = grant.move.speed
+  @is_true_budget(grant.budget, command, now) and match grant.trim {
+    none => speed == command.speed
+    some(:top_speed) => speed == @drivetrain.top_speed < command.speed
+    some(:clearance) => speed < command.speed
+      and not stops_within(speed + 1, command.time, @drivetrain.braking, grant.budget.remaining())
+  }
+}
+
+// Whether what README.md says of that refusal is so.
+pub spec fn Track.explains_refusal(self, why: Refusal, command: Command, now: Int) -> Bool {
+  match why {
+    :unknown_frame => every view in @reported { view.number != command.frame }
+    :stale => match @view_named_by(command) {
+      some(seen) => now - seen.frame.taken_at > 500
+      none => @last_dropped is some(dropped) and command.frame <= dropped.number
+    }
+    :other_direction => @view_named_by(command) is some(seen)
+      and @views.last() is some(latest)
+      and not (@kept_to(seen.frame, command.direction)
+        and @kept_to(latest.frame, command.direction))
+    :too_many_moves => any view in @views { @moves_after(view.frame).size >= 256 }
+    :no_clearance(budget) => @is_true_budget(budget, command, now)
+      and not stops_within(1, command.time, @drivetrain.braking, budget.remaining())
+    :not_driving | :out_of_order => false
+  }
+}
+
 fn Track.judge(self, command: Command, now: Time) -> Verdict {
+  claim if result is :granted(grant) { @explains_grant(grant, command, now) }
+  claim if result is :refused(why) { @explains_refusal(why, command, now) }
   claim if result is :granted(grant) { @is_fair(grant.move, command, now) }
   claim if result is :granted(grant) { (grant.trim is none) == (grant.move.speed == command.speed) }
   claim if result is :refused(why) {
@@ -276,6 +349,12 @@ pub fn Track.decide(edit self, command: Command, now: Time) -> Verdict {
     :granted(grant) =>
       (old self).is_fair(grant.move, command, now) and @history == old @history + [grant.move]
     :refused(_) => identical(self, old self)
+  }
+
+  // The reason that's given is the true one.
+  claim match result {
+    :granted(grant) => (old self).explains_grant(grant, command, now)
+    :refused(why) => (old self).explains_refusal(why, command, now)
   }
 
   // A command that's safe at any speed is granted, unless too many moves are still counted.
