@@ -550,3 +550,19 @@ fn take_turns(name: Str, speed: Int) {
     }
   }
 }
+
+test "a new driver can't drive by a frame from before their pairing, however fresh" {
+  with_relay(() => {
+    var (robot, ann) = new_pair()
+    frame = show(edit robot, edit ann, 5000)
+    var bob = new_driver("bob")
+    expect ann.send("release") == "idle released\n"
+    expect robot.send_frame(5000) == "stop driver_left\n"
+    expect bob.send("ready") == "waiting\n" + paired_with("r1")
+    expect bob.send("drive 1 {frame + each(0, 1)} forward 100 100") == "refused 1 out_of_order\n"
+    expect robot.receive() == "stop new_driver\nstop refused\n"
+
+    expect show(edit robot, edit bob, 5000) == frame + 2
+    expect bob.send("drive 2 {frame + 2} forward 100 100").starts_with("sent 2 ")
+  })
+}

@@ -25,12 +25,26 @@ pub type Pairing {
   pub readonly heard_at: Time,
   pub readonly waiting: List<Request> = [],
   next_number: Int = 0,  // A command with a lower number is out of order,
-  oldest_frame: Size,    // and so is one that names an earlier frame.
+  oldest_frame: Size,  // and so is one that names an earlier frame.
+  pub readonly views_before: ProofOnly<List<View>>,  // all that the robot reported before it began
   judged: ProofOnly<List<Command>> = proof_only([]),
   forwarded: ProofOnly<List<Command>> = proof_only([]),
 }
   claim every command in @judged { command.number < @next_number }
   claim every command in @forwarded { command.frame <= @oldest_frame }
+  claim every view in @views_before { view.number < @oldest_frame }
+
+  // Neither limit is any higher than it has to be.
+  claim @next_number == 0 or any command in @judged { command.number + 1 == @next_number }
+  claim @oldest_frame == 0
+    or (@views_before.last() is some(view) and view.number + 1 == @oldest_frame)
+    or (@forwarded.last() is some(command) and command.frame == @oldest_frame)
+
+spec fn Pairing.is_in_order(self, command: Command) -> Bool {
+  (every earlier in @judged { earlier.number < command.number })
+    and (every earlier in @forwarded { earlier.frame <= command.frame })
+    and (every view in @views_before { view.number < command.frame })
+}
 
 fn Pairing.is_silent(self, now: Time) -> Bool { now - @heard_at > max_silence }
 
@@ -59,12 +73,15 @@ pub type Robot {
   // Nothing rewrites the past that later commands are judged against.
   claim every method {
     only_grew((old @track).history, @track.history)
+      and only_grew((old @track).reported, @track.reported)
       and @track.drivetrain == (old @track).drivetrain
       and @track.approach_speed == (old @track).approach_speed
   }
   claim every method {
     if old @pairing is some(before) and @pairing is some(after) {
-      only_grew(before.judged, after.judged) and only_grew(before.forwarded, after.forwarded)
+      only_grew(before.judged, after.judged)
+        and only_grew(before.forwarded, after.forwarded)
+        and after.views_before == before.views_before
     }
   }
 
@@ -123,12 +140,16 @@ pub fn Robot.pair(edit self, driver: Str, now: Time) {
   proved require @pairing is none
   claim @now == now and @driver() == driver
   claim @pairing is some(pairing) and pairing.waiting.is_empty() and pairing.heard_at == now
+  claim @pairing is some(pairing)
+    and pairing.views_before == @track.reported
+    and pairing.judged.is_empty()
+    and pairing.forwarded.is_empty()
 
   @advance(now)
 
   // The new driver hasn't been shown any of the frames so far.
   oldest_frame = if @track.views.last() is some(latest) { latest.number + 1 } else { 0 }
-  @pairing = Pairing { driver, heard_at: now, oldest_frame }
+  @pairing = Pairing { driver, heard_at: now, oldest_frame, views_before: @track.reported }
   @stop_due = :new_driver
 }
 
@@ -180,11 +201,28 @@ pub fn Robot.next_order(edit self, now: Time) -> Order? {
   claim if result is some(:move(command, _)) {
     old @pairing is some(before)
       and before.waiting.first() == :drive(command)
-      and (every earlier in before.judged { earlier.number < command.number })
-      and (every earlier in before.forwarded { earlier.frame <= command.frame })
+      and before.is_in_order(command)
       and @pairing is some(after)
       and after.judged == before.judged + [command]
       and after.forwarded == before.forwarded + [command]
+  }
+
+  // Nobody drives by a frame that was meant for an earlier driver, or for none.
+  claim if result is some(:move(command, _)) {
+    @pairing is some(pairing)
+      and @track.view_named_by(command) is some(seen)
+      and @track.reported.has(seen)
+      and not pairing.views_before.has(seen)
+  }
+
+  // A command is refused as out of order just when it is. Later ones have to be above it even so.
+  claim if result is some(:refuse(command, why)) {
+    old @pairing is some(before)
+      and before.waiting.first() == :drive(command)
+      and (why is :out_of_order) == not before.is_in_order(command)
+      and @pairing is some(after)
+      and after.judged == before.judged + [command]
+      and after.forwarded == before.forwarded
   }
 
   @advance(now)
