@@ -92,6 +92,21 @@ pub type Robot {
     }
   }
 
+  // A stop falls due for a silence only if there is one. A change of driver gives its own reason.
+  claim every method except [pair, unpair] {
+    if @stop_due is some(reason) {
+      old @stop_due == reason or (old self).explains_silence(reason, @now)
+    }
+  }
+
+spec fn Robot.explains_silence(self, reason: StopReason, now: Int) -> Bool {
+  match reason {
+    :driver_silent => @pairing is some(pairing) and now - pairing.heard_at > 500
+    :robot_silent => @track.views.last() is some(latest) and now - latest.frame.taken_at > 500
+    :connected | :new_driver | :driver_left | :requested => false
+  }
+}
+
 spec fn only_grew<T: Exact + Equal>(before: [T], after: [T]) -> Bool {
   before.size <= after.size and after[..before.size] == before
 }
@@ -99,6 +114,10 @@ spec fn only_grew<T: Exact + Equal>(before: [T], after: [T]) -> Bool {
 pub fn Robot.new(take track: Track) -> Robot { Robot { track } }
 
 pub fn Robot.driver(self) -> Text? { @pairing?.driver }
+
+spec fn Robot.requests(self) -> [Request] {
+  if @pairing is some(pairing) { pairing.waiting } else { [] }
+}
 
 // Whether a stop is due, or either side has gone silent since the last time that we looked.
 spec fn Robot.must_stop(self, now: Int) -> Bool {
@@ -130,6 +149,7 @@ pub fn Robot.report(edit self, view: View, now: Time) -> Bool {
   proved require @track.last_number() < view.number
   claim @now == now and @driver() == (old self).driver()
   claim if result { @track.views.last() == view }
+  claim @requests() == (old self).requests()
 
   @advance(now)
   @track.add_view(view, now)
@@ -138,7 +158,7 @@ pub fn Robot.report(edit self, view: View, now: Time) -> Bool {
 pub fn Robot.pair(edit self, driver: Str, now: Time) {
   require @pairing is none
   proved require @pairing is none
-  claim @now == now and @driver() == driver
+  claim @now == now and @driver() == driver and @stop_due is some(:new_driver)
   claim @pairing is some(pairing) and pairing.waiting.is_empty() and pairing.heard_at == now
   claim @pairing is some(pairing)
     and pairing.views_before == @track.reported
@@ -155,7 +175,7 @@ pub fn Robot.pair(edit self, driver: Str, now: Time) {
 
 // Whatever the driver still had waiting is dropped.
 pub fn Robot.unpair(edit self) {
-  claim @pairing is none
+  claim @pairing is none and @stop_due is some(:driver_left)
 
   @pairing = none
   @stop_due = :driver_left
@@ -166,6 +186,7 @@ pub fn Robot.submit(edit self, driver: Str, request: Request, now: Time) {
   proved require @driver() == driver
   claim @now == now and @driver() == driver
   claim @pairing is some(after) and after.heard_at == now
+  claim @requests() == (old self).requests() + [request]
 
   @advance(now)
   edit pairing = @pairing else panic("the robot has a driver")
@@ -188,6 +209,37 @@ pub fn Robot.next_order(edit self, now: Time) -> Order? {
     some(:move(_, _)) => @moved_by == @driver()
     some(_) => @moved_by is none
     none => @moved_by == old @moved_by
+  }
+
+  // After any stop that's due, each request gets one answer, in the order that they came.
+  claim if (old self).must_stop(now) or (old self).requests().is_empty() {
+    @requests() == (old self).requests()
+  } else {
+    @requests() == (old self).requests()[1..] and match (old self).requests()[0] {
+      :stop => result is some(:stop(:requested))
+      :drive(command) =>
+        result is some(:move(answered, _) | :refuse(answered, _)) and answered == command
+    }
+  }
+
+  claim (result is none) == (not (old self).must_stop(now) and (old self).requests().is_empty())
+
+  // The reason that's given is the true one. A command has waited too long if even the driver's
+  // latest request has.
+  claim match result {
+    some(:move(command, grant)) => (old @track).explains_grant(grant, command, now)
+    some(:refuse(command, why)) => why is :out_of_order
+      or (why is :stale and (old self).explains_silence(:driver_silent, now))
+      or (old @track).explains_refusal(why, command, now)
+    some(:stop(reason)) => not (old self).must_stop(now)
+      or old @stop_due == reason
+      or (old self).explains_silence(reason, now)
+    none => true
+  }
+
+  // A command that's in order, on time and safe at any speed is refused only for too many moves.
+  claim if result is some(:refuse(command, why)) and (old @track).is_safe(command, 1, now) {
+    why is :out_of_order | :too_many_moves or (old self).explains_silence(:driver_silent, now)
   }
 
   // A move is safe and fresh at this instant, and is the only thing that adds to the history.
