@@ -10,14 +10,14 @@ with scenarios
 const robot_port = 8090
 const driver_port = 9000
 
-fn with_relay(scenario: fn(), approach_speed: Str = "500") {
+fn with_relay(scenario: fn(), approach_speed: Str? = none) {
+  var options = List<Text>()
+  if approach_speed is some(speed) { options = ["--approach-speed", copy speed] }
   scenarios.run(
     main,
-    settings: [
+    settings: options + [
       "--robots",
       "127.0.0.1:8090",
-      "--approach-speed",
-      approach_speed,
       "--drivers",
       "127.0.0.1:9000",
       "DRIVER_TOKENS=ann:ann-0123456789abcdef,bob:bob-0123456789abcdef,cy:cy-0123456789abcdef",
@@ -378,6 +378,23 @@ test "a robot goes the way that was asked for, as fast as that side's clearance 
     expect ann.send("drive 1 1 {direction} 1000 500")
       .starts_with("trimmed 1 clearance speed={speed} ")
     expect robot.receive() == "move 1 {direction} {speed} 500\n"
+  })
+}
+
+test "a frame's age is charged at the site's approach speed" {
+  approach_speed = each(0, 1, 501, 2000, 10_000)
+  with_relay(approach_speed: "{approach_speed}", scenario: () => {
+    var (robot, ann) = new_pair()
+    expect robot.await_tick() == ""
+    expect show(edit robot, edit ann, 3000) == 1
+    expect robot.receive(200ms) == ""
+
+    answer = ann.send("drive 1 1 forward 1000 500")
+    age = checked_age(answer, "age=", 212)
+    drift = (age * approach_speed + 999) / 1000
+    expect answer.ends_with(" clearance=3000 drift={drift} ordered=0 remaining={3000 - drift}\n")
+    speed = min((250_000 + 2000 * (3000 - drift)).isqrt() - 500, 1000)
+    expect robot.receive() == "move 1 forward {speed} 500\n"
   })
 }
 

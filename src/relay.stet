@@ -84,6 +84,12 @@ pub type Relay {
     if @robots.get(name) is some(row) { row.robot.track.last_number() <= @frame_count }
   }
 
+  // Every robot is held to the site's approach speed.
+  claim every name: Text {
+    if @robots.get(name) is some(row) { row.robot.track.approach_speed == @approach_speed }
+  }
+  claim every method { @approach_speed == old @approach_speed }
+
 spec fn Relay.driver_of(self, robot: Str) -> Text? {
   if @robots.get(robot) is some(row) and row.robot.pairing is some(pairing) {
     pairing.driver
@@ -93,6 +99,10 @@ spec fn Relay.driver_of(self, robot: Str) -> Text? {
 }
 
 spec fn Relay.robot_of(self, driver: Str) -> Text? { @drivers.get(driver)?.robot }
+
+spec fn Relay.drivetrain_of(self, robot: Str) -> Drivetrain? {
+  @robots.get(robot)?.robot.track.drivetrain
+}
 
 spec fn Relay.is_stuck(self, robot: Str) -> Bool {
   @robots.get(robot) is some(row) and not row.is_cleared
@@ -104,6 +114,13 @@ spec fn Relay.keeps_robots(self, before: Relay, driver: Text?) -> Bool {
     if before.driver_of(name) is not none and before.driver_of(name) != driver {
       identical(@robots.get(name), before.robots.get(name))
     }
+  }
+}
+
+// Whether the same robots are stuck as in `before`, and each has the same drivetrain.
+spec fn Relay.has_same_robots(self, before: Relay) -> Bool {
+  every name: Text {
+    @is_stuck(name) == before.is_stuck(name) and @drivetrain_of(name) == before.drivetrain_of(name)
   }
 }
 
@@ -145,6 +162,7 @@ pub fn Relay.start_beat(edit self, edit tx: Tx) {
 pub fn Relay.add_robot(edit self, edit tx: Tx, name: Str, drivetrain: Drivetrain) -> Bool {
   claim result == not (old @robots).has(name)
   claim if result { @is_stuck(name) } else { identical(self, old self) }
+  claim if result { @drivetrain_of(name) == drivetrain }
   claim @keeps_robots(old self, none)
 
   if @robots.has(name) { return false }
@@ -277,12 +295,13 @@ fn Relay.pair_waiting(edit self, edit tx: Tx) {
   claim @waiting_robots.first() is none or @waiting_drivers.first() is none
   claim @keeps_robots(old self, none)
   claim @keeps_drivers_out_of_line(old self)
-  claim every robot: Text { @is_stuck(robot) == (old self).is_stuck(robot) }
+  claim @has_same_robots(old self)
 
   while @waiting_robots.first() is some(name) and @waiting_drivers.first() is some(driver) {
     invariant @keeps_robots(old self, none)
     invariant @keeps_drivers_out_of_line(old self)
-    invariant every robot: Text { @is_stuck(robot) == (old self).is_stuck(robot) }
+    invariant @has_same_robots(old self)
+    invariant @approach_speed == old @approach_speed
 
     // KeyQueue has no claim that says this, and the proofs need it.
     if not (@waiting_robots.has(name) and @waiting_drivers.has(driver)) {
@@ -298,7 +317,7 @@ fn Relay.pair(edit self, edit tx: Tx, name: Str, driver: Str) {
   claim @driver_of(name) == driver
   claim @keeps_robots(old self, none)
   claim @keeps_drivers_out_of_line(old self)
-  claim every robot: Text { @is_stuck(robot) == (old self).is_stuck(robot) }
+  claim @has_same_robots(old self)
 
   now = @now()
   @waiting_robots.remove(name)
