@@ -507,6 +507,20 @@ test "a driver who falls behind skips frames, and doesn't hold up the robot" {
   })
 }
 
+test "a driver who falls behind isn't shown a robot that they no longer have" {
+  with_relay(() => {
+    var (robot, ann) = new_pair()
+    sensor_data = "x".repeat(100_000)
+    for _ in 0..10 {
+      expect robot.send("frame {robot.tick()} 0 forward 0 900 0 0 0 {sensor_data}", 20ms) == ""
+    }
+
+    robot.hang_up()
+    seen = ann.receive(50ms)
+    expect seen.ends_with("x\nidle robot_left\n") and not seen.contains("frame 10 ")
+  })
+}
+
 test "commands for a robot that isn't reading can't pile up, and end in a stop" {
   set_time_limit(120s)
   with_relay(() => {

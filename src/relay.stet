@@ -79,6 +79,13 @@ pub type Relay {
     if @waiting_drivers.has(driver) { @drivers.has(driver) and @robot_of(driver) is none }
   }
 
+  // The frame that's waiting for a driver is the latest from the robot that they have now.
+  claim every driver: Text {
+    if @sighting_for(driver) is some(sighting) {
+      @robot_of(driver) is some(name) and @latest_view(name) == sighting.view
+    }
+  }
+
   // No frame number is given twice.
   claim every name: Text {
     if @robots.get(name) is some(row) { row.robot.track.last_number() <= @frame_count }
@@ -102,6 +109,12 @@ spec fn Relay.robot_of(self, driver: Str) -> Text? { @drivers.get(driver)?.robot
 
 spec fn Relay.drivetrain_of(self, robot: Str) -> Drivetrain? {
   @robots.get(robot)?.robot.track.drivetrain
+}
+
+spec fn Relay.sighting_for(self, driver: Str) -> Sighting? { @drivers.get(driver)?.sighting }
+
+spec fn Relay.latest_view(self, robot: Str) -> View? {
+  if @robots.get(robot) is some(row) { row.robot.track.views.last() } else { none }
 }
 
 spec fn Relay.is_stuck(self, robot: Str) -> Bool {
@@ -188,6 +201,18 @@ pub fn Relay.report(
   frame: Frame,
   sensor_data: Frozen<Text>,
 ) -> Bool {
+  // The frame is kept as it was reported, and can't claim to be fresher than the last tick.
+  claim if result {
+    @latest_view(name) is some(view)
+      and view.frame == frame
+      and @robots.get(name) is some(row)
+      and frame.taken_at <= row.last_tick
+  }
+
+  claim if result and @driver_of(name) is some(driver) {
+    @sighting_for(driver) is some(sighting) and sighting.sensor_data == sensor_data
+  }
+
   now = @now()
   @frame_count += 1
   view = View { number: @frame_count, frame }
@@ -280,6 +305,8 @@ pub fn Relay.has_driver_output(self, name: Str) -> Bool {
 }
 
 pub fn Relay.take_driver_output(edit self, name: Str) -> DriverOutput {
+  claim result.sighting == (old self).sighting_for(name) and @sighting_for(name) is none
+
   now = @now()
   edit row = @drivers.at_to_edit(name)
   DriverOutput { notices: replace(edit row.notices, []), sighting: row.sighting.take(), now }
