@@ -4,7 +4,7 @@ import shared_state { KeyQueue, SharedState, Table, Tx, Visitor }
 import tasks
 import ./motion { Drivetrain, Speed }
 import ./robot { Order, Request, Robot }
-import ./track { Frame, Time, Track, View }
+import ./track { Frame, Move, Time, Track, View }
 
 const max_backlog = 256  // requests that a robot's connection has yet to take
 const robot_news = tasks.Notify.new()
@@ -112,6 +112,14 @@ spec fn Relay.drivetrain_of(self, robot: Str) -> Drivetrain? {
 }
 
 spec fn Relay.sighting_for(self, driver: Str) -> Sighting? { @drivers.get(driver)?.sighting }
+
+spec fn Relay.notices_for(self, driver: Str) -> [Notice] {
+  if @drivers.get(driver) is some(row) { row.notices } else { [] }
+}
+
+spec fn Relay.requests_for(self, robot: Str) -> [Request] {
+  if @robots.get(robot) is some(row) { row.robot.requests() } else { [] }
+}
 
 spec fn Relay.latest_view(self, robot: Str) -> View? {
   if @robots.get(robot) is some(row) { row.robot.track.views.last() } else { none }
@@ -233,10 +241,19 @@ pub fn Relay.has_robot_output(self, name: Str) -> Bool {
 }
 
 pub fn Relay.take_robot_output(edit self, edit tx: Tx, name: Str) -> RobotOutput {
+  claim (old @robots).get(name) is some(before)
+    and @robots.get(name) is some(after)
+    and are_all_orders(result.orders, before.robot, after.robot)
+
+  // The robot's driver is told of each order.
+  claim if @driver_of(name) is some(driver) {
+    @notices_for(driver)
+      == (old self).notices_for(driver) + result.orders.map(order => Notice.ordered(order))
+  }
+
   now = @now()
   edit row = @robots.at_to_edit(name)
-  var output = RobotOutput { is_cleared: row.is_cleared }
-  while row.robot.next_order(now) is some(order) { output.orders.push(order) }
+  var output = RobotOutput { orders: take_orders(edit row.robot, now), is_cleared: row.is_cleared }
   if row.beat != @beat {
     row.beat = @beat
     row.last_tick = now
@@ -248,6 +265,35 @@ pub fn Relay.take_robot_output(edit self, edit tx: Tx, name: Str) -> RobotOutput
   }
 
   output
+}
+
+// Whether these orders took a robot's controls from `before` to `after`. A stop that was due comes
+// first, the moves are just those that were granted and counted, and nothing is left waiting.
+spec fn are_all_orders(orders: [Order], before: Robot, after: Robot) -> Bool {
+  (if before.must_stop(after.now) { orders.first() is some(:stop(_)) })
+    and after.track.history == before.track.history + moves_in(orders)
+    and not after.has_order()
+}
+
+spec fn moves_in(orders: [Order]) -> [Move] {
+  orders.flat_map(order => if order is :move(_, grant) { [grant.move] } else { [] })
+}
+
+fn take_orders(edit robot: Robot, now: Time) -> List<Order> {
+  claim robot.now == now and are_all_orders(result, old robot, robot)
+  claim robot.driver() == (old robot).driver() and robot.track.views == (old robot).track.views
+  claim robot.track.approach_speed == (old robot).track.approach_speed
+
+  var orders = List<Order>()
+  while robot.next_order(now) is some(order) {
+    invariant if orders.is_empty() { identical(robot, old robot) }
+    invariant if (old robot).must_stop(now) and not orders.is_empty() { orders[0] is :stop(_) }
+    invariant robot.track.history == (old robot).track.history + moves_in(orders)
+
+    orders.push(order)
+  }
+
+  orders
 }
 
 // Returns false if that driver is already connected.
@@ -287,6 +333,21 @@ pub fn Relay.hear_driver(edit self, edit tx: Tx, name: Str, message: DriverMessa
 fn Relay.submit(edit self, edit tx: Tx, driver: Str, request: Request) {
   claim @keeps_robots(old self, driver)
 
+  // A request is refused as `not_driving` just when that's so. Or else it goes to the driver's own
+  // robot, unless too many are waiting there.
+  claim if (old self).robot_of(driver) is none {
+    identical(@robots, old @robots)
+      and @notices_for(driver).last() == match request {
+        :drive(command) => Notice.ordered(:refuse(command, :not_driving))
+        :stop => Notice.not_driving
+      }
+  }
+
+  claim if (old self).robot_of(driver) is some(name) and (old self).requests_for(name).size < 256 {
+    @requests_for(name) == (old self).requests_for(name) + [request]
+      and identical(@drivers, old @drivers)
+  }
+
   name = @drivers.at(driver).robot else return @tell(edit tx, driver, match request {
     :drive(command) => :ordered(:refuse(command, :not_driving))
     :stop => :not_driving
@@ -306,6 +367,7 @@ pub fn Relay.has_driver_output(self, name: Str) -> Bool {
 
 pub fn Relay.take_driver_output(edit self, name: Str) -> DriverOutput {
   claim result.sighting == (old self).sighting_for(name) and @sighting_for(name) is none
+  claim result.notices == (old self).notices_for(name) and @notices_for(name).is_empty()
 
   now = @now()
   edit row = @drivers.at_to_edit(name)

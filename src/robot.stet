@@ -51,7 +51,7 @@ fn Pairing.is_silent(self, now: Time) -> Bool { now - @heard_at > max_silence }
 pub type Robot {
   pub readonly track: Track,
   pub readonly pairing: Pairing? = none,
-  now: Time = 0,
+  pub readonly now: Time = 0,
   stop_due: StopReason? = :connected,
   moved_by: ProofOnly<Text?> = proof_only(none),  // the driver, if the last order was a move
 }
@@ -115,12 +115,12 @@ pub fn Robot.new(take track: Track) -> Robot { Robot { track } }
 
 pub fn Robot.driver(self) -> Text? { @pairing?.driver }
 
-spec fn Robot.requests(self) -> [Request] {
+pub spec fn Robot.requests(self) -> [Request] {
   if @pairing is some(pairing) { pairing.waiting } else { [] }
 }
 
 // Whether a stop is due, or either side has gone silent since the last time that we looked.
-spec fn Robot.must_stop(self, now: Int) -> Bool {
+pub spec fn Robot.must_stop(self, now: Int) -> Bool {
   @stop_due is not none
     or (@pairing is some(pairing) and @now <= pairing.heard_at + 500 < now)
     or (@track.views.last() is some(latest) and @now <= latest.frame.taken_at + 500 < now)
