@@ -4,6 +4,7 @@ import tasks
 import server/scenarios { checkpoint, send_sigterm }
 import ./client { Client }
 import ./corridor { Corridor, Delay }
+import ./dispatcher { Dispatcher }
 
 with scenarios
 
@@ -21,7 +22,7 @@ fn with_relay(scenario: fn(), approach_speed: Str? = none) {
       "--drivers",
       "127.0.0.1:9000",
       "DRIVER_TOKENS=ann:ann-0123456789abcdef,bob:bob-0123456789abcdef,cy:cy-0123456789abcdef",
-      "ROBOT_TOKENS=r1:r1-0123456789abcdef,r2:r2-0123456789abcdef",
+      "ROBOT_TOKENS=r1:r1-0123456789abcdef,r2:r2-0123456789abcdef,r3:r3-0123456789abcdef",
     ],
     scenario,
   )
@@ -595,5 +596,65 @@ test "a new driver can't drive by a frame from before their pairing, however fre
 
     expect show(edit robot, edit bob, 5000) == frame + 2
     expect bob.send("drive 2 {frame + 2} forward 100 100").starts_with("sent 2 ")
+  })
+}
+
+type Member { name: Text, client: Client? = none }
+
+// Leaves out the ages and the figures, which the model doesn't know.
+fn without_figures(text: Str) -> Text {
+  text.lines()
+    .map(line => match line.words().list() {
+      ["sent", number, ..] => "sent {number}\n"
+      ["frame", number, _, _, _, _, _, _, _, sensor_data] => "frame {number} {sensor_data}\n"
+      else => "{line}\n"
+    })
+    .join("")
+}
+
+// Has one client do something, and tells the model.
+fn Member.act(edit self, edit model: Dispatcher, edit rng: random.Rng, step: Int) {
+  name = copy @name
+  is_robot = name.starts_with("r")
+  edit client = @client else {
+    client = Client(if is_robot { robot_port } else { driver_port })
+    client.post(if is_robot { robot_hello(name) } else { "driver {token(name)}" })
+    @client = client
+    return if is_robot { model.add_robot(name) } else { model.add_driver(name) }
+  }
+
+  if rng.below(8) == 0 {
+    @client = none
+    if is_robot { model.remove_robot(name) } else { model.remove_driver(name) }
+  } else if is_robot {
+    client.post("frame {client.tick()} 0 forward 0 9000 0 0 0 {name}")
+    model.frame(name)
+  } else if rng.below(3) == 0 {
+    frame = max(model.frame_count() - rng.below(3), 0)
+    client.post("drive {step} {frame} forward 1 1")
+    model.drive(name, step, frame)
+  } else {
+    words = ["ready", "ready", "ready", "release", "release", "done", "stop"]
+    word = words[rng.below(words.size)]
+    client.post(word)
+    model.say(name, word)
+  }
+}
+
+test "as robots and drivers come and go, each hears just what a plain model says, at once" {
+  set_time_limit(120s)
+  seed = each(0..40)
+  with_relay(() => {
+    var rng = random.new(u64(seed)), model = Dispatcher()
+    var members = ["r1", "r2", "r3", "ann", "bob", "cy"].map(name => Member { name })
+    for step in 0..110 {
+      members[rng.below(members.size)].act(edit model, edit rng, step)
+      expected = model.settle()
+      tasks.each(edit members, (_, member) => {
+        edit client = member.client else return
+        expect without_figures(client.receive()) == (expected.get(member.name) else "")
+        if client.is_closed { member.client = none }
+      })
+    }
   })
 }
