@@ -48,9 +48,7 @@ fn serve(edit connection: listener.Connection, tokens: config.Tokens) {
 
 fn send_output(edit connection: listener.Connection, name: Str) {
   output = shared_state.change(Shared, (state, _) => state.take_driver_output(name))
-  var lines = output.notices.map(wire.notice_line).join("")
-  if output.sighting is some(sighting) { lines.add(wire.sighting_line(sighting, output.now)) }
-  connection.send(lines)
+  connection.send(wire.driver_lines(output))
 }
 
 pub fn send_goodbye(socket: net.Conn, reason: listener.EndReason) {

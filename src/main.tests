@@ -442,6 +442,20 @@ test "a driver who only pings is silent, and one who sends nothing loses the rob
   })
 }
 
+// The command comes before the tick that would notice the silence, so both orders leave together.
+test "a command that ends a silence reaches the robot after the silence's stop" {
+  with_relay(() => {
+    var (robot, ann) = new_pair()
+    expect robot.await_tick() + robot.receive(10ms) == ""
+    expect ann.send("stop") == "stopped requested\n"
+    expect robot.receive(450ms) == "stop requested\n"
+    frame = show(edit robot, edit ann, 5000)
+    expect robot.receive(45ms) == ""
+    expect ann.send("drive 1 {frame} forward 100 100").starts_with("stopped driver_silent\nsent 1 ")
+    expect robot.receive() == "stop driver_silent\nmove 1 forward 100 100\n"
+  })
+}
+
 test "a command that's out of range ends the driver's connection" {
   with_relay(() => {
     var (robot, ann) = new_pair()

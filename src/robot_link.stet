@@ -59,10 +59,13 @@ fn serve(edit connection: listener.Connection, tokens: config.Tokens) {
 
 // The orders are judged as they're taken, so nothing may wait between that and sending them.
 fn send_output(edit connection: listener.Connection, name: Str) {
+  // Without the flush, a stop could be held back for as long as the robot's frames keep arriving.
+  claim if succeeds {
+    after listener.Connection.send returned _ { listener.Connection.flush called }
+  }
+
   output = shared_state.change(Shared, (state, tx) => state.take_robot_output(edit tx, name))
-  var lines = output.orders.map(wire.order_line).join("")
-  if output.tick is some(now) { lines.add(wire.tick_line(now)) }
-  connection.send(lines)
+  connection.send(wire.robot_lines(output))
   connection.flush()
   if output.is_cleared { fail Goodbye.cleared }
 }

@@ -2,7 +2,7 @@
 part wire_spec
 
 import ./motion { Braking, Drivetrain, MoveTime, Speed }
-import ./relay { DriverMessage, Notice, Sighting }
+import ./relay { DriverMessage, DriverOutput, Notice, RobotOutput, Sighting }
 import ./robot { Order, StopReason }
 import ./track { Budget, Clearance, Clearances, Command, Direction, Frame, Grant, Refusal, Time }
 
@@ -161,8 +161,8 @@ pub fn parse_driver_message(line: [u8]) -> DriverMessage? {
   }
 }
 
-pub fn notice_line(notice: Notice) -> Text {
-  claim if notice is :ordered(order) { result.bytes == outcome_text(order) }
+fn notice_line(notice: Notice) -> Text {
+  claim result.bytes == notice_text(notice)
 
   match notice {
     :waiting => "waiting\n"
@@ -199,28 +199,17 @@ fn budget_words(budget: Budget) -> Text {
     + " ordered={budget.ordered} remaining={budget.remaining()}"
 }
 
-pub fn sighting_line(sighting: Sighting, now: Time) -> Text {
+fn sighting_line(sighting: Sighting, now: Time) -> Text {
+  claim result.bytes == sighting_text(sighting, now)
+
   frame = sighting.view.frame
   Clearances { forward, back, left, right } = frame.clearances
   "frame {sighting.view.number} {now - frame.taken_at} {frame.direction.name} {frame.speed}"
     + " {forward} {back} {left} {right} {sighting.sensor_data.value}\n"
 }
 
-pub fn order_line(order: Order) -> Text {
-  // A robot is sent the very move that was granted, and anything else stops it.
-  claim result.bytes == match order {
-    :move(_, Grant { move, .. }) => "move "
-      + signed_decimal(move.number)
-      + " "
-      + word_for(move.direction)
-      + " "
-      + signed_decimal(move.speed)
-      + " "
-      + signed_decimal(move.time)
-      + "\n"
-    :refuse(_, _) => "stop refused\n"
-    :stop(reason) => "stop " + stop_text(reason) + "\n"
-  }
+fn order_line(order: Order) -> Text {
+  claim result.bytes == order_text(order)
 
   match order {
     :move(_, grant) => {
@@ -232,6 +221,32 @@ pub fn order_line(order: Order) -> Text {
   }
 }
 
-pub fn tick_line(now: Time) -> Text { "tick {now}\n" }
+// No order is left out or changes its place, so a stop can't be lost behind a move.
+pub fn robot_lines(output: RobotOutput) -> Text {
+  claim result.bytes
+    == output.orders.flat_map(order_text) + match output.tick {
+      some(now) => "tick " + signed_decimal(now) + "\n"
+      none => ""
+    }
+
+  var lines = ""
+  for order in output.orders { lines.add(order_line(order)) }
+  if output.tick is some(now) { lines.add("tick {now}\n") }
+  lines
+}
+
+// The frame comes last, after any line that says whose it is.
+pub fn driver_lines(output: DriverOutput) -> Text {
+  claim result.bytes
+    == output.notices.flat_map(notice_text) + match output.sighting {
+      some(sighting) => sighting_text(sighting, output.now)
+      none => ""
+    }
+
+  var lines = ""
+  for notice in output.notices { lines.add(notice_line(notice)) }
+  if output.sighting is some(sighting) { lines.add(sighting_line(sighting, output.now)) }
+  lines
+}
 
 pub fn goodbye_line(why: Goodbye) -> Text { "bye {why.name}\n" }

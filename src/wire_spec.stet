@@ -28,6 +28,58 @@ spec fn is_direction(word: [u8]) -> Bool {
   word == "forward" or word == "back" or word == "left" or word == "right"
 }
 
+// A robot is sent the very move that was granted, and anything else stops it.
+spec fn order_text(order: Order) -> [u8] {
+  match order {
+    :move(_, Grant { move, .. }) => "move "
+      + signed_decimal(move.number)
+      + " "
+      + word_for(move.direction)
+      + " "
+      + signed_decimal(move.speed)
+      + " "
+      + signed_decimal(move.time)
+      + "\n"
+    :refuse(_, _) => "stop refused\n"
+    :stop(reason) => "stop " + stop_text(reason) + "\n"
+  }
+}
+
+spec fn sighting_text(sighting: Sighting, now: Int) -> [u8] {
+  frame = sighting.view.frame
+  "frame"
+    + field(sighting.view.number)
+    + field(now - frame.taken_at)
+    + " "
+    + word_for(frame.direction)
+    + field(frame.speed)
+    + field(frame.clearances.forward)
+    + field(frame.clearances.back)
+    + field(frame.clearances.left)
+    + field(frame.clearances.right)
+    + " "
+    + sighting.sensor_data.value.bytes
+    + "\n"
+}
+
+spec fn field(number: Int) -> [u8] { " " + signed_decimal(number) }
+
+spec fn notice_text(notice: Notice) -> [u8] {
+  match notice {
+    :waiting => "waiting\n"
+    :paired(robot, drivetrain) =>
+      "paired " + robot.bytes + field(drivetrain.top_speed) + field(drivetrain.braking) + "\n"
+    :idle(:released) => "idle released\n"
+    :idle(:done) => "idle done\n"
+    :idle(:robot_left) => "idle robot_left\n"
+    :idle(:backlog) => "idle backlog\n"
+    :ordered(order) => outcome_text(order)
+    :not_driving => "error not_driving\n"
+    :already_driving => "error already_driving\n"
+    :pong => "pong\n"
+  }
+}
+
 // What a driver is told of an order.
 spec fn outcome_text(order: Order) -> [u8] {
   match order {
