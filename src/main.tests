@@ -672,3 +672,28 @@ test "as robots and drivers come and go, each hears just what a plain model says
     }
   })
 }
+
+test "a frame that was held up reaches the driver with its true age" {
+  with_relay(() => {
+    var (robot, ann) = new_pair()
+    expect robot.await_tick() == ""
+    frame = "frame {robot.tick()} 0 right 10000 1000000 0 0 0 -"
+    expect robot.receive(400ms) == ""
+    robot.post(frame)
+    seen = ann.receive()
+    expect seen == "frame 1 {checked_age(seen, "frame 1 ", 400)} right 10000 1000000 0 0 0 -\n"
+  })
+}
+
+test "a driver who reads nothing for five seconds loses the robot" {
+  with_relay(() => {
+    var (robot, _ann) = new_pair()
+    sensor_data = "x".repeat(100_000)
+    for _ in 0..5 {
+      robot.post("frame {robot.tick()} 0 forward 0 900 0 0 0 {sensor_data}")
+    }
+
+    expect not robot.receive(4900ms).contains("driver_left")
+    expect robot.receive(200ms) == "stop driver_left\n"
+  })
+}

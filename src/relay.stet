@@ -245,6 +245,12 @@ pub fn Relay.take_robot_output(edit self, edit tx: Tx, name: Str) -> RobotOutput
     and @robots.get(name) is some(after)
     and are_all_orders(result.orders, before.robot, after.robot)
 
+  // A tick is the time that the orders were judged at. A later one would make frames seem fresher.
+  claim (old @robots).get(name) is some(before)
+    and @robots.get(name) is some(after)
+    and after.last_tick == (result.tick else before.last_tick)
+    and (result.tick is none or result.tick == after.robot.now)
+
   // The robot's driver is told of each order.
   claim if @driver_of(name) is some(driver) {
     @notices_for(driver)
@@ -346,6 +352,10 @@ fn Relay.submit(edit self, edit tx: Tx, driver: Str, request: Request) {
   claim if (old self).robot_of(driver) is some(name) and (old self).requests_for(name).size < 256 {
     @requests_for(name) == (old self).requests_for(name) + [request]
       and identical(@drivers, old @drivers)
+  }
+
+  claim if (old self).robot_of(driver) is some(name) and (old self).requests_for(name).size >= 256 {
+    @robot_of(driver) is none
   }
 
   name = @drivers.at(driver).robot else return @tell(edit tx, driver, match request {
