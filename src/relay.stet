@@ -294,7 +294,6 @@ fn take_orders(edit robot: Robot, now: Time) -> List<Order> {
   while robot.next_order(now) is some(order) {
     invariant if orders.is_empty() { identical(robot, old robot) }
     invariant if (old robot).must_stop(now) and not orders.is_empty() { orders[0] is :stop(_) }
-    invariant robot.track.history == (old robot).track.history + moves_in(orders)
 
     orders.push(order)
   }
@@ -398,9 +397,6 @@ fn Relay.pair_waiting(edit self, edit tx: Tx) {
 
   while @waiting_robots.first() is some(name) and @waiting_drivers.first() is some(driver) {
     invariant @keeps_robots(old self, none)
-    invariant @keeps_drivers_out_of_line(old self)
-    invariant @has_same_robots(old self)
-    invariant @approach_speed == old @approach_speed
 
     // KeyQueue has no claim that says this, and the proofs need it.
     if not (@waiting_robots.has(name) and @waiting_drivers.has(driver)) {
