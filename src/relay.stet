@@ -86,7 +86,7 @@ pub type Relay {
     }
   }
 
-  // No frame number is given twice.
+  // A robot's next frame gets a higher number than any that it has sent.
   claim every name: Text {
     if @robots.get(name) is some(row) { row.robot.track.last_number() <= @frame_count }
   }
@@ -145,10 +145,13 @@ spec fn Relay.has_same_robots(self, before: Relay) -> Bool {
   }
 }
 
-// Whether every driver who wasn't in line in `before` is just as they were.
-spec fn Relay.keeps_drivers_out_of_line(self, before: Relay) -> Bool {
+// Whether each driver who was in line in `before` is still there or has a robot, and every other is
+// just as they were.
+spec fn Relay.keeps_drivers(self, before: Relay) -> Bool {
   every driver: Text {
-    if not before.waiting_drivers.has(driver) {
+    if before.waiting_drivers.has(driver) {
+      @waiting_drivers.has(driver) or @robot_of(driver) is not none
+    } else {
       not @waiting_drivers.has(driver)
         and identical(@drivers.get(driver), before.drivers.get(driver))
     }
@@ -209,14 +212,10 @@ pub fn Relay.report(
   frame: Frame,
   sensor_data: Frozen<Text>,
 ) -> Bool {
-  // The frame is kept as it was reported, and can't claim to be fresher than the last tick.
-  claim if result {
-    @latest_view(name) is some(view)
-      and view.frame == frame
-      and @robots.get(name) is some(row)
-      and frame.taken_at <= row.last_tick
-  }
-
+  // A frame is taken unless it's ahead of what the robot was sent, or behind its last frame.
+  claim (old @robots).get(name) is some(row)
+    and result == (frame.taken_at <= row.last_tick and row.robot.track.can_follow(frame))
+  claim if result { @latest_view(name)?.frame == frame }
   claim if result and @driver_of(name) is some(driver) {
     @sighting_for(driver) is some(sighting) and sighting.sensor_data == sensor_data
   }
@@ -319,6 +318,17 @@ pub fn Relay.hear_driver(edit self, edit tx: Tx, name: Str, message: DriverMessa
   // Nothing that a driver says touches a robot that another driver has.
   claim @keeps_robots(old self, name)
 
+  // And what they say is acted on.
+  claim match message {
+    :ready => @waiting_drivers.has(name) or @robot_of(name) is not none
+    :release | :done => @robot_of(name) is none
+    :request(request) => if (old self).robot_of(name) is some(robot) {
+      @requests_for(robot) == (old self).requests_for(robot) + [request]
+        or ((old self).requests_for(robot).size >= 256 and @robot_of(name) is none)
+    }
+    :ping => identical(@robots, old @robots)
+  }
+
   is_driving = @drivers.at(name).robot is not none
   match message {
     :ready if is_driving => @tell(edit tx, name, :already_driving)
@@ -392,7 +402,7 @@ fn Relay.tell(edit self, edit tx: Tx, driver: Str, take notice: Notice) {
 fn Relay.pair_waiting(edit self, edit tx: Tx) {
   claim @waiting_robots.first() is none or @waiting_drivers.first() is none
   claim @keeps_robots(old self, none)
-  claim @keeps_drivers_out_of_line(old self)
+  claim @keeps_drivers(old self)
   claim @has_same_robots(old self)
 
   while @waiting_robots.first() is some(name) and @waiting_drivers.first() is some(driver) {
@@ -411,7 +421,7 @@ fn Relay.pair(edit self, edit tx: Tx, name: Str, driver: Str) {
   proved require @waiting_robots.has(name) and @waiting_drivers.has(driver)
   claim @driver_of(name) == driver
   claim @keeps_robots(old self, none)
-  claim @keeps_drivers_out_of_line(old self)
+  claim @keeps_drivers(old self)
   claim @has_same_robots(old self)
 
   now = @now()

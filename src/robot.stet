@@ -148,6 +148,7 @@ fn Robot.advance(edit self, now: Time) {
 pub fn Robot.report(edit self, view: View, now: Time) -> Bool {
   proved require @track.last_number() < view.number
   claim @now == now and @driver() == (old self).driver()
+  claim result == (old @track).can_follow(view.frame)
   claim if result { @track.views.last() == view }
   claim @requests() == (old self).requests()
 

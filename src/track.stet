@@ -132,16 +132,17 @@ pub spec fn Track.moves_after(self, frame: Frame) -> [Move] {
 
 pub spec fn Track.last_number(self) -> Int { @views.last()?.number else -1 }
 
+pub spec fn Track.can_follow(self, frame: Frame) -> Bool {
+  frame.moves_ended <= @history.size
+    and if @views.last() is some(latest) {
+      latest.frame.taken_at <= frame.taken_at and latest.frame.moves_ended <= frame.moves_ended
+    }
+}
+
 // Returns false if the frame goes back in time, or has ended a move that was never ordered.
 pub fn Track.add_view(edit self, view: View, now: Time) -> Bool {
   proved require @last_number() < view.number
-  claim result
-    == (view.frame.moves_ended <= (old @history).size
-      and if (old @views).last() is some(latest) {
-        latest.frame.taken_at <= view.frame.taken_at
-          and latest.frame.moves_ended <= view.frame.moves_ended
-      })
-
+  claim result == (old self).can_follow(view.frame)
   claim if result { @views.last() == view } else { identical(self, old self) }
   claim if result { @reported == old @reported + [view] }
   claim @history == old @history
