@@ -79,32 +79,65 @@ stops the robot.
 
 | Refused as | Because |
 |-|-|
-| `stale` | The frame is over 500 ms old, or the command waited that long. |
+| `stale` | The frame is over 500 ms old or is no longer kept, or the command waited that long. |
 | `out_of_order` | Its number isn't above every earlier one in this pairing, or its frame is from before the pairing or before the last forwarded command's. |
 | `no_clearance FIGURES` | No speed fits. |
-| `other_direction` | The robot was moving another way in that frame, or has been told to since. Wait for a frame that shows it at rest. |
+| `other_direction` | The robot was moving another way in that frame or the latest, or has been told to since. Wait for a frame that shows it at rest. |
 | `unknown_frame` | This robot sent no such frame. |
 | `too_many_moves` | 256 moves are still counted against recent frames. |
 | `not_driving` | The driver has no robot. |
 
 ## What's proved
 
-These hold of every order that a robot's controls (src/robot.stet) give out, for the frames, requests
-and times that they're given:
+**Each move** (src/robot.stet, src/track.stet), for the frames, requests and times that a robot's
+controls are given:
 
-- A move's travel, with braking, fits in the clearance that remains of both the named frame and the
-  latest, counting every move that those frames don't report as ended.
-- Its frame is at most 500 ms old. Its number is above that of every command forwarded earlier in the
-  pairing, and its frame is no earlier than theirs.
+- Its travel, with braking, fits in the clearance that remains on its side, in both the named frame
+  and the latest, counting every move that those frames don't report as ended.
+- Its frame is at most 500 ms old, and reached the relay during this pairing. Its number is above that
+  of every earlier command in the pairing, and its frame is no earlier than the last forwarded one's.
 - It has the direction and time that were asked for, and the highest speed that's safe.
+
+**Stops and answers** (the same files):
+
 - After a change of driver, or when the driver's last request or the latest frame becomes over 500 ms
   old, the next order is a stop.
+- While a pairing lasts, its requests are answered once each, in turn. A command that's in order, on
+  time and safe at some speed is forwarded, unless 256 moves are still counted.
+- The reason that's given for a trim, a refusal or a stop by the controls is true, and so are the
+  figures. If several reasons are true, the proofs don't say which is given, except that
+  `out_of_order` comes first. A number up to that of the last dropped frame may be called `stale`,
+  even if it was another robot's.
 
-**Checked on every call:** a robot isn't paired while it has a driver, only that driver's requests are
-taken, and time doesn't go back.
+**Who has whom** (src/relay.stet), after every change:
 
-**Only tested:** reading and writing lines, signing in, who is paired with whom, getting each order to
-the right socket at once, looking for silence every 50 ms, the stop when a connection ends, picking the
-clearance for a direction, and the reasons that drivers are given. So is the formula's fit to a real
-robot: a model robot with a reckless driver and a slow network gets within 20 mm of two walls, and hits
-neither.
+- Robots and drivers agree about it. So a robot has at most one driver, and a driver at most one robot.
+- The robots in line are exactly those that are stuck and have no driver. A driver in line has no robot.
+- A request goes to its driver's own robot, or is refused as `not_driving` if they have none, or ends
+  the pairing if 256 are waiting. Neither a driver's words nor their leaving touch another's robot.
+- A frame that's waiting for a driver is the latest from the robot that they have now.
+- A robot is held to the top speed and braking that it was added with, and to the relay's approach
+  speed. Its frames can't be dated after the last tick that it was given.
+
+**Lines** (src/wire.stet):
+
+- A line is accepted just when it has the form and the ranges above, and each word is read as written.
+- The text for a batch of orders, or of a driver's answers, has all of them, in order, with their own
+  numbers, directions and reasons.
+
+The proofs assume the claims of Stet's libraries. They stop at the connections: they don't cover the
+code that carries values between a socket, those files and the clock. Nor do they cover what happens
+after a move is written, so one that the network holds up can reach its robot late.
+
+**Checked on every call:** time doesn't go back, a named frame isn't from the future, and the name at
+the front of a waiting line is in that line.
+
+**Only tested:**
+
+- Signing in, and passing on `--approach-speed`, the clock's time and what was read from a line.
+- Getting each batch to the right socket at once, and looking for silence every 50 ms.
+- The stop when a connection ends, the time limits, and the reasons in `bye`, `idle` and `error` lines.
+- That those who have waited longest are paired first, and without delay. Three robots and three
+  drivers come, go and drive at random, and each has to hear just what a plain model says.
+- The formula's fit to a real robot. A model robot with a reckless driver and a slow network gets
+  within 20 mm of two walls, and hits neither.
