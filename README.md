@@ -121,7 +121,8 @@ controls are given:
 
 **Lines** (src/wire.stet):
 
-- A line is accepted just when it has the form and the ranges above, and each word is read as written.
+- A line is accepted just when it has the form above and its numbers are in range, and each word is
+  read as written.
 - The text for a batch of orders, or of a driver's answers, has all of them, in order, with their own
   numbers, directions and reasons.
 
@@ -136,7 +137,7 @@ the front of a waiting line is in that line.
 
 - Signing in, and passing on `--approach-speed`, the clock's time and what was read from a line.
 - Getting each batch to the right socket at once, and looking for silence every 50 ms.
-- The stop when a connection ends, the time limits, and the reasons in `bye`, `idle` and `error` lines.
+- The stop when a connection ends, the limits on time and line length, and the reasons in `bye`, `idle` and `error` lines.
 - That those who have waited longest are paired first, and without delay. Three robots and three
   drivers come, go and drive at random, and each has to hear just what a plain model says.
 - The formula's fit to a real robot. A model robot with a reckless driver and a slow network gets

@@ -97,6 +97,9 @@ pub type Relay {
   }
   claim every method { @approach_speed == old @approach_speed }
 
+  // While a robot is here, it keeps its drivetrain, and no change of driver wipes out its moves.
+  claim every method except [remove_robot] { @keeps_tracks(old self) }
+
 spec fn Relay.driver_of(self, robot: Str) -> Text? {
   if @robots.get(robot) is some(row) and row.robot.pairing is some(pairing) {
     pairing.driver
@@ -134,6 +137,16 @@ spec fn Relay.keeps_robots(self, before: Relay, driver: Text?) -> Bool {
   every name: Text {
     if before.driver_of(name) is not none and before.driver_of(name) != driver {
       identical(@robots.get(name), before.robots.get(name))
+    }
+  }
+}
+
+spec fn Relay.keeps_tracks(self, before: Relay) -> Bool {
+  every name: Text {
+    if before.robots.get(name) is some(was) {
+      @robots.get(name) is some(row)
+        and row.robot.track.drivetrain == was.robot.track.drivetrain
+        and was.robot.track.history.is_prefix_of(row.robot.track.history)
     }
   }
 }
@@ -265,11 +278,16 @@ pub fn Relay.take_robot_output(edit self, edit tx: Tx, name: Str) -> RobotOutput
     output.tick = now
   }
 
-  if row.robot.driver() is some(driver) {
-    for order in output.orders { @tell(edit tx, driver, :ordered(order)) }
-  }
-
+  if row.robot.driver() is some(driver) { @tell_orders(edit tx, driver, output.orders) }
   output
+}
+
+fn Relay.tell_orders(edit self, edit tx: Tx, driver: Str, orders: [Order]) {
+  claim @notices_for(driver)
+    == (old self).notices_for(driver) + orders.map(order => Notice.ordered(order))
+  claim identical(@robots, old @robots)
+
+  for order in orders { @tell(edit tx, driver, :ordered(order)) }
 }
 
 // Whether these orders took a robot's controls from `before` to `after`. A stop that was due comes
@@ -288,6 +306,7 @@ fn take_orders(edit robot: Robot, now: Time) -> List<Order> {
   claim robot.now == now and are_all_orders(result, old robot, robot)
   claim robot.driver() == (old robot).driver() and robot.track.views == (old robot).track.views
   claim robot.track.approach_speed == (old robot).track.approach_speed
+  claim robot.track.drivetrain == (old robot).track.drivetrain
 
   var orders = List<Order>()
   while robot.next_order(now) is some(order) {

@@ -111,7 +111,11 @@ spec fn only_grew<T: Exact + Equal>(before: [T], after: [T]) -> Bool {
   before.size <= after.size and after[..before.size] == before
 }
 
-pub fn Robot.new(take track: Track) -> Robot { Robot { track } }
+pub fn Robot.new(take track: Track) -> Robot {
+  claim result.stop_due is some(:connected) and identical(result.track, old track)
+
+  Robot { track }
+}
 
 pub fn Robot.driver(self) -> Text? { @pairing?.driver }
 
