@@ -213,8 +213,14 @@ pub fn Relay.remove_robot(edit self, edit tx: Tx, name: Str) {
   claim not @robots.has(name) and @keeps_robots(old self, (old self).driver_of(name))
 
   if @robots.at(name).robot.driver() is some(driver) { @make_idle(edit tx, driver, :robot_left) }
+  spec before = self
   @waiting_robots.remove(name)
   @robots.remove(name)
+  prove every other: Text {
+    other == name or @waiting_robots.has(other) == before.waiting_robots.has(other)
+  }
+
+  prove not @waiting_robots.has(name)
 }
 
 // Returns false if the frame can't be true.
@@ -445,10 +451,23 @@ fn Relay.pair(edit self, edit tx: Tx, name: Str, driver: Str) {
 
   now = @now()
   @waiting_robots.remove(name)
+  prove every other: Text {
+    @waiting_robots.has(other) == (other != name and (old @waiting_robots).has(other))
+  }
+
   @waiting_drivers.remove(driver)
+  prove every other: Text {
+    @waiting_drivers.has(other) == (other != driver and (old @waiting_drivers).has(other))
+  }
+
   @robots.at_to_edit(name).robot.pair(driver, now)
   @drivers.at_to_edit(driver).robot = name
   @tell(edit tx, driver, :paired(name, @robots.at(name).robot.track.drivetrain))
+  prove @robot_of(driver) == name
+  prove every other: Text {
+    other == driver or identical(@drivers.get(other), (old @drivers).get(other))
+  }
+
   tx.wake_all(robot_key(name))
   tx.log_after_commit("{driver} is driving {name}")
 }
