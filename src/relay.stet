@@ -419,6 +419,10 @@ pub fn Relay.take_driver_output(edit self, name: Str) -> DriverOutput {
 }
 
 fn Relay.tell(edit self, edit tx: Tx, driver: Str, take notice: Notice) {
+  claim every other: Text {
+    other == driver or identical(@drivers.get(other), (old @drivers).get(other))
+  }
+
   @drivers.at_to_edit(driver).notices.push(notice)
   tx.wake_all(driver_key(driver))
 }
@@ -462,12 +466,12 @@ fn Relay.pair(edit self, edit tx: Tx, name: Str, driver: Str) {
 
   @robots.at_to_edit(name).robot.pair(driver, now)
   @drivers.at_to_edit(driver).robot = name
-  @tell(edit tx, driver, :paired(name, @robots.at(name).robot.track.drivetrain))
-  prove @robot_of(driver) == name
   prove every other: Text {
     other == driver or identical(@drivers.get(other), (old @drivers).get(other))
   }
 
+  @tell(edit tx, driver, :paired(name, @robots.at(name).robot.track.drivetrain))
+  prove @robot_of(driver) == name
   tx.wake_all(robot_key(name))
   tx.log_after_commit("{driver} is driving {name}")
 }
