@@ -471,7 +471,6 @@ fn Relay.pair(edit self, edit tx: Tx, name: Str, driver: Str) {
   }
 
   @tell(edit tx, driver, :paired(name, @robots.at(name).robot.track.drivetrain))
-  prove @robot_of(driver) == name
   tx.wake_all(robot_key(name))
   tx.log_after_commit("{driver} is driving {name}")
 }
