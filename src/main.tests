@@ -697,3 +697,23 @@ test "a driver who reads nothing for five seconds loses the robot" {
     expect robot.receive(200ms) == "stop driver_left\n"
   })
 }
+
+// Sends frames that fill the connection of a driver who isn't reading.
+fn Client.swamp_driver(edit self) {
+  sensor_data = "x".repeat(100_000)
+  for _ in 0..3 {
+    expect @send("frame {@tick()} 0 forward 0 9000 0 0 0 {sensor_data}") == ""
+  }
+}
+
+test "a driver can stop the robot while a frame is still on its way to them" {
+  with_relay(() => {
+    var (robot, ann) = new_pair()
+    ann.post("drive 1 {show(edit robot, edit ann, 5000)} forward 1000 500")
+    expect robot.receive() == "move 1 forward 1000 500\n"
+
+    robot.swamp_driver()
+    ann.post("stop")
+    expect robot.receive() == "stop requested\n"
+  })
+}
