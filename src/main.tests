@@ -655,6 +655,14 @@ fn Member.act(edit self, edit model: Dispatcher, edit rng: random.Rng, step: Int
   }
 }
 
+fn expect_heard(edit members: [Member], expected: Map<Text, Text>) {
+  tasks.each(edit members, (_, member) => {
+    edit client = member.client else return
+    expect without_figures(client.receive()) == (expected.get(member.name) else "")
+    if client.is_closed { member.client = none }
+  })
+}
+
 test "as robots and drivers come and go, each hears just what a plain model says, at once" {
   set_time_limit(120s)
   seed = each(0..40)
@@ -663,12 +671,7 @@ test "as robots and drivers come and go, each hears just what a plain model says
     var members = ["r1", "r2", "r3", "ann", "bob", "cy"].map(name => Member { name })
     for step in 0..110 {
       members[rng.below(members.size)].act(edit model, edit rng, step)
-      expected = model.settle()
-      tasks.each(edit members, (_, member) => {
-        edit client = member.client else return
-        expect without_figures(client.receive()) == (expected.get(member.name) else "")
-        if client.is_closed { member.client = none }
-      })
+      expect_heard(edit members, model.settle())
     }
   })
 }
@@ -715,5 +718,66 @@ test "a driver can stop the robot while a frame is still on its way to them" {
     robot.swamp_driver()
     ann.post("stop")
     expect robot.receive() == "stop requested\n"
+  })
+}
+
+fn without_frames(text: Str) -> List<Text> {
+  text.lines().filter(line => not line.starts_with("frame ")).map(line => copy line)
+}
+
+test "while a driver reads nothing, everyone else hears what the model says, and no answer is lost" {
+  set_time_limit(120s)
+  seed = each(0..30)
+  with_relay(() => {
+    var (robot, client) = new_pair()
+    var rng = random.new(u64(seed)), model = Dispatcher()
+    model.add_robot("r1")
+    model.add_driver("ann")
+    model.say("ann", "ready")
+    _ = model.settle()
+    robot.swamp_driver()
+    for _ in 0..3 { model.frame("r1") }
+
+    var ann = Member { name: "ann", client }, owed = ""
+    var others = [
+      Member { name: "r1", client: robot },
+      Member { name: "r2" },
+      Member { name: "bob" },
+    ]
+    for step in 0..20 {
+      edit member = if rng.below(2) == 0 { ann } else { others[rng.below(others.size)] }
+      member.act(edit model, edit rng, step)
+      expected = model.settle()
+      expect_heard(edit others, expected)
+      owed = if ann.client is none { "" } else { owed + (expected.get("ann") else "") }
+    }
+
+    edit caught_up = ann.client else return
+    expect without_frames(without_figures(caught_up.receive(50ms))) == without_frames(owed)
+  })
+}
+
+test "however a driver who is behind goes, the robot is freed at once, and they're told why" {
+  with_relay(() => {
+    var (robot, ann) = new_pair()
+    robot.swamp_driver()
+    ann.post("ping")
+    why = match each("nonsense", "too long", "close") {
+      "nonsense" => {
+        ann.post("fly")
+        "bad_line"
+      }
+      "too long" => {
+        ann.post("x".repeat(2000))
+        "bad_line"
+      }
+      else => {
+        ann.stop_sending()
+        "silent"
+      }
+    }
+
+    expect robot.receive() == "stop driver_left\n"
+    expect without_frames(ann.receive(50ms)) == ["pong", "bye {why}"]
   })
 }
