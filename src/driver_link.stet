@@ -1,10 +1,11 @@
 // One driver's connection.
 import net
 import shared_state
+import tasks
 import server/config
 import server/listener
 import ./link
-import ./relay { Shared }
+import ./relay { DriverMessage, Shared }
 import ./wire { Goodbye }
 
 // A driver's own lines are short, but its connection holds each frame while that's sent.
@@ -32,23 +33,70 @@ fn serve(edit connection: listener.Connection, tokens: config.Tokens) {
 
   session = Session { name }
   connection.send("welcome {session.name}\n")
-  loop {
-    send_output(edit connection, name)
-    connection.mark_idle()
-    line = connection.read_line_or(
-      wire.max_short_line_size,
-      relay.driver_key(name),
-      () => shared_state.read(Shared, state => state.has_driver_output(name)),
-    ) else continue
+  connection.flush()
 
-    message = wire.parse_driver_message(line) else fail Goodbye.bad_line
-    shared_state.change(Shared, (state, tx) => state.hear_driver(edit tx, name, message))
+  // One task reads and another writes, so that a `stop` never waits for a frame to be sent.
+  socket = connection.socket
+  var last_answers = ""
+  tasks.cancel_when(
+    () => keep_reading(edit connection, name) catch e {
+      // The robot is let go now, since the last writes may be slow.
+      last_answers = take_output(name)
+      hear(name, :release)
+      fail e
+    },
+    () => keep_writing(socket, name),
+  ) catch e {
+    _ = write(socket, last_answers)
+    fail e
   }
 }
 
-fn send_output(edit connection: listener.Connection, name: Str) {
-  output = shared_state.change(Shared, (state, _) => state.take_driver_output(name))
-  connection.send(wire.driver_lines(output))
+// Ends only by failing.
+fn keep_reading(edit connection: listener.Connection, name: Str) {
+  key = relay.driver_key(name)
+  loop {
+    // A driver who asks faster than they read has to wait, or their answers would pile up.
+    if not key.wait_until(test: () => not is_behind(name)) { fail listener.EndReason.aborted }
+    connection.mark_idle()
+    line =
+      connection.read_line_or(wire.max_short_line_size, key, () => is_behind(name)) else continue
+    hear(name, wire.parse_driver_message(line) else fail Goodbye.bad_line)
+  }
+}
+
+fn is_behind(name: Str) -> Bool {
+  shared_state.read(Shared, state => state.is_driver_behind(name))
+}
+
+fn hear(name: Str, message: DriverMessage) {
+  shared_state.change(Shared, (state, tx) => state.hear_driver(edit tx, name, message))
+}
+
+// Ends when it's canceled, or the driver can't be written to.
+fn keep_writing(socket: net.ConnId, name: Str) {
+  key = relay.driver_key(name)
+  while key.wait_until(test: () => has_output(name)) and not tasks.is_canceled() {
+    if not write(socket, take_output(name)) { return }
+  }
+}
+
+fn has_output(name: Str) -> Bool {
+  shared_state.read(Shared, state => state.has_driver_output(name))
+}
+
+fn take_output(name: Str) -> Text {
+  wire.driver_lines(
+    shared_state.change(Shared, (state, tx) => state.take_driver_output(edit tx, name))
+  )
+}
+
+// Returns false if the driver has gone or has stopped reading, and then nothing more can be
+// written. A cancel doesn't cut a line short, so that `bye` can follow it.
+fn write(socket: net.ConnId, lines: Str) -> Bool {
+  (outcome, _) = as_cleanup(() => net.write_counted(socket, lines, options.write_timeout))
+  if outcome is not :sent { Net.shutdown(socket) }
+  outcome is :sent
 }
 
 pub fn send_goodbye(socket: net.Conn, reason: listener.EndReason) {

@@ -748,7 +748,9 @@ test "while a driver reads nothing, everyone else hears what the model says, and
       edit member = if rng.below(2) == 0 { ann } else { others[rng.below(others.size)] }
       member.act(edit model, edit rng, step)
       expected = model.settle()
-      expect_heard(edit others, expected)
+
+      // The step takes its time even if nobody else is connected.
+      _ = tasks.all(() => expect_heard(edit others, expected), () => tasks.sleep(4ms))
       owed = if ann.client is none { "" } else { owed + (expected.get("ann") else "") }
     }
 
@@ -779,5 +781,39 @@ test "however a driver who is behind goes, the robot is freed at once, and they'
 
     expect robot.receive() == "stop driver_left\n"
     expect without_frames(ann.receive(50ms)) == ["pong", "bye {why}"]
+  })
+}
+
+test "answers can't pile up for a driver who isn't reading, and none is lost" {
+  with_relay(() => {
+    var (robot, ann) = new_pair()
+    robot.swamp_driver()
+    ann.post("ping\n".repeat(255) + "stop\n" + "ping\n".repeat(500) + "release")
+    expect robot.receive(50ms) == "stop requested\n"
+
+    answers = without_frames(ann.receive(50ms))
+    expect answers.size == 757 and answers.count(line => line == "pong") == 755
+    expect robot.receive() == "stop driver_left\n"
+  })
+}
+
+test "a shutdown lets a driver who is behind catch up, and doesn't wait long for one who won't" {
+  with_relay(() => {
+    var (robot, ann) = new_pair()
+    robot.swamp_driver()
+    is_reading = each(true, false)
+    since = checkpoint()
+    started = Clock.monotonic()
+    _ = tasks.all(() => {
+      expect robot.receive(100ms).ends_with("stop closing\nbye shutdown\n")
+      if is_reading {
+        seen = ann.receive(100ms)
+        expect seen.ends_with("\nbye shutdown\n")
+        expect seen.lines().all(line => not line.starts_with("frame ") or line.size > 100_000)
+      }
+    }, send_sigterm)
+
+    expect since.exit_codes() == [0]
+    expect Clock.monotonic() - started < 6s
   })
 }

@@ -7,6 +7,7 @@ import ./robot { Order, Request, Robot }
 import ./track { Frame, Move, Time, Track, View }
 
 const max_backlog = 256  // requests that a robot's connection has yet to take
+const max_notices = 256  // No more is read from a driver while this many are waiting for them.
 const robot_news = tasks.Notify.new()
 const driver_news = tasks.Notify.new()
 
@@ -409,10 +410,15 @@ pub fn Relay.has_driver_output(self, name: Str) -> Bool {
   not row.notices.is_empty() or row.sighting is not none
 }
 
-pub fn Relay.take_driver_output(edit self, name: Str) -> DriverOutput {
+pub fn Relay.is_driver_behind(self, name: Str) -> Bool {
+  @drivers.at(name).notices.size >= max_notices
+}
+
+pub fn Relay.take_driver_output(edit self, edit tx: Tx, name: Str) -> DriverOutput {
   claim result.sighting == (old self).sighting_for(name) and @sighting_for(name) is none
   claim result.notices == (old self).notices_for(name) and @notices_for(name).is_empty()
 
+  if @is_driver_behind(name) { tx.wake_all(driver_key(name)) }
   now = @now()
   edit row = @drivers.at_to_edit(name)
   DriverOutput { notices: replace(edit row.notices, []), sighting: row.sighting.take(), now }
