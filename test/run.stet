@@ -1,12 +1,14 @@
-// Runs the built relay on real sockets, with many pairs at once and the largest frames. The
-// program's path is in PROGRAM, and two free ports start at PORT.
+// Runs the built relay on real sockets, with a slow driver, many pairs at once and the largest
+// frames. The program's path is in PROGRAM, and two free ports start at PORT.
 import exec
 import net
 import settings
+import sockets
 import tasks
 
 const pair_count = 100
 const max_line_size = 256 << 10
+const driver_buffer_size = 64 << 10  // Linux doubles it.
 
 type Peer { socket: net.Conn, unread: List<u8> = [] }
 
@@ -76,6 +78,32 @@ fn be_driver(port: net.Port, name: Str) {
   _ = driver.wait_for("idle ")
 }
 
+// A driver reads nothing while 2 MB of frames come in. Before the newest, they should get only what
+// their own buffer held, and the frame that was being sent.
+fn check_slow_driver(robot_port: net.Port, edit driver: Peer, frame_size: Size) {
+  var robot = connect(robot_port, "robot {token("r{pair_count}")} 1000 1000")
+  tick = robot.wait_for("tick ")
+  driver.socket.add("ready\n")
+  _ = driver.wait_for("paired ")
+  for _ in 0..2_000_000 / frame_size {
+    robot.socket.add(frame(tick, frame_size) + "\n")
+    _ = tasks.sleep(1ms)
+  }
+
+  robot.socket.add(frame(tick, 50) + "newest\n")
+  _ = tasks.sleep(100ms)
+  var old_frames = 0
+  while not driver.wait_for("frame ").ends_with("newest") { old_frames += 1 }
+
+  // The system may join small writes into a packet of 64 KB that it hasn't sent yet.
+  if (old_frames - 2) * frame_size > 2 * driver_buffer_size + (64 << 10) {
+    panic("a slow driver was sent a backlog of old frames")
+  }
+
+  driver.socket.add("done\n")
+  _ = robot.wait_for("bye ")
+}
+
 fn main() {
   program = Env.get("PROGRAM") else panic("PROGRAM isn't set")
   robot_port = settings.port("PORT") else panic("PORT isn't set")
@@ -105,6 +133,11 @@ fn main() {
   var oversized = connect(robot_port, "robot {token("r{pair_count}")} 1000 1000")
   oversized.socket.add(frame(oversized.wait_for("tick "), max_line_size + 1) + "\n")
   if oversized.wait_for("bye ") != "bad_line" { panic("a frame that's too large was taken") }
+
+  var slow = connect(driver_port, "driver {token("d{pair_count}")}")
+  :done = Sockets.set_option(slow.socket, :receive_buffer, :number(driver_buffer_size))
+    else panic("the driver's buffer can't be set")
+  check_slow_driver(robot_port, edit slow, 50_000)
 
   _ = tasks.all(
     () => tasks.map_index(pair_count, i => be_robot(robot_port, "r{i}")),
