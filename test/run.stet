@@ -137,7 +137,7 @@ fn main() {
   var slow = connect(driver_port, "driver {token("d{pair_count}")}")
   :done = Sockets.set_option(slow.socket, :receive_buffer, :number(driver_buffer_size))
     else panic("the driver's buffer can't be set")
-  check_slow_driver(robot_port, edit slow, 50_000)
+  for size in [1000, 5000, 50_000, max_line_size] { check_slow_driver(robot_port, edit slow, size) }
 
   _ = tasks.all(
     () => tasks.map_index(pair_count, i => be_robot(robot_port, "r{i}")),
