@@ -25,7 +25,7 @@
 - A new frame doesn't cut short a move that's already been sent. It limits the next command.
 - A robot that's released goes to the back of the line. A driver who becomes idle has to say `ready` again.
 - Requests that are still waiting when a pairing ends are dropped, and `idle` is their only answer.
-- A driver who reads slowly skips frames, and gets the newest. Frame numbers rise, with gaps.
+- A driver who reads slowly skips frames, and gets the newest once the last has left this machine. Frame numbers rise, with gaps.
 - What a driver says is acted on at once, even while they're behind in reading. But once 256 answers are waiting for them, nothing more is read until those have been taken for sending.
 - The relay keeps only a robot's last 256 fresh frames. Any number up to that of the last one it dropped is refused as stale, whoever's frame it was.
 - A second connection under the same name is turned away, so a robot or driver whose link died may wait 10 s to get back in.

@@ -1,6 +1,7 @@
 // One driver's connection.
 import net
 import shared_state
+import sockets
 import tasks
 import server/config
 import server/listener
@@ -75,6 +76,11 @@ fn hear(name: Str, message: DriverMessage) {
 
 // Ends when it's canceled, or the driver can't be written to.
 fn keep_writing(socket: net.ConnId, name: Str) {
+  // Or else the system would queue megabytes of old frames. This way a write waits for the link,
+  // and a newer frame replaces the one that's next. Where the option is missing, old frames are
+  // still refused as stale.
+  _ = Sockets.set_option(socket, :unsent_limit, :number(1))
+
   key = relay.driver_key(name)
   while key.wait_until(test: () => has_output(name)) and not tasks.is_canceled() {
     if not write(socket, take_output(name)) { return }
