@@ -104,6 +104,22 @@ fn check_slow_driver(robot_port: net.Port, edit driver: Peer, frame_size: Size) 
   _ = robot.wait_for("bye ")
 }
 
+// A driver who says nothing has to be dropped after 10 s, even though frames are always on their
+// way to them. They read one for every two that the robot sends.
+fn check_silent_driver(robot_port: net.Port, edit driver: Peer) {
+  var robot = connect(robot_port, "robot {token("r{pair_count}")} 1000 1000")
+  started = Clock.monotonic()
+  driver.socket.add("ready\n")
+  while not driver.wait_for("").starts_with("bye silent") {
+    if Clock.monotonic() - started > 15s { panic("a silent driver kept the robot") }
+    for _ in 0..2 {
+      robot.socket.add(frame(robot.wait_for("tick "), 100_000) + "\n")
+    }
+  }
+
+  if Clock.monotonic() - started < 9900ms { panic("a silent driver was dropped too soon") }
+}
+
 fn main() {
   program = Env.get("PROGRAM") else panic("PROGRAM isn't set")
   robot_port = settings.port("PORT") else panic("PORT isn't set")
@@ -138,6 +154,7 @@ fn main() {
   :done = Sockets.set_option(slow.socket, :receive_buffer, :number(driver_buffer_size))
     else panic("the driver's buffer can't be set")
   for size in [1000, 5000, 50_000, max_line_size] { check_slow_driver(robot_port, edit slow, size) }
+  check_silent_driver(robot_port, edit slow)
 
   _ = tasks.all(
     () => tasks.map_index(pair_count, i => be_robot(robot_port, "r{i}")),
