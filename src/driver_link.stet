@@ -60,8 +60,12 @@ fn keep_reading(edit connection: listener.Connection, name: Str) {
     // A driver who asks faster than they read has to wait, or their answers would pile up.
     if not key.wait_until(test: () => not is_behind(name)) { fail listener.EndReason.aborted }
     connection.mark_idle()
-    line =
-      connection.read_line_or(wire.max_short_line_size, key, () => is_behind(name)) else continue
+
+    // The listener's own limit on silence is extended while a driver is receiving frames.
+    line = tasks.limit_waits(
+      options.idle_timeout,
+      () => connection.read_line_or(wire.max_short_line_size, key, () => is_behind(name)),
+    ) else continue
     hear(name, wire.parse_driver_message(line) else fail Goodbye.bad_line)
   }
 }
