@@ -817,3 +817,28 @@ test "a shutdown lets a driver who is behind catch up, and doesn't wait long for
     expect Clock.monotonic() - started < 6s
   })
 }
+
+// Starts a relay with one robot and one driver, and returns what the driver hears as they're
+// paired, or none if the relay won't start.
+fn pairing_with_names(robot_name: Str, driver_name: Str) -> Text? {
+  var heard: Text? = none
+  tokens = ["ROBOT_TOKENS={robot_name}:{token("r1")}", "DRIVER_TOKENS={driver_name}:{token("ann")}"]
+  scenarios.run(main, autostart: false, settings: [tokens[0], tokens[1]], scene: () => {
+    relay = scenarios.start_command("--robots 127.0.0.1:8090 --drivers 127.0.0.1:9000")
+    if relay.wait_for_exit(100ms) is some(code) {
+      expect code == 2
+      return
+    }
+
+    var robot = Client(robot_port), driver = Client(driver_port)
+    robot.post(robot_hello("r1"))
+    _ = robot.receive()
+    heard = driver.send("driver {token("ann")}\nready")
+  })
+
+  heard
+}
+
+test "a robot's name can't pass for its top speed" {
+  expect pairing_with_names("lift 12", "ann") is none
+}
