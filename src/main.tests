@@ -842,3 +842,18 @@ fn pairing_with_names(robot_name: Str, driver_name: Str) -> Text? {
 test "a robot's name can't pass for its top speed" {
   expect pairing_with_names("lift 12", "ann") is none
 }
+
+// Commas, colons and line breaks are left out, since they'd end the name in the setting.
+test "the relay starts just when each name is one word of printable ASCII" {
+  set_time_limit(120s)
+  code = each(1..=128)
+  if code is 10 | 13 | 44 | 58 { return }
+  name = if code == 128 { "aéb" } else { "a{Char(u8(code))}b" }
+  (robot, driver) = if each(true, false) { (copy name, "ann") } else { ("r1", copy name) }
+  heard = pairing_with_names(robot, driver)
+  if 33 <= code <= 126 {
+    expect heard == "welcome {driver}\nwaiting\n" + paired_with(robot)
+  } else {
+    expect heard is none
+  }
+}
