@@ -6,7 +6,8 @@ driving commands the other, and limits each command by the age of the view that 
     stet build
     ./demo.sh tmp/main    # plays a robot and a driver, and prints what they say and hear
 
-To run it yourself, give each robot and each driver a name and a random token of 16 bytes or more:
+To run it yourself, give each robot and each driver a name and a random token of 16 bytes or more.
+Each is one word of printable ASCII, and the relay won't start with any other name:
 
     export ROBOT_TOKENS=r1:$(openssl rand -hex 16),r2:$(openssl rand -hex 16)
     export DRIVER_TOKENS=ann:$(openssl rand -hex 16)

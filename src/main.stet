@@ -4,6 +4,7 @@
 
 import cli
 import net
+import settings
 import tasks
 import server/config
 import server/listener
@@ -20,14 +21,24 @@ data Options is cli.Cli {
 
 fn main() {
   options = cli.read<Options>("relay")
-  robot_tokens = config.tokens_from_env("ROBOT_TOKENS")
-  driver_tokens = config.tokens_from_env("DRIVER_TOKENS")
+  robot_tokens = read_tokens("ROBOT_TOKENS")
+  driver_tokens = read_tokens("DRIVER_TOKENS")
   with Shared = relay.new(options.approach_speed) {
     _ = tasks.all(
       () => serve_robots(options.robots, robot_tokens),
       () => serve_drivers(options.drivers, driver_tokens),
     )
   }
+}
+
+// Names are sent in the protocol's lines, so each has to be one word.
+fn read_tokens(setting: Literal) -> config.Tokens {
+  tokens = config.tokens_from_env(setting)
+  if not tokens.names().all(name => name.bytes.all(byte => byte is '!'..='~')) {
+    fail settings.invalid(setting, "each name has to be printable ASCII, with no spaces")
+  }
+
+  tokens
 }
 
 fn serve_robots(address: net.Address, tokens: config.Tokens) {

@@ -818,12 +818,19 @@ test "a shutdown lets a driver who is behind catch up, and doesn't wait long for
   })
 }
 
+// The JSON form of the setting can hold any character, if it's escaped.
+fn token_json(secret: Str, name: Str) -> Text {
+  escaped = name.char_list().map(char => "\\u{Int(char).hex(4)}").join("")
+  "\{\"{secret}\":\"{escaped}\"}"
+}
+
 // Starts a relay with one robot and one driver, and returns what the driver hears as they're
 // paired, or none if the relay won't start.
 fn pairing_with_names(robot_name: Str, driver_name: Str) -> Text? {
   var heard: Text? = none
-  tokens = ["ROBOT_TOKENS={robot_name}:{token("r1")}", "DRIVER_TOKENS={driver_name}:{token("ann")}"]
-  scenarios.run(main, autostart: false, settings: [tokens[0], tokens[1]], scene: () => {
+  robots = "ROBOT_TOKENS=" + token_json(token("r1"), robot_name)
+  drivers = "DRIVER_TOKENS=" + token_json(token("ann"), driver_name)
+  scenarios.run(main, autostart: false, settings: [robots, drivers], scene: () => {
     relay = scenarios.start_command("--robots 127.0.0.1:8090 --drivers 127.0.0.1:9000")
     if relay.wait_for_exit(100ms) is some(code) {
       expect code == 2
@@ -843,11 +850,9 @@ test "a robot's name can't pass for its top speed" {
   expect pairing_with_names("lift 12", "ann") is none
 }
 
-// Commas, colons and line breaks are left out, since they'd end the name in the setting.
 test "the relay starts just when each name is one word of printable ASCII" {
   set_time_limit(120s)
   code = each(1..=128)
-  if code is 10 | 13 | 44 | 58 { return }
   name = if code == 128 { "aéb" } else { "a{Char(u8(code))}b" }
   (robot, driver) = if each(true, false) { (copy name, "ann") } else { ("r1", copy name) }
   heard = pairing_with_names(robot, driver)
