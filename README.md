@@ -116,6 +116,8 @@ controls are given:
 - The robots in line are exactly those that are stuck and have no driver. A driver in line has no robot.
 - A request goes to its driver's own robot, or is refused as `not_driving` if they have none, or ends
   the pairing if 256 are waiting. Neither a driver's words nor their leaving touch another's robot.
+- Each batch of orders for a robot begins with any stop that's due, and answers all of the waiting
+  requests in turn. So a driver's `stop` is never lost behind a move, or put ahead of it.
 - A frame that's waiting for a driver is the latest from the robot that they have now.
 - A robot is held to the top speed and braking that it was added with, and to the relay's approach
   speed. Its frames can't be dated after the last tick that it was given.

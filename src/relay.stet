@@ -298,11 +298,21 @@ fn Relay.tell_orders(edit self, edit tx: Tx, driver: Str, orders: [Order]) {
 }
 
 // Whether these orders took a robot's controls from `before` to `after`. A stop that was due comes
-// first, the moves are just those that were granted and counted, and nothing is left waiting.
+// first, each request is answered in turn, the moves are just those that were granted and counted,
+// and nothing is left waiting.
 spec fn are_all_orders(orders: [Order], before: Robot, after: Robot) -> Bool {
   (if before.must_stop(after.now) { orders.first() is some(:stop(_)) })
+    and requests_answered_by(orders) == before.requests()
     and after.track.history == before.track.history + moves_in(orders)
     and not after.has_order()
+}
+
+spec fn requests_answered_by(orders: [Order]) -> [Request] {
+  orders.flat_map(order => match order {
+    :move(command, _) | :refuse(command, _) => [Request.drive(command)]
+    :stop(:requested) => [Request.stop]
+    :stop(_) => []
+  })
 }
 
 spec fn moves_in(orders: [Order]) -> [Move] {
@@ -319,6 +329,7 @@ fn take_orders(edit robot: Robot, now: Time) -> List<Order> {
   while robot.next_order(now) is some(order) {
     invariant if orders.is_empty() { identical(robot, old robot) }
     invariant if (old robot).must_stop(now) and not orders.is_empty() { orders[0] is :stop(_) }
+    invariant requests_answered_by(orders) + robot.requests() == (old robot).requests()
 
     orders.push(order)
   }

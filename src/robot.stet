@@ -65,6 +65,9 @@ pub type Robot {
       and @now - latest.frame.taken_at <= 500
   }
 
+  // A stop that the driver asks for takes its turn among their requests.
+  claim @stop_due is not some(:requested)
+
   // Silence or a change of driver makes a stop due, and only sending it takes it away.
   claim every method except [next_order] {
     if (old self).must_stop(@now) or @driver() != (old self).driver() { @stop_due is not none }
