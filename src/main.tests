@@ -204,6 +204,14 @@ test "a driver needs a driver's token, and has one connection at a time" {
   })
 }
 
+test "a driver who doesn't wait for the welcome still hears it first" {
+  with_relay(() => {
+    var ann = Client(driver_port)
+    expect ann.send("driver {token("ann")}\nping\nping\nready")
+      == "welcome ann\npong\npong\nwaiting\n"
+  })
+}
+
 test "the robot that has waited longest is paired first" {
   with_relay(() => {
     _second = new_robot("r2")
