@@ -74,6 +74,7 @@ each move by its own timer, and brake and hang up if it has heard nothing for 50
 | | `stopped WHY`, when the relay stops the robot |
 | | `idle robot_left`, or `idle backlog` if 256 requests are waiting for a robot that isn't reading |
 
+A frame's `AGE` is its age as the relay begins to send it, without its time on the way to the driver.
 `FIGURES` are `frame=… age=… clearance=… drift=… ordered=… remaining=…`, for the frame that left less
 room. A command is trimmed by `top_speed` or by `clearance`. A refusal of the robot's own driver also
 stops the robot.
@@ -138,8 +139,9 @@ the front of a waiting line is in that line.
 
 **Only tested:**
 
-- Signing in, and passing on `--approach-speed`, the clock's time and what was read from a line.
+- Checking names, signing in, and passing on `--approach-speed`, the clock's time and what was read from a line.
 - Getting each batch to the right socket at once, and looking for silence every 50 ms.
+- That a driver who is behind in reading is still heard at once, loses no answer, and skips to the newest frame.
 - The stop when a connection ends, the limits on time and line length, and the reasons in `bye`, `idle` and `error` lines.
 - That those who have waited longest are paired first, and without delay. Three robots and three
   drivers come, go and drive at random, and each has to hear just what a plain model says.
