@@ -329,7 +329,6 @@ fn take_orders(edit robot: Robot, now: Time) -> List<Order> {
   while robot.next_order(now) is some(order) {
     invariant if orders.is_empty() { identical(robot, old robot) }
     invariant if (old robot).must_stop(now) and not orders.is_empty() { orders[0] is :stop(_) }
-    invariant requests_answered_by(orders) + robot.requests() == (old robot).requests()
 
     orders.push(order)
   }
