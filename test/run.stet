@@ -85,7 +85,10 @@ fn check_slow_driver(robot_port: net.Port, edit driver: Peer, frame_size: Size) 
   tick = robot.wait_for("tick ")
   driver.socket.add("ready\n")
   _ = driver.wait_for("paired ")
+  started = Clock.monotonic()
   for _ in 0..2_000_000 / frame_size {
+    // A busy machine sends fewer, since the relay drops a driver who reads nothing for 5 s.
+    if Clock.monotonic() - started > 3s { break }
     robot.socket.add(frame(tick, frame_size) + "\n")
     _ = tasks.sleep(1ms)
   }
