@@ -121,6 +121,10 @@ fn check_silent_driver(robot_port: net.Port, edit driver: Peer) {
   }
 
   if Clock.monotonic() - started < 9900ms { panic("a silent driver was dropped too soon") }
+
+  // The robot is back in line, and has to be gone before other drivers come.
+  Net.shutdown(robot.socket)
+  _ = robot.wait_for("bye ")
 }
 
 fn main() {
