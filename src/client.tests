@@ -13,6 +13,14 @@ pub fn Client.new(port: net.Port) -> Client { Client { socket: net.connect("127.
 
 // Returns what has arrived once `time` has passed, apart from ticks, which go in `ticks`.
 pub fn Client.receive(edit self, time: Duration = 4ms) -> Text {
+  @receive_lines(time)
+    .filter(line => not line.starts_with("tick "))
+    .map(line => "{line}\n")
+    .join("")
+}
+
+// Like `receive`, but leaves the ticks in their places too.
+pub fn Client.receive_lines(edit self, time: Duration) -> List<Text> {
   var bytes = List<u8>()
   deadline = Clock.monotonic() + time
   while not @is_closed and Clock.monotonic() < deadline {
@@ -25,16 +33,14 @@ pub fn Client.receive(edit self, time: Duration = 4ms) -> Text {
     }
   }
 
-  var text = ""
-  for line in bytes.utf8_lossy().lines() {
+  lines = bytes.utf8_lossy().lines().map(line => copy line)
+  for line in lines {
     if line.strip_prefix("tick ") is some(tick) {
       @ticks.push(tick.to_int() else panic("a bad tick"))
-    } else {
-      text.add("{line}\n")
     }
   }
 
-  text
+  lines
 }
 
 pub fn Client.post(self, line: Str) { @socket.add("{line}\n") }

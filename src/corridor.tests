@@ -13,37 +13,53 @@ pub type Corridor {
   time_left: Int = 0,
   last_move: Int = 0,
   tick: Int = 0,
+  pub readonly now: Int = 0,  // ms, by its own clock
+  heard_at: Map<Int, Int>,    // when it heard each tick
 }
 
-// The robot starts in the middle.
+// The robot starts in the middle, and has just heard that tick.
 pub fn Corridor.new(length_mm: Int, tick: Int) -> Corridor {
-  Corridor { length: length_mm * units_per_mm, position: length_mm * units_per_mm / 2, tick }
+  length = length_mm * units_per_mm
+  Corridor { length, position: length / 2, tick, heard_at: Map.of_pairs([(tick, 0)]) }
 }
 
 pub fn Corridor.ahead(self) -> Int { (@length - @position) / units_per_mm }
 
 pub fn Corridor.behind(self) -> Int { @position / units_per_mm }
 
+pub fn Corridor.is_driven(self) -> Bool { @time_left > 0 }
+
 fn number(word: Str) -> Int { word.to_int() else panic("not a number") }
 
 pub fn Corridor.obey(edit self, line: Str) {
   match line.words().list() {
-    ["tick", tick] => @tick = number(tick)
+    ["tick", tick] => {
+      @tick = number(tick)
+      @heard_at[@tick] = @now
+    }
     ["stop", _] => @time_left = 0
-    ["move", move, direction, speed, time] => {
-      heading = if direction == "forward" { 1 } else { -1 }
-      if @speed > 0 and heading != @heading { panic("the robot was reversed while it was rolling") }
-      if number(move) != @last_move + 1 { panic("a move was skipped or repeated") }
-      @last_move += 1
-      @heading = heading
-      @target_speed = number(speed)
-      @time_left = number(time)
+    ["move", move, direction, speed, time] => @start(move, direction, speed, time)
+    ["move", move, direction, speed, time, tick] => {
+      @start(move, direction, speed, time)
+      heard_at = @heard_at.get(number(tick)) else panic("a move has a tick that was never sent")
+      if @now - heard_at > 500 { @time_left = 0 }
     }
     else => panic("the robot was sent a line that it doesn't know")
   }
 }
 
+fn Corridor.start(edit self, move: Str, direction: Str, speed: Str, time: Str) {
+  heading = if direction == "forward" { 1 } else { -1 }
+  if @speed > 0 and heading != @heading { panic("the robot was reversed while it was rolling") }
+  if number(move) != @last_move + 1 { panic("a move was skipped or repeated") }
+  @last_move += 1
+  @heading = heading
+  @target_speed = number(speed)
+  @time_left = number(time)
+}
+
 pub fn Corridor.run_one_ms(edit self) {
+  @now += 1
   target = if @time_left > 0 { @target_speed } else { 0 }
   @time_left = max(@time_left - 1, 0)
   before = max(@speed, target)

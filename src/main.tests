@@ -5,6 +5,7 @@ import server/scenarios { checkpoint, send_sigterm }
 import ./client { Client }
 import ./corridor { Corridor, Delay }
 import ./dispatcher { Dispatcher }
+import ./rig { Rig }
 
 with scenarios
 
@@ -502,8 +503,7 @@ test "a reckless driver on a bad network reaches both walls, and hits neither" {
         if line.words().list() is ["frame", number, ..] { frame = copy number }
       }
 
-      for line in robot.receive(5ms).lines() { to_robot.add(line, now + rng.below(max_delay)) }
-      to_robot.add("tick {robot.tick()}", now)
+      for line in robot.receive_lines(5ms) { to_robot.add(line, now + rng.below(max_delay)) }
       while to_robot.next(now) is some(line) { world.obey(line) }
       for _ in 0..10 { world.run_one_ms() }
       closest_ahead = min(closest_ahead, world.ahead())
@@ -869,4 +869,21 @@ test "the relay starts just when each name is one word of printable ASCII" {
   } else {
     expect heard is none
   }
+}
+
+test "a move that's held up on a slow link doesn't stir the robot, and counts as ended" {
+  with_relay(() => {
+    var (robot, ann) = new_pair()
+    var rig = Rig(robot, 10_000)
+    rig.send_frame()
+    rig.line_gap = 400
+    expect rig.run(400) == ""
+    ann.post("drive 1 1 forward 500 500")
+
+    // Eight ticks are ahead of it.
+    expect rig.run(3000) == ""
+    expect rig.run(300).starts_with("move 1 forward 500 500")
+    expect without_frames(ann.receive())[0].starts_with("sent 1 speed=500 ")
+    expect rig.world.frame().ends_with(" 1 forward 0 5000 5000 0 0 -")
+  })
 }
