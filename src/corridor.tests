@@ -12,7 +12,7 @@ pub type Corridor {
   target_speed: Int = 0,
   time_left: Int = 0,
   last_move: Int = 0,
-  tick: Int = 0,
+  pub readonly tick: Int,
   pub readonly now: Int = 0,  // ms, by its own clock
   heard_at: Map<Int, Int>,    // when it heard each tick
 }
