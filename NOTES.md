@@ -1,10 +1,6 @@
 # Notes
 
 ## Open questions about the spec
-- **Should a move expire?** It's judged as it's forwarded, and the robot obeys it whenever it arrives.
-  On a link that slows down without going silent for 500 ms, that can be seconds after its frame, and
-  the delay costs no clearance. `move` could carry a last tick to start by, or robots could be required
-  to hang up when ticks fall behind their own clock. Either changes every robot's software.
 - **Should a frame that shows a new obstacle stop a move that's under way?** It only limits the next
   command, so the robot may go on for up to 500 ms, and then brake. The relay could send a stop as soon
   as a frame leaves too little room, but noisy sensors would then interrupt driving.
@@ -32,6 +28,7 @@
 5. When its driver goes silent, or its frames do, a robot is sent a stop.
 6. When its driver changes, a robot is sent a stop before any other move.
 7. A driver gets all the speed that's safe, and is told why a command was trimmed or refused.
+8. Every move carries the tick of the frame that its driver named, so a robot that does its duty never starts one on a view over 500 ms old.
 
 ## Other rules that a user would notice
 - Only `drive` and `stop` end a driver's silence. `ping` keeps the connection, and the robot is still stopped.

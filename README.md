@@ -53,11 +53,17 @@ A robot dials in when it's stuck, and then sends frames, ten or more each second
 |-|-|
 | `welcome NAME` | It's in line for a driver. |
 | `tick TICK` | Every 50 ms. A frame's age counts from its tick, so it includes delay on the network, and no clocks need to agree. |
-| `move NUMBER DIRECTION SPEED TIME` | Go at this speed for this long, in place of any earlier move, and then brake. Moves count from 1 on each connection. |
+| `move NUMBER DIRECTION SPEED TIME TICK` | Go at this speed for this long, in place of any earlier move, and then brake. Moves count from 1 on each connection. `TICK` is that of the frame that the driver named. |
 | `stop WHY` | Brake now: `connected`, `new_driver`, `driver_left`, `driver_silent`, `robot_silent`, `requested`, `refused` or `closing`. |
 
-The relay has to trust a robot's reports, and can't reach it over a dead link. **So a robot must end
-each move by its own timer, and brake and hang up if it has heard nothing for 500 ms.**
+The relay has to trust a robot's reports, and can't reach it in time over a slow or dead link.
+**So a robot must:**
+
+- **End each move by its own timer.**
+- **Start a move only if it heard the move's `TICK` at most 500 ms ago, by its own clock.** Otherwise
+  it brakes, and counts the move as ended. The driver has still been told `sent` or `trimmed`.
+- **Brake as soon as its connection ends.** A signal such as SIGHUP ends the relay without a `stop`.
+- **Brake and hang up if it has heard nothing for 500 ms.**
 
 ### Drivers
 
@@ -98,7 +104,8 @@ controls are given:
   and the latest, counting every move that those frames don't report as ended.
 - Its frame is at most 500 ms old, and reached the relay during this pairing. Its number is above that
   of every earlier command in the pairing, and its frame is no earlier than the last forwarded one's.
-- It has the direction and time that were asked for, and the highest speed that's safe.
+- It has the direction and time that were asked for, the tick of the frame that was named, and the
+  highest speed that's safe.
 
 **Stops and answers** (the same files):
 
@@ -131,8 +138,8 @@ controls are given:
   numbers, directions and reasons.
 
 The proofs assume the claims of Stet's libraries. They stop at the connections: they don't cover the
-code that carries values between a socket, those files and the clock. Nor do they cover what happens
-after a move is written, so one that the network holds up can reach its robot late.
+code that carries values between a socket, those files and the clock. Nor do they cover what a robot
+does with its orders.
 
 **Checked on every call:** time doesn't go back, a named frame isn't from the future, and the name at
 the front of a waiting line is in that line.
@@ -147,3 +154,5 @@ the front of a waiting line is in that line.
   drivers come, go and drive at random, and each has to hear just what a plain model says.
 - The formula's fit to a real robot. A model robot with a reckless driver and a slow network gets
   within 20 mm of two walls, and hits neither.
+- That a robot which does its duties never starts a move on a view over 500 ms old. The model robot
+  starts just the moves that are on time, on links of changing speed, and brakes at a SIGHUP.

@@ -38,25 +38,21 @@ pub fn Corridor.obey(edit self, line: Str) {
       @heard_at[@tick] = @now
     }
     ["stop", _] => @time_left = 0
-    ["move", move, direction, speed, time] => @start(move, direction, speed, time)
     ["move", move, direction, speed, time, tick] => {
-      @start(move, direction, speed, time)
+      heading = if direction == "forward" { 1 } else { -1 }
+      if @speed > 0 and heading != @heading { panic("the robot was reversed while it was rolling") }
+      if number(move) != @last_move + 1 { panic("a move was skipped or repeated") }
       heard_at = @heard_at.get(number(tick)) else panic("a move has a tick that was never sent")
-      if @now - heard_at > 500 { @time_left = 0 }
+      @last_move += 1
+      @heading = heading
+      @target_speed = number(speed)
+      @time_left = if @now - heard_at <= 500 { number(time) } else { 0 }
     }
     else => panic("the robot was sent a line that it doesn't know")
   }
 }
 
-fn Corridor.start(edit self, move: Str, direction: Str, speed: Str, time: Str) {
-  heading = if direction == "forward" { 1 } else { -1 }
-  if @speed > 0 and heading != @heading { panic("the robot was reversed while it was rolling") }
-  if number(move) != @last_move + 1 { panic("a move was skipped or repeated") }
-  @last_move += 1
-  @heading = heading
-  @target_speed = number(speed)
-  @time_left = number(time)
-}
+pub fn Corridor.lose_connection(edit self) { @time_left = 0 }
 
 pub fn Corridor.run_one_ms(edit self) {
   @now += 1

@@ -6,6 +6,7 @@ pub type Dispatcher {
   driver_line: List<Text> = [],
   pairs: List<Pair> = [],
   frames: List<Text> = [],  // the robot that sent each, or "" once that connection has ended
+  ticks: List<Int> = [],    // each frame's
   move_counts: Map<Text, Int> = Map(),
   stops_due: Map<Text, Text> = Map(),
   heard: Map<Text, Text> = Map(),
@@ -53,8 +54,9 @@ pub fn Dispatcher.remove_driver(edit self, driver: Str) {
   @driver_line.retain(name => name != driver)
 }
 
-pub fn Dispatcher.frame(edit self, robot: Str) {
+pub fn Dispatcher.frame(edit self, robot: Str, tick: Int) {
   @frames.push(robot)
+  @ticks.push(tick)
   if @driver_of(robot) is some(driver) { @tell(driver, "frame {@frames.size} {robot}") }
 }
 
@@ -94,7 +96,7 @@ pub fn Dispatcher.drive(edit self, driver: Str, number: Int, frame: Int) {
   @pairs[at].oldest_frame = frame
   @move_counts.increment(robot)
   @tell(driver, "sent {number}")
-  @tell(robot, "move {@move_counts[robot]} forward 1 1")
+  @tell(robot, "move {@move_counts[robot]} forward 1 1 {@ticks[frame - 1]}")
 }
 
 // Pairs those who are waiting, sends the stops that are due, and returns what each client has

@@ -11,6 +11,7 @@ with scenarios
 
 const robot_port = 8090
 const driver_port = 9000
+const addresses = "--robots 127.0.0.1:8090 --drivers 127.0.0.1:9000"
 
 fn with_relay(scenario: fn(), approach_speed: Str? = none) {
   var options = List<Text>()
@@ -334,6 +335,7 @@ test "a command is forwarded, trimmed or refused, and the driver is told why" {
   with_relay(() => {
     var (robot, ann) = new_pair()
     expect robot.await_tick() == ""
+    tick = robot.tick()
     expect show(edit robot, edit ann, 400) == 1
     sent = ann.send("drive 1 1 forward 300 500")
     expect sent == "sent 1 speed=300 " + figures(sent, 12, ordered: 0).0
@@ -348,12 +350,13 @@ test "a command is forwarded, trimmed or refused, and the driver is told why" {
     expect refused == "refused 3 no_clearance " + figures(refused, 20, ordered: 195 + remaining).0
     expect ann.send("drive 4 1 back 600 500") == "refused 4 other_direction\n"
     expect robot.receive()
-      == "move 1 forward 300 500\nmove 2 forward {speed} 500\nstop refused\nstop refused\n"
+      == "move 1 forward 300 500 {tick}\nmove 2 forward {speed} 500 {tick}\n"
+        + "stop refused\nstop refused\n"
 
     expect show(edit robot, edit ann, 20, ended: 2) == 2
     expect ann.send("drive 5 2 back 2000 100").starts_with("trimmed 5 top_speed speed=1000 ")
     expect ann.send("stop") == "stopped requested\n"
-    expect robot.receive() == "move 3 back 1000 100\nstop requested\n"
+    expect robot.receive() == "move 3 back 1000 100 {tick}\nstop requested\n"
   })
 }
 
@@ -370,11 +373,12 @@ test "a robot is held to the top speed and the brakes that it signed in with" {
     robot.post("robot {token("r1")} {top_speed} {braking}")
     expect robot.receive() == "welcome r1\nstop connected\n"
     expect ann.send("ready") == "waiting\npaired r1 {top_speed} {braking}\nstopped new_driver\n"
-    expect robot.receive() == "stop new_driver\n"
+    expect robot.await_tick() == "stop new_driver\n"
 
+    tick = robot.tick()
     expect show(edit robot, edit ann, 400) == 1
     expect ann.send("drive 1 1 forward 10000 500").starts_with("trimmed 1 {trim} speed={speed} ")
-    expect robot.receive() == "move 1 forward {speed} 500\n"
+    expect robot.receive() == "move 1 forward {speed} 500 {tick}\n"
   })
 }
 
@@ -383,11 +387,12 @@ test "a robot goes the way that was asked for, as fast as that side's clearance 
   (direction, speed) = each(("forward", 100), ("back", 200), ("left", 300), ("right", 400))
   with_relay(approach_speed: "0", scenario: () => {
     var (robot, ann) = new_pair()
-    expect robot.send("frame {robot.tick()} 0 {direction} 0 55 120 195 280 -") == ""
+    tick = robot.tick()
+    expect robot.send("frame {tick} 0 {direction} 0 55 120 195 280 -") == ""
     expect ann.receive().ends_with(" {direction} 0 55 120 195 280 -\n")
     expect ann.send("drive 1 1 {direction} 1000 500")
       .starts_with("trimmed 1 clearance speed={speed} ")
-    expect robot.receive() == "move 1 {direction} {speed} 500\n"
+    expect robot.receive() == "move 1 {direction} {speed} 500 {tick}\n"
   })
 }
 
@@ -396,6 +401,7 @@ test "a frame's age is charged at the site's approach speed" {
   with_relay(approach_speed: "{approach_speed}", scenario: () => {
     var (robot, ann) = new_pair()
     expect robot.await_tick() == ""
+    tick = robot.tick()
     expect show(edit robot, edit ann, 3000) == 1
     expect robot.receive(200ms) == ""
 
@@ -404,7 +410,7 @@ test "a frame's age is charged at the site's approach speed" {
     drift = (age * approach_speed + 999) / 1000
     expect answer.ends_with(" clearance=3000 drift={drift} ordered=0 remaining={3000 - drift}\n")
     speed = min((250_000 + 2000 * (3000 - drift)).isqrt() - 500, 1000)
-    expect robot.receive() == "move 1 forward {speed} 500\n"
+    expect robot.receive() == "move 1 forward {speed} 500 {tick}\n"
   })
 }
 
@@ -458,10 +464,11 @@ test "a command that ends a silence reaches the robot after the silence's stop" 
     expect robot.await_tick() + robot.receive(10ms) == ""
     expect ann.send("stop") == "stopped requested\n"
     expect robot.receive(450ms) == "stop requested\n"
+    tick = robot.tick()
     frame = show(edit robot, edit ann, 5000)
     expect robot.receive(45ms) == ""
     expect ann.send("drive 1 {frame} forward 100 100").starts_with("stopped driver_silent\nsent 1 ")
-    expect robot.receive() == "stop driver_silent\nmove 1 forward 100 100\n"
+    expect robot.receive() == "stop driver_silent\nmove 1 forward 100 100 {tick}\n"
   })
 }
 
@@ -583,7 +590,7 @@ test "however drivers race to take and drive a robot, there's a stop between the
 
     var moving_at = ""
     for line in orders.lines() {
-      speed = if line.words().list() is ["move", _, _, asked, _] { asked } else { "" }
+      speed = if line.words().list() is ["move", _, _, asked, _, _] { asked } else { "" }
       expect speed == "" or moving_at == "" or speed == moving_at
       moving_at = copy speed
     }
@@ -650,7 +657,7 @@ fn Member.act(edit self, edit model: Dispatcher, edit rng: random.Rng, step: Int
     if is_robot { model.remove_robot(name) } else { model.remove_driver(name) }
   } else if is_robot {
     client.post("frame {client.tick()} 0 forward 0 9000 0 0 0 {name}")
-    model.frame(name)
+    model.frame(name, client.tick())
   } else if rng.below(3) == 0 {
     frame = max(model.frame_count() - rng.below(3), 0)
     client.post("drive {step} {frame} forward 1 1")
@@ -711,17 +718,17 @@ test "a driver who reads nothing for five seconds loses the robot" {
 
 // Sends frames that fill the connection of a driver who isn't reading.
 fn Client.swamp_driver(edit self) {
-  sensor_data = "x".repeat(100_000)
-  for _ in 0..3 {
-    expect @send("frame {@tick()} 0 forward 0 9000 0 0 0 {sensor_data}") == ""
-  }
+  frame = "frame {@tick()} 0 forward 0 9000 0 0 0 " + "x".repeat(100_000)
+  for _ in 0..3 { expect @send(frame) == "" }
 }
 
 test "a driver can stop the robot while a frame is still on its way to them" {
   with_relay(() => {
     var (robot, ann) = new_pair()
+    expect robot.await_tick() == ""
+    tick = robot.tick()
     ann.post("drive 1 {show(edit robot, edit ann, 5000)} forward 1000 500")
-    expect robot.receive() == "move 1 forward 1000 500\n"
+    expect robot.receive() == "move 1 forward 1000 500 {tick}\n"
 
     robot.swamp_driver()
     ann.post("stop")
@@ -743,8 +750,9 @@ test "while a driver reads nothing, everyone else hears what the model says, and
     model.add_driver("ann")
     model.say("ann", "ready")
     _ = model.settle()
+    tick = robot.tick()
     robot.swamp_driver()
-    for _ in 0..3 { model.frame("r1") }
+    for _ in 0..3 { model.frame("r1", tick) }
 
     var ann = Member { name: "ann", client }, owed = ""
     var others = [
@@ -839,7 +847,7 @@ fn pairing_with_names(robot_name: Str, driver_name: Str) -> Text? {
   robots = "ROBOT_TOKENS=" + token_json(token("r1"), robot_name)
   drivers = "DRIVER_TOKENS=" + token_json(token("ann"), driver_name)
   scenarios.run(main, autostart: false, settings: [robots, drivers], scene: () => {
-    relay = scenarios.start_command("--robots 127.0.0.1:8090 --drivers 127.0.0.1:9000")
+    relay = scenarios.start_command(addresses)
     if relay.wait_for_exit(100ms) is some(code) {
       expect code == 2
       return
@@ -871,10 +879,24 @@ test "the relay starts just when each name is one word of printable ASCII" {
   }
 }
 
+test "a move has the tick of the frame that its driver named, and not the latest" {
+  with_relay(() => {
+    var (robot, ann) = new_pair()
+    expect robot.await_tick() == ""
+    tick = robot.tick()
+    first = show(edit robot, edit ann, 5000)
+    expect robot.await_tick() == "" and robot.tick() == tick + 50
+    _ = show(edit robot, edit ann, 5000)
+    expect ann.send("drive 1 {first} forward 500 300").starts_with("sent 1 speed=500 ")
+    expect robot.receive() == "move 1 forward 500 300 {tick}\n"
+  })
+}
+
 test "a move that's held up on a slow link doesn't stir the robot, and counts as ended" {
   with_relay(() => {
     var (robot, ann) = new_pair()
     var rig = Rig(robot, 10_000)
+    tick = rig.world.tick
     rig.send_frame()
     rig.line_gap = 400
     expect rig.run(400) == ""
@@ -882,7 +904,7 @@ test "a move that's held up on a slow link doesn't stir the robot, and counts as
 
     // Eight ticks are ahead of it.
     expect rig.run(3000) == ""
-    expect rig.run(300).starts_with("move 1 forward 500 500")
+    expect rig.run(300) == "move 1 forward 500 500 {tick}\n"
     expect without_frames(ann.receive())[0].starts_with("sent 1 speed=500 ")
     expect rig.world.frame().ends_with(" 1 forward 0 5000 5000 0 0 -")
   })
@@ -909,7 +931,7 @@ test "however its link slows, a robot starts just the moves whose view is at mos
 
       tick = rig.world.tick
       last_order = rig.run(1).lines().last() else ""
-      if last_order.words().list() is ["move", _, _, speed, ..] {
+      if last_order.words().list() is ["move", _, _, speed, _, _] {
         age = rig.world.now - taken_at[(speed.to_int() else panic("a bad speed")) - 1]
         expect rig.world.is_driven() == (age <= 500)
         if age <= 500 { started += 1 } else { skipped += 1 }
@@ -922,5 +944,23 @@ test "however its link slows, a robot starts just the moves whose view is at mos
     }
 
     expect started > 0 and skipped > 0
+  })
+}
+
+test "SIGHUP ends a robot's connection, so the robot brakes without a stop" {
+  robots = "ROBOT_TOKENS=r1:{token("r1")}"
+  drivers = "DRIVER_TOKENS=ann:{token("ann")}"
+  scenarios.run(main, autostart: false, settings: [robots, drivers], scene: () => {
+    relay = scenarios.start_command(addresses)
+    expect relay.wait_for_exit(100ms) is none
+    var (robot, ann) = new_pair()
+    var rig = Rig(robot, 10_000)
+    rig.send_frame()
+    expect rig.run(4) == ""
+    ann.post("drive 1 1 forward 500 500")
+    expect rig.run(4).starts_with("move 1 ") and rig.world.is_driven()
+
+    relay.signal(:hup)
+    expect rig.run(4) == "" and not rig.world.is_driven()
   })
 }

@@ -33,6 +33,8 @@ pub fn Rig.run(edit self, ms: Int) -> Text {
       @world.obey(line)
       if not line.starts_with("tick ") { orders.add("{line}\n") }
     }
+
+    if @client.is_closed { @world.lose_connection() }
   }
 
   orders

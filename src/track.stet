@@ -42,9 +42,16 @@ pub fn Frame.is_stale(self, now: Time) -> Bool { now - @taken_at > max_frame_age
 // A frame, with the number that drivers know it by.
 pub data View { number: Size, frame: Frame }
 
-// `travel` is the most that the move can add to the robot's path, in mm. Each move is charged for
-// its own braking, since the next one may not arrive in time to replace it.
-pub data Move { number: Size, direction: Direction, speed: Speed, time: MoveTime, travel: Size }
+pub data Move {
+  number: Size,
+  direction: Direction,
+  speed: Speed,
+  time: MoveTime,
+  tick: Time,  // that of the frame that the driver named, so the robot can tell if the move is late
+  // The most that the move can add to the robot's path, in mm. Each move is charged for its own
+  // braking, since the next one may not arrive in time to replace it.
+  travel: Size,
+}
 
 // What has become of a frame's clearance. The age is in ms, and the distances are in mm.
 pub data Budget {
@@ -318,6 +325,7 @@ fn Track.judge(self, command: Command, now: Time) -> Verdict {
     direction,
     speed,
     time: command.time,
+    tick: seen.frame.taken_at,
     travel: travel(speed, command.time, @drivetrain.braking),
   }
 
@@ -332,12 +340,14 @@ fn Track.judge(self, command: Command, now: Time) -> Verdict {
   :granted(Grant { move, trim, budget })
 }
 
-// Whether a move is the one that was asked for, at the highest speed that's safe.
+// Whether a move is the one that was asked for, with the named frame's tick, at the highest speed
+// that's safe.
 pub spec fn Track.is_fair(self, move: Move, command: Command, now: Int) -> Bool {
   limit = min(command.speed, @drivetrain.top_speed)
   move.number == @history.size + 1
     and move.direction == command.direction
     and move.time == command.time
+    and @view_named_by(command)?.frame.taken_at == move.tick
     and 0 < move.speed <= limit
     and stops_within(move.speed, move.time, @drivetrain.braking, move.travel)
     and @is_safe(command, move.speed, now)

@@ -214,7 +214,7 @@ fn order_line(order: Order) -> Text {
   match order {
     :move(_, grant) => {
       move = grant.move
-      "move {move.number} {move.direction.name} {move.speed} {move.time}\n"
+      "move {move.number} {move.direction.name} {move.speed} {move.time} {move.tick}\n"
     }
     :refuse(_, _) => "stop refused\n"
     :stop(reason) => "stop {reason.name}\n"

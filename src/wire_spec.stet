@@ -39,6 +39,8 @@ spec fn order_text(order: Order) -> [u8] {
       + signed_decimal(move.speed)
       + " "
       + signed_decimal(move.time)
+      + " "
+      + signed_decimal(move.tick)
       + "\n"
     :refuse(_, _) => "stop refused\n"
     :stop(reason) => "stop " + stop_text(reason) + "\n"

@@ -45,11 +45,13 @@ fn frame(tick: Str, size: Size) -> Text {
 // Sends the largest frames until it's told to move, and then waits for the stop that has to follow.
 fn be_robot(port: net.Port, name: Str) {
   var robot = connect(port, "robot {token(name)} 1000 1000"), tick = robot.wait_for("tick ")
+  var expected = Set<Text>()  // The driver may name any frame so far.
   loop {
     robot.socket.add(frame(tick, max_line_size) + "\n")
+    expected.add("move 1 back 200 300 {tick}")
     var line = robot.wait_for("")
     while not line.starts_with("tick ") {
-      if line == "move 1 back 200 300" {
+      if expected.has(line) {
         _ = robot.wait_for("stop ")
         return
       }
