@@ -52,7 +52,7 @@ A robot dials in when it's stuck, and then sends frames, ten or more each second
 | It hears | |
 |-|-|
 | `welcome NAME` | It's in line for a driver. |
-| `tick TICK` | Every 50 ms. A frame's age counts from its tick, so it includes delay on the network, and no clocks need to agree. |
+| `tick TICK` | Every 50 ms, and always higher than the last. A frame's age counts from its tick, so it includes delay on the network, and no clocks need to agree. |
 | `move NUMBER DIRECTION SPEED TIME TICK` | Go at this speed for this long, in place of any earlier move, and then brake. Moves count from 1 on each connection. `TICK` is that of the frame that the driver named. |
 | `stop WHY` | Brake now: `connected`, `new_driver`, `driver_left`, `driver_silent`, `robot_silent`, `requested`, `refused` or `closing`. |
 
@@ -128,7 +128,7 @@ controls are given:
   requests in turn. So a driver's `stop` is never lost behind a move, or put ahead of it.
 - A frame that's waiting for a driver is the latest from the robot that they have now.
 - A robot is held to the top speed and braking that it was added with, and to the relay's approach
-  speed. Its frames can't be dated after the last tick that it was given.
+  speed. Its frames can't be dated after the last tick that it was given, and it's given no tick twice.
 
 **Lines** (src/wire.stet):
 

@@ -39,8 +39,8 @@ pub data DriverOutput { notices: List<Notice>, sighting: Sighting?, now: Time }
 
 data RobotRow {
   robot: Robot,
-  beat: Int = -1,  // the beat at which it was last sent a tick
-  last_tick: Time = 0,
+  beat: Int = -1,  // the last beat at which its output was taken
+  last_tick: Int = -1,
   is_cleared: Bool = false,  // Its driver has finished or it's leaving, so it needs no driver.
 }
 
@@ -270,6 +270,11 @@ pub fn Relay.take_robot_output(edit self, edit tx: Tx, name: Str) -> RobotOutput
     and after.last_tick == (result.tick else before.last_tick)
     and (result.tick is none or result.tick == after.robot.now)
 
+  // No tick is sent twice, since a robot times a view from when it heard that view's tick.
+  claim if result.tick is some(tick) {
+    (old @robots).get(name) is some(before) and tick > before.last_tick
+  }
+
   // The robot's driver is told of each order.
   claim if @driver_of(name) is some(driver) {
     @notices_for(driver)
@@ -279,12 +284,12 @@ pub fn Relay.take_robot_output(edit self, edit tx: Tx, name: Str) -> RobotOutput
   now = @now()
   edit row = @robots.at_to_edit(name)
   var output = RobotOutput { orders: take_orders(edit row.robot, now), is_cleared: row.is_cleared }
-  if row.beat != @beat {
-    row.beat = @beat
+  if row.beat != @beat and now > row.last_tick {
     row.last_tick = now
     output.tick = now
   }
 
+  row.beat = @beat
   if row.robot.driver() is some(driver) { @tell_orders(edit tx, driver, output.orders) }
   output
 }
