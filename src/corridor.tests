@@ -7,7 +7,7 @@ const units_per_mm = 2000  // Each millisecond's travel is a whole number of the
 pub type Corridor {
   length: Int,
   position: Int,
-  speed: Int = 0,
+  pub readonly speed: Int = 0,
   heading: Int = 1,
   target_speed: Int = 0,
   time_left: Int = 0,
@@ -26,6 +26,8 @@ pub fn Corridor.new(length_mm: Int, tick: Int) -> Corridor {
 pub fn Corridor.ahead(self) -> Int { (@length - @position) / units_per_mm }
 
 pub fn Corridor.behind(self) -> Int { @position / units_per_mm }
+
+pub fn Corridor.drop_box(edit self, ahead_mm: Int) { @length = @position + ahead_mm * units_per_mm }
 
 pub fn Corridor.is_driven(self) -> Bool { @time_left > 0 }
 

@@ -964,3 +964,53 @@ test "SIGHUP ends a robot's connection, so the robot brakes without a stop" {
     expect rig.run(4) == "" and not rig.world.is_driven()
   })
 }
+
+// Has the robot sent its first move, on a first frame that shows it at rest with 5000 mm all round.
+// Returns that frame's tick, and the time at which the move was sent.
+fn start_move(edit robot: Client, edit driver: Client, move: Str) -> (Int, Int) {
+  expect robot.await_tick() == ""
+  tick = robot.tick()
+  expect robot.send("frame {tick} 0 forward 0 5000 5000 5000 5000 -") == ""
+  expect driver.receive().starts_with("frame 1 ")
+  age = checked_age(driver.send("drive 1 1 {move}"), "age=", 8)
+  expect robot.receive() == "move 1 {move} {tick}\n"
+  (tick, tick + age)
+}
+
+test "a frame with too little room for the move under way brings one stop, and driving goes on" {
+  with_relay(() => {
+    var (robot, ann) = new_pair()
+    (tick, _) = start_move(edit robot, edit ann, "forward 1000 500")
+    expect robot.send("frame {tick} 0 forward 1000 1000 0 0 0 -") == ""
+    expect robot.send("frame {tick} 0 forward 1000 999 0 0 0 -") == "stop obstacle\n"
+    expect robot.send("frame {tick} 0 forward 1000 0 0 0 0 -") == ""
+    expect without_frames(ann.receive()) == ["stopped obstacle frame=3 clearance=999 needed=1000"]
+
+    expect robot.send("frame {tick} 1 forward 0 5000 0 0 0 -") == ""
+    expect ann.receive().starts_with("frame 5 ")
+    expect ann.send("drive 2 5 forward 1000 500").starts_with("sent 2 speed=1000 ")
+    expect robot.receive() == "move 2 forward 1000 500 {tick}\n"
+  })
+}
+
+// The robot needs 500 mm to brake. Its driver never lets up.
+test "a robot at 1 m/s doesn't hit a box that falls 750 mm ahead, whenever it falls" {
+  set_time_limit(120s)
+  falls_at = 460 + 18 * each(0..25)
+  with_relay(() => {
+    var (robot, ann) = new_pair()
+    var rig = Rig(robot, 20_000)
+    for now in 0..2500 {
+      if now == falls_at {
+        expect rig.world.speed == 1000
+        rig.world.drop_box(750)
+      }
+
+      if now % 50 == 0 { rig.send_frame() }
+      if now % 450 == 10 { ann.post("drive {now} {now / 50 + 1} forward 1000 500") }
+      _ = rig.run(1)
+    }
+
+    expect rig.world.ahead() < 250
+  })
+}
