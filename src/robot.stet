@@ -2,7 +2,7 @@
 //
 // A driver's commands wait here, and each is judged only when the robot's connection is ready to
 // send it. So no decision can grow old in a queue.
-import ./track { Command, Grant, Refusal, Time, Track, View }
+import ./track { Command, Grant, Move, Refusal, Time, Track, View }
 
 const max_silence = 500  // ms
 
@@ -53,7 +53,8 @@ pub type Robot {
   pub readonly pairing: Pairing? = none,
   pub readonly now: Time = 0,
   stop_due: StopReason? = :connected,
-  moved_by: ProofOnly<Text?> = proof_only(none),  // the driver, if the last order was a move
+  moved_by: ProofOnly<Text?> = proof_only(none),   // the driver, if the last order was a move
+  last_move: ProofOnly<Move?> = proof_only(none),  // the last order, if it was a move
 }
   // A robot that's moving, with no stop on its way, still has the driver who moved it, and has
   // heard from them and sent a fresh frame within the last 500 ms.
@@ -64,6 +65,13 @@ pub type Robot {
       and @track.views.last() is some(latest)
       and @now - latest.frame.taken_at <= 500
   }
+
+  // And its latest frame has room for the rest of that move.
+  claim if @last_move is some(move) and @stop_due is none {
+    @track.views.last() is some(latest)
+      and not move.is_blocked(latest.frame, @track.drivetrain.braking)
+  }
+  claim every method except [next_order] { @last_move == old @last_move }
 
   // A stop that the driver asks for takes its turn among their requests.
   claim @stop_due is not some(:requested)
@@ -214,9 +222,9 @@ pub fn Robot.next_order(edit self, now: Time) -> Order? {
   claim if (old self).must_stop(now) { result is some(:stop(_)) }
   claim if (old self).has_order() { result is not none }
   claim match result {
-    some(:move(_, _)) => @moved_by == @driver()
-    some(_) => @moved_by is none
-    none => @moved_by == old @moved_by
+    some(:move(_, grant)) => @moved_by == @driver() and @last_move == grant.move
+    some(_) => @moved_by is none and @last_move is none
+    none => @moved_by == old @moved_by and @last_move == old @last_move
   }
 
   // After any stop that's due, each request gets one answer, in the order that they came.
@@ -294,6 +302,7 @@ pub fn Robot.next_order(edit self, now: Time) -> Order? {
   }
 
   @moved_by = proof_only(if order is :move(_, _) { @driver() } else { none })
+  @last_move = proof_only(if order is :move(_, grant) { grant.move } else { none })
   order
 }
 

@@ -48,9 +48,25 @@ pub data Move {
   speed: Speed,
   time: MoveTime,
   tick: Time,  // that of the frame that the driver named, so the robot can tell if the move is late
+  sent_at: Time,
   // The most that the move can add to the robot's path, in mm. Each move is charged for its own
   // braking, since the next one may not arrive in time to replace it.
   travel: Size,
+}
+
+// Whether what's left of a move as of this frame, and the braking after it, fit in `room` mm.
+// That's speed × left / 1000 + v² / (2 × braking), multiplied out so that nothing is rounded.
+pub spec fn Move.ends_within(self, frame: Frame, braking: Int, room: Int) -> Bool {
+  elapsed = if frame.taken_at > @sent_at { frame.taken_at - @sent_at } else { 0 }
+  left = if elapsed < @time { @time - elapsed } else { 0 }
+  v = if frame.speed > @speed { frame.speed } else { @speed }
+  2 * braking * @speed * left + 1000 * v * v <= 2000 * braking * room
+}
+
+// Whether a frame shows that a move hasn't ended, and has less room than it still needs.
+pub spec fn Move.is_blocked(self, frame: Frame, braking: Int) -> Bool {
+  frame.moves_ended < @number
+    and not @ends_within(frame, braking, frame.clearances.toward(@direction))
 }
 
 // What has become of a frame's clearance. The age is in ms, and the distances are in mm.
@@ -326,6 +342,7 @@ fn Track.judge(self, command: Command, now: Time) -> Verdict {
     speed,
     time: command.time,
     tick: seen.frame.taken_at,
+    sent_at: now,
     travel: travel(speed, command.time, @drivetrain.braking),
   }
 
@@ -348,6 +365,7 @@ pub spec fn Track.is_fair(self, move: Move, command: Command, now: Int) -> Bool 
     and move.direction == command.direction
     and move.time == command.time
     and @view_named_by(command)?.frame.taken_at == move.tick
+    and move.sent_at == now
     and 0 < move.speed <= limit
     and stops_within(move.speed, move.time, @drivetrain.braking, move.travel)
     and @is_safe(command, move.speed, now)
