@@ -1,9 +1,6 @@
 # Notes
 
 ## Open questions about the spec
-- **Should a frame that shows a new obstacle stop a move that's under way?** It only limits the next
-  command, so the robot may go on for up to 500 ms, and then brake. The relay could send a stop as soon
-  as a frame leaves too little room, but noisy sensors would then interrupt driving.
 - **Why does a frame's age cost clearance?** The spec gives no formula. The relay assumes that
   something may have been coming closer ever since the frame was taken, at `--approach-speed`
   (500 mm/s unless it's set). Someone who knows the warehouse should choose that number. It's charged
@@ -29,11 +26,13 @@
 6. When its driver changes, a robot is sent a stop before any other move.
 7. A driver gets all the speed that's safe, and is told why a command was trimmed or refused.
 8. Every move carries the tick of the frame that its driver named, so a robot that does its duty never starts one on a view over 500 ms old.
+9. When a frame shows less room than the move under way still needs, the robot's next order is a stop.
+10. An `obstacle` stop is sent only for such a frame, and its figures are true.
 
 ## Other rules that a user would notice
 - Only `drive` and `stop` end a driver's silence. `ping` keeps the connection, and the robot is still stopped.
 - Silence is noticed at the next tick, so its stop may come 50 ms late. Each silence sends one stop, and the pairing goes on.
-- If several stops fall due before one is sent, the robot gets one, with the latest reason. If both silences are noticed together, that's `robot_silent`.
+- If several stops fall due before one is sent, the robot gets one, with the latest reason. If both silences are noticed together, that's `robot_silent`. An obstacle is later than a silence that's noticed as its frame arrives.
 - A robot that's released goes to the back of the line. A driver who becomes idle has to say `ready` again.
 - Requests that are still waiting when a pairing ends are dropped, and `idle` is their only answer.
 - A driver who reads slowly skips frames, and gets the newest once the last has left this machine. Frame numbers rise, with gaps.

@@ -31,6 +31,20 @@ to the one that was asked for and the robot's top speed, whose travel fits in wh
 This is worked out as the move is sent, for both the frame that the driver named and the latest one,
 and the smaller result counts.
 
+## Obstacles
+
+A move is under way if it's the last move or stop that the robot was sent, and a frame's `ENDED` is
+below its number. Each such frame, stale or not, has to show this much clearance in the move's direction:
+
+    needed = speed × left + v² / (2 × braking)
+
+- `speed` is the move's, and `v` is the greater of that and the frame's speed.
+- `left` is the move's time, less any time from its sending to the frame's `TICK`, and at least 0.
+- The sum is rounded up to whole mm. No drift is charged.
+
+If it shows less, the robot is sent `stop obstacle` at once, ahead of any waiting command. A move gets
+one such stop at most. The pairing goes on, and later commands are judged as usual.
+
 ## The protocol
 
 Both ports speak lines of printable ASCII over TCP. Numbers are whole, in mm, mm/s, mm/s² and ms. A
@@ -54,7 +68,7 @@ A robot dials in when it's stuck, and then sends frames, ten or more each second
 | `welcome NAME` | It's in line for a driver. |
 | `tick TICK` | Every 50 ms, and always higher than the last. A frame's age counts from its tick, so it includes delay on the network, and no clocks need to agree. |
 | `move NUMBER DIRECTION SPEED TIME TICK` | Go at this speed for this long, in place of any earlier move, and then brake. Moves count from 1 on each connection. `TICK` is that of the frame that the driver named. |
-| `stop WHY` | Brake now: `connected`, `new_driver`, `driver_left`, `driver_silent`, `robot_silent`, `requested`, `refused` or `closing`. |
+| `stop WHY` | Brake now: `connected`, `new_driver`, `driver_left`, `driver_silent`, `robot_silent`, `requested`, `refused`, `obstacle` or `closing`. |
 
 The relay has to trust a robot's reports, and can't reach it in time over a slow or dead link.
 **So a robot must:**
@@ -78,6 +92,7 @@ The relay has to trust a robot's reports, and can't reach it in time over a slow
 | `ping`, to stay connected | `pong` |
 | | `frame FRAME AGE DIRECTION SPEED FORWARD BACK LEFT RIGHT DATA` |
 | | `stopped WHY`, when the relay stops the robot |
+| | `stopped obstacle frame=… clearance=… needed=…`, with the figures of the frame that showed it |
 | | `idle robot_left`, or `idle backlog` if 256 requests are waiting for a robot that isn't reading |
 
 A frame's `AGE` is its age as the relay begins to send it, without its time on the way to the driver.
@@ -111,6 +126,8 @@ controls are given:
 
 - After a change of driver, or when the driver's last request or the latest frame becomes over 500 ms
   old, the next order is a stop.
+- When a frame shows less room than the move under way needs, by the formula above, the next order is
+  a stop. An `obstacle` stop falls due only for such a frame, and a move gets one at most.
 - While a pairing lasts, its requests are answered once each, in turn. A command that's in order, on
   time and safe at some speed is forwarded, unless 256 moves are still counted.
 - The reason that's given for a trim, a refusal or a stop by the controls is true, and so are the

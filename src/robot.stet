@@ -2,7 +2,7 @@
 //
 // A driver's commands wait here, and each is judged only when the robot's connection is ready to
 // send it. So no decision can grow old in a queue.
-import ./track { Command, Grant, Move, Refusal, Time, Track, View }
+import ./track { Command, Grant, Move, Obstacle, Refusal, Time, Track, View }
 
 const max_silence = 500  // ms
 
@@ -15,6 +15,7 @@ pub type StopReason =
   | driver_silent
   | robot_silent
   | requested
+  | obstacle(Obstacle)
 
 // A refusal stops the robot too. Otherwise it would go on with a move that its driver no longer
 // wants.
@@ -53,8 +54,8 @@ pub type Robot {
   pub readonly pairing: Pairing? = none,
   pub readonly now: Time = 0,
   stop_due: StopReason? = :connected,
-  moved_by: ProofOnly<Text?> = proof_only(none),   // the driver, if the last order was a move
-  last_move: ProofOnly<Move?> = proof_only(none),  // the last order, if it was a move
+  moved_by: ProofOnly<Text?> = proof_only(none),  // the driver, if the last order was a move
+  last_move: Move? = none,                        // the last order, if it was a move
 }
   // A robot that's moving, with no stop on its way, still has the driver who moved it, and has
   // heard from them and sent a fresh frame within the last 500 ms.
@@ -103,8 +104,9 @@ pub type Robot {
     }
   }
 
-  // A stop falls due for a silence only if there is one. A change of driver gives its own reason.
-  claim every method except [pair, unpair] {
+  // A stop falls due for a silence only if there is one. A change of driver gives its own reason,
+  // and `report` has its own claim.
+  claim every method except [pair, unpair, report] {
     if @stop_due is some(reason) {
       old @stop_due == reason or (old self).explains_silence(reason, @now)
     }
@@ -114,7 +116,7 @@ spec fn Robot.explains_silence(self, reason: StopReason, now: Int) -> Bool {
   match reason {
     :driver_silent => @pairing is some(pairing) and now - pairing.heard_at > 500
     :robot_silent => @track.views.last() is some(latest) and now - latest.frame.taken_at > 500
-    :connected | :new_driver | :driver_left | :requested => false
+    :connected | :new_driver | :driver_left | :requested | :obstacle(_) => false
   }
 }
 
@@ -167,8 +169,25 @@ pub fn Robot.report(edit self, view: View, now: Time) -> Bool {
   claim if result { @track.views.last() == view }
   claim @requests() == (old self).requests()
 
+  // A frame that blocks the move under way makes a stop due, with its own figures. Any other frame
+  // leaves the reason as it was, unless there's been a silence.
+  claim if result
+      and @last_move is some(move)
+      and move.is_blocked(view.frame, @track.drivetrain.braking) {
+    @stop_due is some(:obstacle(obstacle))
+      and move.is_blocked_by(obstacle, view, @track.drivetrain.braking)
+  } else if @stop_due is some(reason) {
+    old @stop_due == reason or (old self).explains_silence(reason, now)
+  }
+
   @advance(now)
-  @track.add_view(view, now)
+  if not @track.add_view(view, now) { return false }
+  if @last_move is some(move)
+      and move.obstacle_in(view, @track.drivetrain.braking) is some(obstacle) {
+    @stop_due = :obstacle(obstacle)
+  }
+
+  true
 }
 
 pub fn Robot.pair(edit self, driver: Str, now: Time) {
@@ -302,7 +321,7 @@ pub fn Robot.next_order(edit self, now: Time) -> Order? {
   }
 
   @moved_by = proof_only(if order is :move(_, _) { @driver() } else { none })
-  @last_move = proof_only(if order is :move(_, grant) { grant.move } else { none })
+  @last_move = if order is :move(_, grant) { grant.move } else { none }
   order
 }
 

@@ -20,7 +20,8 @@ fn Robot.orders(edit self, now: Time) -> List<Text> {
     orders.push(match order {
       :move(command, _) => "move {command.number}"
       :refuse(command, why) => "refuse {command.number} {why}"
-      :stop(reason) => "stop {reason.name}"
+      :stop(:obstacle(obstacle)) => "stop obstacle {obstacle.frame} needs {obstacle.needed}"
+      :stop(reason) => "stop {reason}"
     })
   }
 

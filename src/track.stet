@@ -1,5 +1,5 @@
 // A robot's recent frames and moves, and the clearance that they leave.
-import ./motion { Drivetrain, MoveTime, Speed, safe_speed, stops_within, travel }
+import ./motion { Braking, Drivetrain, MoveTime, Speed, safe_speed, stops_within, travel }
 
 pub const max_frame_age = 500  // ms
 const max_views = 256
@@ -67,6 +67,32 @@ pub spec fn Move.ends_within(self, frame: Frame, braking: Int, room: Int) -> Boo
 pub spec fn Move.is_blocked(self, frame: Frame, braking: Int) -> Bool {
   frame.moves_ended < @number
     and not @ends_within(frame, braking, frame.clearances.toward(@direction))
+}
+
+// The figures of a frame that blocks a move, in mm.
+pub data Obstacle { frame: Size, clearance: Clearance, needed: Size }
+
+// Whether this view blocks the move, and those are its true figures.
+pub spec fn Move.is_blocked_by(self, obstacle: Obstacle, view: View, braking: Int) -> Bool {
+  @is_blocked(view.frame, braking)
+    and obstacle.frame == view.number
+    and obstacle.clearance == view.frame.clearances.toward(@direction)
+    and @ends_within(view.frame, braking, obstacle.needed)
+    and not @ends_within(view.frame, braking, obstacle.needed - 1)
+}
+
+pub fn Move.obstacle_in(self, view: View, braking: Braking) -> Obstacle? {
+  claim (result is not none) == @is_blocked(view.frame, braking)
+  claim if result is some(obstacle) { @is_blocked_by(obstacle, view, braking) }
+
+  frame = view.frame
+  if frame.moves_ended >= @number { return none }
+
+  time_left = (@sent_at + @time - frame.taken_at).clamp(0, @time)
+  fastest = max(@speed, frame.speed)
+  needed = (2 * braking * @speed * time_left + 1000 * fastest * fastest).ceil_div(2000 * braking)
+  clearance = frame.clearances.toward(@direction)
+  if clearance < needed { Obstacle { frame: view.number, clearance, needed } } else { none }
 }
 
 // What has become of a frame's clearance. The age is in ms, and the distances are in mm.

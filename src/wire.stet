@@ -4,7 +4,9 @@ part wire_spec
 import ./motion { Braking, Drivetrain, MoveTime, Speed }
 import ./relay { DriverMessage, DriverOutput, Notice, RobotOutput, Sighting }
 import ./robot { Order, StopReason }
-import ./track { Budget, Clearance, Clearances, Command, Direction, Frame, Grant, Refusal, Time }
+import ./track {
+  Budget, Clearance, Clearances, Command, Direction, Frame, Grant, Obstacle, Refusal, Time,
+}
 
 pub const max_short_line_size = 1024
 pub const max_frame_line_size = 256 << 10
@@ -190,7 +192,9 @@ fn outcome_line(order: Order) -> Text {
     :refuse(command, :no_clearance(budget)) =>
       "refused {command.number} no_clearance {budget_words(budget)}\n"
     :refuse(command, why) => "refused {command.number} {why}\n"
-    :stop(reason) => "stopped {reason.name}\n"
+    :stop(:obstacle(Obstacle { frame, clearance, needed })) =>
+      "stopped obstacle frame={frame} clearance={clearance} needed={needed}\n"
+    :stop(reason) => "stopped {reason}\n"
   }
 }
 
@@ -217,7 +221,8 @@ fn order_line(order: Order) -> Text {
       "move {move.number} {move.direction.name} {move.speed} {move.time} {move.tick}\n"
     }
     :refuse(_, _) => "stop refused\n"
-    :stop(reason) => "stop {reason.name}\n"
+    :stop(:obstacle(_)) => "stop obstacle\n"
+    :stop(reason) => "stop {reason}\n"
   }
 }
 

@@ -96,6 +96,13 @@ spec fn outcome_text(order: Order) -> [u8] {
     }
     :refuse(command, why) =>
       "refused " + signed_decimal(command.number) + " " + refusal_text(why) + "\n"
+    :stop(:obstacle(obstacle)) => "stopped obstacle frame="
+      + signed_decimal(obstacle.frame)
+      + " clearance="
+      + signed_decimal(obstacle.clearance)
+      + " needed="
+      + signed_decimal(obstacle.needed)
+      + "\n"
     :stop(reason) => "stopped " + stop_text(reason) + "\n"
   }
 }
@@ -120,6 +127,7 @@ spec fn stop_text(reason: StopReason) -> [u8] {
     :driver_silent => "driver_silent"
     :robot_silent => "robot_silent"
     :requested => "requested"
+    :obstacle(_) => "obstacle"
   }
 }
 
