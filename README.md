@@ -173,3 +173,5 @@ the front of a waiting line is in that line.
   within 20 mm of two walls, and hits neither.
 - That a robot which does its duties never starts a move on a view over 500 ms old. The model robot
   starts just the moves that are on time, on links of changing speed, and brakes at a SIGHUP.
+- That an `obstacle` stop comes in time. At 1 m/s, with a frame every 50 ms and no delay, the model
+  robot misses a box that falls 750 mm ahead, at each of 25 timings.

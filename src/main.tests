@@ -993,6 +993,59 @@ test "a frame with too little room for the move under way brings one stop, and d
   })
 }
 
+test "the time since a move was sent no longer needs room" {
+  with_relay(() => {
+    var (robot, ann) = new_pair()
+    (_, sent_at) = start_move(edit robot, edit ann, "forward 1000 500")
+    expect robot.receive(250ms) == ""
+    expect robot.send("frame {sent_at + 200} 0 forward 1000 800 0 0 0 -") == ""
+    expect robot.send("frame {sent_at + 200} 0 forward 1000 799 0 0 0 -") == "stop obstacle\n"
+    expect without_frames(ann.receive()) == ["stopped obstacle frame=3 clearance=799 needed=800"]
+  })
+}
+
+test "a robot that's faster than its move needs room to brake from that, until the move has ended" {
+  (direction, clearances) = each(
+    ("forward", "699 5000 5000 5000"),
+    ("back", "5000 699 5000 5000"),
+    ("left", "5000 5000 699 5000"),
+    ("right", "5000 5000 5000 699"),
+  )
+  with_relay(() => {
+    var (robot, ann) = new_pair()
+    (tick, _) = start_move(edit robot, edit ann, "{direction} 400 500")
+    ended = each(0, 1)
+    orders = robot.send("frame {tick} {ended} {direction} 1000 {clearances} -")
+    answers = without_frames(ann.receive())
+    if ended == 0 {
+      expect orders == "stop obstacle\n"
+      expect answers == ["stopped obstacle frame=2 clearance=699 needed=700"]
+    } else {
+      expect orders == "" and answers == []
+    }
+  })
+}
+
+test "a move that was trimmed to fit isn't stopped by the wall that it was trimmed for" {
+  with_relay(() => {
+    var (robot, ann) = new_pair()
+    var rig = Rig(robot, 800), orders = ""
+    tick = rig.world.tick
+    for now in 0..1200 {
+      if now % 10 == 0 { rig.send_frame() }
+
+      // Noticing the tick and sending the command take the other 3 ms.
+      if now == 97 { ann.post("drive 1 1 forward 900 500") }
+      orders.add(rig.run(1))
+    }
+
+    expect orders == "move 1 forward 474 500 {tick}\nstop driver_silent\n"
+    expect without_frames(ann.receive())[0]
+      .starts_with("trimmed 1 clearance speed=474 frame=1 age=100 ")
+    expect rig.world.speed == 0 and rig.world.ahead() == 50
+  })
+}
+
 // The robot needs 500 mm to brake. Its driver never lets up.
 test "a robot at 1 m/s doesn't hit a box that falls 750 mm ahead, whenever it falls" {
   set_time_limit(120s)

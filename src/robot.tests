@@ -1,8 +1,8 @@
 import ./motion { Drivetrain }
-import ./track { Clearances, Frame }
+import ./track { Clearance, Clearances, Frame }
 
-fn view(number: Size, taken_at: Time) -> View {
-  clearances = Clearances { forward: 9000, back: 0, left: 0, right: 0 }
+fn view(number: Size, taken_at: Time, forward: Clearance = 9000) -> View {
+  clearances = Clearances { forward, back: 0, left: 0, right: 0 }
   View {
     number,
     frame: Frame { taken_at, moves_ended: 0, direction: :forward, speed: 0, clearances },
@@ -105,4 +105,64 @@ test "a new driver starts from a stop, with nothing of the last one's" {
   robot.submit("bob", drive(1, 2), 10)
   robot.submit("bob", drive(2, 3), 10)
   expect robot.orders(10) == ["stop new_driver", "refuse 1 out_of_order", "move 2"]
+}
+
+// At time 0, the robot was sent a move that needs 10 mm, and then 5 mm to brake.
+fn moving() -> Robot {
+  var robot = driven_by_ann()
+  robot.submit("ann", drive(1, 2), 0)
+  expect robot.orders(0) == ["move 1"]
+  robot
+}
+
+test "what a move needs is rounded up, and is never less than its braking" {
+  (tick, needed) = each((0, 15), (9, 15), (10, 14), (99, 6), (100, 5), (500, 5))
+  var robot = moving()
+  expect robot.report(view(3, tick, needed), tick) and robot.orders(tick) == []
+  expect robot.report(view(4, tick, needed - 1), tick)
+  expect robot.orders(tick) == ["stop obstacle 4 needs {needed}"]
+}
+
+test "an obstacle's stop goes ahead of a waiting command, even if a later frame is clear" {
+  var robot = moving()
+  robot.submit("ann", drive(2, 2), 0)
+  expect robot.report(view(3, 0, 14), 0) and robot.report(view(4, 0), 0)
+  expect robot.orders(0) == ["stop obstacle 3 needs 15", "move 2"]
+
+  // The new move can have a stop of its own.
+  expect robot.report(view(5, 0, 14), 0)
+  expect robot.orders(0) == ["stop obstacle 5 needs 15"]
+}
+
+test "no move is under way after any kind of stop" {
+  var robot = moving()
+  match each("requested", "refused", "left") {
+    "requested" => robot.submit("ann", :stop, 0)
+    "refused" => robot.submit("ann", drive(1, 2), 0)
+    else => robot.unpair()
+  }
+
+  expect robot.orders(0).size == 1
+  expect robot.report(view(3, 0, 0), 0) and robot.orders(0) == []
+}
+
+test "of an obstacle and another stop, the later gives its reason, even from a stale frame" {
+  var stale = moving()
+  expect stale.report(view(3, 0, 0), 501)
+  expect stale.orders(501) == ["stop obstacle 3 needs 15"]
+
+  var silent = moving()
+  expect silent.report(view(3, 400, 0), 400)
+  expect silent.orders(501) == ["stop driver_silent"]
+
+  var left = moving()
+  expect left.report(view(3, 0, 0), 0)
+  left.unpair()
+  expect left.orders(0) == ["stop driver_left"]
+
+  var handed_over = moving()
+  handed_over.unpair()
+  handed_over.pair("bob", 0)
+  expect handed_over.report(view(3, 0, 0), 0)
+  expect handed_over.orders(0) == ["stop obstacle 3 needs 15"]
 }
