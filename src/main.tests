@@ -1067,3 +1067,22 @@ test "a robot at 1 m/s doesn't hit a box that falls 750 mm ahead, whenever it fa
     expect rig.world.ahead() < 250
   })
 }
+
+test "the relay won't start if a robot's token is also a driver's, and doesn't print it" {
+  secret = token("x")
+  robots =
+    "ROBOT_TOKENS=" + each("r1:{secret}", "r1:{token("r1")},r2:{secret}", token_json(secret, "r1"))
+  drivers = "DRIVER_TOKENS="
+    + each("ann:{secret}", "ann:{token("ann")},bob:{secret}", token_json(secret, "r1"))
+  scenarios.run(main, autostart: false, settings: [robots, drivers], scene: () => {
+    relay = scenarios.start_command(addresses)
+    expect relay.wait_for_exit(100ms) == 2
+    printed = relay.stdout() + relay.stderr()
+    expect printed.contains("ROBOT_TOKENS") and printed.contains("DRIVER_TOKENS")
+    expect not printed.contains(secret)
+  })
+}
+
+test "a robot and a driver may share a name" {
+  expect pairing_with_names("ann", "ann") == "welcome ann\nwaiting\n" + paired_with("ann")
+}
