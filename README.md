@@ -7,7 +7,8 @@ driving commands the other, and limits each command by the age of the view that 
     ./demo.sh tmp/main    # plays a robot and a driver, and prints what they say and hear
 
 To run it yourself, give each robot and each driver a name and a random token of 16 bytes or more.
-Each is one word of printable ASCII, and the relay won't start with any other name:
+Each is one word of printable ASCII, and the relay won't start with any other name. A robot and a
+driver may share a name, but it exits with 2 if they share a token:
 
     export ROBOT_TOKENS=r1:$(openssl rand -hex 16),r2:$(openssl rand -hex 16)
     export DRIVER_TOKENS=ann:$(openssl rand -hex 16)
@@ -163,7 +164,7 @@ the front of a waiting line is in that line.
 
 **Only tested:**
 
-- Checking names, signing in, and passing on `--approach-speed`, the clock's time and what was read from a line.
+- Checking names and tokens, signing in, and passing on `--approach-speed`, the clock's time and what was read from a line.
 - Getting each batch to the right socket at once, and looking for silence every 50 ms.
 - That a driver who is behind in reading is still heard at once, loses no answer, and skips to the newest frame.
 - The stop when a connection ends, the limits on time and line length, and the reasons in `bye`, `idle` and `error` lines.

@@ -23,6 +23,10 @@ fn main() {
   options = cli.read<Options>("relay")
   robot_tokens = read_tokens("ROBOT_TOKENS")
   driver_tokens = read_tokens("DRIVER_TOKENS")
+  if robot_tokens.overlaps(driver_tokens) {
+    fail settings.invalid("DRIVER_TOKENS", "one of its tokens is also in ROBOT_TOKENS")
+  }
+
   with Shared = relay.new(options.approach_speed) {
     _ = tasks.all(
       () => serve_robots(options.robots, robot_tokens),
