@@ -1,21 +1,15 @@
 # Notes
 
 ## Open questions about the spec
-- **Why does a frame's age cost clearance?** The spec gives no formula. The relay assumes that
-  something may have been coming closer ever since the frame was taken, at `--approach-speed`
-  (500 mm/s unless it's set). Someone who knows the warehouse should choose that number. It's charged
-  until the command is forwarded, and not for the time that the move then takes. So a move may
-  use all that remains, and something that keeps coming can reach the robot before it has stopped.
-  Charging for the move and its braking too would slow every robot in a tight spot.
-- **How old is stale, and how long is silence?** Both are over 500 ms here, and no move lasts longer.
-- **Whose silence?** Either side's: a driver who sends no command, or a robot with no fresh frame.
-- **Who may drive what?** Any driver with a token may be paired with any robot, and keeps it for as
-  long as they ping.
-- **Are drivers trusted to name the frame that they saw?** They are here. Frame numbers can be guessed,
-  so a driver can name a newer one than they've been shown. Random numbers would prevent that.
-- **Should drivers acknowledge frames?** The relay keeps no backlog of them, but a tunnel or the
-  driver's own machine can. Commands on those frames are refused as stale, so on a link that's too slow
-  for the frames, driving may be impossible. Only a reply to each frame would show the relay that.
+- **Should `needed` allow for a frame that's taken between ticks?** Its clearance is up to 50 ms newer
+  than its `TICK`, so that much travel counts twice. A move that was trimmed on a very fresh frame can
+  then be stopped by the wall that it was trimmed for: 400 mm from one, on a frame 10 ms old, the model
+  robot got `obstacle` with `clearance=387 needed=395`. That errs on the safe side. Frames that are
+  taken as a tick is heard avoid it.
+- **Should `left` count from when the robot started the move?** It counts from the sending. If a move
+  is held up for 300 ms and arrives together with the ticks behind it, the robot may still start it,
+  and has 300 ms more to go than `left` says. An obstacle within that stretch brings no stop. Only the
+  robot knows the true figure, so `frame` would have to carry it.
 
 ## What must always hold
 1. A move never allows more travel, braking included, than the clearance that remains as it's forwarded.

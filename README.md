@@ -111,6 +111,20 @@ stops the robot.
 | `too_many_moves` | 256 moves are still counted against recent frames. |
 | `not_driving` | The driver has no robot. |
 
+## Limits
+
+- A frame is stale once it's over 500 ms old, and no move lasts longer than that.
+- Over 500 ms of silence from either side stops the robot: a driver with no `drive` or `stop`, or a
+  robot with no fresh frame.
+- `--approach-speed` is 500 mm/s unless it's set, and is charged only until a command is forwarded.
+  So a move may use all that remains, and something that keeps coming can reach the robot before it
+  has stopped.
+- Any driver may be paired with any robot, and keeps it for as long as they ping.
+- Drivers are trusted to name the frame that they saw. Frame numbers can be guessed.
+- Drivers don't acknowledge frames. The relay keeps no backlog of them, but a tunnel or the driver's
+  own machine can. Commands on old frames are refused as stale, so driving may be impossible on a link
+  that's too slow for the frames.
+
 ## What's proved
 
 **Each move** (src/robot.stet, src/track.stet), for the frames, requests and times that a robot's
