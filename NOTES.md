@@ -1,15 +1,10 @@
 # Notes
 
 ## Open questions about the spec
-- **Should `needed` allow for a frame that's taken between ticks?** Its clearance is up to 50 ms newer
-  than its `TICK`, so that much travel counts twice. A move that was trimmed on a very fresh frame can
-  then be stopped by the wall that it was trimmed for: 400 mm from one, on a frame 10 ms old, the model
-  robot got `obstacle` with `clearance=387 needed=395`. That errs on the safe side. Frames that are
-  taken as a tick is heard avoid it.
-- **Should `left` count from when the robot started the move?** It counts from the sending. If a move
-  is held up for 300 ms and arrives together with the ticks behind it, the robot may still start it,
-  and has 300 ms more to go than `left` says. An obstacle within that stretch brings no stop. Only the
-  robot knows the true figure, so `frame` would have to carry it.
+- **Should `done` name its robot?** A driver can now be given a robot without saying `ready`. If
+  supervisors take ann's robot and assign her another while her `done` is on its way, it clears the
+  second one, which she hasn't seen. A late `drive` is refused, since it names a frame, but `done`
+  names nothing. Holding the second robot until she has caught up avoids it.
 
 ## What must always hold
 1. A move never allows more travel, braking included, than the clearance that remains as it's forwarded.
@@ -22,6 +17,10 @@
 8. Every move carries the tick of the frame that its driver named, so a robot that does its duty never starts one on a view over 500 ms old.
 9. When a frame shows less room than the move under way still needs, the robot's next order is a stop.
 10. An `obstacle` stop is sent only for such a frame, and its figures are true.
+11. While a robot is held, no move is forwarded to it and no driver can clear it.
+12. A hold is lifted only by the supervisor who placed it.
+13. No move is forwarded on a frame that reached the relay before the robot's last hold was lifted.
+14. An assignment leaves each robot one driver at most, and the robot is sent a stop before any other move.
 
 ## Other rules that a user would notice
 - Only `drive` and `stop` end a driver's silence. `ping` keeps the connection, and the robot is still stopped.
@@ -32,7 +31,13 @@
 - A driver who reads slowly skips frames, and gets the newest once the last has left this machine. Frame numbers rise, with gaps.
 - What a driver says is acted on at once, even while they're behind in reading. But once 256 answers are waiting for them, nothing more is read until those have been taken for sending.
 - The relay keeps only a robot's last 256 fresh frames. Any number up to that of the last one it dropped is refused as stale, whoever's frame it was.
-- A second connection under the same name is turned away, so a robot or driver whose link died may wait 10 s to get back in.
+- A second connection under the same name is turned away, so a robot, driver or supervisor whose link died may wait 10 s to get back in.
+- A hold that comes after `done`, but before the robot has been sent `bye cleared`, keeps that back until the hold is lifted. Meanwhile the robot isn't stuck, so it can't be listed or assigned.
+- A driver whose connection is ending can't be listed or assigned, even while their last lines are still being sent.
+- A frame has reached the relay once the relay has read all of it. After a hold, as after a pairing, a number is `out_of_order` if it's no higher than that of the robot's own last frame before then.
+- `resume` with a name that isn't a robot's gets `error not_holding`.
+- A supervisor's next command isn't read while the relay is waiting to write to them.
+- The log records a repeated hold too, and no command that got an error.
 - A frame whose `TICK` or `ENDED` goes back, or is ahead of what was sent, ends the connection as `bad_frame`.
 - A client that reads nothing for 5 s while the relay is waiting to write is dropped, with no `bye`.
 - SIGTERM and SIGINT send each robot a stop, and a stalled driver can delay the exit by 5 s. Any other signal that ends the relay, such as SIGHUP, just closes the connections.

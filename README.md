@@ -119,6 +119,11 @@ stops the robot.
 - `--approach-speed` is 500 mm/s unless it's set, and is charged only until a command is forwarded.
   So a move may use all that remains, and something that keeps coming can reach the robot before it
   has stopped.
+- A frame's clearance is up to 50 ms newer than its `TICK`, so `needed` counts that much travel twice.
+  A move that was trimmed on a very fresh frame can then be stopped by the wall that it was trimmed
+  for. That errs on the safe side, and frames that are taken as a tick is heard avoid it.
+- `left` counts from when a move was sent. If the move is held up for 300 ms and the robot still starts
+  it, it has 300 ms more to go than `left` says, and an obstacle within that stretch brings no stop.
 - Any driver may be paired with any robot, and keeps it for as long as they ping.
 - Drivers are trusted to name the frame that they saw. Frame numbers can be guessed.
 - Drivers don't acknowledge frames. The relay keeps no backlog of them, but a tunnel or the driver's
