@@ -7,6 +7,7 @@ import server/config
 import server/listener
 import ./link
 import ./relay { DriverMessage, Shared }
+import ./supervisor_link
 import ./wire { Goodbye }
 
 // A driver's own lines are short, but its connection holds each frame while that's sent.
@@ -19,14 +20,27 @@ fn leave(name: Str) {
   shared_state.change(Shared, (state, tx) => state.remove_driver(edit tx, name))
 }
 
-pub fn handle_connection(edit connection: listener.Connection, tokens: config.Tokens) {
-  serve(edit connection, tokens) catch Goodbye(why) { connection.send(wire.goodbye_line(why)) }
+// Supervisors share the drivers' port, and the first line says which has come.
+pub fn handle_connection(
+  edit connection: listener.Connection,
+  driver_tokens: config.Tokens,
+  supervisor_tokens: config.Tokens,
+) {
+  connection.mark_idle()
+  hello = connection.read_line(wire.max_short_line_size)
+  {
+    if wire.parse_supervisor_hello(hello) is some(token) {
+      supervisor_link.serve(edit connection, token, supervisor_tokens)
+    } else {
+      token = wire.parse_driver_hello(hello) else fail Goodbye.bad_line
+      serve(edit connection, token, driver_tokens)
+    }
+  } catch Goodbye(why) {
+    connection.send(wire.goodbye_line(why))
+  }
 }
 
-fn serve(edit connection: listener.Connection, tokens: config.Tokens) {
-  connection.mark_idle()
-  token = wire.parse_driver_hello(connection.read_line(wire.max_short_line_size))
-    else fail Goodbye.bad_line
+fn serve(edit connection: listener.Connection, token: Str, tokens: config.Tokens) {
   name = link.sign_in(connection, token, tokens)
   if not shared_state.change(Shared, (state, _) => state.add_driver(name)) {
     fail Goodbye.already_connected

@@ -15,7 +15,7 @@ import ./robot_link
 
 data Options is cli.Cli {
   robots: net.Address,          // where robots connect
-  drivers: net.Address,         // where drivers connect
+  drivers: net.Address,         // where drivers and supervisors connect
   approach_speed: Speed = 500,  // how fast an obstacle may come closer, in mm/s
 }
 
@@ -27,10 +27,24 @@ fn main() {
     fail settings.invalid("DRIVER_TOKENS", "one of its tokens is also in ROBOT_TOKENS")
   }
 
+  supervisor_tokens = if settings.has("SUPERVISOR_TOKENS") {
+    read_tokens("SUPERVISOR_TOKENS")
+  } else {
+    config.empty_tokens()
+  }
+
+  if robot_tokens.overlaps(supervisor_tokens) {
+    fail settings.invalid("SUPERVISOR_TOKENS", "one of its tokens is also in ROBOT_TOKENS")
+  }
+
+  if driver_tokens.overlaps(supervisor_tokens) {
+    fail settings.invalid("SUPERVISOR_TOKENS", "one of its tokens is also in DRIVER_TOKENS")
+  }
+
   with Shared = relay.new(options.approach_speed) {
     _ = tasks.all(
       () => serve_robots(options.robots, robot_tokens),
-      () => serve_drivers(options.drivers, driver_tokens),
+      () => serve_drivers(options.drivers, driver_tokens, supervisor_tokens),
     )
   }
 }
@@ -58,13 +72,13 @@ fn serve_robots(address: net.Address, tokens: config.Tokens) {
   if not has_listened { tasks.quit(1) }
 }
 
-fn serve_drivers(address: net.Address, tokens: config.Tokens) {
+fn serve_drivers(address: net.Address, tokens: config.Tokens, supervisor_tokens: config.Tokens) {
   has_listened = listener.serve(
     address.host,
     address.port,
     driver_link.options,
     port => Console.line("drivers: listening on {address.line_with_port(port)}"),
-    connection => driver_link.handle_connection(edit connection, tokens),
+    connection => driver_link.handle_connection(edit connection, tokens, supervisor_tokens),
     driver_link.send_goodbye,
   )
   if not has_listened { tasks.quit(1) }

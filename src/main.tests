@@ -25,6 +25,7 @@ fn with_relay(scenario: fn(), approach_speed: Str? = none) {
       "127.0.0.1:9000",
       "DRIVER_TOKENS=ann:ann-0123456789abcdef,bob:bob-0123456789abcdef,cy:cy-0123456789abcdef",
       "ROBOT_TOKENS=r1:r1-0123456789abcdef,r2:r2-0123456789abcdef,r3:r3-0123456789abcdef",
+      "SUPERVISOR_TOKENS=sam:sam-0123456789abcdef,sue:sue-0123456789abcdef",
     ],
     scenario,
   )
@@ -1085,4 +1086,104 @@ test "the relay won't start if a robot's token is also a driver's, and doesn't p
 
 test "a robot and a driver may share a name" {
   expect pairing_with_names("ann", "ann") == "welcome ann\nwaiting\n" + paired_with("ann")
+}
+
+fn new_supervisor(name: Str) -> Client {
+  var supervisor = Client(driver_port)
+  expect supervisor.send("supervisor {token(name)}") == "welcome {name}\n"
+  supervisor
+}
+
+test "a supervisor needs a supervisor's token, and has one connection at a time" {
+  with_relay(() => {
+    (hello, why) = each(
+      ("supervisor {token("ann")}", "bad_token"),
+      ("supervisor {token("r1")}", "bad_token"),
+      ("driver {token("sam")}", "bad_token"),
+      ("supervisor {token("sam")}", "already_connected"),
+      ("supervisor", "bad_line"),
+    )
+    var sam = new_supervisor("sam"), other = Client(driver_port), robot = Client(robot_port)
+    expect other.send(hello) == "bye {why}\n"
+    expect robot.send("supervisor {token("sue")}") == "stop closing\nbye bad_line\n"
+    expect sam.send("ping") == "pong\n"
+
+    sam.hang_up()
+    _ = new_supervisor("sam")
+  })
+}
+
+test "a driver's commands, and a supervisor's, are bad lines from the other" {
+  with_relay(() => {
+    var client = if each(true, false) {
+      sam = new_supervisor("sam")
+      sam.post(each("ready", "release", "done", "stop", "drive 1 1 forward 1 1"))
+      sam
+    } else {
+      ann = new_driver("ann")
+      ann.post(each("list", "hold", "hold r1", "resume", "resume r1", "assign r1 ann"))
+      ann
+    }
+
+    expect client.receive() == "bye bad_line\n"
+  })
+}
+
+test "a supervisor's connection has a driver's limits" {
+  with_relay(() => {
+    var sam = new_supervisor("sam")
+    expect sam.send("ping".pad_end(1024), 9900ms) == "pong\n"
+    match each("silent", "too long", "shutdown") {
+      "silent" => expect sam.receive(200ms) == "bye silent\n"
+      "too long" => expect sam.send("ping".pad_end(1025)) == "bye bad_line\n"
+      else => expect tasks.all(() => sam.receive(50ms), send_sigterm).0 == "bye shutdown\n"
+    }
+
+    expect sam.is_closed
+  })
+}
+
+// Starts a relay that has r1, ann and those other settings, and gives `scene` its process.
+fn with_settings(others: List<Text>, scene: fn(scenarios.HostProcess)) {
+  settings = others + ["ROBOT_TOKENS=r1:{token("r1")}", "DRIVER_TOKENS=ann:{token("ann")}"]
+  scenarios.run(main, autostart: false, settings: settings, scene: () => {
+    scene(scenarios.start_command(addresses))
+  })
+}
+
+test "without SUPERVISOR_TOKENS the relay starts, and nobody is a supervisor" {
+  with_settings([], relay => {
+    expect relay.wait_for_exit(100ms) is none
+    var stranger = Client(driver_port)
+    expect stranger.send("supervisor {each(token("sam"), token("ann"), "x")}") == "bye bad_token\n"
+  })
+}
+
+test "the relay won't start if a supervisor's token is anyone else's, and doesn't print it" {
+  (secret, setting) = each((token("r1"), "ROBOT_TOKENS"), (token("ann"), "DRIVER_TOKENS"))
+  with_settings(["SUPERVISOR_TOKENS=sam:{token("sam")},sue:{secret}"], relay => {
+    expect relay.wait_for_exit(100ms) == 2
+    printed = relay.stdout() + relay.stderr()
+    expect printed.contains("SUPERVISOR_TOKENS") and printed.contains(setting)
+    expect not printed.contains(secret)
+  })
+}
+
+test "a supervisor's name has to be one word of printable ASCII" {
+  with_settings(
+    ["SUPERVISOR_TOKENS=" + token_json(token("sam"), each("a b", "a\nb", "aéb"))],
+    relay => { expect relay.wait_for_exit(100ms) == 2 },
+  )
+}
+
+test "a supervisor may share a name with a robot or a driver who is connected" {
+  name = each("r1", "ann")
+  with_settings(["SUPERVISOR_TOKENS={name}:{token("sam")}"], relay => {
+    expect relay.wait_for_exit(100ms) is none
+    var (robot, ann) = new_pair()
+    var supervisor = Client(driver_port)
+    expect supervisor.send("supervisor {token("sam")}\nping") == "welcome {name}\npong\n"
+    supervisor.hang_up()
+    expect robot.receive() + ann.send("ping") == "pong\n"
+  })
 }

@@ -1,5 +1,7 @@
 // The state that all connections share: who is here, who is paired with whom, and what each of them
 // has yet to be told.
+part supervision
+
 import shared_state { KeyQueue, SharedState, Table, Tx, Visitor }
 import tasks
 import ./motion { Drivetrain, Speed }
@@ -47,6 +49,8 @@ data RobotRow {
 // What to send to a robot, at once.
 pub data RobotOutput { orders: List<Order> = [], tick: Time? = none, is_cleared: Bool }
 
+data SupervisorRow {}
+
 // Each name comes from a token and has one connection at most, which bounds the tables.
 pub type Relay {
   approach_speed: Speed,
@@ -55,6 +59,7 @@ pub type Relay {
   frame_count: Size = 0,  // All robots share it, so one's frame can't be taken for another's.
   robots: Table<Text, RobotRow> = Table(),
   drivers: Table<Text, DriverRow> = Table(),
+  supervisors: Table<Text, SupervisorRow> = Table(),
   waiting_robots: KeyQueue<Text> = KeyQueue(),
   waiting_drivers: KeyQueue<Text> = KeyQueue(),
 }
@@ -175,6 +180,7 @@ spec fn Relay.keeps_drivers(self, before: Relay) -> Bool {
 fn Relay.visit_tables(edit self, edit visitor: Visitor) {
   @robots.visit(edit visitor)
   @drivers.visit(edit visitor)
+  @supervisors.visit(edit visitor)
   @waiting_robots.visit(edit visitor)
   @waiting_drivers.visit(edit visitor)
 }

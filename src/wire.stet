@@ -2,7 +2,9 @@
 part wire_spec
 
 import ./motion { Braking, Drivetrain, MoveTime, Speed }
-import ./relay { DriverMessage, DriverOutput, Notice, RobotOutput, Sighting }
+import ./relay {
+  DriverMessage, DriverOutput, Notice, Reply, RobotOutput, Sighting, SupervisorMessage,
+}
 import ./robot { Order, StopReason }
 import ./track {
   Budget, Clearance, Clearances, Command, Direction, Frame, Grant, Obstacle, Refusal, Time,
@@ -163,6 +165,24 @@ pub fn parse_driver_message(line: [u8]) -> DriverMessage? {
   }
 }
 
+// Returns the token.
+pub fn parse_supervisor_hello(line: [u8]) -> Text? {
+  claim (result is not none) == (words_of(line) is [first, _] and first == "supervisor")
+  claim if result is some(token) { words_of(line) is [_, word] and token.bytes == word }
+
+  ["supervisor", token] = words(line) else return none
+  token
+}
+
+pub fn parse_supervisor_message(line: [u8]) -> SupervisorMessage? {
+  claim (result is some(:ping)) == says(line, "ping")
+
+  match words(line) {
+    ["ping"] => :ping
+    else => none
+  }
+}
+
 fn notice_line(notice: Notice) -> Text {
   claim result.bytes == notice_text(notice)
 
@@ -252,6 +272,14 @@ pub fn driver_lines(output: DriverOutput) -> Text {
   for notice in output.notices { lines.add(notice_line(notice)) }
   if output.sighting is some(sighting) { lines.add(sighting_line(sighting, output.now)) }
   lines
+}
+
+pub fn reply_lines(reply: Reply) -> Text {
+  claim result.bytes == reply_text(reply)
+
+  match reply {
+    :pong => "pong\n"
+  }
 }
 
 pub fn goodbye_line(why: Goodbye) -> Text { "bye {why.name}\n" }

@@ -145,3 +145,9 @@ spec fn figures_text(budget: Budget) -> [u8] {
     + " remaining="
     + signed_decimal(budget.clearance - budget.drift - budget.ordered)
 }
+
+spec fn reply_text(reply: Reply) -> [u8] {
+  match reply {
+    :pong => "pong\n"
+  }
+}
