@@ -15,6 +15,7 @@ pub type StopReason =
   | driver_silent
   | robot_silent
   | requested
+  | held
   | obstacle(Obstacle)
 
 // A refusal stops the robot too. Otherwise it would go on with a move that its driver no longer
@@ -26,8 +27,9 @@ pub type Pairing {
   pub readonly heard_at: Time,
   pub readonly waiting: List<Request> = [],
   next_number: Int = 0,  // A command with a lower number is out of order,
-  oldest_frame: Size,  // and so is one that names an earlier frame.
-  pub readonly views_before: ProofOnly<List<View>>,  // all that the robot reported before it began
+  oldest_frame: Size,    // and so is one that names an earlier frame.
+  // All that the robot reported before the pairing began, or before it was last resumed.
+  pub readonly views_before: ProofOnly<List<View>>,
   judged: ProofOnly<List<Command>> = proof_only([]),
   forwarded: ProofOnly<List<Command>> = proof_only([]),
 }
@@ -53,6 +55,7 @@ pub type Robot {
   pub readonly track: Track,
   pub readonly pairing: Pairing? = none,
   pub readonly now: Time = 0,
+  pub readonly is_held: Bool,
   stop_due: StopReason? = :connected,
   moved_by: ProofOnly<Text?> = proof_only(none),  // the driver, if the last order was a move
   last_move: Move? = none,                        // the last order, if it was a move
@@ -74,6 +77,10 @@ pub type Robot {
   }
   claim every method except [next_order] { @last_move == old @last_move }
 
+  // A robot that's held has been sent no move since its last stop, or has a stop on its way.
+  claim if @is_held { @last_move is none or @stop_due is not none }
+  claim every method except [hold, resume] { @is_held == old @is_held }
+
   // A stop that the driver asks for takes its turn among their requests.
   claim @stop_due is not some(:requested)
 
@@ -91,9 +98,12 @@ pub type Robot {
   }
   claim every method {
     if old @pairing is some(before) and @pairing is some(after) {
-      only_grew(before.judged, after.judged)
-        and only_grew(before.forwarded, after.forwarded)
-        and after.views_before == before.views_before
+      only_grew(before.judged, after.judged) and only_grew(before.forwarded, after.forwarded)
+    }
+  }
+  claim every method except [resume] {
+    if old @pairing is some(before) and @pairing is some(after) {
+      after.views_before == before.views_before
     }
   }
 
@@ -105,8 +115,8 @@ pub type Robot {
   }
 
   // A stop falls due for a silence only if there is one. A change of driver gives its own reason,
-  // and `report` has its own claim.
-  claim every method except [pair, unpair, report] {
+  // as does a hold, and `report` has its own claim.
+  claim every method except [pair, unpair, hold, report] {
     if @stop_due is some(reason) {
       old @stop_due == reason or (old self).explains_silence(reason, @now)
     }
@@ -116,7 +126,7 @@ spec fn Robot.explains_silence(self, reason: StopReason, now: Int) -> Bool {
   match reason {
     :driver_silent => @pairing is some(pairing) and now - pairing.heard_at > 500
     :robot_silent => @track.views.last() is some(latest) and now - latest.frame.taken_at > 500
-    :connected | :new_driver | :driver_left | :requested | :obstacle(_) => false
+    :connected | :new_driver | :driver_left | :requested | :held | :obstacle(_) => false
   }
 }
 
@@ -124,10 +134,11 @@ spec fn only_grew<T: Exact + Equal>(before: [T], after: [T]) -> Bool {
   before.size <= after.size and after[..before.size] == before
 }
 
-pub fn Robot.new(take track: Track) -> Robot {
+pub fn Robot.new(take track: Track, is_held: Bool = false) -> Robot {
   claim result.stop_due is some(:connected) and identical(result.track, old track)
+  claim result.is_held == is_held
 
-  Robot { track }
+  Robot { track, is_held }
 }
 
 pub fn Robot.driver(self) -> Text? { @pairing?.driver }
@@ -190,6 +201,11 @@ pub fn Robot.report(edit self, view: View, now: Time) -> Bool {
   true
 }
 
+// The lowest frame number that's above all of the robot's so far.
+fn first_unreported(track: Track) -> Size {
+  if track.views.last() is some(latest) { latest.number + 1 } else { 0 }
+}
+
 pub fn Robot.pair(edit self, driver: Str, now: Time) {
   require @pairing is none
   proved require @pairing is none
@@ -203,7 +219,7 @@ pub fn Robot.pair(edit self, driver: Str, now: Time) {
   @advance(now)
 
   // The new driver hasn't been shown any of the frames so far.
-  oldest_frame = if @track.views.last() is some(latest) { latest.number + 1 } else { 0 }
+  oldest_frame = first_unreported(@track)
   @pairing = Pairing { driver, heard_at: now, oldest_frame, views_before: @track.reported }
   @stop_due = :new_driver
 }
@@ -214,6 +230,27 @@ pub fn Robot.unpair(edit self) {
 
   @pairing = none
   @stop_due = :driver_left
+}
+
+pub fn Robot.hold(edit self, now: Time) {
+  claim @is_held and @stop_due is some(:held)
+  claim @now == now and identical(@pairing, old @pairing) and identical(@track, old @track)
+
+  @advance(now)
+  @is_held = true
+  @stop_due = :held
+}
+
+// The frames so far may show the floor as it was before someone reached in, so none can be used.
+pub fn Robot.resume(edit self) {
+  claim not @is_held and @driver() == (old self).driver() and identical(@track, old @track)
+  claim @requests() == (old self).requests()
+  claim if @pairing is some(pairing) { pairing.views_before == @track.reported }
+
+  @is_held = false
+  edit pairing = @pairing else return
+  pairing.oldest_frame = first_unreported(@track)
+  pairing.views_before = @track.reported
 }
 
 pub fn Robot.submit(edit self, driver: Str, request: Request, now: Time) {
@@ -246,6 +283,12 @@ pub fn Robot.next_order(edit self, now: Time) -> Order? {
     none => @moved_by == old @moved_by and @last_move == old @last_move
   }
 
+  // A robot that's held is sent no move, and a command that's in order is refused for that reason.
+  claim if @is_held { result is not some(:move(_, _)) }
+  claim if result is some(:refuse(_, why)) and why is not :out_of_order {
+    (why is :held) == @is_held
+  }
+
   // After any stop that's due, each request gets one answer, in the order that they came.
   claim if (old self).must_stop(now) or (old self).requests().is_empty() {
     @requests() == (old self).requests()
@@ -264,6 +307,7 @@ pub fn Robot.next_order(edit self, now: Time) -> Order? {
   claim match result {
     some(:move(command, grant)) => (old @track).explains_grant(grant, command, now)
     some(:refuse(command, why)) => why is :out_of_order
+      or (why is :held and @is_held)
       or (why is :stale and (old self).explains_silence(:driver_silent, now))
       or (old @track).explains_refusal(why, command, now)
     some(:stop(reason)) => not (old self).must_stop(now)
@@ -272,9 +316,11 @@ pub fn Robot.next_order(edit self, now: Time) -> Order? {
     none => true
   }
 
-  // A command that's in order, on time and safe at any speed is refused only for too many moves.
+  // A command that's in order, on time and safe at any speed is refused only for a hold, or for too
+  // many moves.
   claim if result is some(:refuse(command, why)) and (old @track).is_safe(command, 1, now) {
-    why is :out_of_order | :too_many_moves or (old self).explains_silence(:driver_silent, now)
+    why is :out_of_order | :held | :too_many_moves
+      or (old self).explains_silence(:driver_silent, now)
   }
 
   // A move is safe and fresh at this instant, and is the only thing that adds to the history.
@@ -294,7 +340,8 @@ pub fn Robot.next_order(edit self, now: Time) -> Order? {
       and after.forwarded == before.forwarded + [command]
   }
 
-  // Nobody drives by a frame that was meant for an earlier driver, or for none.
+  // Nobody drives by a frame that was meant for an earlier driver, or for none, or that came before
+  // the robot was resumed.
   claim if result is some(:move(command, _)) {
     @pairing is some(pairing)
       and @track.view_named_by(command) is some(seen)
@@ -317,7 +364,7 @@ pub fn Robot.next_order(edit self, now: Time) -> Order? {
     :stop(reason)
   } else {
     edit pairing = try @pairing
-    try pairing.next_order(edit @track, now)
+    try pairing.next_order(edit @track, @is_held, now)
   }
 
   @moved_by = proof_only(if order is :move(_, _) { @driver() } else { none })
@@ -325,7 +372,7 @@ pub fn Robot.next_order(edit self, now: Time) -> Order? {
   order
 }
 
-fn Pairing.next_order(edit self, edit track: Track, now: Time) -> Order? {
+fn Pairing.next_order(edit self, edit track: Track, is_held: Bool, now: Time) -> Order? {
   if @waiting.is_empty() { return none }
   :drive(command) = @waiting.remove(0) else return :stop(:requested)
 
@@ -333,6 +380,7 @@ fn Pairing.next_order(edit self, edit track: Track, now: Time) -> Order? {
   @next_number = max(@next_number, command.number + 1)
   @judged = proof_only(@judged + [command])
   if not is_in_order { return :refuse(command, :out_of_order) }
+  if is_held { return :refuse(command, :held) }
   if @is_silent(now) { return :refuse(command, :stale) }
 
   match track.decide(command, now) {

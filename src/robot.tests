@@ -166,3 +166,65 @@ test "of an obstacle and another stop, the later gives its reason, even from a s
   expect handed_over.report(view(3, 0, 0), 0)
   expect handed_over.orders(0) == ["stop obstacle 3 needs 15"]
 }
+
+test "a hold's stop goes ahead of waiting commands, which are refused as held unless out of order" {
+  var robot = moving()
+  for request in [drive(2, 2), drive(2, 2), drive(3, 1), drive(4, 99), :stop] {
+    robot.submit("ann", request, 10)
+  }
+
+  robot.hold(10)
+  expect robot.orders(10) == [
+    "stop held",
+    "refuse 2 held",
+    "refuse 2 out_of_order",
+    "refuse 3 out_of_order",
+    "refuse 4 held",
+    "stop requested",
+  ]
+
+  // That's so even for one that has gone stale.
+  robot.submit("ann", drive(5, 2), 10)
+  expect robot.orders(900) == ["stop robot_silent", "refuse 5 held"]
+}
+
+test "after a hold, only a later frame can be driven by, even for a command that was waiting" {
+  var robot = driven_by_ann()
+  robot.hold(10)
+  expect robot.report(view(3, 10), 10)
+  robot.submit("ann", drive(1, 3), 10)
+  robot.resume()
+  expect robot.report(view(4, 10), 10)
+  robot.submit("ann", drive(2, 4), 10)
+  expect robot.orders(10) == ["stop held", "refuse 1 out_of_order", "move 2"]
+}
+
+test "a hold outlasts a change of driver" {
+  var robot = driven_by_ann()
+  robot.hold(0)
+  robot.unpair()
+  robot.pair("bob", 0)
+  expect robot.report(view(3, 0), 0)
+  robot.submit("bob", drive(1, 3), 0)
+  expect robot.orders(0) == ["stop new_driver", "refuse 1 held"]
+}
+
+test "of a hold and another stop, the later gives its reason" {
+  var blocked_before = moving()
+  expect blocked_before.report(view(3, 0, 0), 0)
+  blocked_before.hold(0)
+  expect blocked_before.orders(0) == ["stop held"]
+
+  var blocked_after = moving()
+  blocked_after.hold(0)
+  expect blocked_after.report(view(3, 0, 0), 0)
+  expect blocked_after.orders(0) == ["stop obstacle 3 needs 15"]
+
+  var silent_before = moving()
+  silent_before.hold(501)
+  expect silent_before.orders(501) == ["stop held"]
+
+  var silent_after = moving()
+  silent_after.hold(500)
+  expect silent_after.orders(501) == ["stop robot_silent"]
+}

@@ -118,6 +118,7 @@ pub data Grant { move: Move, trim: Trim?, budget: Budget }
 pub type Refusal =
   | not_driving
   | out_of_order
+  | held
   | stale
   | unknown_frame
   | other_direction
@@ -327,7 +328,7 @@ pub spec fn Track.explains_refusal(self, why: Refusal, command: Command, now: In
     :too_many_moves => any view in @views { @moves_after(view.frame).size >= 256 }
     :no_clearance(budget) => @is_true_budget(budget, command, now)
       and not stops_within(1, command.time, @drivetrain.braking, budget.remaining())
-    :not_driving | :out_of_order => false
+    :not_driving | :out_of_order | :held => false
   }
 }
 

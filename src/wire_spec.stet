@@ -111,6 +111,7 @@ spec fn refusal_text(why: Refusal) -> [u8] {
   match why {
     :not_driving => "not_driving"
     :out_of_order => "out_of_order"
+    :held => "held"
     :stale => "stale"
     :unknown_frame => "unknown_frame"
     :other_direction => "other_direction"
@@ -127,6 +128,7 @@ spec fn stop_text(reason: StopReason) -> [u8] {
     :driver_silent => "driver_silent"
     :robot_silent => "robot_silent"
     :requested => "requested"
+    :held => "held"
     :obstacle(_) => "obstacle"
   }
 }
