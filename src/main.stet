@@ -41,7 +41,7 @@ fn main() {
     fail settings.invalid("SUPERVISOR_TOKENS", "one of its tokens is also in DRIVER_TOKENS")
   }
 
-  with Shared = relay.new(options.approach_speed) {
+  with Shared = relay.new(options.approach_speed, robot_tokens.names()) {
     _ = tasks.all(
       () => serve_robots(options.robots, robot_tokens),
       () => serve_drivers(options.drivers, driver_tokens, supervisor_tokens),

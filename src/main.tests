@@ -1187,3 +1187,93 @@ test "a supervisor may share a name with a robot or a driver who is connected" {
     expect robot.receive() + ann.send("ping") == "pong\n"
   })
 }
+
+test "a hold stops a moving robot, and its driver can neither move it nor clear it" {
+  with_relay(() => {
+    var (robot, ann) = new_pair()
+    var sam = new_supervisor("sam")
+    _ = start_move(edit robot, edit ann, "forward 400 500")
+    expect sam.send(each("hold r1", "hold")) == "ok\n"
+    expect robot.receive() == "stop held\n"
+    expect ann.receive() == "held\nstopped held\n"
+
+    drive = "drive 2 {show(edit robot, edit ann, 5000)} forward 100 100"
+    expect ann.send(drive) == "refused 2 held\n"
+    expect robot.receive() == "stop refused\n"
+    expect ann.send(drive) == "refused 2 out_of_order\n"
+    expect ann.send("done") == "error held\n"
+    expect ann.send("stop") == "stopped requested\n"
+    expect robot.receive() == "stop refused\nstop requested\n" and not robot.is_closed
+
+    expect ann.send("release\nready") == "idle released\nwaiting\n"
+    expect robot.receive() == "stop driver_left\n"
+  })
+}
+
+test "a robot is held until its last hold is lifted, and then needs a new frame" {
+  with_relay(() => {
+    var (robot, ann) = new_pair()
+    var sam = new_supervisor("sam"), sue = new_supervisor("sue")
+    scope = each(" r1", "")
+    expect sam.send("hold r1\nhold r1") + sue.send("hold{scope}") == "ok\nok\nok\n"
+    expect robot.receive() == "stop held\n"
+    expect ann.receive() == "held\nstopped held\n"
+
+    expect sam.send("resume r1\nresume r1") == "ok\nerror not_holding\n"
+    expect ann.send("drive 1 {show(edit robot, edit ann, 5000)} forward 100 100")
+      == "refused 1 held\n"
+    expect robot.receive() == "stop refused\n"
+
+    frame = show(edit robot, edit ann, 5000)
+    expect sue.send("resume{scope}") == "ok\n"
+    expect ann.receive() == "resumed\n"
+    expect ann.send("drive 2 {frame} forward 100 100") == "refused 2 out_of_order\n"
+    expect robot.receive() == "stop refused\n"
+    expect ann.send("drive 3 {show(edit robot, edit ann, 5000)} forward 100 100")
+      .starts_with("sent 3 ")
+    expect robot.receive().starts_with("move 1 forward 100 100 ")
+    expect ann.send("done") == "idle done\n"
+  })
+}
+
+test "a hold outlasts its supervisor's connection, and a held robot keeps its place in line" {
+  with_relay(() => {
+    var sam = new_supervisor("sam"), sue = new_supervisor("sue")
+    expect sam.send("hold r1") == "ok\n"
+    sam.hang_up()
+    _robots = ["r1", "r2", "r3"].map(new_robot)
+    var ann = new_driver("ann"), bob = new_driver("bob")
+    expect ann.send("ready") == "waiting\n" + paired_with("r2")
+    expect sue.send("resume r1\nresume") == "error not_holding\n".repeat(2)
+
+    sam = new_supervisor("sam")
+    expect sam.send("resume\nresume r1") == "error not_holding\nok\n"
+    expect bob.send("ready") == "waiting\n" + paired_with("r1")
+  })
+}
+
+test "lifting a floor hold pairs those who are waiting at once, in their order" {
+  with_relay(() => {
+    var sam = new_supervisor("sam"), ann = new_driver("ann"), bob = new_driver("bob")
+    expect sam.send("hold\nhold r2") == "ok\nok\n"
+    _robots = ["r2", "r3", "r1"].map(new_robot)
+    expect bob.send("ready") + ann.send("ready") == "waiting\nwaiting\n"
+    expect sam.send("resume") == "ok\n"
+    expect bob.receive() + ann.receive() == paired_with("r3") + paired_with("r1")
+  })
+}
+
+test "the log has each hold and resume, with the supervisor's name" {
+  with_relay(() => {
+    var sam = new_supervisor("sam")
+    since = checkpoint()
+    expect sam.send("hold r1\nhold r9\nhold\nresume r9\nresume r1\nresume")
+      == "ok\nerror unknown_robot\nok\nerror not_holding\nok\nok\n"
+    expect since.log_lines() == [
+      `"sam" placed a hold on "r1"`,
+      `"sam" placed a hold on the floor`,
+      `"sam" resumed "r1"`,
+      `"sam" resumed the floor`,
+    ]
+  })
+}

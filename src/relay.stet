@@ -4,6 +4,7 @@ part supervision
 
 import shared_state { KeyQueue, SharedState, Table, Tx, Visitor }
 import tasks
+import ./holds { Holds, Scope }
 import ./motion { Drivetrain, Speed }
 import ./robot { Order, Request, Robot }
 import ./track { Frame, Move, Time, Track, View }
@@ -25,6 +26,9 @@ pub type Notice =
   | paired(robot: Text, drivetrain: Drivetrain)
   | idle(IdleReason)
   | ordered(Order)
+  | held
+  | resumed
+  | cant_clear
   | not_driving
   | already_driving
   | pong
@@ -54,6 +58,7 @@ data SupervisorRow {}
 // Each name comes from a token and has one connection at most, which bounds the tables.
 pub type Relay {
   approach_speed: Speed,
+  robot_names: Frozen<Set<Text>>,  // all that have a token
   started: MonotonicTime,
   beat: Int = 0,
   frame_count: Size = 0,  // All robots share it, so one's frame can't be taken for another's.
@@ -62,6 +67,7 @@ pub type Relay {
   supervisors: Table<Text, SupervisorRow> = Table(),
   waiting_robots: KeyQueue<Text> = KeyQueue(),
   waiting_drivers: KeyQueue<Text> = KeyQueue(),
+  holds: Holds = Holds(),
 }
   // Robots and drivers agree about who has whom. So no robot has two drivers, no driver has two
   // robots, and neither has a partner who has left.
@@ -102,6 +108,12 @@ pub type Relay {
     if @robots.get(name) is some(row) { row.robot.track.approach_speed == @approach_speed }
   }
   claim every method { @approach_speed == old @approach_speed }
+
+  // A robot's controls are held just while a hold covers it, and only a supervisor changes a hold.
+  claim every name: Text {
+    if @robots.get(name) is some(row) { row.robot.is_held == @holds.cover(name) }
+  }
+  claim every method except [hear_supervisor, set_hold] { identical(@holds, old @holds) }
 
   // While a robot is here, it keeps its drivetrain, and no change of driver wipes out its moves.
   claim every method except [remove_robot] { @keeps_tracks(old self) }
@@ -183,10 +195,17 @@ fn Relay.visit_tables(edit self, edit visitor: Visitor) {
   @supervisors.visit(edit visitor)
   @waiting_robots.visit(edit visitor)
   @waiting_drivers.visit(edit visitor)
+  @holds.visit(edit visitor)
 }
 
-pub fn new(approach_speed: Speed) -> SharedState<Relay> {
-  shared_state.new(Relay { approach_speed, started: Clock.monotonic() }, Relay.visit_tables)
+pub fn new(approach_speed: Speed, robot_names: [Text]) -> SharedState<Relay> {
+  relay = Relay {
+    approach_speed,
+    robot_names: Frozen.of(Set.of(robot_names)),
+    started: Clock.monotonic(),
+  }
+
+  shared_state.new(relay, Relay.visit_tables)
 }
 
 fn Relay.now(self) -> Time { (Clock.monotonic() - @started).ms() }
@@ -210,7 +229,8 @@ pub fn Relay.add_robot(edit self, edit tx: Tx, name: Str, drivetrain: Drivetrain
   claim @keeps_robots(old self, none)
 
   if @robots.has(name) { return false }
-  @robots.put(name, RobotRow { robot: Robot(Track(drivetrain, @approach_speed)) })
+  robot = Robot(Track(drivetrain, @approach_speed), is_held: @holds.cover(name))
+  @robots.put(name, RobotRow { robot })
   @waiting_robots.push_back(name)
   @pair_waiting(edit tx)
   true
@@ -269,6 +289,11 @@ pub fn Relay.take_robot_output(edit self, edit tx: Tx, name: Str) -> RobotOutput
   claim (old @robots).get(name) is some(before)
     and @robots.get(name) is some(after)
     and are_all_orders(result.orders, before.robot, after.robot)
+
+  // While a hold covers a robot, it's sent no move.
+  claim if @holds.cover(name) {
+    every order in result.orders { order is not :move(_, _) }
+  }
 
   // A tick is the time that the orders were judged at. A later one would make frames seem fresher.
   claim (old @robots).get(name) is some(before)
@@ -335,6 +360,10 @@ fn take_orders(edit robot: Robot, now: Time) -> List<Order> {
   claim robot.driver() == (old robot).driver() and robot.track.views == (old robot).track.views
   claim robot.track.approach_speed == (old robot).track.approach_speed
   claim robot.track.drivetrain == (old robot).track.drivetrain
+  claim robot.is_held == (old robot).is_held
+  claim if robot.is_held {
+    every order in result { order is not :move(_, _) }
+  }
 
   var orders = List<Order>()
   while robot.next_order(now) is some(order) {
@@ -365,10 +394,20 @@ pub fn Relay.hear_driver(edit self, edit tx: Tx, name: Str, message: DriverMessa
   // Nothing that a driver says touches a robot that another driver has.
   claim @keeps_robots(old self, name)
 
+  // Nor does it clear a robot that's held.
+  claim every robot: Text {
+    if @holds.cover(robot) { @is_stuck(robot) == (old self).is_stuck(robot) }
+  }
+
   // And what they say is acted on.
   claim match message {
     :ready => @waiting_drivers.has(name) or @robot_of(name) is not none
-    :release | :done => @robot_of(name) is none
+    :release => @robot_of(name) is none
+    :done => if (old self).robot_of(name) is some(robot) and @holds.cover(robot) {
+      identical(@robots, old @robots) and @notices_for(name).last() == Notice.cant_clear
+    } else {
+      @robot_of(name) is none
+    }
     :request(request) => if (old self).robot_of(name) is some(robot) {
       @requests_for(robot) == (old self).requests_for(robot) + [request]
         or ((old self).requests_for(robot).size >= 256 and @robot_of(name) is none)
@@ -385,6 +424,8 @@ pub fn Relay.hear_driver(edit self, edit tx: Tx, name: Str, message: DriverMessa
       @pair_waiting(edit tx)
     }
     :release => @make_idle(edit tx, name, :released)
+    :done if @drivers.at(name).robot is some(robot) and @holds.cover(robot) =>
+      @tell(edit tx, name, :cant_clear)
     :done if is_driving => @make_idle(edit tx, name, :done)
     :done => @tell(edit tx, name, :not_driving)
     :ping => @tell(edit tx, name, :pong)
@@ -454,19 +495,29 @@ fn Relay.tell(edit self, edit tx: Tx, driver: Str, take notice: Notice) {
   tx.wake_all(driver_key(driver))
 }
 
-// Gives the robot that has waited longest to the driver who has.
+// The robot that has waited longest, of those that aren't held.
+fn Relay.next_in_line(self) -> Text? {
+  claim if result is some(name) { not @holds.cover(name) }
+
+  // The whole line is only listed if its front is held.
+  first = try @waiting_robots.first()
+  if not @holds.cover(first) { return first }
+  @waiting_robots.keys().first_where(name => not @holds.cover(name))
+}
+
+// Gives the next robot in line to the driver who has waited longest.
 fn Relay.pair_waiting(edit self, edit tx: Tx) {
-  claim @waiting_robots.first() is none or @waiting_drivers.first() is none
+  claim @next_in_line() is none or @waiting_drivers.first() is none
   claim @keeps_robots(old self, none)
   claim @keeps_drivers(old self)
   claim @has_same_robots(old self)
 
-  while @waiting_robots.first() is some(name) and @waiting_drivers.first() is some(driver) {
+  while @waiting_drivers.first() is some(driver) and @next_in_line() is some(name) {
     invariant @keeps_robots(old self, none)
 
     // KeyQueue has no claim that says this, and the proofs need it.
     if not (@waiting_robots.has(name) and @waiting_drivers.has(driver)) {
-      panic("the first key of a queue is in that queue")
+      panic("a key that a queue gives is in that queue")
     }
 
     @pair(edit tx, name, driver)

@@ -9,7 +9,7 @@ fn start_beat() {
 
 // If a tick came again, held up, a view from its first hearing would pass for a fresher one.
 test "a robot that signs in just before a beat isn't sent the same tick twice"
-    with Shared = new(500) {
+    with Shared = new(500, ["r1"]) {
   joined_at = each(0, 50)
   _ = tasks.sleep(Duration.from_ms(joined_at))
   drivetrain = Drivetrain { top_speed: 1000, braking: 1000 }

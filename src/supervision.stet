@@ -1,9 +1,9 @@
 // What supervisors can see of the relay, and do to it.
 part of relay
 
-pub type SupervisorMessage = | ping
+pub type SupervisorMessage = ping | hold(Scope) | resume(Scope)
 
-pub type Reply = | pong
+pub type Reply = pong | ok | unknown_robot | not_holding
 
 // Returns false if that supervisor is already connected.
 pub fn Relay.add_supervisor(edit self, name: Str) -> Bool {
@@ -14,8 +14,88 @@ pub fn Relay.add_supervisor(edit self, name: Str) -> Bool {
 
 pub fn Relay.remove_supervisor(edit self, name: Str) { @supervisors.remove(name) }
 
-pub fn Relay.hear_supervisor(self, message: SupervisorMessage) -> Reply {
-  match message {
-    :ping => :pong
+pub fn Relay.hear_supervisor(
+  edit self,
+  edit tx: Tx,
+  name: Str,
+  message: SupervisorMessage,
+) -> Reply {
+  // Only `ok` comes with a change.
+  claim result is :ok or identical(self, old self)
+
+  // A supervisor places or lifts just the hold that they name, and it's their own.
+  claim match message {
+    :hold(scope) => if scope is :robot(robot) and not @robot_names.has(robot) {
+      result is :unknown_robot
+    } else {
+      result is :ok and @holds.has(name, scope) and @holds.differ_only_in(old @holds, name, scope)
+    }
+    :resume(scope) => if (old @holds).has(name, scope) {
+      result is :ok
+        and not @holds.has(name, scope)
+        and @holds.differ_only_in(old @holds, name, scope)
+    } else {
+      result is :not_holding
+    }
+    :ping => identical(@holds, old @holds)
   }
+
+  match message {
+    :ping => return :pong
+    :hold(scope) => {
+      if scope is :robot(robot) and not @robot_names.has(robot) { return :unknown_robot }
+      tx.log_after_commit("{name} placed a hold on {scope}")
+      @set_hold(edit tx, name, scope, is_placed: true)
+    }
+    :resume(scope) => {
+      if not @holds.has(name, scope) { return :not_holding }
+      tx.log_after_commit("{name} resumed {scope}")
+      @set_hold(edit tx, name, scope, is_placed: false)
+    }
+  }
+
+  :ok
+}
+
+fn Relay.set_hold(edit self, edit tx: Tx, supervisor: Str, scope: Scope, is_placed: Bool) {
+  claim @holds.has(supervisor, scope) == is_placed
+  claim @holds.differ_only_in(old @holds, supervisor, scope)
+
+  now = @now()
+  names: List<Text> = match scope {
+    :floor => @robots.keys()
+    :robot(name) => [name]
+  }
+
+  @holds.set(supervisor, scope, is_placed)
+  for name in apply_holds(edit @robots, names, @holds, now) {
+    tx.wake_all(robot_key(name))
+    robot = @robots.at(name).robot
+    if robot.driver() is some(driver) {
+      @tell(edit tx, driver, if robot.is_held { :held } else { :resumed })
+    }
+  }
+
+  @pair_waiting(edit tx)
+}
+
+// Holds or resumes each of those robots that's here, as the holds now require. Returns the ones
+// that changed.
+fn apply_holds(
+  edit robots: Table<Text, RobotRow>,
+  names: [Text],
+  holds: Holds,
+  now: Time,
+) -> List<Text> {
+  var changed = List<Text>()
+  for name in names {
+    is_covered = holds.cover(name)
+    if robots.get(name) is some(row) and row.robot.is_held != is_covered {
+      edit robot = robots.at_to_edit(name).robot
+      if is_covered { robot.hold(now) } else { robot.resume() }
+      changed.push(name)
+    }
+  }
+
+  changed
 }

@@ -26,7 +26,8 @@ pub fn serve(edit connection: listener.Connection, token: Str, tokens: config.To
     connection.mark_idle()
     message = wire.parse_supervisor_message(connection.read_line(wire.max_short_line_size))
       else fail Goodbye.bad_line
-    reply = shared_state.change(Shared, (state, _) => state.hear_supervisor(message))
+    reply =
+      shared_state.change(Shared, (state, tx) => state.hear_supervisor(edit tx, name, message))
     connection.send(wire.reply_lines(reply))
   }
 }

@@ -176,9 +176,20 @@ pub fn parse_supervisor_hello(line: [u8]) -> Text? {
 
 pub fn parse_supervisor_message(line: [u8]) -> SupervisorMessage? {
   claim (result is some(:ping)) == says(line, "ping")
+  claim (result is some(:hold(:floor))) == says(line, "hold")
+  claim (result is some(:resume(:floor))) == says(line, "resume")
+  claim (result is some(:hold(:robot(_)))) == (words_of(line) is [first, _] and first == "hold")
+  claim (result is some(:resume(:robot(_)))) == (words_of(line) is [first, _] and first == "resume")
+  claim if result is some(:hold(:robot(name)) | :resume(:robot(name))) {
+    words_of(line) is [_, word] and name.bytes == word
+  }
 
   match words(line) {
     ["ping"] => :ping
+    ["hold"] => :hold(:floor)
+    ["hold", robot] => :hold(:robot(robot))
+    ["resume"] => :resume(:floor)
+    ["resume", robot] => :resume(:robot(robot))
     else => none
   }
 }
@@ -191,6 +202,9 @@ fn notice_line(notice: Notice) -> Text {
     :paired(name, drivetrain) => "paired {name} {drivetrain.top_speed} {drivetrain.braking}\n"
     :idle(why) => "idle {why.name}\n"
     :ordered(order) => outcome_line(order)
+    :held => "held\n"
+    :resumed => "resumed\n"
+    :cant_clear => "error held\n"
     :not_driving => "error not_driving\n"
     :already_driving => "error already_driving\n"
     :pong => "pong\n"
@@ -279,6 +293,9 @@ pub fn reply_lines(reply: Reply) -> Text {
 
   match reply {
     :pong => "pong\n"
+    :ok => "ok\n"
+    :unknown_robot => "error unknown_robot\n"
+    :not_holding => "error not_holding\n"
   }
 }
 

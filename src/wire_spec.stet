@@ -76,6 +76,9 @@ spec fn notice_text(notice: Notice) -> [u8] {
     :idle(:robot_left) => "idle robot_left\n"
     :idle(:backlog) => "idle backlog\n"
     :ordered(order) => outcome_text(order)
+    :held => "held\n"
+    :resumed => "resumed\n"
+    :cant_clear => "error held\n"
     :not_driving => "error not_driving\n"
     :already_driving => "error already_driving\n"
     :pong => "pong\n"
@@ -151,5 +154,8 @@ spec fn figures_text(budget: Budget) -> [u8] {
 spec fn reply_text(reply: Reply) -> [u8] {
   match reply {
     :pong => "pong\n"
+    :ok => "ok\n"
+    :unknown_robot => "error unknown_robot\n"
+    :not_holding => "error not_holding\n"
   }
 }
