@@ -290,9 +290,9 @@ pub fn Relay.take_robot_output(edit self, edit tx: Tx, name: Str) -> RobotOutput
     and @robots.get(name) is some(after)
     and are_all_orders(result.orders, before.robot, after.robot)
 
-  // While a hold covers a robot, it's sent no move.
+  // While a hold covers a robot, it's sent no move, and isn't told that it's clear.
   claim if @holds.cover(name) {
-    every order in result.orders { order is not :move(_, _) }
+    not result.is_cleared and every order in result.orders { order is not :move(_, _) }
   }
 
   // A tick is the time that the orders were judged at. A later one would make frames seem fresher.
@@ -314,7 +314,10 @@ pub fn Relay.take_robot_output(edit self, edit tx: Tx, name: Str) -> RobotOutput
 
   now = @now()
   edit row = @robots.at_to_edit(name)
-  var output = RobotOutput { orders: take_orders(edit row.robot, now), is_cleared: row.is_cleared }
+
+  // A cleared robot drives off by itself, and a hold may have come just after its driver's `done`.
+  is_cleared = row.is_cleared and not row.robot.is_held
+  var output = RobotOutput { orders: take_orders(edit row.robot, now), is_cleared }
   if row.beat != @beat and now > row.last_tick {
     row.last_tick = now
     output.tick = now

@@ -1,7 +1,9 @@
-// Takes r1's output, as its connection would, and returns the tick in it.
-fn take_tick() -> Time? {
-  shared_state.change(Shared, (state, tx) => state.take_robot_output(edit tx, "r1")).tick
+// Takes r1's output, as its connection would.
+fn take_output() -> RobotOutput {
+  shared_state.change(Shared, (state, tx) => state.take_robot_output(edit tx, "r1"))
 }
+
+fn take_tick() -> Time? { take_output().tick }
 
 fn start_beat() {
   shared_state.change(Shared, (state, tx) => state.start_beat(edit tx))
@@ -23,4 +25,27 @@ test "a robot that signs in just before a beat isn't sent the same tick twice"
   _ = tasks.sleep(50ms)
   start_beat()
   expect take_tick() == joined_at + 50
+}
+
+fn ann_says(message: DriverMessage) {
+  shared_state.change(Shared, (state, tx) => state.hear_driver(edit tx, "ann", message))
+}
+
+fn sam_says(message: SupervisorMessage) -> Reply {
+  shared_state.change(Shared, (state, tx) => state.hear_supervisor(edit tx, "sam", message))
+}
+
+test "a robot that's held just after its driver is done isn't let go until it's resumed"
+    with Shared = new(500, ["r1"]) {
+  drivetrain = Drivetrain { top_speed: 1000, braking: 1000 }
+  expect shared_state.change(Shared, (state, tx) => state.add_robot(edit tx, "r1", drivetrain))
+  expect shared_state.change(Shared, (state, _) => state.add_driver("ann"))
+  ann_says(:ready)
+  ann_says(:done)
+
+  scope = each(Scope.floor, Scope.robot("r1"))
+  expect sam_says(:hold(scope)) is :ok
+  expect take_output() is RobotOutput { orders: [:stop(:held)], is_cleared: false, .. }
+  expect sam_says(:resume(scope)) is :ok
+  expect take_output().is_cleared
 }
