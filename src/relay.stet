@@ -19,7 +19,7 @@ pub shared port Shared = SharedState<Relay>
 pub type DriverMessage = ready | release | done | ping | request(Request)
 
 // Why a driver no longer has a robot.
-pub type IdleReason = released | done | robot_left | backlog
+pub type IdleReason = released | done | robot_left | backlog | reassigned
 
 pub type Notice =
   | waiting
@@ -148,6 +148,14 @@ spec fn Relay.latest_view(self, robot: Str) -> View? {
 
 spec fn Relay.is_stuck(self, robot: Str) -> Bool {
   @robots.get(robot) is some(row) and not row.is_cleared
+}
+
+// Whether that driver has the robot, a stop is due, and no earlier driver's request is waiting.
+spec fn Relay.is_newly_paired(self, name: Str, driver: Str) -> Bool {
+  @driver_of(name) == driver
+    and @robots.get(name) is some(row)
+    and row.robot.is_stopping_for(:new_driver)
+    and row.robot.requests().is_empty()
 }
 
 // Whether every robot that had a driver in `before` is just as it was, apart from `driver`'s.
@@ -528,10 +536,10 @@ fn Relay.pair_waiting(edit self, edit tx: Tx) {
 }
 
 fn Relay.pair(edit self, edit tx: Tx, name: Str, driver: Str) {
-  proved require @waiting_robots.has(name) and @waiting_drivers.has(driver)
-  claim @driver_of(name) == driver
+  proved require @waiting_robots.has(name) and @drivers.has(driver) and @robot_of(driver) is none
+  claim @is_newly_paired(name, driver)
   claim @keeps_robots(old self, none)
-  claim @keeps_drivers(old self)
+  claim if (old @waiting_drivers).has(driver) { @keeps_drivers(old self) }
   claim @has_same_robots(old self)
 
   now = @now()
@@ -552,6 +560,7 @@ fn Relay.pair(edit self, edit tx: Tx, name: Str, driver: Str) {
   }
 
   @tell(edit tx, driver, :paired(name, @robots.at(name).robot.track.drivetrain))
+  if @holds.cover(name) { @tell(edit tx, driver, :held) }
   tx.wake_all(robot_key(name))
   tx.log_after_commit("{driver} is driving {name}")
 }
@@ -575,7 +584,7 @@ fn Relay.make_idle(edit self, edit tx: Tx, driver: Str, why: IdleReason) {
 fn Relay.unpair(edit self, edit tx: Tx, name: Str, driver: Str, why: IdleReason) {
   proved require @robot_of(driver) == name
   claim @robot_of(driver) is none and not @waiting_drivers.has(driver)
-  claim @driver_of(name) is none and @is_stuck(name) == (why is :released | :backlog)
+  claim @driver_of(name) is none and @is_stuck(name) == (why is :released | :backlog | :reassigned)
   claim @keeps_robots(old self, driver)
 
   prove @driver_of(name) == driver
@@ -585,7 +594,7 @@ fn Relay.unpair(edit self, edit tx: Tx, name: Str, driver: Str, why: IdleReason)
   edit row = @robots.at_to_edit(name)
   row.robot.unpair()
   match why {
-    :released | :backlog => @waiting_robots.push_back(name)
+    :released | :backlog | :reassigned => @waiting_robots.push_back(name)
     :done | :robot_left => row.is_cleared = true
   }
 

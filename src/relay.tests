@@ -35,17 +35,37 @@ fn sam_says(message: SupervisorMessage) -> Reply {
   shared_state.change(Shared, (state, tx) => state.hear_supervisor(edit tx, "sam", message))
 }
 
-test "a robot that's held just after its driver is done isn't let go until it's resumed"
-    with Shared = new(500, ["r1"]) {
+fn take_notices(driver: Str) -> List<Notice> {
+  shared_state.change(Shared, (state, tx) => state.take_driver_output(edit tx, driver)).notices
+}
+
+fn pair_r1_with_ann() {
   drivetrain = Drivetrain { top_speed: 1000, braking: 1000 }
   expect shared_state.change(Shared, (state, tx) => state.add_robot(edit tx, "r1", drivetrain))
   expect shared_state.change(Shared, (state, _) => state.add_driver("ann"))
   ann_says(:ready)
+}
+
+test "a robot that's held just after its driver is done isn't let go until it's resumed"
+    with Shared = new(500, ["r1"]) {
+  pair_r1_with_ann()
   ann_says(:done)
 
   scope = each(Scope.floor, Scope.robot("r1"))
   expect sam_says(:hold(scope)) is :ok
   expect take_output() is RobotOutput { orders: [:stop(:held)], is_cleared: false, .. }
+  expect sam_says(:assign("r1", "ann")) is :not_stuck
   expect sam_says(:resume(scope)) is :ok
   expect take_output().is_cleared
+}
+
+test "a reassigned driver's waiting requests get no other answer, and never reach the robot"
+    with Shared = new(500, ["r1"]) {
+  pair_r1_with_ann()
+  expect shared_state.change(Shared, (state, _) => state.add_driver("bob"))
+  _ = take_notices("ann")
+  ann_says(:request(:stop))
+  expect sam_says(:assign("r1", "bob")) is :ok
+  expect take_output().orders is [:stop(:new_driver)]
+  expect take_notices("ann") is [:idle(:reassigned)]
 }

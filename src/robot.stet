@@ -147,6 +147,8 @@ pub spec fn Robot.requests(self) -> [Request] {
   if @pairing is some(pairing) { pairing.waiting } else { [] }
 }
 
+pub spec fn Robot.is_stopping_for(self, reason: StopReason) -> Bool { @stop_due == reason }
+
 // Whether a stop is due, or either side has gone silent since the last time that we looked.
 pub spec fn Robot.must_stop(self, now: Int) -> Bool {
   @stop_due is not none

@@ -1,9 +1,9 @@
 // What supervisors can see of the relay, and do to it.
 part of relay
 
-pub type SupervisorMessage = ping | hold(Scope) | resume(Scope)
+pub type SupervisorMessage = ping | hold(Scope) | resume(Scope) | assign(robot: Text, driver: Text)
 
-pub type Reply = pong | ok | unknown_robot | not_holding
+pub type Reply = pong | ok | unknown_robot | not_holding | not_stuck | no_driver | already_driving
 
 // Returns false if that supervisor is already connected.
 pub fn Relay.add_supervisor(edit self, name: Str) -> Bool {
@@ -37,7 +37,21 @@ pub fn Relay.hear_supervisor(
     } else {
       result is :not_holding
     }
-    :ping => identical(@holds, old @holds)
+    :ping | :assign(_, _) => identical(@holds, old @holds)
+  }
+
+  // An assignment gets the first error that applies. Or else that driver has the robot, whose next
+  // order is a stop.
+  claim if message is :assign(robot, driver) {
+    if not (old self).is_stuck(robot) {
+      result is :not_stuck
+    } else if not (old @drivers).has(driver) {
+      result is :no_driver
+    } else if (old self).robot_of(driver) is not none {
+      result is :already_driving
+    } else {
+      result is :ok and @is_newly_paired(robot, driver)
+    }
   }
 
   match message {
@@ -51,6 +65,11 @@ pub fn Relay.hear_supervisor(
       if not @holds.has(name, scope) { return :not_holding }
       tx.log_after_commit("{name} resumed {scope}")
       @set_hold(edit tx, name, scope, is_placed: false)
+    }
+    :assign(robot, driver) => {
+      if @assignment_error(robot, driver) is some(error) { return error }
+      tx.log_after_commit("{name} assigned {robot} to {driver}")
+      @assign(edit tx, robot, driver)
     }
   }
 
@@ -98,4 +117,26 @@ fn apply_holds(
   }
 
   changed
+}
+
+fn Relay.assignment_error(self, robot: Str, driver: Str) -> Reply? {
+  if not (@robots.get(robot) is some(row) and not row.is_cleared) { return :not_stuck }
+  assignee = @drivers.get(driver) else return :no_driver
+  if assignee.robot is not none { :already_driving } else { none }
+}
+
+fn Relay.assign(edit self, edit tx: Tx, name: Str, driver: Str) {
+  proved require @is_stuck(name) and @drivers.has(driver) and @robot_of(driver) is none
+  claim @is_newly_paired(name, driver)
+
+  // No other pairing is touched.
+  claim @keeps_robots(old self, (old self).driver_of(name))
+
+  // This isn't `make_idle`, which would offer the robot to the first driver in line.
+  if @robots.at(name).robot.driver() is some(former) {
+    @tell(edit tx, former, :idle(:reassigned))
+    @unpair(edit tx, name, former, :reassigned)
+  }
+
+  @pair(edit tx, name, driver)
 }

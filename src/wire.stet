@@ -184,12 +184,18 @@ pub fn parse_supervisor_message(line: [u8]) -> SupervisorMessage? {
     words_of(line) is [_, word] and name.bytes == word
   }
 
+  claim (result is some(:assign(_, _))) == (words_of(line) is [first, _, _] and first == "assign")
+  claim if result is some(:assign(robot, driver)) {
+    words_of(line) is [_, second, third] and robot.bytes == second and driver.bytes == third
+  }
+
   match words(line) {
     ["ping"] => :ping
     ["hold"] => :hold(:floor)
     ["hold", robot] => :hold(:robot(robot))
     ["resume"] => :resume(:floor)
     ["resume", robot] => :resume(:robot(robot))
+    ["assign", robot, driver] => :assign(robot, driver)
     else => none
   }
 }
@@ -296,6 +302,9 @@ pub fn reply_lines(reply: Reply) -> Text {
     :ok => "ok\n"
     :unknown_robot => "error unknown_robot\n"
     :not_holding => "error not_holding\n"
+    :not_stuck => "error not_stuck\n"
+    :no_driver => "error no_driver\n"
+    :already_driving => "error already_driving\n"
   }
 }
 

@@ -75,6 +75,7 @@ spec fn notice_text(notice: Notice) -> [u8] {
     :idle(:done) => "idle done\n"
     :idle(:robot_left) => "idle robot_left\n"
     :idle(:backlog) => "idle backlog\n"
+    :idle(:reassigned) => "idle reassigned\n"
     :ordered(order) => outcome_text(order)
     :held => "held\n"
     :resumed => "resumed\n"
@@ -157,5 +158,8 @@ spec fn reply_text(reply: Reply) -> [u8] {
     :ok => "ok\n"
     :unknown_robot => "error unknown_robot\n"
     :not_holding => "error not_holding\n"
+    :not_stuck => "error not_stuck\n"
+    :no_driver => "error no_driver\n"
+    :already_driving => "error already_driving\n"
   }
 }
