@@ -10,6 +10,8 @@ Scope is Shown {
   }
 }
 
+pub data Hold { supervisor: Text, scope: Scope }
+
 pub type Holds { holders: Table<Scope, List<Text>> = Table() }
   claim every scope: Scope {
     if @holders.get(scope) is some(supervisors) { supervisors.size > 0 }
@@ -47,4 +49,19 @@ pub fn Holds.set(edit self, supervisor: Str, scope: Scope, is_placed: Bool) {
   var supervisors = (@holders.get(scope) else []).filter(holder => holder != supervisor)
   if is_placed { supervisors.push(supervisor) }
   if supervisors.is_empty() { @holders.remove(scope) } else { @holders.put(scope, supervisors) }
+}
+
+// Sorted by supervisor and then by robot, with a floor hold before the others.
+pub fn Holds.list(self) -> List<Hold> {
+  var holds = List<Hold>()
+  for scope in @holders.keys() {
+    for supervisor in @holders.at(scope) { holds.push(Hold { supervisor, scope }) }
+  }
+
+  holds.sort_by(hold => match hold.scope {
+    :floor => (hold.supervisor[..], 0, "")
+    :robot(robot) => (hold.supervisor[..], 1, robot[..])
+  })
+
+  holds
 }

@@ -1353,3 +1353,48 @@ test "a supervisor's error is the first that applies, and stops no robot" {
     expect since.log_lines() == []
   })
 }
+
+test "a list has the stuck robots, the drivers and the holds, each sorted" {
+  with_relay(() => {
+    _robots = ["r3", "r2", "r1"].map(new_robot)
+    _bob = new_driver("bob")
+    var ann = new_driver("ann"), sam = new_supervisor("sam"), sue = new_supervisor("sue")
+    expect ann.send("ready") == "waiting\n" + paired_with("r3")
+    expect sue.send("hold r2") + sam.send("hold r1\nhold") == "ok\nok\nok\n"
+    floor = "robot r1 0 waiting 2\nrobot r2 0 waiting 1\nrobot r3 0 driven ann\n"
+      + "driver ann driving r3\ndriver bob idle\n"
+    expect sam.send("list") == floor + "hold sam\nhold sam r1\nhold sue r2\nend\n"
+
+    expect sam.send("resume\nlist") == "ok\n" + floor + "hold sam r1\nhold sue r2\nend\n"
+    expect ann.receive() == "held\nstopped held\nresumed\n"
+  })
+}
+
+test "a list counts whole seconds from a robot's signing in, whoever has had it since" {
+  with_relay(() => {
+    var sam = new_supervisor("sam")
+    expect sam.send("list", 1500ms) == "end\n"
+    var robot = new_robot("r1")
+    expect robot.receive(990ms) + sam.send("list", 10ms) == "robot r1 0 waiting 1\nend\n"
+    expect sam.send("list") == "robot r1 1 waiting 1\nend\n"
+
+    var ann = new_driver("ann")
+    _ = ann.send("ready\nrelease", 1s)
+    expect sam.send("list") == "robot r1 2 waiting 1\ndriver ann idle\nend\n"
+  })
+}
+
+test "a list is sorted bytewise" {
+  names = ["b", "a9", "~", "a10", "B", "a"]
+  with_settings(
+    ["SUPERVISOR_TOKENS=" + names.map(name => "{name}:{token(name)}").join(",")],
+    relay => {
+      expect relay.wait_for_exit(100ms) is none
+      var supervisors = names.map(new_supervisor)
+      for edit supervisor in supervisors { expect supervisor.send("hold r1\nhold") == "ok\nok\n" }
+      expect supervisors[0].send("list")
+        == ["B", "a", "a10", "a9", "b", "~"].map(name => "hold {name}\nhold {name} r1\n").join("")
+          + "end\n"
+    },
+  )
+}

@@ -4,7 +4,7 @@ part supervision
 
 import shared_state { KeyQueue, SharedState, Table, Tx, Visitor }
 import tasks
-import ./holds { Holds, Scope }
+import ./holds { Hold, Holds, Scope }
 import ./motion { Drivetrain, Speed }
 import ./robot { Order, Request, Robot }
 import ./track { Frame, Move, Time, Track, View }
@@ -45,6 +45,7 @@ pub data DriverOutput { notices: List<Notice>, sighting: Sighting?, now: Time }
 
 data RobotRow {
   robot: Robot,
+  signed_in_at: MonotonicTime,
   beat: Int = -1,  // the last beat at which its output was taken
   last_tick: Int = -1,
   is_cleared: Bool = false,  // Its driver has finished or it's leaving, so it needs no driver.
@@ -238,7 +239,7 @@ pub fn Relay.add_robot(edit self, edit tx: Tx, name: Str, drivetrain: Drivetrain
 
   if @robots.has(name) { return false }
   robot = Robot(Track(drivetrain, @approach_speed), is_held: @holds.cover(name))
-  @robots.put(name, RobotRow { robot })
+  @robots.put(name, RobotRow { robot, signed_in_at: Clock.monotonic() })
   @waiting_robots.push_back(name)
   @pair_waiting(edit tx)
   true

@@ -1,9 +1,33 @@
 // What supervisors can see of the relay, and do to it.
 part of relay
 
-pub type SupervisorMessage = ping | hold(Scope) | resume(Scope) | assign(robot: Text, driver: Text)
+pub type SupervisorMessage =
+  | ping
+  | list
+  | hold(Scope)
+  | resume(Scope)
+  | assign(robot: Text, driver: Text)
 
-pub type Reply = pong | ok | unknown_robot | not_holding | not_stuck | no_driver | already_driving
+pub type Reply =
+  | pong
+  | ok
+  | listing(Listing)
+  | unknown_robot
+  | not_holding
+  | not_stuck
+  | no_driver
+  | already_driving
+
+// Each group is sorted by its names.
+pub data Listing { robots: List<ListedRobot>, drivers: List<ListedDriver>, holds: List<Hold> }
+
+pub data ListedRobot { name: Text, seconds: Int, status: RobotStatus }
+
+pub type RobotStatus = waiting(place: Int) | driven(driver: Text)
+
+pub data ListedDriver { name: Text, status: DriverStatus }
+
+pub type DriverStatus = idle | waiting(place: Int) | driving(robot: Text)
 
 // Returns false if that supervisor is already connected.
 pub fn Relay.add_supervisor(edit self, name: Str) -> Bool {
@@ -37,7 +61,7 @@ pub fn Relay.hear_supervisor(
     } else {
       result is :not_holding
     }
-    :ping | :assign(_, _) => identical(@holds, old @holds)
+    :ping | :list | :assign(_, _) => identical(@holds, old @holds)
   }
 
   // An assignment gets the first error that applies. Or else that driver has the robot, whose next
@@ -56,6 +80,11 @@ pub fn Relay.hear_supervisor(
 
   match message {
     :ping => return :pong
+    :list => return :listing(Listing {
+      robots: @list_robots(),
+      drivers: @list_drivers(),
+      holds: @holds.list(),
+    })
     :hold(scope) => {
       if scope is :robot(robot) and not @robot_names.has(robot) { return :unknown_robot }
       tx.log_after_commit("{name} placed a hold on {scope}")
@@ -74,6 +103,40 @@ pub fn Relay.hear_supervisor(
   }
 
   :ok
+}
+
+// Each name's place in a line, counting from 1.
+fn places_in(line: KeyQueue<Text>) -> Map<Text, Int> {
+  var places = Map<Text, Int>()
+  for index, name in line.keys() { places[name] = index + 1 }
+  places
+}
+
+fn Relay.list_robots(self) -> List<ListedRobot> {
+  now = Clock.monotonic()
+  places = places_in(@waiting_robots)
+  @robots.keys_where((_, row) => not row.is_cleared).sorted().map(name => {
+    row = @robots.at(name)
+    status: RobotStatus = match row.robot.driver() {
+      some(driver) => :driven(driver)
+      none => :waiting(places.get(name) else panic("a stuck robot with no driver is in line"))
+    }
+
+    ListedRobot { name, seconds: (now - row.signed_in_at).seconds(), status }
+  })
+}
+
+fn Relay.list_drivers(self) -> List<ListedDriver> {
+  places = places_in(@waiting_drivers)
+  @drivers.keys().sorted().map(name => {
+    status: DriverStatus = match (@drivers.at(name).robot, places.get(name)) {
+      (some(robot), _) => :driving(robot)
+      (none, some(place)) => :waiting(place)
+      (none, none) => :idle
+    }
+
+    ListedDriver { name, status }
+  })
 }
 
 fn Relay.set_hold(edit self, edit tx: Tx, supervisor: Str, scope: Scope, is_placed: Bool) {

@@ -1,9 +1,11 @@
 // The protocol's lines, apart from the connections that carry them.
 part wire_spec
 
+import ./holds { Hold }
 import ./motion { Braking, Drivetrain, MoveTime, Speed }
 import ./relay {
-  DriverMessage, DriverOutput, Notice, Reply, RobotOutput, Sighting, SupervisorMessage,
+  DriverMessage, DriverOutput, ListedDriver, ListedRobot, Listing, Notice, Reply, RobotOutput,
+  Sighting, SupervisorMessage,
 }
 import ./robot { Order, StopReason }
 import ./track {
@@ -176,6 +178,7 @@ pub fn parse_supervisor_hello(line: [u8]) -> Text? {
 
 pub fn parse_supervisor_message(line: [u8]) -> SupervisorMessage? {
   claim (result is some(:ping)) == says(line, "ping")
+  claim (result is some(:list)) == says(line, "list")
   claim (result is some(:hold(:floor))) == says(line, "hold")
   claim (result is some(:resume(:floor))) == says(line, "resume")
   claim (result is some(:hold(:robot(_)))) == (words_of(line) is [first, _] and first == "hold")
@@ -191,6 +194,7 @@ pub fn parse_supervisor_message(line: [u8]) -> SupervisorMessage? {
 
   match words(line) {
     ["ping"] => :ping
+    ["list"] => :list
     ["hold"] => :hold(:floor)
     ["hold", robot] => :hold(:robot(robot))
     ["resume"] => :resume(:floor)
@@ -294,12 +298,51 @@ pub fn driver_lines(output: DriverOutput) -> Text {
   lines
 }
 
+fn listed_robot_line(robot: ListedRobot) -> Text {
+  claim result.bytes == listed_robot_text(robot)
+
+  match robot.status {
+    :waiting(place) => "robot {robot.name} {robot.seconds} waiting {place}\n"
+    :driven(driver) => "robot {robot.name} {robot.seconds} driven {driver}\n"
+  }
+}
+
+fn listed_driver_line(driver: ListedDriver) -> Text {
+  claim result.bytes == listed_driver_text(driver)
+
+  match driver.status {
+    :idle => "driver {driver.name} idle\n"
+    :waiting(place) => "driver {driver.name} waiting {place}\n"
+    :driving(robot) => "driver {driver.name} driving {robot}\n"
+  }
+}
+
+fn hold_line(hold: Hold) -> Text {
+  claim result.bytes == hold_text(hold)
+
+  match hold.scope {
+    :floor => "hold {hold.supervisor}\n"
+    :robot(robot) => "hold {hold.supervisor} {robot}\n"
+  }
+}
+
+fn listing_lines(listing: Listing) -> Text {
+  claim result.bytes == listing_text(listing)
+
+  var lines = ""
+  for robot in listing.robots { lines.add(listed_robot_line(robot)) }
+  for driver in listing.drivers { lines.add(listed_driver_line(driver)) }
+  for hold in listing.holds { lines.add(hold_line(hold)) }
+  lines + "end\n"
+}
+
 pub fn reply_lines(reply: Reply) -> Text {
   claim result.bytes == reply_text(reply)
 
   match reply {
     :pong => "pong\n"
     :ok => "ok\n"
+    :listing(listing) => listing_lines(listing)
     :unknown_robot => "error unknown_robot\n"
     :not_holding => "error not_holding\n"
     :not_stuck => "error not_stuck\n"

@@ -156,10 +156,42 @@ spec fn reply_text(reply: Reply) -> [u8] {
   match reply {
     :pong => "pong\n"
     :ok => "ok\n"
+    :listing(listing) => listing_text(listing)
     :unknown_robot => "error unknown_robot\n"
     :not_holding => "error not_holding\n"
     :not_stuck => "error not_stuck\n"
     :no_driver => "error no_driver\n"
     :already_driving => "error already_driving\n"
+  }
+}
+
+spec fn listing_text(listing: Listing) -> [u8] {
+  listing.robots.flat_map(listed_robot_text)
+    + listing.drivers.flat_map(listed_driver_text)
+    + listing.holds.flat_map(hold_text)
+    + "end\n"
+}
+
+spec fn listed_robot_text(robot: ListedRobot) -> [u8] {
+  start = "robot " + robot.name.bytes + field(robot.seconds)
+  match robot.status {
+    :waiting(place) => start + " waiting" + field(place) + "\n"
+    :driven(driver) => start + " driven " + driver.bytes + "\n"
+  }
+}
+
+spec fn listed_driver_text(driver: ListedDriver) -> [u8] {
+  start = "driver " + driver.name.bytes
+  match driver.status {
+    :idle => start + " idle\n"
+    :waiting(place) => start + " waiting" + field(place) + "\n"
+    :driving(robot) => start + " driving " + robot.bytes + "\n"
+  }
+}
+
+spec fn hold_text(hold: Hold) -> [u8] {
+  match hold.scope {
+    :floor => "hold " + hold.supervisor.bytes + "\n"
+    :robot(robot) => "hold " + hold.supervisor.bytes + " " + robot.bytes + "\n"
   }
 }
