@@ -57,7 +57,7 @@ fn serve(edit connection: listener.Connection, token: Str, tokens: config.Tokens
     () => keep_reading(edit connection, name) catch e {
       // The robot is let go now, since the last writes may be slow.
       last_answers = take_output(name)
-      hear(name, :release)
+      shared_state.change(Shared, (state, tx) => state.dismiss_driver(edit tx, name))
       fail e
     },
     () => keep_writing(socket, name),

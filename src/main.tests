@@ -1398,3 +1398,17 @@ test "a list is sorted bytewise" {
     },
   )
 }
+
+test "a driver whose connection is ending isn't listed, and can't be given a robot" {
+  with_relay(() => {
+    var (robot, ann) = new_pair()
+    var sam = new_supervisor("sam")
+    robot.swamp_driver()
+    if each(true, false) { ann.post("fly") } else { ann.stop_sending() }
+    expect robot.receive() == "stop driver_left\n"
+
+    // The relay is still trying to send her a frame.
+    expect sam.send("list\nassign r1 ann") == "robot r1 0 waiting 1\nend\nerror no_driver\n"
+    expect robot.receive() == ""
+  })
+}

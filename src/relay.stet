@@ -39,6 +39,7 @@ data DriverRow {
   robot: Text? = none,
   notices: List<Notice> = [],
   sighting: Sighting? = none,  // Only the newest is kept, so a slow driver skips frames.
+  is_leaving: Bool = false,    // They're no longer heard, and their last lines are being sent.
 }
 
 pub data DriverOutput { notices: List<Notice>, sighting: Sighting?, now: Time }
@@ -149,6 +150,10 @@ spec fn Relay.latest_view(self, robot: Str) -> View? {
 
 spec fn Relay.is_stuck(self, robot: Str) -> Bool {
   @robots.get(robot) is some(row) and not row.is_cleared
+}
+
+spec fn Relay.is_connected(self, driver: Str) -> Bool {
+  @drivers.get(driver) is some(row) and not row.is_leaving
 }
 
 // Whether that driver has the robot, a stop is due, and no earlier driver's request is waiting.
@@ -393,6 +398,14 @@ pub fn Relay.add_driver(edit self, name: Str) -> Bool {
   if @drivers.has(name) { return false }
   @drivers.put(name, DriverRow {})
   true
+}
+
+// Lets a driver's robot go, and keeps them from being given another. Their name stays taken.
+pub fn Relay.dismiss_driver(edit self, edit tx: Tx, name: Str) {
+  claim not @is_connected(name) and @robot_of(name) is none and @keeps_robots(old self, name)
+
+  @make_idle(edit tx, name, :released)
+  @drivers.at_to_edit(name).is_leaving = true
 }
 
 pub fn Relay.remove_driver(edit self, edit tx: Tx, name: Str) {

@@ -69,7 +69,7 @@ pub fn Relay.hear_supervisor(
   claim if message is :assign(robot, driver) {
     if not (old self).is_stuck(robot) {
       result is :not_stuck
-    } else if not (old @drivers).has(driver) {
+    } else if not (old self).is_connected(driver) {
       result is :no_driver
     } else if (old self).robot_of(driver) is not none {
       result is :already_driving
@@ -128,7 +128,7 @@ fn Relay.list_robots(self) -> List<ListedRobot> {
 
 fn Relay.list_drivers(self) -> List<ListedDriver> {
   places = places_in(@waiting_drivers)
-  @drivers.keys().sorted().map(name => {
+  @drivers.keys_where((_, row) => not row.is_leaving).sorted().map(name => {
     status: DriverStatus = match (@drivers.at(name).robot, places.get(name)) {
       (some(robot), _) => :driving(robot)
       (none, some(place)) => :waiting(place)
@@ -185,6 +185,7 @@ fn apply_holds(
 fn Relay.assignment_error(self, robot: Str, driver: Str) -> Reply? {
   if not (@robots.get(robot) is some(row) and not row.is_cleared) { return :not_stuck }
   assignee = @drivers.get(driver) else return :no_driver
+  if assignee.is_leaving { return :no_driver }
   if assignee.robot is not none { :already_driving } else { none }
 }
 
