@@ -4,7 +4,9 @@
 pub type Dispatcher {
   robot_line: List<Text> = [],
   driver_line: List<Text> = [],
+  drivers: List<Text> = [],
   pairs: List<Pair> = [],
+  holds: List<Text> = [],   // "SUPERVISOR" or "SUPERVISOR ROBOT"
   frames: List<Text> = [],  // the robot that sent each, or "" once that connection has ended
   ticks: List<Int> = [],    // each frame's
   move_counts: Map<Text, Int> = Map(),
@@ -28,6 +30,16 @@ fn Dispatcher.robot_of(self, driver: Str) -> Text? {
   @pairs.first_where(pair => pair.driver == driver)?.robot
 }
 
+fn Dispatcher.is_held(self, robot: Str) -> Bool {
+  @holds.any(hold => not hold.contains(" ") or hold.ends_with(" {robot}"))
+}
+
+fn Dispatcher.stuck_robots(self) -> List<Text> { @robot_line + @pairs.map(pair => copy pair.robot) }
+
+fn Dispatcher.first_new_frame(self, robot: Str) -> Int {
+  if @frames.find_last_where(name => name == robot) is some(at) { at + 2 } else { 0 }
+}
+
 pub fn Dispatcher.add_robot(edit self, robot: Str) {
   @tell(robot, "welcome {robot}")
   @robot_line.push(robot)
@@ -35,7 +47,12 @@ pub fn Dispatcher.add_robot(edit self, robot: Str) {
   @stops_due[robot] = "connected"
 }
 
-pub fn Dispatcher.add_driver(edit self, driver: Str) { @tell(driver, "welcome {driver}") }
+pub fn Dispatcher.add_driver(edit self, driver: Str) {
+  @tell(driver, "welcome {driver}")
+  @drivers.push(driver)
+}
+
+pub fn Dispatcher.add_supervisor(edit self, name: Str) { @tell(name, "welcome {name}") }
 
 pub fn Dispatcher.remove_robot(edit self, robot: Str) {
   if @driver_of(robot) is some(driver) { @tell(driver, "idle robot_left") }
@@ -45,6 +62,11 @@ pub fn Dispatcher.remove_robot(edit self, robot: Str) {
 }
 
 pub fn Dispatcher.remove_driver(edit self, driver: Str) {
+  @release(driver)
+  @drivers.retain(name => name != driver)
+}
+
+fn Dispatcher.release(edit self, driver: Str) {
   if @robot_of(driver) is some(robot) {
     @robot_line.push(robot)
     @stops_due[robot] = "driver_left"
@@ -69,8 +91,9 @@ pub fn Dispatcher.say(edit self, driver: Str, word: Str) {
     }
     ("release", _) => {
       @tell(driver, "idle released")
-      @remove_driver(driver)
+      @release(driver)
     }
+    ("done", some(robot)) if @is_held(robot) => @tell(driver, "error held")
     ("done", some(robot)) => {
       @tell(driver, "idle done")
       @tell(robot, "stop driver_left\nstop closing\nbye cleared")
@@ -87,8 +110,15 @@ pub fn Dispatcher.drive(edit self, driver: Str, number: Int, frame: Int) {
   at = @pairs.find_where(pair => pair.driver == driver)
     else return @tell(driver, "refused {number} not_driving")
   Pair { robot, oldest_frame, .. } = copy @pairs[at]
-  if frame < oldest_frame or @frames.get(frame - 1) != robot {
-    why = if frame < oldest_frame { "out_of_order" } else { "unknown_frame" }
+  if frame < oldest_frame or @is_held(robot) or @frames.get(frame - 1) != robot {
+    why = if frame < oldest_frame {
+      "out_of_order"
+    } else if @is_held(robot) {
+      "held"
+    } else {
+      "unknown_frame"
+    }
+
     @tell(driver, "refused {number} {why}")
     return @tell(robot, "stop refused")
   }
@@ -99,21 +129,73 @@ pub fn Dispatcher.drive(edit self, driver: Str, number: Int, frame: Int) {
   @tell(robot, "move {@move_counts[robot]} forward 1 1 {@ticks[frame - 1]}")
 }
 
+pub fn Dispatcher.supervise(edit self, name: Str, line: Str) {
+  held_before = @stuck_robots().filter(robot => @is_held(robot))
+  answer = match line.words().list() {
+    ["list"] => @listing()
+    ["assign", robot, driver] => @assign(robot, driver)
+    ["hold", robot] if not ["r1", "r2", "r3"].has(robot) => "error unknown_robot"
+    ["hold", ..] => {
+      @holds.push_unique(line.replace("hold", name))
+      "ok"
+    }
+    else => if @holds.find(line.replace("resume", name)) is some(at) {
+      _ = @holds.remove(at)
+      "ok"
+    } else {
+      "error not_holding"
+    }
+  }
+
+  @tell(name, answer)
+  for robot in @stuck_robots().filter(robot => @is_held(robot) != held_before.has(robot)) {
+    if @is_held(robot) { @stops_due[robot] = "held" }
+    at = @pairs.find_where(pair => pair.robot == robot) else continue
+    @tell(copy @pairs[at].driver, if @is_held(robot) { "held" } else { "resumed" })
+    if not @is_held(robot) { @pairs[at].oldest_frame = @first_new_frame(robot) }
+  }
+}
+
+fn Dispatcher.assign(edit self, robot: Str, driver: Str) -> Text {
+  if not @stuck_robots().has(robot) { return "error not_stuck" }
+  if not @drivers.has(driver) { return "error no_driver" }
+  if @robot_of(driver) is not none { return "error already_driving" }
+  if @driver_of(robot) is some(former) { @tell(former, "idle reassigned") }
+  @pairs.retain(pair => pair.robot != robot)
+  @pair(robot, driver)
+  "ok"
+}
+
+fn Dispatcher.listing(self) -> Text {
+  robots = @stuck_robots().sorted().map(robot => match @robot_line.find(robot) {
+    some(at) => "robot {robot} 0 waiting {at + 1}"
+    none => "robot {robot} 0 driven {@driver_of(robot) else "nobody"}"
+  })
+
+  drivers = @drivers.sorted().map(driver => match (@driver_line.find(driver), @robot_of(driver)) {
+    (some(at), _) => "driver {driver} waiting {at + 1}"
+    (none, some(robot)) => "driver {driver} driving {robot}"
+    (none, none) => "driver {driver} idle"
+  })
+
+  (robots + drivers + @holds.sorted().map(hold => "hold {hold}") + ["end"]).join("\n")
+}
+
+fn Dispatcher.pair(edit self, robot: Str, driver: Str) {
+  @robot_line.retain(name => name != robot)
+  @driver_line.retain(name => name != driver)
+  @pairs.push(Pair { robot, driver, oldest_frame: @first_new_frame(robot) })
+  @tell(driver, "paired {robot} 1000 1000")
+  if @is_held(robot) { @tell(driver, "held") }
+  @stops_due[robot] = "new_driver"
+}
+
 // Pairs those who are waiting, sends the stops that are due, and returns what each client has
 // heard.
 pub fn Dispatcher.settle(edit self) -> Map<Text, Text> {
-  while not @robot_line.is_empty() and not @driver_line.is_empty() {
-    robot = @robot_line.remove(0)
-    driver = @driver_line.remove(0)
-    oldest_frame = if @frames.find_last_where(name => name == robot) is some(at) {
-      at + 2
-    } else {
-      0
-    }
-
-    @pairs.push(Pair { robot, driver, oldest_frame })
-    @tell(driver, "paired {robot} 1000 1000")
-    @stops_due[robot] = "new_driver"
+  for robot in @robot_line.filter(robot => not @is_held(robot)) {
+    driver = @driver_line.first() else break
+    @pair(robot, copy driver)
   }
 
   for robot, why in replace(edit @stops_due, Map()) {

@@ -589,15 +589,18 @@ test "however drivers race to take and drive a robot, there's a stop between the
       )
     })
 
-    var moving_at = ""
-    for line in orders.lines() {
-      speed = if line.words().list() is ["move", _, _, asked, _, _] { asked } else { "" }
-      expect speed == "" or moving_at == "" or speed == moving_at
-      moving_at = copy speed
-    }
-
+    expect_stop_between_drivers(orders)
     for speed in 100..103 { expect orders.contains(" forward {speed} ") }
   })
+}
+
+fn expect_stop_between_drivers(orders: Str) {
+  var moving_at = ""
+  for line in orders.lines() {
+    speed = if line.words().list() is ["move", _, _, asked, _, _] { asked } else { "" }
+    expect speed == "" or moving_at == "" or speed == moving_at
+    moving_at = copy speed
+  }
 }
 
 fn take_turns(name: Str, speed: Int) {
@@ -645,6 +648,7 @@ fn without_figures(text: Str) -> Text {
 // Has one client do something, and tells the model.
 fn Member.act(edit self, edit model: Dispatcher, edit rng: random.Rng, step: Int) {
   name = copy @name
+  if name.starts_with("s") { return @supervise(edit model, edit rng) }
   is_robot = name.starts_with("r")
   edit client = @client else {
     client = Client(if is_robot { robot_port } else { driver_port })
@@ -671,6 +675,33 @@ fn Member.act(edit self, edit model: Dispatcher, edit rng: random.Rng, step: Int
   }
 }
 
+fn Member.supervise(edit self, edit model: Dispatcher, edit rng: random.Rng) {
+  client = @client else {
+    client = Client(driver_port)
+    client.post("supervisor {token(@name)}")
+    @client = client
+    return model.add_supervisor(@name)
+  }
+
+  robot = "r{1 + rng.below(4)}"
+  assignment = "assign {robot} {["ann", "bob", "cy"][rng.below(3)]}"
+  line = match rng.below(16) {
+    0 => {
+      @client = none
+      return
+    }
+    1 => "hold"
+    2..=3 => "resume"
+    4..=5 => "hold {robot}"
+    6..=10 => "resume {robot}"
+    11..=13 => assignment
+    else => "list"
+  }
+
+  client.post(line)
+  model.supervise(@name, line)
+}
+
 fn expect_heard(edit members: [Member], expected: Map<Text, Text>) {
   tasks.each(edit members, (_, member) => {
     edit client = member.client else return
@@ -685,6 +716,19 @@ test "as robots and drivers come and go, each hears just what a plain model says
   with_relay(() => {
     var rng = random.new(u64(seed)), model = Dispatcher()
     var members = ["r1", "r2", "r3", "ann", "bob", "cy"].map(name => Member { name })
+    for step in 0..110 {
+      members[rng.below(members.size)].act(edit model, edit rng, step)
+      expect_heard(edit members, model.settle())
+    }
+  })
+}
+
+test "as supervisors hold, resume, assign and list, each client hears just what the model says" {
+  set_time_limit(120s)
+  seed = each(0..100)
+  with_relay(() => {
+    var rng = random.new(u64(seed)), model = Dispatcher()
+    var members = ["r1", "r2", "r3", "ann", "bob", "cy", "sam", "sue"].map(name => Member { name })
     for step in 0..110 {
       members[rng.below(members.size)].act(edit model, edit rng, step)
       expect_heard(edit members, model.settle())
@@ -1411,4 +1455,74 @@ test "a driver whose connection is ending isn't listed, and can't be given a rob
     expect sam.send("list\nassign r1 ann") == "robot r1 0 waiting 1\nend\nerror no_driver\n"
     expect robot.receive() == ""
   })
+}
+
+// Each driver asks for a speed of their own, so the robot's orders show whose they are.
+test "however supervisors and drivers race, nothing moves a held robot or skips a stop" {
+  set_time_limit(120s)
+  with_relay(() => {
+    var robot = new_robot("r1"), orders = ""
+    (_, heard, _) = simulate(
+      only: [],
+      () => tasks.all(
+        () => {
+          for _ in 0..70 { orders.add(robot.send_frame(90_000) + robot.receive(10ms)) }
+        },
+        () => tasks.map(
+          [("ann", 100), ("bob", 101)],
+          ((name, speed)) => drive_eagerly(name, speed),
+        ),
+        () => tasks.map([("sam", " r1", "ann"), ("sue", "", "bob")], ((name, scope, driver)) => {
+          var supervisor = Client(driver_port)
+          supervisor.post("supervisor {token(name)}")
+          for _ in 0..5 {
+            _ = supervisor.send("hold{scope}\nassign r1 {driver}", 60ms)
+            _ = supervisor.send("resume{scope}", 100ms)
+          }
+        }),
+      ),
+    )
+
+    for lines in heard { expect_holds_kept(lines) }
+    moves = orders.lines().filter(line => line.starts_with("move "))
+    expect moves.size > 0 and moves.size == heard.join("").count("\nsent ")
+    expect heard.join("").contains(" held\n") and heard.join("").contains("idle reassigned\n")
+    expect_stop_between_drivers(orders)
+  })
+}
+
+// Drives by each frame as it comes, and by it again on hearing `resumed`. Returns all that's heard.
+fn drive_eagerly(name: Str, speed: Int) -> Text {
+  var driver = Client(driver_port), heard = "", frame = "0", number = 0
+  driver.post("driver {token(name)}")
+  for round in 0..50 {
+    lines = driver.receive(20ms)
+    heard.add(lines)
+    for line in lines.lines() {
+      if line.words().list() is ["frame", newest, ..] { frame = copy newest }
+      if round < 45 and (line.starts_with("frame ") or line == "resumed") {
+        number += 1
+        driver.post("drive {number} {frame} forward {speed} 500")
+      }
+    }
+  }
+
+  heard
+}
+
+// By what a driver heard, no move was sent during a hold, or by a frame from before its end.
+fn expect_holds_kept(heard: Str) {
+  var is_held = false, usable = Set<Text>()
+  for line in heard.lines() {
+    match line.words().list() {
+      ["held"] => is_held = true
+      ["resumed"] | ["paired", ..] => {
+        is_held = false
+        usable = Set()
+      }
+      ["frame", number, ..] => usable.add("frame={number}")
+      ["sent", _, _, frame, ..] => expect not is_held and usable.has(frame)
+      else => {}
+    }
+  }
 }
