@@ -1,5 +1,5 @@
-// Runs the built relay on real sockets, with a slow driver, many pairs at once and the largest
-// frames. The program's path is in PROGRAM, and two free ports start at PORT.
+// Runs the built relay on real sockets, with a slow driver, many pairs at once, the largest frames
+// and a long list. The program's path is in PROGRAM, and two free ports start at PORT.
 import exec
 import net
 import settings
@@ -7,6 +7,7 @@ import sockets
 import tasks
 
 const pair_count = 100
+const supervisor_count = 400
 const max_line_size = 256 << 10
 const driver_buffer_size = 64 << 10  // Linux doubles it.
 
@@ -33,8 +34,8 @@ fn Peer.wait_for(edit self, prefix: Str) -> Text {
 
 fn token(name: Str) -> Text { "{name}-0123456789abcdef" }
 
-fn tokens(prefix: Str) -> Text {
-  List.filled_by(pair_count + 1, i => "{prefix}{i}:{token("{prefix}{i}")}").join(",")
+fn tokens(prefix: Str, count: Size = pair_count + 1) -> Text {
+  List.filled_by(count, i => "{prefix}{i}:{token("{prefix}{i}")}").join(",")
 }
 
 // A frame that's `size` bytes long. Its sensor data starts with `#`.
@@ -129,6 +130,26 @@ fn check_silent_driver(robot_port: net.Port, edit driver: Peer) {
   _ = robot.wait_for("bye ")
 }
 
+// Every supervisor holds every robot. Their list needs more memory than a frame does.
+fn check_long_list(port: net.Port) {
+  robots = List.filled_by(pair_count + 1, i => "r{i}")
+  names = List.filled_by(supervisor_count, i => "s{i}")
+  for name in names {
+    var supervisor = connect(port, "supervisor {token(name)}")
+    supervisor.socket.add(robots.map(robot => "hold {robot}\n").join("") + "ping\n")
+    _ = supervisor.wait_for("pong")
+  }
+
+  var reader = connect(port, "supervisor {token("s0")}\nlist")
+  for name in names.sorted() {
+    for robot in robots.sorted() {
+      if reader.wait_for("hold ") != "{name} {robot}" { panic("a hold is missing from the list") }
+    }
+  }
+
+  if reader.wait_for("") != "end" { panic("the list has too many holds") }
+}
+
 fn main() {
   program = Env.get("PROGRAM") else panic("PROGRAM isn't set")
   robot_port = settings.port("PORT") else panic("PORT isn't set")
@@ -142,6 +163,7 @@ fn main() {
   variables = [
     exec.Variable { name: "ROBOT_TOKENS", value: tokens("r") },
     exec.Variable { name: "DRIVER_TOKENS", value: tokens("d") },
+    exec.Variable { name: "SUPERVISOR_TOKENS", value: tokens("s", supervisor_count) },
   ]
 
   :started(relay) = exec.start(command, exec.Start {
@@ -170,5 +192,6 @@ fn main() {
     () => tasks.map_index(pair_count, i => be_driver(driver_port, "d{i}")),
   )
 
+  check_long_list(driver_port)
   if exec.stop(relay, :term, 10s) is not :exited(0) { panic("the relay didn't stop cleanly") }
 }
