@@ -45,6 +45,9 @@ pub spec fn Holds.differ_only_in(self, before: Holds, supervisor: Str, scope: Sc
 // Places or lifts one hold.
 pub fn Holds.set(edit self, supervisor: Str, scope: Scope, is_placed: Bool) {
   claim @has(supervisor, scope) == is_placed and @differ_only_in(old self, supervisor, scope)
+  claim if scope is :robot(robot) {
+    every other: Text { other == robot or @cover(other) == (old self).cover(other) }
+  }
 
   var supervisors = (@holders.get(scope) else []).filter(holder => holder != supervisor)
   if is_placed { supervisors.push(supervisor) }

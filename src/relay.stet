@@ -115,7 +115,9 @@ pub type Relay {
   claim every name: Text {
     if @robots.get(name) is some(row) { row.robot.is_held == @holds.cover(name) }
   }
-  claim every method except [hear_supervisor, set_hold] { identical(@holds, old @holds) }
+  claim every method except [hear_supervisor, set_hold, visit_tables] {
+    identical(@holds, old @holds)
+  }
 
   // While a robot is here, it keeps its drivetrain, and no change of driver wipes out its moves.
   claim every method except [remove_robot] { @keeps_tracks(old self) }
@@ -173,6 +175,17 @@ spec fn Relay.keeps_robots(self, before: Relay, driver: Text?) -> Bool {
   }
 }
 
+spec fn Relay.keeps_held_robots(self, before: Relay) -> Bool {
+  every name: Text {
+    if before.holds.cover(name) { identical(@robots.get(name), before.robots.get(name)) }
+  }
+}
+
+// Whether the same robots are stuck as in `before`, apart from `robot`.
+spec fn Relay.keeps_stuck(self, before: Relay, robot: Text?) -> Bool {
+  every name: Text { name == robot or @is_stuck(name) == before.is_stuck(name) }
+}
+
 spec fn Relay.keeps_tracks(self, before: Relay) -> Bool {
   every name: Text {
     if before.robots.get(name) is some(was) {
@@ -204,6 +217,12 @@ spec fn Relay.keeps_drivers(self, before: Relay) -> Bool {
 }
 
 fn Relay.visit_tables(edit self, edit visitor: Visitor) {
+  claim every supervisor: Text {
+    every scope: Scope {
+      @holds.has(supervisor, scope) == (old @holds).has(supervisor, scope)
+    }
+  }
+
   @robots.visit(edit visitor)
   @drivers.visit(edit visitor)
   @supervisors.visit(edit visitor)
@@ -459,7 +478,7 @@ pub fn Relay.hear_driver(edit self, edit tx: Tx, name: Str, message: DriverMessa
 }
 
 fn Relay.submit(edit self, edit tx: Tx, driver: Str, request: Request) {
-  claim @keeps_robots(old self, driver)
+  claim @keeps_robots(old self, driver) and @keeps_stuck(old self, none)
 
   // A request is refused as `not_driving` just when that's so. Or else it goes to the driver's own
   // robot, unless too many are waiting there.
@@ -523,6 +542,10 @@ fn Relay.tell(edit self, edit tx: Tx, driver: Str, take notice: Notice) {
 // The robot that has waited longest, of those that aren't held.
 fn Relay.next_in_line(self) -> Text? {
   claim if result is some(name) { not @holds.cover(name) }
+  claim if @waiting_robots.first() is some(front) and not @holds.cover(front) { result == front }
+  claim if result is none and @waiting_robots.first() is not none {
+    every name in @waiting_robots.keys() { @holds.cover(name) }
+  }
 
   // The whole line is only listed if its front is held.
   first = try @waiting_robots.first()
@@ -536,9 +559,11 @@ fn Relay.pair_waiting(edit self, edit tx: Tx) {
   claim @keeps_robots(old self, none)
   claim @keeps_drivers(old self)
   claim @has_same_robots(old self)
+  claim @keeps_held_robots(old self)
 
   while @waiting_drivers.first() is some(driver) and @next_in_line() is some(name) {
     invariant @keeps_robots(old self, none)
+    invariant @keeps_held_robots(old self)
 
     // KeyQueue has no claim that says this, and the proofs need it.
     if not (@waiting_robots.has(name) and @waiting_drivers.has(driver)) {
@@ -552,6 +577,10 @@ fn Relay.pair_waiting(edit self, edit tx: Tx) {
 fn Relay.pair(edit self, edit tx: Tx, name: Str, driver: Str) {
   proved require @waiting_robots.has(name) and @drivers.has(driver) and @robot_of(driver) is none
   claim @is_newly_paired(name, driver)
+  claim every other: Text {
+    other == name or identical(@robots.get(other), (old @robots).get(other))
+  }
+
   claim @keeps_robots(old self, none)
   claim if (old @waiting_drivers).has(driver) { @keeps_drivers(old self) }
   claim @has_same_robots(old self)
@@ -587,6 +616,10 @@ fn Relay.make_idle(edit self, edit tx: Tx, driver: Str, why: IdleReason) {
   }
 
   claim @keeps_robots(old self, driver)
+  claim @keeps_stuck(
+    old self,
+    if why is :done | :robot_left { (old self).robot_of(driver) } else { none },
+  )
 
   @waiting_drivers.remove(driver)
   @tell(edit tx, driver, :idle(why))
@@ -599,7 +632,7 @@ fn Relay.unpair(edit self, edit tx: Tx, name: Str, driver: Str, why: IdleReason)
   proved require @robot_of(driver) == name
   claim @robot_of(driver) is none and not @waiting_drivers.has(driver)
   claim @driver_of(name) is none and @is_stuck(name) == (why is :released | :backlog | :reassigned)
-  claim @keeps_robots(old self, driver)
+  claim @keeps_robots(old self, driver) and @keeps_stuck(old self, name)
 
   prove @driver_of(name) == driver
   spec before = self

@@ -81,6 +81,9 @@ pub type Robot {
   claim if @is_held { @last_move is none or @stop_due is not none }
   claim every method except [hold, resume] { @is_held == old @is_held }
 
+  // The robot's next frame will be in order, so resuming never lowers that limit.
+  claim if @pairing is some(pairing) { pairing.oldest_frame <= @track.last_number() + 1 }
+
   // A stop that the driver asks for takes its turn among their requests.
   claim @stop_due is not some(:requested)
 
@@ -148,6 +151,11 @@ pub spec fn Robot.requests(self) -> [Request] {
 }
 
 pub spec fn Robot.is_stopping_for(self, reason: StopReason) -> Bool { @stop_due == reason }
+
+// Whether a command would be out of order on any frame that the robot has reported so far.
+pub spec fn Robot.has_no_usable_frame(self) -> Bool {
+  if @pairing is some(pairing) { pairing.views_before == @track.reported }
+}
 
 // Whether a stop is due, or either side has gone silent since the last time that we looked.
 pub spec fn Robot.must_stop(self, now: Int) -> Bool {
@@ -247,7 +255,7 @@ pub fn Robot.hold(edit self, now: Time) {
 pub fn Robot.resume(edit self) {
   claim not @is_held and @driver() == (old self).driver() and identical(@track, old @track)
   claim @requests() == (old self).requests()
-  claim if @pairing is some(pairing) { pairing.views_before == @track.reported }
+  claim @has_no_usable_frame()
 
   @is_held = false
   edit pairing = @pairing else return

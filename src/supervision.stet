@@ -143,13 +143,29 @@ fn Relay.set_hold(edit self, edit tx: Tx, supervisor: Str, scope: Scope, is_plac
   claim @holds.has(supervisor, scope) == is_placed
   claim @holds.differ_only_in(old @holds, supervisor, scope)
 
-  now = @now()
-  names: List<Text> = match scope {
-    :floor => @robots.keys()
-    :robot(name) => [name]
+  // A robot that becomes held has a stop due.
+  claim every name: Text {
+    if @holds.cover(name) and not (old @holds).cover(name) and @robots.get(name) is some(row) {
+      row.robot.is_stopping_for(:held)
+    }
   }
 
+  // When a robot's last hold is lifted, its driver can use none of its frames so far.
+  claim every name: Text {
+    if (old @holds).cover(name)
+        and not @holds.cover(name)
+        and (old self).driver_of(name) is not none {
+      @robots.get(name) is some(row) and row.robot.has_no_usable_frame()
+    }
+  }
+
+  now = @now()
+  names = names_in(scope, @robots)
   @holds.set(supervisor, scope, is_placed)
+  prove every name: Text {
+    if @robots.has(name) and not names.has(name) { @holds.cover(name) == (old @holds).cover(name) }
+  }
+
   for name in apply_holds(edit @robots, names, @holds, now) {
     tx.wake_all(robot_key(name))
     robot = @robots.at(name).robot
@@ -161,6 +177,46 @@ fn Relay.set_hold(edit self, edit tx: Tx, supervisor: Str, scope: Scope, is_plac
   @pair_waiting(edit tx)
 }
 
+fn names_in(scope: Scope, robots: Table<Text, RobotRow>) -> List<Text> {
+  claim match scope {
+    :floor => every name: Text {
+      if robots.has(name) { result.has(name) }
+    }
+    :robot(name) => result.has(name)
+  }
+
+  match scope {
+    :floor => robots.keys()
+    :robot(name) => [name]
+  }
+}
+
+// Whether a robot's row was held or resumed to match `is_covered`, and is otherwise as it was.
+spec fn RobotRow.follows(self, before: RobotRow, is_covered: Bool) -> Bool {
+  @robot.is_held == is_covered
+    and @is_cleared == before.is_cleared
+    and @robot.driver() == before.robot.driver()
+    and identical(@robot.track, before.robot.track)
+    and (if is_covered and not before.robot.is_held { @robot.is_stopping_for(:held) })
+    and (if before.robot.is_held and not is_covered { @robot.has_no_usable_frame() })
+}
+
+// Whether the same robots are here, each of `names` follows the holds, and the rest are unchanged.
+spec fn have_followed(
+  robots: Table<Text, RobotRow>,
+  before: Table<Text, RobotRow>,
+  names: [Text],
+  holds: Holds,
+) -> Bool {
+  every name: Text {
+    if names.has(name) and before.get(name) is some(was) {
+      robots.get(name) is some(row) and row.follows(was, holds.cover(name))
+    } else {
+      identical(robots.get(name), before.get(name))
+    }
+  }
+}
+
 // Holds or resumes each of those robots that's here, as the holds now require. Returns the ones
 // that changed.
 fn apply_holds(
@@ -169,8 +225,12 @@ fn apply_holds(
   holds: Holds,
   now: Time,
 ) -> List<Text> {
+  claim have_followed(robots, old robots, names, holds)
+
   var changed = List<Text>()
-  for name in names {
+  for at, name in names {
+    invariant have_followed(robots, old robots, names[..at], holds)
+
     is_covered = holds.cover(name)
     if robots.get(name) is some(row) and row.robot.is_held != is_covered {
       edit robot = robots.at_to_edit(name).robot
