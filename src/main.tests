@@ -1526,3 +1526,28 @@ fn expect_holds_kept(heard: Str) {
     }
   }
 }
+
+test "part of a line keeps a supervisor's connection no longer than a driver's" {
+  with_relay(() => {
+    var client = if each(true, false) { new_driver("ann") } else { new_supervisor("sam") }
+    expect client.receive(6s) == ""
+    client.post_part("pi")
+    expect client.receive(3900ms) == ""
+    expect client.receive(200ms) == "bye silent\n"
+  })
+}
+
+test "a supervisor who reads nothing holds up nobody, and is dropped after five seconds" {
+  with_relay(() => {
+    var sam = new_supervisor("sam"), sue = new_supervisor("sue"), robot = new_robot("r1")
+    sam.post("hold r2\n" + "list\n".repeat(10_000) + "resume r2")
+    expect sue.send("hold r1") == "ok\n"
+    expect robot.receive(4800ms) == "stop held\n"
+    var early = Client(driver_port)
+    expect early.send("supervisor {token("sam")}") == "bye already_connected\n"
+
+    _ = tasks.sleep(400ms)
+    var again = new_supervisor("sam")
+    expect again.send("list").ends_with("\nhold sam r2\nhold sue r1\nend\n")
+  })
+}

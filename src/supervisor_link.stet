@@ -1,5 +1,6 @@
 // One supervisor's connection, which comes in on the drivers' port.
 import shared_state
+import tasks
 import server/config
 import server/listener
 import ./link
@@ -24,8 +25,13 @@ pub fn serve(edit connection: listener.Connection, token: Str, tokens: config.To
   connection.send("welcome {session.name}\n")
   loop {
     connection.mark_idle()
-    message = wire.parse_supervisor_message(connection.read_line(wire.max_short_line_size))
-      else fail Goodbye.bad_line
+
+    // As for a driver, the limit on silence runs until a whole line has come.
+    line = tasks.limit_waits(
+      connection.idle_timeout,
+      () => connection.read_line(wire.max_short_line_size),
+    )
+    message = wire.parse_supervisor_message(line) else fail Goodbye.bad_line
     reply =
       shared_state.change(Shared, (state, tx) => state.hear_supervisor(edit tx, name, message))
     connection.send(wire.reply_lines(reply))
