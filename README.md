@@ -2,19 +2,24 @@
 
 A relay that pairs stuck warehouse robots with remote drivers. It passes sensor frames one way and
 driving commands the other, and limits each command by the age of the view that the driver was seeing.
+Supervisors can see the floor, hold robots still and assign drivers.
 
     stet build
     ./demo.sh tmp/main    # plays a robot and a driver, and prints what they say and hear
 
-To run it yourself, give each robot and each driver a name and a random token of 16 bytes or more.
-Each is one word of printable ASCII, and the relay won't start with any other name. A robot and a
-driver may share a name, but it exits with 2 if they share a token:
+To run it yourself, give each robot, driver and supervisor a name and a random token of 16 bytes or
+more. Each is one word of printable ASCII, and the relay won't start with any other name. Two settings
+may share a name, but it exits with 2 if they share a token. `SUPERVISOR_TOKENS` is optional:
 
     export ROBOT_TOKENS=r1:$(openssl rand -hex 16),r2:$(openssl rand -hex 16)
     export DRIVER_TOKENS=ann:$(openssl rand -hex 16)
+    export SUPERVISOR_TOKENS=sam:$(openssl rand -hex 16)
     tmp/main --robots 127.0.0.1:7000 --drivers 127.0.0.1:7001 --approach-speed 500
 
 It saves nothing, and it doesn't encrypt, so reach it through a VPN or a TLS tunnel.
+
+**A restart lifts every hold,** since holds aren't saved either. Robots and drivers that dial back in
+are paired at once, so get everyone clear of the robots before the relay is started again.
 
 ## The safe speed
 
@@ -69,7 +74,7 @@ A robot dials in when it's stuck, and then sends frames, ten or more each second
 | `welcome NAME` | It's in line for a driver. |
 | `tick TICK` | Every 50 ms, and always higher than the last. A frame's age counts from its tick, so it includes delay on the network, and no clocks need to agree. |
 | `move NUMBER DIRECTION SPEED TIME TICK` | Go at this speed for this long, in place of any earlier move, and then brake. Moves count from 1 on each connection. `TICK` is that of the frame that the driver named. |
-| `stop WHY` | Brake now: `connected`, `new_driver`, `driver_left`, `driver_silent`, `robot_silent`, `requested`, `refused`, `obstacle` or `closing`. |
+| `stop WHY` | Brake now: `connected`, `new_driver`, `driver_left`, `driver_silent`, `robot_silent`, `requested`, `refused`, `obstacle`, `held` or `closing`. |
 
 The relay has to trust a robot's reports, and can't reach it in time over a slow or dead link.
 **So a robot must:**
@@ -89,12 +94,14 @@ The relay has to trust a robot's reports, and can't reach it in time over a slow
 | `drive NUMBER FRAME DIRECTION SPEED TIME`, with a `SPEED` of 1 to 10,000 and a `TIME` of 1 to 500 | `sent NUMBER speed=… FIGURES`, `trimmed NUMBER WHY speed=… FIGURES` or `refused NUMBER WHY` |
 | `stop`, which needs no frame | `stopped requested`, or `error not_driving` |
 | `release`, to give the robot back or leave the line | `idle released` |
-| `done`, once the robot is clear | `idle done`, and the robot hears `bye cleared`. Or `error not_driving` |
+| `done`, once the robot is clear | `idle done`, and the robot hears `bye cleared`. Or `error not_driving` or `error held` |
 | `ping`, to stay connected | `pong` |
 | | `frame FRAME AGE DIRECTION SPEED FORWARD BACK LEFT RIGHT DATA` |
 | | `stopped WHY`, when the relay stops the robot |
 | | `stopped obstacle frame=… clearance=… needed=…`, with the figures of the frame that showed it |
-| | `idle robot_left`, or `idle backlog` if 256 requests are waiting for a robot that isn't reading |
+| | `paired ROBOT TOP_SPEED BRAKING` at any time that they have no robot, if a supervisor assigns one |
+| | `held` and `resumed`, as their robot becomes held and stops being held |
+| | `idle robot_left`, `idle reassigned`, or `idle backlog` if 256 requests are waiting for a robot that isn't reading |
 
 A frame's `AGE` is its age as the relay begins to send it, without its time on the way to the driver.
 `FIGURES` are `frame=… age=… clearance=… drift=… ordered=… remaining=…`, for the frame that left less
@@ -104,12 +111,54 @@ stops the robot.
 | Refused as | Because |
 |-|-|
 | `stale` | The frame is over 500 ms old or is no longer kept, or the command waited that long. |
-| `out_of_order` | Its number isn't above every earlier one in this pairing, or its frame is from before the pairing or before the last forwarded command's. |
+| `out_of_order` | Its number isn't above every earlier one in this pairing, or its frame is from before the pairing, before the robot's last hold was lifted, or before the last forwarded command's. |
+| `held` | The robot is held, and the command isn't out of order. |
 | `no_clearance FIGURES` | No speed fits. |
 | `other_direction` | The robot was moving another way in that frame or the latest, or has been told to since. Wait for a frame that shows it at rest. |
 | `unknown_frame` | This robot sent no such frame. |
 | `too_many_moves` | 256 moves are still counted against recent frames. |
 | `not_driving` | The driver has no robot. |
+
+### Supervisors
+
+They use the drivers' port, with the same limits. Their commands are answered in turn, and an error
+changes nothing. Each role's commands are a `bad_line` from the other, apart from `ping`.
+
+| They send | They hear |
+|-|-|
+| `supervisor TOKEN`, first | `welcome NAME` |
+| `list` | The lines below, and then `end` |
+| `hold ROBOT`, for any robot in `ROBOT_TOKENS`, connected or not | `ok`, even if it's repeated. Or `error unknown_robot` |
+| `hold`, for a floor hold, which covers every robot | `ok` |
+| `resume ROBOT` or `resume`, to lift that one hold of their own | `ok`, or `error not_holding` |
+| `assign ROBOT DRIVER` | `ok`, or the first that applies of `error not_stuck`, `error no_driver` and `error already_driving` |
+| `ping`, to stay connected | `pong` |
+
+A list is one instant's stuck robots, connected drivers and holds. Each group is sorted bytewise by its
+names, with a supervisor's floor hold before their others. `SECONDS` is the time since the robot signed
+in, rounded down, and `PLACE` counts from 1 in its line.
+
+    robot NAME SECONDS waiting PLACE
+    robot NAME SECONDS driven DRIVER
+    driver NAME idle
+    driver NAME waiting PLACE
+    driver NAME driving ROBOT
+    hold SUPERVISOR
+    hold SUPERVISOR ROBOT
+
+**A robot is held** while any hold covers it. Holds outlast its connection and the supervisor's.
+
+- When a connected robot becomes held, it's sent `stop held` at once, ahead of any waiting command. Its
+  driver hears `held`, and then `stopped held`.
+- The pairing and the frames go on, but each `drive` is refused, and `done` gets `error held`.
+- It keeps its place in line, and pairing passes over it.
+- When its last hold is lifted, its driver hears `resumed` and needs a new frame, or it can be paired.
+
+**An assignment** pairs a stuck robot with a connected driver who has none, whether idle or in line.
+Everyone else keeps their order. Any former driver hears `idle reassigned`, and the rest is as for any
+new pairing. A held robot can be assigned, and its new driver hears `held` straight after `paired`.
+
+The log records each hold, resume and assignment, with the supervisor's name.
 
 ## Limits
 
@@ -124,7 +173,12 @@ stops the robot.
   for. That errs on the safe side, and frames that are taken as a tick is heard avoid it.
 - `left` counts from when a move was sent. If the move is held up for 300 ms and the robot still starts
   it, it has 300 ms more to go than `left` says, and an obstacle within that stretch brings no stop.
-- Any driver may be paired with any robot, and keeps it for as long as they ping.
+- Any driver may be paired with any robot, and keeps it for as long as they ping, unless a supervisor
+  assigns it to another.
+- `ok` means that a hold is in place, and not that the robot is at rest. Its stop still has to reach it,
+  behind any move that was already sent. A robot that isn't connected isn't stopped at all.
+- Only its own supervisor can lift a hold, so one who has gone home leaves it until a restart.
+- Nothing else is done while a list is made. That takes under 100 ms for 100,000 holds.
 - Drivers are trusted to name the frame that they saw. Frame numbers can be guessed.
 - Drivers don't acknowledge frames. The relay keeps no backlog of them, but a tunnel or the driver's
   own machine can. Commands on old frames are refused as stale, so driving may be impossible on a link
@@ -137,7 +191,8 @@ controls are given:
 
 - Its travel, with braking, fits in the clearance that remains on its side, in both the named frame
   and the latest, counting every move that those frames don't report as ended.
-- Its frame is at most 500 ms old, and reached the relay during this pairing. Its number is above that
+- Its frame is at most 500 ms old, and reached the relay during this pairing and after the robot's
+  last hold was lifted. Its number is above that
   of every earlier command in the pairing, and its frame is no earlier than the last forwarded one's.
 - It has the direction and time that were asked for, the tick of the frame that was named, and the
   highest speed that's safe.
@@ -149,10 +204,10 @@ controls are given:
 - When a frame shows less room than the move under way needs, by the formula above, the next order is
   a stop. An `obstacle` stop falls due only for such a frame, and a move gets one at most.
 - While a pairing lasts, its requests are answered once each, in turn. A command that's in order, on
-  time and safe at some speed is forwarded, unless 256 moves are still counted.
+  time and safe at some speed is forwarded, unless the robot is held or 256 moves are still counted.
 - The reason that's given for a trim, a refusal or a stop by the controls is true, and so are the
   figures. If several reasons are true, the proofs don't say which is given, except that
-  `out_of_order` comes first. A number up to that of the last dropped frame may be called `stale`,
+  `out_of_order` comes first, and then `held`. A number up to that of the last dropped frame may be called `stale`,
   even if it was another robot's.
 
 **Who has whom** (src/relay.stet), after every change:
@@ -167,28 +222,41 @@ controls are given:
 - A robot is held to the top speed and braking that it was added with, and to the relay's approach
   speed. Its frames can't be dated after the last tick that it was given, and it's given no tick twice.
 
+**Holds and assignments** (src/holds.stet, src/supervision.stet, src/relay.stet):
+
+- While a hold covers a robot, its orders have no move, it isn't told that it's clear, and nothing that
+  a driver says clears it. Pairing from the line passes over it.
+- When a connected robot becomes held, its next order is a stop.
+- `hold` and `resume` place or lift just the hold that's named, for the supervisor who asked. Nothing
+  else changes a hold.
+- An assignment gets the first error that applies. Or else that driver has the robot, its next order is
+  a stop, its earlier moves still count, and no other robot that has a driver is touched.
+- A supervisor's command changes nothing unless it's answered `ok`.
+
 **Lines** (src/wire.stet):
 
 - A line is accepted just when it has the form above and its numbers are in range, and each word is
   read as written.
 - The text for a batch of orders, or of a driver's answers, has all of them, in order, with their own
-  numbers, directions and reasons.
+  numbers, directions and reasons. So does the text for a list.
 
 The proofs assume the claims of Stet's libraries. They stop at the connections: they don't cover the
 code that carries values between a socket, those files and the clock. Nor do they cover what a robot
 does with its orders.
 
-**Checked on every call:** time doesn't go back, a named frame isn't from the future, and the name at
-the front of a waiting line is in that line.
+**Checked on every call:** time doesn't go back, a named frame isn't from the future, and a name
+that's taken from a waiting line is in that line.
 
 **Only tested:**
 
-- Checking names and tokens, signing in, and passing on `--approach-speed`, the clock's time and what was read from a line.
+- Checking names and tokens, signing in, and passing on `--approach-speed`, the robots' names, the clock's time and what was read from a line.
 - Getting each batch to the right socket at once, and looking for silence every 50 ms.
 - That a driver who is behind in reading is still heard at once, loses no answer, and skips to the newest frame.
-- The stop when a connection ends, the limits on time and line length, and the reasons in `bye`, `idle` and `error` lines.
+- The stop when a connection ends, the limits on time and line length, and the reasons in `bye` and `idle` lines and a driver's `error` lines.
 - That those who have waited longest are paired first, and without delay. Three robots and three
-  drivers come, go and drive at random, and each has to hear just what a plain model says.
+  drivers come, go and drive at random, and each has to hear just what a plain model says. So do two
+  supervisors, who hold, resume, assign and list meanwhile.
+- What's in a list and its order, that drivers hear `held` and `resumed`, and the log.
 - The formula's fit to a real robot. A model robot with a reckless driver and a slow network gets
   within 20 mm of two walls, and hits neither.
 - That a robot which does its duties never starts a move on a view over 500 ms old. The model robot
