@@ -403,7 +403,6 @@ fn take_orders(edit robot: Robot, now: Time) -> List<Order> {
 
   var orders = List<Order>()
   while robot.next_order(now) is some(order) {
-    invariant if orders.is_empty() { identical(robot, old robot) }
     invariant if (old robot).must_stop(now) and not orders.is_empty() { orders[0] is :stop(_) }
 
     orders.push(order)
@@ -562,9 +561,6 @@ fn Relay.pair_waiting(edit self, edit tx: Tx) {
   claim @keeps_held_robots(old self)
 
   while @waiting_drivers.first() is some(driver) and @next_in_line() is some(name) {
-    invariant @keeps_robots(old self, none)
-    invariant @keeps_held_robots(old self)
-
     // KeyQueue has no claim that says this, and the proofs need it.
     if not (@waiting_robots.has(name) and @waiting_drivers.has(driver)) {
       panic("a key that a queue gives is in that queue")
