@@ -94,7 +94,8 @@ The relay has to trust a robot's reports, and can't reach it in time over a slow
 | `drive NUMBER FRAME DIRECTION SPEED TIME`, with a `SPEED` of 1 to 10,000 and a `TIME` of 1 to 500 | `sent NUMBER speed=… FIGURES`, `trimmed NUMBER WHY speed=… FIGURES` or `refused NUMBER WHY` |
 | `stop`, which needs no frame | `stopped requested`, or `error not_driving` |
 | `release`, to give the robot back or leave the line | `idle released` |
-| `done`, once the robot is clear | `idle done`, and the robot hears `bye cleared`. Or `error not_driving` or `error held` |
+| `done ROBOT`, once that robot is clear | `idle done`, and the robot hears `bye cleared`. Or `error not_driving` if it isn't theirs, or `error held` |
+| `done`, for whichever robot they have | The same. **Prefer `done ROBOT`,** which can't clear another robot (see Limits) |
 | `ping`, to stay connected | `pong` |
 | | `frame FRAME AGE DIRECTION SPEED FORWARD BACK LEFT RIGHT DATA` |
 | | `stopped WHY`, when the relay stops the robot |
@@ -175,6 +176,8 @@ The log records each hold, resume and assignment, with the supervisor's name.
   it, it has 300 ms more to go than `left` says, and an obstacle within that stretch brings no stop.
 - Any driver may be paired with any robot, and keeps it for as long as they ping, unless a supervisor
   assigns it to another.
+- Plain `done` clears whichever robot the driver has when it arrives. If they lose theirs and are
+  assigned another while it's on its way, it clears one that they haven't seen. `done ROBOT` can't.
 - `ok` means that a hold is in place, and not that the robot is at rest. Its stop still has to reach it,
   behind any move that was already sent. A robot that isn't connected isn't stopped at all.
 - Only its own supervisor can lift a hold, so one who has gone home leaves it until a restart.

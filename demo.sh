@@ -31,4 +31,4 @@ say driver "drive 2 1 back 900 500"; hear driver trimmed; hear robot move
 hear robot stop
 sleep 0.1
 say driver "drive 3 1 back 100 500"; hear driver refused
-say driver done; hear driver idle; hear robot bye
+say driver "done r1"; hear driver idle; hear robot bye

@@ -82,8 +82,9 @@ pub fn Dispatcher.frame(edit self, robot: Str, tick: Int) {
   if @driver_of(robot) is some(driver) { @tell(driver, "frame {@frames.size} {robot}") }
 }
 
-pub fn Dispatcher.say(edit self, driver: Str, word: Str) {
-  match (word, @robot_of(driver)) {
+pub fn Dispatcher.say(edit self, driver: Str, line: Str) {
+  is_done_with_own = @robot_of(driver) is some(robot) and line == "done {robot}"
+  match (if is_done_with_own { "done" } else { line }, @robot_of(driver)) {
     ("ready", some(_)) => @tell(driver, "error already_driving")
     ("ready", none) => {
       @tell(driver, "waiting")

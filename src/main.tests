@@ -670,8 +670,9 @@ fn Member.act(edit self, edit model: Dispatcher, edit rng: random.Rng, step: Int
   } else {
     words = ["ready", "ready", "ready", "release", "release", "done", "stop"]
     word = words[rng.below(words.size)]
-    client.post(word)
-    model.say(name, word)
+    line = if word == "done" and rng.below(2) == 0 { "done r{1 + rng.below(4)}" } else { word }
+    client.post(line)
+    model.say(name, line)
   }
 }
 
@@ -1161,7 +1162,7 @@ test "a driver's commands, and a supervisor's, are bad lines from the other" {
   with_relay(() => {
     var client = if each(true, false) {
       sam = new_supervisor("sam")
-      sam.post(each("ready", "release", "done", "stop", "drive 1 1 forward 1 1"))
+      sam.post(each("ready", "release", "done", "done r1", "stop", "drive 1 1 forward 1 1"))
       sam
     } else {
       ann = new_driver("ann")
@@ -1549,5 +1550,38 @@ test "a supervisor who reads nothing holds up nobody, and is dropped after five 
     _ = tasks.sleep(400ms)
     var again = new_supervisor("sam")
     expect again.send("list").ends_with("\nhold sam r2\nhold sue r1\nend\n")
+  })
+}
+
+test "a `done` that names a robot clears it only if it's the driver's own" {
+  with_relay(() => {
+    var (first, ann) = new_pair()
+    var second = new_robot("r2"), bob = new_driver("bob"), sam = new_supervisor("sam")
+    expect sam.send("assign r1 bob\nassign r2 ann") == "ok\nok\n"
+    expect ann.receive() == "idle reassigned\n" + paired_with("r2")
+    expect bob.receive() == paired_with("r1")
+    expect first.receive() + second.receive() == "stop new_driver\n".repeat(2)
+
+    expect ann.send("done r1\ndone r9") == "error not_driving\n".repeat(2)
+    expect first.receive() + second.receive() + bob.receive() == ""
+    expect sam.send("list")
+      == "robot r1 0 driven bob\nrobot r2 0 driven ann\n"
+        + "driver ann driving r2\ndriver bob driving r1\nend\n"
+
+    expect ann.send("done r2") == "idle done\n"
+    expect second.receive() == "stop driver_left\nstop closing\nbye cleared\n"
+    expect ann.send("done r2") == "error not_driving\n"
+    expect first.receive() + bob.receive() == ""
+  })
+}
+
+test "a `done` names one robot at most, and is only refused as held for the driver's own" {
+  with_relay(() => {
+    var (robot, ann) = new_pair()
+    var sam = new_supervisor("sam")
+    expect sam.send("hold") + ann.receive() == "ok\nheld\nstopped held\n"
+    expect ann.send("done r1\ndone r2\ndone R1") == "error held\n" + "error not_driving\n".repeat(2)
+    expect robot.receive() == "stop held\n"
+    expect ann.send("done r1 r1") == "bye bad_line\n"
   })
 }

@@ -16,7 +16,7 @@ const driver_news = tasks.Notify.new()
 
 pub shared port Shared = SharedState<Relay>
 
-pub type DriverMessage = ready | release | done | ping | request(Request)
+pub type DriverMessage = ready | release | done(robot: Text?) | ping | request(Request)
 
 // Why a driver no longer has a robot.
 pub type IdleReason = released | done | robot_left | backlog | reassigned
@@ -442,14 +442,25 @@ pub fn Relay.hear_driver(edit self, edit tx: Tx, name: Str, message: DriverMessa
     if @holds.cover(robot) { @is_stuck(robot) == (old self).is_stuck(robot) }
   }
 
+  // Only `done` clears a robot, and never any but the one that it names.
+  claim @keeps_stuck(
+    old self,
+    if message is :done(named) { named else (old self).robot_of(name) } else { none },
+  )
+
   // And what they say is acted on.
   claim match message {
     :ready => @waiting_drivers.has(name) or @robot_of(name) is not none
     :release => @robot_of(name) is none
-    :done => if (old self).robot_of(name) is some(robot) and @holds.cover(robot) {
-      identical(@robots, old @robots) and @notices_for(name).last() == Notice.cant_clear
+    :done(named) => if (old self).robot_of(name) is some(robot) and (named else robot) == robot {
+      if @holds.cover(robot) {
+        identical(@robots, old @robots) and @notices_for(name).last() == Notice.cant_clear
+      } else {
+        @robot_of(name) is none and not @is_stuck(robot)
+      }
     } else {
-      @robot_of(name) is none
+      identical(self, Relay { ..old self, drivers: @drivers })
+        and @notices_for(name).last() == Notice.not_driving
     }
     :request(request) => if (old self).robot_of(name) is some(robot) {
       @requests_for(robot) == (old self).requests_for(robot) + [request]
@@ -467,10 +478,11 @@ pub fn Relay.hear_driver(edit self, edit tx: Tx, name: Str, message: DriverMessa
       @pair_waiting(edit tx)
     }
     :release => @make_idle(edit tx, name, :released)
-    :done if @drivers.at(name).robot is some(robot) and @holds.cover(robot) =>
+    :done(some(robot)) if @drivers.at(name).robot != robot => @tell(edit tx, name, :not_driving)
+    :done(_) if @drivers.at(name).robot is some(robot) and @holds.cover(robot) =>
       @tell(edit tx, name, :cant_clear)
-    :done if is_driving => @make_idle(edit tx, name, :done)
-    :done => @tell(edit tx, name, :not_driving)
+    :done(_) if is_driving => @make_idle(edit tx, name, :done)
+    :done(_) => @tell(edit tx, name, :not_driving)
     :ping => @tell(edit tx, name, :pong)
     :request(request) => @submit(edit tx, name, request)
   }

@@ -49,7 +49,7 @@ fn pair_r1_with_ann() {
 test "a robot that's held just after its driver is done isn't let go until it's resumed"
     with Shared = new(500, ["r1"]) {
   pair_r1_with_ann()
-  ann_says(:done)
+  ann_says(:done(none))
 
   scope = each(Scope.floor, Scope.robot("r1"))
   expect sam_says(:hold(scope)) is :ok

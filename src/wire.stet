@@ -126,7 +126,12 @@ pub fn parse_driver_hello(line: [u8]) -> Text? {
 pub fn parse_driver_message(line: [u8]) -> DriverMessage? {
   claim (result is some(:ready)) == says(line, "ready")
   claim (result is some(:release)) == says(line, "release")
-  claim (result is some(:done)) == says(line, "done")
+  claim (result is some(:done(none))) == says(line, "done")
+  claim (result is some(:done(some(_)))) == (words_of(line) is [first, _] and first == "done")
+  claim if result is some(:done(some(robot))) {
+    words_of(line) is [_, word] and robot.bytes == word
+  }
+
   claim (result is some(:ping)) == says(line, "ping")
   claim (result is some(:request(:stop))) == says(line, "stop")
   claim (result is some(:request(:drive(_))))
@@ -149,7 +154,8 @@ pub fn parse_driver_message(line: [u8]) -> DriverMessage? {
   match words(line) {
     ["ready"] => :ready
     ["release"] => :release
-    ["done"] => :done
+    ["done"] => :done(none)
+    ["done", robot] => :done(robot)
     ["ping"] => :ping
     ["stop"] => :request(:stop)
     ["drive", number, frame, direction, asked, time] => {
