@@ -23,11 +23,12 @@ pub fn options_for(robots: [Text], drivers: [Text], supervisors: [Text]) -> list
   listener.Options { ..options, limits: tasks.Limits { ..options.limits, memory } }
 }
 
-// However the connection ends, dropping this stops the driver's robot and frees it.
-unique type Session { name: Text } cleanup leave(name)
+// However the connection ends, dropping this stops the driver's robot and frees it, unless the
+// connection has been replaced. The relay knows the connection by `number`.
+unique type Session { name: Text, number: Size } cleanup leave(name, number)
 
-fn leave(name: Str) {
-  shared_state.change(Shared, (state, tx) => state.remove_driver(edit tx, name))
+fn leave(name: Str, number: Size) {
+  shared_state.change(Shared, (state, tx) => state.remove_driver(edit tx, name, number))
 }
 
 // Supervisors share the drivers' port, and the first line says which has come.
@@ -52,11 +53,8 @@ pub fn handle_connection(
 
 fn serve(edit connection: listener.Connection, token: Str, tokens: config.Tokens) {
   name = link.sign_in(connection, token, tokens)
-  if not shared_state.change(Shared, (state, _) => state.add_driver(name)) {
-    fail Goodbye.already_connected
-  }
-
-  session = Session { name }
+  number = shared_state.change(Shared, (state, tx) => state.add_driver(edit tx, name))
+  session = Session { name, number }
   connection.send("welcome {session.name}\n")
   connection.flush()
 
@@ -64,13 +62,13 @@ fn serve(edit connection: listener.Connection, token: Str, tokens: config.Tokens
   socket = connection.socket
   var last_answers = ""
   tasks.cancel_when(
-    () => keep_reading(edit connection, name) catch e {
+    () => keep_reading(edit connection, session) catch e {
       // The robot is let go now, since the last writes may be slow.
-      last_answers = take_output(name)
-      shared_state.change(Shared, (state, tx) => state.dismiss_driver(edit tx, name))
+      last_answers = session.take_output()
+      shared_state.change(Shared, (state, tx) => state.dismiss_driver(edit tx, name, number))
       fail e
     },
-    () => keep_writing(socket, name),
+    () => keep_writing(socket, session),
   ) catch e {
     _ = write(socket, last_answers)
     fail e
@@ -78,50 +76,59 @@ fn serve(edit connection: listener.Connection, token: Str, tokens: config.Tokens
 }
 
 // Ends only by failing.
-fn keep_reading(edit connection: listener.Connection, name: Str) {
-  key = relay.driver_key(name)
+fn keep_reading(edit connection: listener.Connection, session: Session) {
+  key = relay.driver_key(session.name)
   loop {
     // A driver who asks faster than they read has to wait, or their answers would pile up.
-    if not key.wait_until(test: () => not is_behind(name)) { fail listener.EndReason.aborted }
+    if not key.wait_until(test: () => not session.is_behind()) { fail listener.EndReason.aborted }
+    if session.is_replaced() { fail Goodbye.replaced }
     connection.mark_idle()
 
     // The listener's own limit on silence is extended while a driver is receiving frames.
     line = tasks.limit_waits(
       options.idle_timeout,
-      () => connection.read_line_or(wire.max_short_line_size, key, () => is_behind(name)),
+      () => connection.read_line_or(
+        wire.max_short_line_size,
+        key,
+        () => session.is_behind() or session.is_replaced(),
+      ),
     ) else continue
-    hear(name, wire.parse_driver_message(line) else fail Goodbye.bad_line)
+    session.hear(wire.parse_driver_message(line) else fail Goodbye.bad_line)
   }
 }
 
-fn is_behind(name: Str) -> Bool {
-  shared_state.read(Shared, state => state.is_driver_behind(name))
+fn Session.is_replaced(self) -> Bool {
+  shared_state.read(Shared, state => state.is_replaced(@name, @number))
 }
 
-fn hear(name: Str, message: DriverMessage) {
-  shared_state.change(Shared, (state, tx) => state.hear_driver(edit tx, name, message))
+fn Session.is_behind(self) -> Bool {
+  shared_state.read(Shared, state => state.is_driver_behind(@name, @number))
+}
+
+fn Session.hear(self, message: DriverMessage) {
+  shared_state.change(Shared, (state, tx) => state.hear_driver(edit tx, @name, @number, message))
 }
 
 // Ends when it's canceled, or the driver can't be written to.
-fn keep_writing(socket: net.ConnId, name: Str) {
+fn keep_writing(socket: net.ConnId, session: Session) {
   // Or else the system would queue megabytes of old frames. This way a write waits for the link,
   // and a newer frame replaces the one that's next. Where the option is missing, old frames are
   // still refused as stale.
   _ = Sockets.set_option(socket, :unsent_limit, :number(1))
 
-  key = relay.driver_key(name)
-  while key.wait_until(test: () => has_output(name)) and not tasks.is_canceled() {
-    if not write(socket, take_output(name)) { return }
+  key = relay.driver_key(session.name)
+  while key.wait_until(test: () => session.has_output()) and not tasks.is_canceled() {
+    if not write(socket, session.take_output()) { return }
   }
 }
 
-fn has_output(name: Str) -> Bool {
-  shared_state.read(Shared, state => state.has_driver_output(name))
+fn Session.has_output(self) -> Bool {
+  shared_state.read(Shared, state => state.has_driver_output(@name, @number))
 }
 
-fn take_output(name: Str) -> Text {
+fn Session.take_output(self) -> Text {
   wire.driver_lines(
-    shared_state.change(Shared, (state, tx) => state.take_driver_output(edit tx, name))
+    shared_state.change(Shared, (state, tx) => state.take_driver_output(edit tx, @name, @number))
   )
 }
 

@@ -1,4 +1,5 @@
 // These tests run the real main on a simulated network and clock.
+import net
 import random
 import tasks
 import server/scenarios { checkpoint, send_sigterm }
@@ -193,11 +194,11 @@ fn new_pair() -> (Client, Client) {
   (robot, ann)
 }
 
-test "a driver needs a driver's token, and has one connection at a time" {
+test "a driver needs a driver's token, and a failed try leaves their connection alone" {
   with_relay(() => {
     (hello, why) = each(
       ("driver {token("r1")}", "bad_token"),
-      ("driver {token("ann")}", "already_connected"),
+      ("driver {token("ann")}x", "bad_token"),
       ("ready", "bad_line"),
     )
     var ann = new_driver("ann"), other = Client(driver_port), robot = Client(robot_port)
@@ -1583,5 +1584,153 @@ test "a `done` names one robot at most, and is only refused as held for the driv
     expect ann.send("done r1\ndone r2\ndone R1") == "error held\n" + "error not_driving\n".repeat(2)
     expect robot.receive() == "stop held\n"
     expect ann.send("done r1 r1") == "bye bad_line\n"
+  })
+}
+
+// Signs in a driver who is already connected, and checks what they hear after the welcome.
+fn dial_back_in(name: Str, standing: Str) -> Client {
+  var driver = Client(driver_port)
+  expect driver.send("driver {token(name)}") == "welcome {name}\n" + standing
+  driver
+}
+
+const has_r1 = "paired r1 1000 1000\n"
+
+test "a driver who signs in again keeps their robot, and nobody else hears of it" {
+  with_relay(() => {
+    var (robot, first) = new_pair()
+    var bob = new_driver("bob"), sam = new_supervisor("sam")
+    expect bob.send("ready") == "waiting\n"
+    expect show(edit robot, edit first, 5000) == 1
+
+    since = checkpoint()
+    var ann = dial_back_in("ann", has_r1)
+    expect first.receive() == "bye replaced\n" and first.is_closed
+    first.hang_up()
+    expect show(edit robot, edit ann, 5000) == 2
+    expect robot.receive() + bob.receive() == ""
+    expect sam.send("list")
+      == "robot r1 0 driven ann\ndriver ann driving r1\ndriver bob waiting 1\nend\n"
+    expect since.log_lines() == [`"ann" replaced their connection`]
+  })
+}
+
+test "a driver who signs in again keeps their place in line, unless they had left it" {
+  with_relay(() => {
+    var first = new_driver("ann"), bob = new_driver("bob")
+    expect first.send("ready") + bob.send("ready") == "waiting\nwaiting\n"
+    var ann = dial_back_in("ann", "waiting\n")
+    var robot = Client(robot_port)
+    expect robot.send(robot_hello("r1")) == "welcome r1\nstop new_driver\n"
+    expect ann.receive() == paired_with("r1")
+    expect first.receive() == "bye replaced\n"
+
+    expect bob.send("release") == "idle released\n"
+    var again = dial_back_in("bob", "")
+    expect bob.receive() == "bye replaced\n"
+    expect ann.send("release") + again.receive() == "idle released\n"
+  })
+}
+
+test "a driver who signs in again is told that their robot is held" {
+  with_relay(() => {
+    var (robot, _first) = new_pair()
+    var sam = new_supervisor("sam")
+    expect sam.send("hold r1") + robot.receive() == "ok\nstop held\n"
+    var ann = dial_back_in("ann", has_r1 + "held\n")
+    expect ann.send("done r1") == "error held\n"
+    expect sam.send("resume r1") + ann.receive() == "ok\nresumed\n"
+    expect robot.receive() == ""
+  })
+}
+
+// Sends twenty frames of 250 KB each second, and returns what the robot and the driver hear.
+fn stream_frames(edit robot: Client, edit driver: Client, seconds: Int) -> Text {
+  sensor_data = "x".repeat(250_000)
+  var heard = ""
+  for _ in 0..20 * seconds {
+    heard.add(
+      robot.send("frame {robot.tick()} 0 forward 0 5000 5000 5000 5000 {sensor_data}", 25ms)
+    )
+    heard.add(without_frames(driver.send("ping", 25ms)).filter(line => line != "pong").join(""))
+  }
+
+  heard
+}
+
+test "a connection that isn't reading is replaced at once, and its end doesn't cost the robot" {
+  set_time_limit(120s)
+  with_relay(() => {
+    var (robot, first) = new_pair()
+    var bob = new_driver("bob")
+    expect bob.send("ready") == "waiting\n"
+    expect stream_frames(edit robot, edit bob, 1) == "stop driver_silent\n"
+
+    var ann = dial_back_in("ann", has_r1)
+    expect stream_frames(edit robot, edit ann, 6) + bob.receive() == ""
+    expect not first.receive().contains("bye") and first.is_closed
+
+    ann.hang_up()
+    expect bob.receive() == paired_with("r1")
+    _ = dial_back_in("ann", "")
+  })
+}
+
+test "however a replaced connection that was behind ends, its driver keeps the robot" {
+  with_relay(() => {
+    var (robot, first) = new_pair()
+    robot.swamp_driver()
+
+    // With 300 answers waiting, the relay has stopped reading from her.
+    first.post_part("ping\n".repeat(each(1, 300)))
+    expect robot.receive() == ""
+    var ann = dial_back_in("ann", has_r1)
+    match each("catch up", "hang up", "close", "release", "done", "fly") {
+      "catch up" =>
+        expect without_frames(first.receive(50ms)) == ["bye replaced"] and first.is_closed
+      "hang up" => first.hang_up()
+      "close" => first.stop_sending()
+      line => first.post(line)
+    }
+
+    expect robot.receive(6s) == "stop robot_silent\n"
+    expect ann.send("ready") == "stopped robot_silent\nerror already_driving\n"
+  })
+}
+
+test "a driver whose connection is ending gets back in at once, without their robot" {
+  with_relay(() => {
+    var (robot, first) = new_pair()
+    robot.swamp_driver()
+    first.post("fly")
+    expect robot.receive() == "stop driver_left\n"
+
+    since = checkpoint()
+    var ann = dial_back_in("ann", "")
+    expect since.log_lines() == []
+    expect ann.send("ready") == "waiting\n" + paired_with("r1")
+    expect without_frames(first.receive(50ms)) == ["bye bad_line"]
+    first.hang_up()
+    expect robot.receive() == "stop new_driver\n"
+    expect new_supervisor("sam").send("list")
+      == "robot r1 0 driven ann\ndriver ann driving r1\nend\n"
+  })
+}
+
+test "a wrong token, a second robot and a second supervisor replace nobody" {
+  with_relay(() => {
+    var (robot, ann) = new_pair()
+    var sam = new_supervisor("sam")
+    for (port, hello, answer) in [
+      (driver_port, "driver {token("eve")}", "bye bad_token\n"),
+      (robot_port, robot_hello("r1"), "stop closing\nbye already_connected\n"),
+      (driver_port, "supervisor {token("sam")}", "bye already_connected\n"),
+    ] {
+      var other = Client(net.Port(port))
+      expect other.send(hello) == answer
+    }
+
+    expect ann.send("stop") + sam.send("ping") == "stopped requested\npong\n"
+    expect robot.receive() == "stop requested\n"
   })
 }

@@ -36,6 +36,7 @@ pub type Notice =
 pub data Sighting { view: View, sensor_data: Frozen<Text> }
 
 data DriverRow {
+  connection: Size,  // The number of their newest connection. Any other has been replaced.
   robot: Text? = none,
   notices: List<Notice> = [],
   sighting: Sighting? = none,  // Only the newest is kept, so a slow driver skips frames.
@@ -57,13 +58,15 @@ pub data RobotOutput { orders: List<Order> = [], tick: Time? = none, is_cleared:
 
 data SupervisorRow {}
 
-// Each name comes from a token and has one connection at most, which bounds the tables.
+// Each name comes from a token and has one row at most, which bounds the tables.
 pub type Relay {
   approach_speed: Speed,
   robot_names: Frozen<Set<Text>>,  // all that have a token
   started: MonotonicTime,
   beat: Int = 0,
   frame_count: Size = 0,  // All robots share it, so one's frame can't be taken for another's.
+  // It's kept here since an old connection can outlast its driver's row.
+  connection_count: Size = 0,
   robots: Table<Text, RobotRow> = Table(),
   drivers: Table<Text, DriverRow> = Table(),
   supervisors: Table<Text, SupervisorRow> = Table(),
@@ -100,6 +103,16 @@ pub type Relay {
     }
   }
 
+  // A driver's next connection gets a new number, and one that's been replaced never comes back.
+  claim every driver: Text {
+    if @drivers.get(driver) is some(row) { row.connection <= @connection_count }
+  }
+  claim every method except [add_driver] {
+    @connection_count == old @connection_count and every driver: Text {
+      if @drivers.has(driver) { @connection_of(driver) == (old self).connection_of(driver) }
+    }
+  }
+
   // A robot's next frame gets a higher number than any that it has sent.
   claim every name: Text {
     if @robots.get(name) is some(row) { row.robot.track.last_number() <= @frame_count }
@@ -131,6 +144,8 @@ spec fn Relay.driver_of(self, robot: Str) -> Text? {
 }
 
 spec fn Relay.robot_of(self, driver: Str) -> Text? { @drivers.get(driver)?.robot }
+
+spec fn Relay.connection_of(self, driver: Str) -> Size? { @drivers.get(driver)?.connection }
 
 spec fn Relay.drivetrain_of(self, robot: Str) -> Drivetrain? {
   @robots.get(robot)?.robot.track.drivetrain
@@ -411,29 +426,92 @@ fn take_orders(edit robot: Robot, now: Time) -> List<Order> {
   orders
 }
 
-// Returns false if that driver is already connected.
-pub fn Relay.add_driver(edit self, name: Str) -> Bool {
-  if @drivers.has(name) { return false }
-  @drivers.put(name, DriverRow {})
-  true
+// Returns the number of the driver's new connection, which takes the place of any that they had.
+pub fn Relay.add_driver(edit self, edit tx: Tx, name: Str) -> Size {
+  claim result == @connection_count == old @connection_count + 1
+  claim @connection_of(name) == result and @is_connected(name)
+
+  // They keep their robot or their place, and no robot or other driver is touched.
+  claim @robot_of(name) == (old self).robot_of(name)
+  claim identical(self, Relay { ..old self, drivers: @drivers, connection_count: result })
+  claim every other: Text {
+    other == name or identical(@drivers.get(other), (old @drivers).get(other))
+  }
+
+  // They're told where they stand, and nothing that was waiting for the old connection.
+  claim @sighting_for(name) is none
+  claim if @robot_of(name) is some(robot) {
+    @drivetrain_of(robot) is some(drivetrain)
+      and if @holds.cover(robot) {
+        @notices_for(name) == [Notice.paired(robot, drivetrain), Notice.held]
+      } else {
+        @notices_for(name) == [Notice.paired(robot, drivetrain)]
+      }
+  } else if @waiting_drivers.has(name) {
+    @notices_for(name) == [Notice.waiting]
+  } else {
+    @notices_for(name).is_empty()
+  }
+
+  if @drivers.get(name) is some(row) and not row.is_leaving {
+    tx.log_after_commit("{name} replaced their connection")
+  }
+
+  robot = @drivers.get(name)?.robot
+  notices: List<Notice> = if robot is some(kept) {
+    paired = Notice.paired(kept, @robots.at(kept).robot.track.drivetrain)
+    if @holds.cover(kept) { [paired, :held] } else { [paired] }
+  } else if @waiting_drivers.has(name) {
+    [:waiting]
+  } else {
+    []
+  }
+
+  @connection_count += 1
+  @drivers.put(name, DriverRow { connection: @connection_count, robot, notices })
+  tx.wake_all(driver_key(name))
+  @connection_count
 }
 
-// Lets a driver's robot go, and keeps them from being given another. Their name stays taken.
-pub fn Relay.dismiss_driver(edit self, edit tx: Tx, name: Str) {
-  claim not @is_connected(name) and @robot_of(name) is none and @keeps_robots(old self, name)
+// The connection that replaced this one may itself have ended since.
+pub fn Relay.is_replaced(self, name: Str, connection: Size) -> Bool {
+  claim result == (@connection_of(name) != connection)
 
+  @drivers.get(name)?.connection != connection
+}
+
+// Lets a driver's robot go, and keeps them from being given another on this connection.
+pub fn Relay.dismiss_driver(edit self, edit tx: Tx, name: Str, connection: Size) {
+  claim if (old self).is_replaced(name, connection) {
+    identical(self, old self)
+  } else {
+    not @is_connected(name) and @robot_of(name) is none and @keeps_robots(old self, name)
+  }
+
+  if @is_replaced(name, connection) { return }
   @make_idle(edit tx, name, :released)
   @drivers.at_to_edit(name).is_leaving = true
 }
 
-pub fn Relay.remove_driver(edit self, edit tx: Tx, name: Str) {
-  claim not @drivers.has(name) and @keeps_robots(old self, name)
+pub fn Relay.remove_driver(edit self, edit tx: Tx, name: Str, connection: Size) {
+  claim if (old self).is_replaced(name, connection) {
+    identical(self, old self)
+  } else {
+    not @drivers.has(name) and @keeps_robots(old self, name)
+  }
 
+  if @is_replaced(name, connection) { return }
   @make_idle(edit tx, name, :released)
   @drivers.remove(name)
 }
 
-pub fn Relay.hear_driver(edit self, edit tx: Tx, name: Str, message: DriverMessage) {
+pub fn Relay.hear_driver(
+  edit self,
+  edit tx: Tx,
+  name: Str,
+  connection: Size,
+  message: DriverMessage,
+) {
   // Nothing that a driver says touches a robot that another driver has.
   claim @keeps_robots(old self, name)
 
@@ -448,8 +526,9 @@ pub fn Relay.hear_driver(edit self, edit tx: Tx, name: Str, message: DriverMessa
     if message is :done(named) { named else (old self).robot_of(name) } else { none },
   )
 
-  // And what they say is acted on.
+  // What they say on their newest connection is acted on, and an older one changes nothing.
   claim match message {
+    _ if (old self).is_replaced(name, connection) => identical(self, old self)
     :ready => @waiting_drivers.has(name) or @robot_of(name) is not none
     :release => @robot_of(name) is none
     :done(named) => if (old self).robot_of(name) is some(robot) and (named else robot) == robot {
@@ -469,6 +548,7 @@ pub fn Relay.hear_driver(edit self, edit tx: Tx, name: Str, message: DriverMessa
     :ping => identical(@robots, old @robots)
   }
 
+  if @is_replaced(name, connection) { return }
   is_driving = @drivers.at(name).robot is not none
   match message {
     :ready if is_driving => @tell(edit tx, name, :already_driving)
@@ -522,21 +602,34 @@ fn Relay.submit(edit self, edit tx: Tx, driver: Str, request: Request) {
   tx.wake_all(robot_key(name))
 }
 
-pub fn Relay.has_driver_output(self, name: Str) -> Bool {
+pub fn Relay.has_driver_output(self, name: Str, connection: Size) -> Bool {
+  if @is_replaced(name, connection) { return false }
   row = @drivers.at(name)
   not row.notices.is_empty() or row.sighting is not none
 }
 
-pub fn Relay.is_driver_behind(self, name: Str) -> Bool {
-  @drivers.at(name).notices.size >= max_notices
+pub fn Relay.is_driver_behind(self, name: Str, connection: Size) -> Bool {
+  not @is_replaced(name, connection) and @drivers.at(name).notices.size >= max_notices
 }
 
-pub fn Relay.take_driver_output(edit self, edit tx: Tx, name: Str) -> DriverOutput {
-  claim result.sighting == (old self).sighting_for(name) and @sighting_for(name) is none
-  claim result.notices == (old self).notices_for(name) and @notices_for(name).is_empty()
+pub fn Relay.take_driver_output(
+  edit self,
+  edit tx: Tx,
+  name: Str,
+  connection: Size,
+) -> DriverOutput {
+  claim if (old self).is_replaced(name, connection) {
+    result.sighting is none and result.notices.is_empty() and identical(self, old self)
+  } else {
+    result.sighting == (old self).sighting_for(name)
+      and @sighting_for(name) is none
+      and result.notices == (old self).notices_for(name)
+      and @notices_for(name).is_empty()
+  }
 
-  if @is_driver_behind(name) { tx.wake_all(driver_key(name)) }
   now = @now()
+  if @is_replaced(name, connection) { return DriverOutput { notices: [], sighting: none, now } }
+  if @is_driver_behind(name, connection) { tx.wake_all(driver_key(name)) }
   edit row = @drivers.at_to_edit(name)
   DriverOutput { notices: replace(edit row.notices, []), sighting: row.sighting.take(), now }
 }

@@ -27,22 +27,30 @@ test "a robot that signs in just before a beat isn't sent the same tick twice"
   expect take_tick() == joined_at + 50
 }
 
-fn ann_says(message: DriverMessage) {
-  shared_state.change(Shared, (state, tx) => state.hear_driver(edit tx, "ann", message))
+// Returns the connection's number.
+fn sign_in(driver: Str) -> Size {
+  shared_state.change(Shared, (state, tx) => state.add_driver(edit tx, driver))
+}
+
+fn ann_says(message: DriverMessage, connection: Size = 1) {
+  shared_state.change(Shared, (state, tx) => state.hear_driver(edit tx, "ann", connection, message))
 }
 
 fn sam_says(message: SupervisorMessage) -> Reply {
   shared_state.change(Shared, (state, tx) => state.hear_supervisor(edit tx, "sam", message))
 }
 
-fn take_notices(driver: Str) -> List<Notice> {
-  shared_state.change(Shared, (state, tx) => state.take_driver_output(edit tx, driver)).notices
+fn take_notices(driver: Str, connection: Size = 1) -> List<Notice> {
+  shared_state.change(
+    Shared,
+    (state, tx) => state.take_driver_output(edit tx, driver, connection),
+  ).notices
 }
 
 fn pair_r1_with_ann() {
   drivetrain = Drivetrain { top_speed: 1000, braking: 1000 }
   expect shared_state.change(Shared, (state, tx) => state.add_robot(edit tx, "r1", drivetrain))
-  expect shared_state.change(Shared, (state, _) => state.add_driver("ann"))
+  expect sign_in("ann") == 1
   ann_says(:ready)
 }
 
@@ -62,10 +70,33 @@ test "a robot that's held just after its driver is done isn't let go until it's 
 test "a reassigned driver's waiting requests get no other answer, and never reach the robot"
     with Shared = new(500, ["r1"]) {
   pair_r1_with_ann()
-  expect shared_state.change(Shared, (state, _) => state.add_driver("bob"))
+  expect sign_in("bob") == 2
   _ = take_notices("ann")
   ann_says(:request(:stop))
   expect sam_says(:assign("r1", "bob")) is :ok
   expect take_output().orders is [:stop(:new_driver)]
   expect take_notices("ann") is [:idle(:reassigned)]
+}
+
+fn hang_up(driver: Str, connection: Size) {
+  shared_state.change(Shared, (state, tx) => state.dismiss_driver(edit tx, driver, connection))
+  shared_state.change(Shared, (state, tx) => state.remove_driver(edit tx, driver, connection))
+}
+
+test "a replaced connection can do nothing, even once its driver has left and come back"
+    with Shared = new(500, ["r1"]) {
+  pair_r1_with_ann()
+  var newest = sign_in("ann")
+  if each(true, false) {
+    hang_up("ann", newest)
+    expect take_notices("ann", 1) == []
+    newest = sign_in("ann")
+    expect sam_says(:assign("r1", "ann")) is :ok
+  }
+
+  ann_says(each(DriverMessage.release, DriverMessage.done(none), DriverMessage.ping), 1)
+  expect take_notices("ann", 1) == []
+  hang_up("ann", 1)
+  expect take_notices("ann", newest) is [:paired("r1", _)]
+  expect sam_says(:assign("r1", "ann")) is :already_driving
 }

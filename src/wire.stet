@@ -23,6 +23,7 @@ pub type Goodbye =
   | bad_frame
   | bad_token
   | already_connected
+  | replaced
   | try_later
   | silent
   | shutdown
