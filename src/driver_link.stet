@@ -93,7 +93,7 @@ fn keep_reading(edit connection: listener.Connection, session: Session) {
         () => session.is_behind() or session.is_replaced(),
       ),
     ) else continue
-    session.hear(wire.parse_driver_message(line) else fail Goodbye.bad_line)
+    session.hear(wire.parse_driver_message(line, session.number) else fail Goodbye.bad_line)
   }
 }
 

@@ -1734,3 +1734,54 @@ test "a wrong token, a second robot and a second supervisor replace nobody" {
     expect robot.receive() == "stop requested\n"
   })
 }
+
+test "after signing in again, a driver's numbers start afresh, and their earlier move still counts" {
+  with_relay(approach_speed: "0", scenario: () => {
+    var (robot, first) = new_pair()
+    expect first.send("drive 40 {show(edit robot, edit first, 5000)} forward 400 500")
+      .starts_with("sent 40 ")
+    expect robot.receive().starts_with("move 1 forward 400 500 ")
+
+    var ann = dial_back_in("ann", has_r1)
+    drive = "drive 1 {show(edit robot, edit ann, 1000)} forward 100 100"
+    answer = ann.send(drive)
+    expect answer.starts_with("sent 1 speed=100 ")
+      and answer.ends_with(" ordered=280 remaining=720\n")
+    expect robot.receive().starts_with("move 2 forward 100 100 ")
+    expect ann.send(drive) == "refused 1 out_of_order\n"
+  })
+}
+
+test "a move that outlasts its connection is still stopped for an obstacle, or for silence" {
+  with_relay(() => {
+    var (robot, first) = new_pair()
+    (tick, _) = start_move(edit robot, edit first, "forward 1000 500")
+    expect robot.receive(300ms) == ""
+    var ann = dial_back_in("ann", has_r1)
+    if each(true, false) {
+      expect robot.send("frame {tick} 0 forward 1000 999 0 0 0 -") == "stop obstacle\n"
+      expect without_frames(ann.receive()) == ["stopped obstacle frame=2 clearance=999 needed=1000"]
+    } else {
+      _ = show(edit robot, edit ann, 5000)
+      expect robot.receive(240ms) == "stop driver_silent\n"
+      expect ann.receive() == "stopped driver_silent\n"
+    }
+  })
+}
+
+test "commands that wait for a robot that isn't reading aren't answered on a new connection" {
+  set_time_limit(120s)
+  with_relay(() => {
+    var (robot, first) = new_pair()
+    var stop_count = 0, heard = ""
+    while heard.count("stopped requested") == stop_count {
+      heard.add(first.send("stop\n".repeat(99) + "stop"))
+      stop_count += 100
+    }
+
+    var ann = dial_back_in("ann", has_r1)
+    expect ann.send("drive 1 77 forward 100 100") == ""
+    expect robot.receive(50ms) == "stop requested\n".repeat(stop_count) + "stop refused\n"
+    expect ann.receive() == "refused 1 unknown_frame\n"
+  })
+}

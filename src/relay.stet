@@ -354,10 +354,11 @@ pub fn Relay.take_robot_output(edit self, edit tx: Tx, name: Str) -> RobotOutput
     (old @robots).get(name) is some(before) and tick > before.last_tick
   }
 
-  // The robot's driver is told of each order.
+  // The robot's driver is told of each order, apart from the answers to a replaced connection.
   claim if @driver_of(name) is some(driver) {
-    @notices_for(driver)
-      == (old self).notices_for(driver) + result.orders.map(order => Notice.ordered(order))
+    @connection_of(driver) is some(connection)
+      and @notices_for(driver)
+        == (old self).notices_for(driver) + notices_of(result.orders, connection)
   }
 
   now = @now()
@@ -377,11 +378,23 @@ pub fn Relay.take_robot_output(edit self, edit tx: Tx, name: Str) -> RobotOutput
 }
 
 fn Relay.tell_orders(edit self, edit tx: Tx, driver: Str, orders: [Order]) {
-  claim @notices_for(driver)
-    == (old self).notices_for(driver) + orders.map(order => Notice.ordered(order))
+  proved require @drivers.has(driver)
+  claim @connection_of(driver) is some(connection)
+    and @notices_for(driver) == (old self).notices_for(driver) + notices_of(orders, connection)
   claim identical(@robots, old @robots)
 
-  for order in orders { @tell(edit tx, driver, :ordered(order)) }
+  connection = @drivers.at(driver).connection
+  for order in orders {
+    if order.is_told_on(connection) { @tell(edit tx, driver, :ordered(order)) }
+  }
+}
+
+spec fn notices_of(orders: [Order], connection: Size) -> [Notice] {
+  orders.flat_map(order => match order {
+    :move(command, _) | :refuse(command, _) if command.connection != connection => []
+    :stop(:requested(asked_on)) if asked_on != connection => []
+    else => [Notice.ordered(order)]
+  })
 }
 
 // Whether these orders took a robot's controls from `before` to `after`. A stop that was due comes
@@ -397,7 +410,7 @@ spec fn are_all_orders(orders: [Order], before: Robot, after: Robot) -> Bool {
 spec fn requests_answered_by(orders: [Order]) -> [Request] {
   orders.flat_map(order => match order {
     :move(command, _) | :refuse(command, _) => [Request.drive(command)]
-    :stop(:requested) => [Request.stop]
+    :stop(:requested(connection)) => [Request.stop(connection)]
     :stop(_) => []
   })
 }
@@ -577,7 +590,7 @@ fn Relay.submit(edit self, edit tx: Tx, driver: Str, request: Request) {
     identical(@robots, old @robots)
       and @notices_for(driver).last() == match request {
         :drive(command) => Notice.ordered(:refuse(command, :not_driving))
-        :stop => Notice.not_driving
+        :stop(_) => Notice.not_driving
       }
   }
 
@@ -592,7 +605,7 @@ fn Relay.submit(edit self, edit tx: Tx, driver: Str, request: Request) {
 
   name = @drivers.at(driver).robot else return @tell(edit tx, driver, match request {
     :drive(command) => :ordered(:refuse(command, :not_driving))
-    :stop => :not_driving
+    :stop(_) => :not_driving
   })
 
   now = @now()

@@ -1,3 +1,5 @@
+import ./track { Command }
+
 // Takes r1's output, as its connection would.
 fn take_output() -> RobotOutput {
   shared_state.change(Shared, (state, tx) => state.take_robot_output(edit tx, "r1"))
@@ -72,7 +74,7 @@ test "a reassigned driver's waiting requests get no other answer, and never reac
   pair_r1_with_ann()
   expect sign_in("bob") == 2
   _ = take_notices("ann")
-  ann_says(:request(:stop))
+  ann_says(:request(:stop(1)))
   expect sam_says(:assign("r1", "bob")) is :ok
   expect take_output().orders is [:stop(:new_driver)]
   expect take_notices("ann") is [:idle(:reassigned)]
@@ -99,4 +101,27 @@ test "a replaced connection can do nothing, even once its driver has left and co
   hang_up("ann", 1)
   expect take_notices("ann", newest) is [:paired("r1", _)]
   expect sam_says(:assign("r1", "ann")) is :already_driving
+}
+
+test "a replaced connection's waiting requests reach the robot, and the new one hears only its own"
+    with Shared = new(500, ["r1"]) {
+  pair_r1_with_ann()
+  ann_says(:request(:stop(1)))
+  command = Command { connection: 1, number: 40, frame: 9, direction: :back, speed: 1, time: 1 }
+  ann_says(:request(:drive(command)))
+  ann_says(:ping)
+  expect sign_in("ann") == 2
+  ann_says(:request(:drive(Command { ..command, connection: 2, number: 1 })), 2)
+
+  expect take_output().orders is [
+    :stop(:new_driver),
+    :stop(:requested(1)),
+    :refuse(Command { number: 40, .. }, :unknown_frame),
+    :refuse(Command { number: 1, .. }, :unknown_frame),
+  ]
+  expect take_notices("ann", 2) is [
+    :paired("r1", _),
+    :ordered(:stop(:new_driver)),
+    :ordered(:refuse(Command { number: 1, .. }, :unknown_frame)),
+  ]
 }

@@ -6,7 +6,7 @@ import ./track { Command, Grant, Move, Obstacle, Refusal, Time, Track, View }
 
 const max_silence = 500  // ms
 
-pub type Request = drive(Command) | stop
+pub type Request = drive(Command) | stop(connection: Size)
 
 pub type StopReason =
   | connected
@@ -14,7 +14,7 @@ pub type StopReason =
   | driver_left
   | driver_silent
   | robot_silent
-  | requested
+  | requested(connection: Size)
   | held
   | obstacle(Obstacle)
 
@@ -22,29 +22,45 @@ pub type StopReason =
 // wants.
 pub type Order = move(Command, Grant) | refuse(Command, Refusal) | stop(StopReason)
 
+// Whether a driver is told of this order on that connection. An answer is only for the one that
+// asked.
+pub fn Order.is_told_on(self, connection: Size) -> Bool {
+  match self {
+    :move(command, _) | :refuse(command, _) => command.connection == connection
+    :stop(:requested(asked_on)) => asked_on == connection
+    :stop(_) => true
+  }
+}
+
+// Whether a command is from a newer connection than `earlier`, or has a higher number on the same.
+spec fn follows(command: Command, earlier: Command) -> Bool {
+  earlier.connection < command.connection
+    or (earlier.connection == command.connection and earlier.number < command.number)
+}
+
 pub type Pairing {
   pub readonly driver: Text,
   pub readonly heard_at: Time,
   pub readonly waiting: List<Request> = [],
-  next_number: Int = 0,  // A command with a lower number is out of order,
-  oldest_frame: Size,    // and so is one that names an earlier frame.
+  highest: Command? = none,  // A command that doesn't follow this one is out of order,
+  oldest_frame: Size,        // and so is one that names an earlier frame.
   // All that the robot reported before the pairing began, or before it was last resumed.
   pub readonly views_before: ProofOnly<List<View>>,
   judged: ProofOnly<List<Command>> = proof_only([]),
   forwarded: ProofOnly<List<Command>> = proof_only([]),
 }
-  claim every command in @judged { command.number < @next_number }
+  claim every command in @judged { @highest is some(highest) and not follows(command, highest) }
   claim every command in @forwarded { command.frame <= @oldest_frame }
   claim every view in @views_before { view.number < @oldest_frame }
 
   // Neither limit is any higher than it has to be.
-  claim @next_number == 0 or any command in @judged { command.number + 1 == @next_number }
+  claim if @highest is some(highest) { @judged.has(highest) }
   claim @oldest_frame == 0
     or (@views_before.last() is some(view) and view.number + 1 == @oldest_frame)
     or (@forwarded.last() is some(command) and command.frame == @oldest_frame)
 
 spec fn Pairing.is_in_order(self, command: Command) -> Bool {
-  (every earlier in @judged { earlier.number < command.number })
+  (every earlier in @judged { follows(command, earlier) })
     and (every earlier in @forwarded { earlier.frame <= command.frame })
     and (every view in @views_before { view.number < command.frame })
 }
@@ -85,7 +101,7 @@ pub type Robot {
   claim if @pairing is some(pairing) { pairing.oldest_frame <= @track.last_number() + 1 }
 
   // A stop that the driver asks for takes its turn among their requests.
-  claim @stop_due is not some(:requested)
+  claim @stop_due is not some(:requested(_))
 
   // Silence or a change of driver makes a stop due, and only sending it takes it away.
   claim every method except [next_order] {
@@ -129,7 +145,7 @@ spec fn Robot.explains_silence(self, reason: StopReason, now: Int) -> Bool {
   match reason {
     :driver_silent => @pairing is some(pairing) and now - pairing.heard_at > 500
     :robot_silent => @track.views.last() is some(latest) and now - latest.frame.taken_at > 500
-    :connected | :new_driver | :driver_left | :requested | :held | :obstacle(_) => false
+    :connected | :new_driver | :driver_left | :requested(_) | :held | :obstacle(_) => false
   }
 }
 
@@ -304,7 +320,7 @@ pub fn Robot.next_order(edit self, now: Time) -> Order? {
     @requests() == (old self).requests()
   } else {
     @requests() == (old self).requests()[1..] and match (old self).requests()[0] {
-      :stop => result is some(:stop(:requested))
+      :stop(connection) => result is some(:stop(:requested(answered))) and answered == connection
       :drive(command) =>
         result is some(:move(answered, _) | :refuse(answered, _)) and answered == command
     }
@@ -384,10 +400,18 @@ pub fn Robot.next_order(edit self, now: Time) -> Order? {
 
 fn Pairing.next_order(edit self, edit track: Track, is_held: Bool, now: Time) -> Order? {
   if @waiting.is_empty() { return none }
-  :drive(command) = @waiting.remove(0) else return :stop(:requested)
+  command = match @waiting.remove(0) {
+    :drive(command) => command
+    :stop(connection) => return :stop(:requested(connection))
+  }
 
-  is_in_order = command.number >= @next_number and command.frame >= @oldest_frame
-  @next_number = max(@next_number, command.number + 1)
+  is_highest = match @highest {
+    some(highest) => (command.connection, command.number) > (highest.connection, highest.number)
+    none => true
+  }
+
+  if is_highest { @highest = command }
+  is_in_order = is_highest and command.frame >= @oldest_frame
   @judged = proof_only(@judged + [command])
   if not is_in_order { return :refuse(command, :out_of_order) }
   if is_held { return :refuse(command, :held) }

@@ -9,8 +9,8 @@ fn view(number: Size, taken_at: Time, forward: Clearance = 9000) -> View {
   }
 }
 
-fn drive(number: Size, frame: Size) -> Request {
-  :drive(Command { number, frame, direction: :forward, speed: 100, time: 100 })
+fn drive(number: Size, frame: Size, connection: Size = 1) -> Request {
+  :drive(Command { connection, number, frame, direction: :forward, speed: 100, time: 100 })
 }
 
 // Takes every order that's ready, and describes each in a few words.
@@ -21,6 +21,7 @@ fn Robot.orders(edit self, now: Time) -> List<Text> {
       :move(command, _) => "move {command.number}"
       :refuse(command, why) => "refuse {command.number} {why}"
       :stop(:obstacle(obstacle)) => "stop obstacle {obstacle.frame} needs {obstacle.needed}"
+      :stop(:requested(_)) => "stop requested"
       :stop(reason) => "stop {reason}"
     })
   }
@@ -47,7 +48,7 @@ test "a command's number has to rise, and its frame can't go back" {
     drive(4, 2),
     drive(7, 1),
     drive(6, 2),
-    :stop,
+    :stop(1),
     drive(8, 2),
   ] {
     robot.submit("ann", request, 10)
@@ -62,6 +63,31 @@ test "a command's number has to rise, and its frame can't go back" {
     "refuse 6 out_of_order",
     "stop requested",
     "move 8",
+  ]
+}
+
+test "each connection's numbers start afresh, even behind an older one's, but its frames don't" {
+  var robot = driven_by_ann()
+  for request in [
+    drive(40, 1),
+    drive(39, 1),
+    drive(5, 2, connection: 2),
+    drive(5, 2, connection: 2),
+    drive(0, 2, connection: 7),
+    drive(9, 1, connection: 8),
+    drive(9, 2, connection: 8),
+  ] {
+    robot.submit("ann", request, 10)
+  }
+
+  expect robot.orders(10) == [
+    "move 40",
+    "refuse 39 out_of_order",
+    "move 5",
+    "refuse 5 out_of_order",
+    "move 0",
+    "refuse 9 out_of_order",
+    "refuse 9 out_of_order",
   ]
 }
 
@@ -137,7 +163,7 @@ test "an obstacle's stop goes ahead of a waiting command, even if a later frame 
 test "no move is under way after any kind of stop" {
   var robot = moving()
   match each("requested", "refused", "left") {
-    "requested" => robot.submit("ann", :stop, 0)
+    "requested" => robot.submit("ann", :stop(1), 0)
     "refused" => robot.submit("ann", drive(1, 2), 0)
     else => robot.unpair()
   }
@@ -169,7 +195,7 @@ test "of an obstacle and another stop, the later gives its reason, even from a s
 
 test "a hold's stop goes ahead of waiting commands, which are refused as held unless out of order" {
   var robot = moving()
-  for request in [drive(2, 2), drive(2, 2), drive(3, 1), drive(4, 99), :stop] {
+  for request in [drive(2, 2), drive(2, 2), drive(3, 1), drive(4, 99), :stop(1)] {
     robot.submit("ann", request, 10)
   }
 

@@ -107,8 +107,14 @@ pub data Budget {
 pub fn Budget.remaining(self) -> Int { @clearance - @drift - @ordered }
 
 // What a driver asks for, and the number of the frame that they were looking at.
-pub data Command { number: Size, frame: Size, direction: Direction, speed: Speed, time: MoveTime }
-  where speed > 0
+pub data Command {
+  connection: Size,  // the one that it came on, since each numbers its commands afresh
+  number: Size,
+  frame: Size,
+  direction: Direction,
+  speed: Speed,
+  time: MoveTime,
+} where speed > 0
 
 // What held a move below the speed that was asked for.
 pub type Trim = top_speed | clearance

@@ -124,7 +124,8 @@ pub fn parse_driver_hello(line: [u8]) -> Text? {
   token
 }
 
-pub fn parse_driver_message(line: [u8]) -> DriverMessage? {
+// A request is marked with the number of the connection that it came on.
+pub fn parse_driver_message(line: [u8], connection: Size) -> DriverMessage? {
   claim (result is some(:ready)) == says(line, "ready")
   claim (result is some(:release)) == says(line, "release")
   claim (result is some(:done(none))) == says(line, "done")
@@ -134,7 +135,8 @@ pub fn parse_driver_message(line: [u8]) -> DriverMessage? {
   }
 
   claim (result is some(:ping)) == says(line, "ping")
-  claim (result is some(:request(:stop))) == says(line, "stop")
+  claim (result is some(:request(:stop(_)))) == says(line, "stop")
+  claim if result is some(:request(:stop(asked_on))) { asked_on == connection }
   claim (result is some(:request(:drive(_))))
     == (words_of(line) is [first, number, frame, direction, speed, time]
       and first == "drive"
@@ -145,6 +147,7 @@ pub fn parse_driver_message(line: [u8]) -> DriverMessage? {
       and is_number(time, 1, 500))
   claim if result is some(:request(:drive(command))) {
     words_of(line) is [_, number, frame, direction, speed, time]
+      and command.connection == connection
       and command.number == number_of(number)
       and command.frame == number_of(frame)
       and word_for(command.direction) == direction
@@ -158,11 +161,12 @@ pub fn parse_driver_message(line: [u8]) -> DriverMessage? {
     ["done"] => :done(none)
     ["done", robot] => :done(robot)
     ["ping"] => :ping
-    ["stop"] => :request(:stop)
+    ["stop"] => :request(:stop(connection))
     ["drive", number, frame, direction, asked, time] => {
       speed = try Speed.of(try asked.parse_digits(10))
       if speed == 0 { return none }
       :request(:drive(Command {
+        connection,
         number: try Size.of(try number.parse_digits(10)),
         frame: try Size.of(try frame.parse_digits(10)),
         direction: try Direction.from_name(direction),
@@ -245,6 +249,7 @@ fn outcome_line(order: Order) -> Text {
     :refuse(command, why) => "refused {command.number} {why}\n"
     :stop(:obstacle(Obstacle { frame, clearance, needed })) =>
       "stopped obstacle frame={frame} clearance={clearance} needed={needed}\n"
+    :stop(:requested(_)) => "stopped requested\n"
     :stop(reason) => "stopped {reason}\n"
   }
 }
@@ -273,6 +278,7 @@ fn order_line(order: Order) -> Text {
     }
     :refuse(_, _) => "stop refused\n"
     :stop(:obstacle(_)) => "stop obstacle\n"
+    :stop(:requested(_)) => "stop requested\n"
     :stop(reason) => "stop {reason}\n"
   }
 }

@@ -131,7 +131,7 @@ spec fn stop_text(reason: StopReason) -> [u8] {
     :driver_left => "driver_left"
     :driver_silent => "driver_silent"
     :robot_silent => "robot_silent"
-    :requested => "requested"
+    :requested(_) => "requested"
     :held => "held"
     :obstacle(_) => "obstacle"
   }
