@@ -47,9 +47,16 @@ pub fn Dispatcher.add_robot(edit self, robot: Str) {
   @stops_due[robot] = "connected"
 }
 
+// The driver may be connected already.
 pub fn Dispatcher.add_driver(edit self, driver: Str) {
   @tell(driver, "welcome {driver}")
-  @drivers.push(driver)
+  @drivers.push_unique(driver)
+  if @robot_of(driver) is some(robot) {
+    @tell(driver, "paired {robot} 1000 1000")
+    if @is_held(robot) { @tell(driver, "held") }
+  }
+
+  if @driver_line.has(driver) { @tell(driver, "waiting") }
 }
 
 pub fn Dispatcher.add_supervisor(edit self, name: Str) { @tell(name, "welcome {name}") }
@@ -106,7 +113,8 @@ pub fn Dispatcher.say(edit self, driver: Str, line: Str) {
   }
 }
 
-// The command's number is above every earlier one, and it asks for a tiny move that's always safe.
+// The command's number is above every earlier one on its connection, and it asks for a tiny move
+// that's always safe.
 pub fn Dispatcher.drive(edit self, driver: Str, number: Int, frame: Int) {
   at = @pairs.find_where(pair => pair.driver == driver)
     else return @tell(driver, "refused {number} not_driving")

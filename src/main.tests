@@ -1785,3 +1785,66 @@ test "commands that wait for a robot that isn't reading aren't answered on a new
     expect ann.receive() == "refused 1 unknown_frame\n"
   })
 }
+
+test "as drivers dial back in, each client hears just what the model says" {
+  set_time_limit(120s)
+  seed = each(0..40)
+  with_relay(() => {
+    var rng = random.new(u64(seed)), model = Dispatcher(), signed_in_at = Map<Text, Int>()
+    var members = ["r1", "r2", "ann", "bob", "cy", "sam"].map(name => Member { name })
+    var replaced = List<Client>()
+    for step in 0..110 {
+      edit member = members[rng.below(members.size)]
+      if ["ann", "bob", "cy"].has(member.name) and rng.below(4) == 0 {
+        if member.client.take() is some(client) { replaced.push(client) }
+      }
+
+      // Each connection counts its commands from its own start.
+      if member.client is none { signed_in_at[member.name] = step }
+      member.act(
+        edit model,
+        edit rng,
+        step - (signed_in_at.get(member.name) else panic("no start")),
+      )
+      expect_heard(edit members, model.settle())
+    }
+
+    for edit client in replaced {
+      expect client.receive() == "bye replaced\n" and client.is_closed
+    }
+  })
+}
+
+// Each connection has numbers of its own, so an answer shows whose command it's for.
+test "however a driver's connections race, one is left with the robot, and none hears another's answers" {
+  set_time_limit(120s)
+  with_relay(() => {
+    var (robot, first) = new_pair()
+    var bob = new_driver("bob")
+    expect bob.send("ready") == "waiting\n"
+    var consoles = List.filled_by(3, _ => Client(driver_port))
+    simulate(only: [], () => tasks.each(edit consoles, (at, console) => {
+      console.post("driver {token("ann")}")
+      for round in 0..4 {
+        console.post("drive {at}{round} 77 forward 100 100")
+        _ = tasks.sleep(1ms)
+      }
+    }))
+
+    orders = robot.receive(200ms)
+    expect orders.lines().all(line => line == "stop refused" or line == "stop driver_silent")
+    expect first.receive().ends_with("bye replaced\n") and bob.receive() == ""
+    for at, edit console in consoles {
+      heard = console.receive().replace("stopped driver_silent\n", "")
+      answers = List.filled_by(4, round => "refused {10 * at + round} unknown_frame\n")
+      whole = "welcome ann\n" + has_r1 + answers.join("")
+      if console.is_closed {
+        expect heard.strip_suffix("bye replaced\n") is some(start) and whole.starts_with(start)
+      } else {
+        expect heard == whole
+      }
+    }
+
+    expect consoles.count(console => not console.is_closed) == 1
+  })
+}

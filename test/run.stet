@@ -1,5 +1,6 @@
-// Runs the built relay on real sockets, with a slow driver, many pairs at once, the largest frames
-// and a long list. The program's path is in PROGRAM, and two free ports start at PORT.
+// Runs the built relay on real sockets, with a slow driver, dead links, many pairs at once, the
+// largest frames and a long list. The program's path is in PROGRAM, and two free ports start at
+// PORT.
 import exec
 import net
 import settings
@@ -130,6 +131,38 @@ fn check_silent_driver(robot_port: net.Port, edit driver: Peer) {
   _ = robot.wait_for("bye ")
 }
 
+// A driver dials back in again and again, and leaves each old connection stuck in a frame. They
+// have to get in without waiting for it, and keep the robot once those writes have timed out.
+fn check_dead_links(robot_port: net.Port, driver_port: net.Port) {
+  name = "r{pair_count}"
+  hello = "driver {token("d{pair_count}")}"
+  var robot = connect(robot_port, "robot {token(name)} 1000 1000")
+  var driver = connect(driver_port, "{hello}\nready"), dead = List<Peer>()
+  _ = driver.wait_for("paired ")
+  for _ in 0..20 {
+    for _ in 0..3 {
+      robot.socket.add(frame(robot.wait_for("tick "), max_line_size) + "\n")
+    }
+
+    started = Clock.monotonic()
+    dead.push(replace(edit driver, connect(driver_port, hello)))
+    _ = driver.wait_for("welcome ")
+    if driver.wait_for("") != "paired {name} 1000 1000" { panic("a new connection has no robot") }
+    if Clock.monotonic() - started > 2s { panic("a new connection waited for the old one") }
+  }
+
+  for _ in 0..6 {
+    robot.socket.add(frame(robot.wait_for("tick "), 50) + "\n")
+    driver.socket.add("ping\n")
+    _ = driver.wait_for("pong")
+    _ = tasks.sleep(1s)
+  }
+
+  driver.socket.add("done {name}\n")
+  if driver.wait_for("idle ") != "done" { panic("an old connection's end cost the robot") }
+  _ = robot.wait_for("bye ")
+}
+
 // Every supervisor holds every robot. Their list needs more memory than a frame does.
 fn check_long_list(port: net.Port) {
   robots = List.filled_by(pair_count + 1, i => "r{i}")
@@ -186,6 +219,7 @@ fn main() {
     else panic("the driver's buffer can't be set")
   for size in [1000, 5000, 50_000, max_line_size] { check_slow_driver(robot_port, edit slow, size) }
   check_silent_driver(robot_port, edit slow)
+  check_dead_links(robot_port, driver_port)
 
   _ = tasks.all(
     () => tasks.map_index(pair_count, i => be_robot(robot_port, "r{i}")),
