@@ -384,7 +384,11 @@ fn Relay.tell_orders(edit self, edit tx: Tx, driver: Str, orders: [Order]) {
   claim identical(@robots, old @robots)
 
   connection = @drivers.at(driver).connection
-  for order in orders {
+  for at, order in orders {
+    invariant @connection_of(driver) == connection
+    invariant @notices_for(driver)
+      == (old self).notices_for(driver) + notices_of(orders[..at], connection)
+
     if order.is_told_on(connection) { @tell(edit tx, driver, :ordered(order)) }
   }
 }
