@@ -58,7 +58,8 @@ direction is `forward`, `back`, `left` or `right`. For a robot that turns on the
 and right along the arc of its outermost corner.
 
 Before it closes a connection, the relay sends `bye WHY`: `cleared`, `bad_line`, `bad_frame`,
-`bad_token`, `already_connected`, `try_later`, `shutdown`, or `silent` after 10 s without input.
+`bad_token`, `already_connected` for a second robot or supervisor, `replaced` for a driver who has
+signed in again, `try_later`, `shutdown`, or `silent` after 10 s without input.
 
 ### Robots
 
@@ -89,7 +90,7 @@ The relay has to trust a robot's reports, and can't reach it in time over a slow
 
 | They send | They hear |
 |-|-|
-| `driver TOKEN`, first | `welcome NAME` |
+| `driver TOKEN`, first | `welcome NAME`, and then where they stand if they're dialing back in |
 | `ready` | `waiting`, and in their turn `paired ROBOT TOP_SPEED BRAKING`. Or `error already_driving` |
 | `drive NUMBER FRAME DIRECTION SPEED TIME`, with a `SPEED` of 1 to 10,000 and a `TIME` of 1 to 500 | `sent NUMBER speed=… FIGURES`, `trimmed NUMBER WHY speed=… FIGURES` or `refused NUMBER WHY` |
 | `stop`, which needs no frame | `stopped requested`, or `error not_driving` |
@@ -112,13 +113,25 @@ stops the robot.
 | Refused as | Because |
 |-|-|
 | `stale` | The frame is over 500 ms old or is no longer kept, or the command waited that long. |
-| `out_of_order` | Its number isn't above every earlier one in this pairing, or its frame is from before the pairing, before the robot's last hold was lifted, or before the last forwarded command's. |
+| `out_of_order` | Its number isn't above every earlier one in this pairing on this connection, or its frame is from before the pairing, before the robot's last hold was lifted, or before the last forwarded command's. |
 | `held` | The robot is held, and the command isn't out of order. |
 | `no_clearance FIGURES` | No speed fits. |
 | `other_direction` | The robot was moving another way in that frame or the latest, or has been told to since. Wait for a frame that shows it at rest. |
 | `unknown_frame` | This robot sent no such frame. |
 | `too_many_moves` | 256 moves are still counted against recent frames. |
 | `not_driving` | The driver has no robot. |
+
+**Dialing back in.** A driver who signs in while their name is connected takes that connection's place
+at once, even if it isn't reading. The old one is sent `bye replaced`, if it can be, and is closed.
+After `welcome NAME`, the new one hears where they stand:
+
+- With a robot, `paired ROBOT TOP_SPEED BRAKING`, then `held` if it's held, and then the frames as they
+  arrive. It's the same pairing, so the robot hears nothing of this, and a move under way goes on.
+- In line, `waiting`. They keep their place.
+- Otherwise nothing more. A robot or a place that they had already lost doesn't come back.
+
+The new connection's first `drive` may have any number, and it hears no answers to the old one's
+commands. The log records each replacement, with the driver's name.
 
 ### Supervisors
 
@@ -176,6 +189,8 @@ The log records each hold, resume and assignment, with the supervisor's name.
   it, it has 300 ms more to go than `left` says, and an obstacle within that stretch brings no stop.
 - Any driver may be paired with any robot, and keeps it for as long as they ping, unless a supervisor
   assigns it to another.
+- Whoever has a driver's token can take over their connection, and their robot with it. A console
+  shouldn't redial by itself after `bye replaced`, or two of them will keep replacing each other.
 - Plain `done` clears whichever robot the driver has when it arrives. If they lose theirs and are
   assigned another while it's on its way, it clears one that they haven't seen. `done ROBOT` can't.
 - `ok` means that a hold is in place, and not that the robot is at rest. Its stop still has to reach it,
@@ -195,8 +210,8 @@ controls are given:
 - Its travel, with braking, fits in the clearance that remains on its side, in both the named frame
   and the latest, counting every move that those frames don't report as ended.
 - Its frame is at most 500 ms old, and reached the relay during this pairing and after the robot's
-  last hold was lifted. Its number is above that
-  of every earlier command in the pairing, and its frame is no earlier than the last forwarded one's.
+  last hold was lifted. Its number is above that of every earlier command in the pairing on the same
+  connection, and its frame is no earlier than the last forwarded one's.
 - It has the direction and time that were asked for, the tick of the frame that was named, and the
   highest speed that's safe.
 
@@ -217,13 +232,23 @@ controls are given:
 
 - Robots and drivers agree about it. So a robot has at most one driver, and a driver at most one robot.
 - The robots in line are exactly those that are stuck and have no driver. A driver in line has no robot.
-- A request goes to its driver's own robot, or is refused as `not_driving` if they have none, or ends
-  the pairing if 256 are waiting. Neither a driver's words nor their leaving touch another's robot.
+- A request on a driver's newest connection goes to their own robot, or is refused as `not_driving` if
+  they have none, or ends the pairing if 256 are waiting. Neither a driver's words nor their leaving
+  touch another's robot.
+- `done ROBOT` clears that robot if it's the driver's own and isn't held, and never clears any other.
 - Each batch of orders for a robot begins with any stop that's due, and answers all of the waiting
   requests in turn. So a driver's `stop` is never lost behind a move, or put ahead of it.
 - A frame that's waiting for a driver is the latest from the robot that they have now.
 - A robot is held to the top speed and braking that it was added with, and to the relay's approach
   speed. Its frames can't be dated after the last tick that it was given, and it's given no tick twice.
+
+**Dialing back in** (src/relay.stet):
+
+- A driver who signs in again keeps their robot or their place in line, and no robot, line or other
+  driver is touched. All that's then waiting for them is where they stand.
+- A replaced connection changes nothing by what it says or by ending, and takes no more output. It
+  never becomes the newest again.
+- Of the orders that their robot is sent, a driver is told all but the answers to a replaced connection.
 
 **Holds and assignments** (src/holds.stet, src/supervision.stet, src/relay.stet):
 
@@ -255,10 +280,12 @@ that's taken from a waiting line is in that line.
 - Checking names and tokens, signing in, and passing on `--approach-speed`, the robots' names, the clock's time and what was read from a line.
 - Getting each batch to the right socket at once, and looking for silence every 50 ms.
 - That a driver who is behind in reading is still heard at once, loses no answer, and skips to the newest frame.
+- That each driver's connection passes on its own number, so that its commands are numbered afresh, and
+  that a replaced one is sent `bye replaced` and closed.
 - The stop when a connection ends, the limits on time and line length, and the reasons in `bye` and `idle` lines and a driver's `error` lines.
 - That those who have waited longest are paired first, and without delay. Three robots and three
   drivers come, go and drive at random, and each has to hear just what a plain model says. So do two
-  supervisors, who hold, resume, assign and list meanwhile.
+  supervisors, who hold, resume, assign and list meanwhile, and drivers who dial back in.
 - What's in a list and its order, that drivers hear `held` and `resumed`, and the log.
 - The formula's fit to a real robot. A model robot with a reckless driver and a slow network gets
   within 20 mm of two walls, and hits neither.
