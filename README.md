@@ -92,7 +92,7 @@ The relay has to trust a robot's reports, and can't reach it in time over a slow
 |-|-|
 | `driver TOKEN`, first | `welcome NAME`, and then where they stand if they're dialing back in |
 | `ready` | `waiting`, and in their turn `paired ROBOT TOP_SPEED BRAKING`. Or `error already_driving` |
-| `drive NUMBER FRAME DIRECTION SPEED TIME`, with a `SPEED` of 1 to 10,000 and a `TIME` of 1 to 500 | `sent NUMBER speed=… FIGURES`, `trimmed NUMBER WHY speed=… FIGURES` or `refused NUMBER WHY` |
+| `drive NUMBER FRAME DIRECTION SPEED TIME`, with a `NUMBER` and `FRAME` of 0 to 2^56, a `SPEED` of 1 to 10,000 and a `TIME` of 1 to 500 | `sent NUMBER speed=… FIGURES`, `trimmed NUMBER WHY speed=… FIGURES` or `refused NUMBER WHY` |
 | `stop`, which needs no frame | `stopped requested`, or `error not_driving` |
 | `release`, to give the robot back or leave the line | `idle released` |
 | `done ROBOT`, once that robot is clear | `idle done`, and the robot hears `bye cleared`. Or `error not_driving` if it isn't theirs, or `error held` |
@@ -204,8 +204,13 @@ The log records each hold, resume and assignment, with the supervisor's name.
 
 ## What's proved
 
-**Each move** (src/robot.stet, src/track.stet), for the frames, requests and times that a robot's
-controls are given:
+Here a *request* is a driver's `drive` or `stop`, and an *order* is a `move` or `stop` for a robot.
+
+The proofs cover what the relay decides, from the lines and times that it's given. Reading the sockets
+and the clock, and sending each line promptly to the right client, are only tested. The proofs assume
+the claims of Stet's libraries, and don't cover what a robot does with its orders.
+
+**Each move** (src/robot.stet, src/track.stet):
 
 - Its travel, with braking, fits in the clearance that remains on its side, in both the named frame
   and the latest, counting every move that those frames don't report as ended.
@@ -213,7 +218,7 @@ controls are given:
   last hold was lifted. Its number is above that of every earlier command in the pairing on the same
   connection, and its frame is no earlier than the last forwarded one's.
 - It has the direction and time that were asked for, the tick of the frame that was named, and the
-  highest speed that's safe.
+  highest speed that's safe, up to the one that was asked for and the robot's top speed.
 
 **Stops and answers** (the same files):
 
@@ -222,11 +227,12 @@ controls are given:
 - When a frame shows less room than the move under way needs, by the formula above, the next order is
   a stop. An `obstacle` stop falls due only for such a frame, and a move gets one at most.
 - While a pairing lasts, its requests are answered once each, in turn. A command that's in order, on
-  time and safe at some speed is forwarded, unless the robot is held or 256 moves are still counted.
-- The reason that's given for a trim, a refusal or a stop by the controls is true, and so are the
-  figures. If several reasons are true, the proofs don't say which is given, except that
-  `out_of_order` comes first, and then `held`. A number up to that of the last dropped frame may be called `stale`,
-  even if it was another robot's.
+  time and safe at some speed is forwarded, unless the robot is held, 256 moves are still counted, or
+  the robot has sent 256 newer frames.
+- The reason that's given for a trim, a refusal or a stop is true, and so are the figures. Only
+  `stop closing` is left to the tests. An old frame number may be called `stale` even if it was another robot's.
+- If several reasons for a refusal are true, `out_of_order` comes first, and then `held`. The proofs
+  don't say which of the others is given.
 
 **Who has whom** (src/relay.stet), after every change:
 
@@ -236,19 +242,23 @@ controls are given:
   they have none, or ends the pairing if 256 are waiting. Neither a driver's words nor their leaving
   touch another's robot.
 - `done ROBOT` clears that robot if it's the driver's own and isn't held, and never clears any other.
-- Each batch of orders for a robot begins with any stop that's due, and answers all of the waiting
-  requests in turn. So a driver's `stop` is never lost behind a move, or put ahead of it.
+- A robot is sent any stop that's due first, and then an order for each waiting request, in turn. So a
+  driver's `stop` is never lost behind a move, or put ahead of it.
 - A frame that's waiting for a driver is the latest from the robot that they have now.
-- A robot is held to the top speed and braking that it was added with, and to the relay's approach
-  speed. Its frames can't be dated after the last tick that it was given, and it's given no tick twice.
+- A robot's moves are judged by the top speed and braking that it signed in with, and by the relay's
+  approach speed.
+- Each tick on a robot's connection is above the last, and a frame that's dated after the last is rejected.
 
 **Dialing back in** (src/relay.stet):
 
 - A driver who signs in again keeps their robot or their place in line, and no robot, line or other
-  driver is touched. All that's then waiting for them is where they stand.
-- A replaced connection changes nothing by what it says or by ending, and takes no more output. It
-  never becomes the newest again.
-- Of the orders that their robot is sent, a driver is told all but the answers to a replaced connection.
+  driver is touched.
+- The new connection starts with just where they stand. Lines that were still waiting for the old one
+  are dropped, so a driver can miss a line such as `stopped obstacle`.
+- From then on, they're told of each order that their robot is sent, unless it answers the old connection.
+- Once a connection is replaced, nothing more that it says has any effect, and nor does its ending. It's
+  given no more frames or answers. But its requests that were already waiting keep their turn, and can
+  still move or stop the robot.
 
 **Holds and assignments** (src/holds.stet, src/supervision.stet, src/relay.stet):
 
@@ -257,20 +267,16 @@ controls are given:
 - When a connected robot becomes held, its next order is a stop.
 - `hold` and `resume` place or lift just the hold that's named, for the supervisor who asked. Nothing
   else changes a hold.
-- An assignment gets the first error that applies. Or else that driver has the robot, its next order is
-  a stop, its earlier moves still count, and no other robot that has a driver is touched.
+- `assign` gets the first error that applies. If none does, the driver gets the robot, its next order
+  is a stop, its earlier moves still count, and no other robot that has a driver is touched.
 - A supervisor's command changes nothing unless it's answered `ok`.
 
 **Lines** (src/wire.stet):
 
 - A line is accepted just when it has the form above and its numbers are in range, and each word is
   read as written.
-- The text for a batch of orders, or of a driver's answers, has all of them, in order, with their own
-  numbers, directions and reasons. So does the text for a list.
-
-The proofs assume the claims of Stet's libraries. They stop at the connections: they don't cover the
-code that carries values between a socket, those files and the clock. Nor do they cover what a robot
-does with its orders.
+- When orders, answers or a list are written as lines, none is left out or reordered, and each has
+  its own numbers, direction and reason.
 
 **Checked on every call:** time doesn't go back, a named frame isn't from the future, and a name
 that's taken from a waiting line is in that line.
