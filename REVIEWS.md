@@ -49,3 +49,57 @@ I saw each of these. None breaks a written rule, but each could hurt someone. Th
 12. **The first frame after `resumed` can be too old to use.** If ann is behind in reading, she hears
     `resumed` and then a frame from during the hold. A command on it is `out_of_order`. That's safe, but
     she can't tell the frame from a new one. Should it be dropped?
+
+## 2027-01-07, at 628620d: one bug
+
+### The bug: a floor hold fails when many drivers are behind, and no robot is stopped
+
+**Input.** sam is signed in, and ann is driving rx. 200 more robots are paired with 200 more drivers.
+Each of those robots sends ten frames of 50 KB a second. Their drivers stop reading, but each goes on
+sending `drive N 1 forward 100 100` 50 times a second, with a rising `N`. After 4 s, which is before any
+of them is dropped, sam says `hold`. Then rx sends a fresh frame, and ann says `drive 1 FRAME forward 1000 500` on it.
+
+**The right answer.** sam hears `ok`, all 201 robots are sent `stop held`, and ann hears `refused 1 held`.
+README.md gives a floor hold no answer but `ok`, and NOTES.md allows a driver 256 waiting answers.
+
+**What it did,** in three runs of three. sam's connection was reset, with no answer and no `bye`. No robot
+was sent `stop held`, and rx was sent `move 1 forward 1000 500`. sam signed in again, `list` showed no
+hold, and a second `hold` was reset too. `hold rx` still worked. The log says
+`task stopped: Memory (its limit is 5459 KB, …)`. If the drivers keep reading, the same load gets `ok`.
+
+It also happened with:
+- 100 such pairs at 60 commands a second, 300 at 30, and 500 at 20. With 60 drivers, each 256 commands behind, it didn't.
+- No drivers at all: 300 robots each send 256 small fresh frames at once, and sam says `hold`. With 200
+  robots it didn't. If the floor was held before those frames, `resume` is reset, and the hold stays.
+
+### What else I tried
+All of it was on the built relay, over loopback sockets, and none of it showed a bug.
+
+- **Floor holds and resumes under steady load,** with up to 5,500 robots, or 2,000 pairs, dialing in.
+- **One client that floods** with frames, pings, lists or wrong tokens. Another robot's `obstacle` and
+  `held` stops, and its driver's dialing back in, each took under 5 ms.
+- **A four-minute run** of ten pairs, with 72,000 frames of 250 KB. No command was refused, and memory stayed at 5 MB.
+- **Settings.** The JSON form, empty names and tokens, two tokens for one name, and tokens that look like URLs.
+- **Supervisors** who hang up straight after a command, or follow it with too long a line. The command
+  took effect each time. 20,000 holds and resumes in a burst were all logged.
+
+### For the owner to decide
+I saw each of these too. They're numbered on from the list above, and the worst come first.
+
+13. **An overloaded relay keeps a supervisor out.** 500 pairs dial in, to send 100 frames and 100 commands
+    a second each, which is more than its one core can take. sam's sign-in got no answer in 12 s, and some
+    robots heard no tick for as long. A supervisor who was already in was still answered at similar loads.
+    Should README.md give a capacity, and tell supervisors to stay connected?
+14. **A full drivers' port keeps a supervisor out.** With `STET_MEMORY=256M`, it holds 62 connections.
+    Once 62 drivers are in, sam gets `bye try_later`, and so does one of them who dials back in. Should
+    room be kept for both?
+15. **A dial that was given up can cost a driver their robot.** ann opens a connection, but its sign-in is
+    held up. She dials again, and carries on with r1. Then the first one's `driver TOKEN` and its close
+    arrive. Her live connection hears `bye replaced`, and r1 goes to bob. Should a connection be able to
+    replace one that was opened after it?
+16. **A driver who reads slowly can be dropped as if they read nothing.** r1 sends ten frames of 50 KB a
+    second, and ann pings and reads 20 KB a second. After 7 s she's reset, with no `bye`. At 50 KB a second
+    she stays. She couldn't drive at either rate, but should she be told why?
+17. **The relay starts with a token that can never sign in:** one with a space or an `é`, or of 1,200
+    bytes. Its robot gets `bye bad_line`, and only finds that out once it's stuck. Should the relay refuse
+    such a token, as it does such a name?
