@@ -1,43 +1,14 @@
 // Runs the built relay on real sockets, with a slow driver, dead links, many pairs at once, the
-// largest frames and a long list. The program's path is in PROGRAM, and two free ports start at
-// PORT.
-import exec
+// largest frames and a long list.
 import net
-import settings
 import sockets
 import tasks
+import ./site { Peer, connect, numbered, token }
 
 const pair_count = 100
 const supervisor_count = 400
 const max_line_size = 256 << 10
 const driver_buffer_size = 64 << 10  // Linux doubles it.
-
-type Peer { socket: net.Conn, unread: List<u8> = [] }
-
-fn connect(port: net.Port, hello: Str) -> Peer {
-  peer = Peer { socket: net.connect("127.0.0.1", port) }
-  peer.socket.add("{hello}\n")
-  peer
-}
-
-// Skips lines until one starts with `prefix`, and returns the rest of it.
-fn Peer.wait_for(edit self, prefix: Str) -> Text {
-  loop {
-    while @unread.find('\n') is some(end) {
-      line = @unread[..end].utf8_lossy()
-      @unread.remove_range(0, end + 1)
-      if line.strip_prefix(prefix) is some(rest) { return rest }
-    }
-
-    @unread.extend(@socket.next() else panic("the relay hung up before the line that was due"))
-  }
-}
-
-fn token(name: Str) -> Text { "{name}-0123456789abcdef" }
-
-fn tokens(prefix: Str, count: Size = pair_count + 1) -> Text {
-  List.filled_by(count, i => "{prefix}{i}:{token("{prefix}{i}")}").join(",")
-}
 
 // A frame that's `size` bytes long. Its sensor data starts with `#`.
 fn frame(tick: Str, size: Size) -> Text {
@@ -165,8 +136,8 @@ fn check_dead_links(robot_port: net.Port, driver_port: net.Port) {
 
 // Every supervisor holds every robot. Their list needs more memory than a frame does.
 fn check_long_list(port: net.Port) {
-  robots = List.filled_by(pair_count + 1, i => "r{i}")
-  names = List.filled_by(supervisor_count, i => "s{i}")
+  robots = numbered("r", pair_count + 1)
+  names = numbered("s", supervisor_count)
   for name in names {
     var supervisor = connect(port, "supervisor {token(name)}")
     supervisor.socket.add(robots.map(robot => "hold {robot}\n").join("") + "ping\n")
@@ -184,31 +155,12 @@ fn check_long_list(port: net.Port) {
 }
 
 fn main() {
-  program = Env.get("PROGRAM") else panic("PROGRAM isn't set")
-  robot_port = settings.port("PORT") else panic("PORT isn't set")
-  driver_port = net.Port(robot_port + 1)
-  command = exec.any_program(program, [
-    "--robots",
-    "127.0.0.1:{robot_port}",
-    "--drivers",
-    "127.0.0.1:{driver_port}",
-  ])
-  variables = [
-    exec.Variable { name: "ROBOT_TOKENS", value: tokens("r") },
-    exec.Variable { name: "DRIVER_TOKENS", value: tokens("d") },
-    exec.Variable { name: "SUPERVISOR_TOKENS", value: tokens("s", supervisor_count) },
-  ]
-
-  :started(relay) = exec.start(command, exec.Start {
-    output: :pipe,
-    error: :inherit,
-    env: variables,
-  }) else panic("the relay didn't start")
-
-  var printed = List<u8>()
-  while printed.count(byte => byte == '\n') < 2 {  // one line for each listener
-    printed.extend(Exec.stream(relay, :output)?.next() else panic("the relay didn't start"))
-  }
+  relay = site.start(
+    robots: numbered("r", pair_count + 1),
+    drivers: numbered("d", pair_count + 1),
+    supervisors: numbered("s", supervisor_count),
+  )
+  (robot_port, driver_port) = site.ports()
 
   var oversized = connect(robot_port, "robot {token("r{pair_count}")} 1000 1000")
   oversized.socket.add(frame(oversized.wait_for("tick "), max_line_size + 1) + "\n")
@@ -227,5 +179,5 @@ fn main() {
   )
 
   check_long_list(driver_port)
-  if exec.stop(relay, :term, 10s) is not :exited(0) { panic("the relay didn't stop cleanly") }
+  site.stop(relay)
 }
