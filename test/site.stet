@@ -25,6 +25,15 @@ pub fn Peer.wait_for(edit self, prefix: Str) -> Text {
   }
 }
 
+// Skips the ticks that have been waiting, and returns the first that takes time to come.
+pub fn Peer.newest_tick(edit self) -> Text {
+  loop {
+    asked_at = Clock.monotonic()
+    tick = @wait_for("tick ")
+    if Clock.monotonic() - asked_at > 10ms { return tick }
+  }
+}
+
 pub fn token(name: Str) -> Text { "{name}-0123456789abcdef" }
 
 pub fn numbered(prefix: Str, count: Size) -> List<Text> {
