@@ -1,4 +1,5 @@
-import ./track { Command }
+import ./driver_link
+import ./track { Clearances, Command }
 
 // Takes r1's output, as its connection would.
 fn take_output() -> RobotOutput {
@@ -124,4 +125,77 @@ test "a replaced connection's waiting requests reach the robot, and the new one 
     :ordered(:stop(:new_driver)),
     :ordered(:refuse(Command { number: 1, .. }, :unknown_frame)),
   ]
+}
+
+// How much there is of each thing that can pile up for a robot and its driver.
+data Backlog { frames: Size = 1, moves: Size = 0, requests: Size = 0, answers: Size = 0 }
+
+fn tiny_move(number: Size, connection: Size) -> Command {
+  Command { connection, number, frame: 1, direction: :back, speed: 1, time: 1 }
+}
+
+fn track_with(backlog: Backlog) -> Track {
+  var track = Track(Drivetrain { top_speed: 1000, braking: 1000 }, 500)
+  clearances = Clearances { forward: 0, back: 5000, left: 0, right: 0 }
+  frame = Frame { taken_at: 0, moves_ended: 0, direction: :back, speed: 0, clearances }
+  for number in 1..=backlog.frames { expect track.add_view(View { number, frame }, 0) }
+  for number in 0..backlog.moves { expect track.decide(tiny_move(number, 1), 0) is :granted(_) }
+  track
+}
+
+// Each name is that of a robot and of its driver. The rows are filled in directly, for speed.
+fn busy_site(names: [Text], backlog: Backlog) -> SharedState<Relay> {
+  var tx = Tx.for_test()
+  var relay = Relay {
+    approach_speed: 500,
+    robot_names: Frozen.of(Set.of(names)),
+    started: Clock.monotonic(),
+    frame_count: backlog.frames,
+  }
+
+  track = track_with(backlog)
+  for name in names {
+    relay.robots.put(name, RobotRow { robot: Robot(track), signed_in_at: Clock.monotonic() })
+    relay.waiting_robots.push_back(name)
+    connection = relay.add_driver(edit tx, name)
+    relay.hear_driver(edit tx, name, connection, :ready)
+    relay.drivers.at_to_edit(name).notices = List.filled(backlog.answers, Notice.pong)
+    edit robot = relay.robots.at_to_edit(name).robot
+    for number in 0..backlog.requests {
+      robot.submit(name, :drive(tiny_move(number, connection)), 0)
+    }
+  }
+
+  shared_state.new(relay, Relay.visit_tables)
+}
+
+fn held_count() -> Int {
+  shared_state.read(Shared, state => state.robots.count((_, row) => row.robot.is_held))
+}
+
+test "whatever has piled up, each supervisor's command fits in their connection's limits" {
+  set_time_limit(120s)
+  backlog = each(
+    Backlog { frames: 256 },
+    Backlog { moves: 256 },
+    Backlog { requests: 256 },
+    Backlog { answers: 512 },
+    Backlog { frames: 256, moves: 256, requests: 256, answers: 512 },
+  )
+  names = List.filled_by(each(2, 1000), i => "n{i}")
+  limits = driver_link.options_for(names, names + ["ann"], ["sam"]).limits
+  with Shared = busy_site(names, backlog) {
+    _ = sign_in("ann")
+    for (message, held) in [
+      (SupervisorMessage.hold(:floor), names.size),
+      (SupervisorMessage.hold(:robot("n0")), names.size),
+      (SupervisorMessage.assign("n1", "ann"), names.size),
+      (:resume(:floor), 1),
+      (:list, 1),
+      (:resume(:robot("n0")), 0),
+    ] {
+      expect tasks.isolated(limits: limits, () => sam_says(message)) is :ok | :listing(_)
+      expect held_count() == held
+    }
+  }
 }
