@@ -20,6 +20,7 @@ None.
 14. An assignment leaves each robot one driver at most, and the robot is sent a stop before any other move.
 15. A driver who replaces their connection keeps their robot or their place in line, however the old connection then ends.
 16. `done ROBOT` never clears any other robot.
+17. A floor hold takes effect and is answered, however far behind robots and drivers are.
 
 ## Other rules that a user would notice
 - Only `drive` and `stop` end a driver's silence. `ping` keeps the connection, and the robot is still stopped. Signing in again doesn't end it either.

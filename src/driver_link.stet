@@ -11,16 +11,13 @@ import ./supervisor_link
 import ./wire { Goodbye }
 
 // A driver's own lines are short, but its connection holds each frame while that's sent.
-const options: listener.Options = link.options(wire.max_frame_line_size)
-
-// A supervisor's connection holds a whole `list`, so it needs room for the longest that these names
-// allow, in which everyone is here and every supervisor has every hold.
-pub fn options_for(robots: [Text], drivers: [Text], supervisors: [Text]) -> listener.Options {
-  if supervisors.is_empty() { return options }
-  line_count = robots.size + drivers.size + supervisors.size * (robots.size + 1)
-  longest_name = (robots + drivers + supervisors).map(name => name.size).max() else 0
-  memory = options.limits.memory + line_count * (512 + 16 * longest_name)
-  listener.Options { ..options, limits: tasks.Limits { ..options.limits, memory } }
+//
+// No connection here has a memory limit of its own, since a supervisor's would have to fit the
+// whole site. A change copies each row that it edits, with all that's waiting in it, and a floor
+// hold edits every one. A row is far smaller than the room that's kept for its connection.
+pub const options: listener.Options = listener.Options {
+  ..link.options(wire.max_frame_line_size),
+  limits: tasks.request_limits,
 }
 
 // However the connection ends, dropping this stops the driver's robot and frees it, unless the

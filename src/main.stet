@@ -41,12 +41,10 @@ fn main() {
     fail settings.invalid("SUPERVISOR_TOKENS", "one of its tokens is also in DRIVER_TOKENS")
   }
 
-  driver_options =
-    driver_link.options_for(robot_tokens.names(), driver_tokens.names(), supervisor_tokens.names())
   with Shared = relay.new(options.approach_speed, robot_tokens.names()) {
     _ = tasks.all(
       () => serve_robots(options.robots, robot_tokens),
-      () => serve_drivers(options.drivers, driver_options, driver_tokens, supervisor_tokens),
+      () => serve_drivers(options.drivers, driver_tokens, supervisor_tokens),
     )
   }
 }
@@ -74,16 +72,11 @@ fn serve_robots(address: net.Address, tokens: config.Tokens) {
   if not has_listened { tasks.quit(1) }
 }
 
-fn serve_drivers(
-  address: net.Address,
-  options: listener.Options,
-  tokens: config.Tokens,
-  supervisor_tokens: config.Tokens,
-) {
+fn serve_drivers(address: net.Address, tokens: config.Tokens, supervisor_tokens: config.Tokens) {
   has_listened = listener.serve(
     address.host,
     address.port,
-    options,
+    driver_link.options,
     port => Console.line("drivers: listening on {address.line_with_port(port)}"),
     connection => driver_link.handle_connection(edit connection, tokens, supervisor_tokens),
     driver_link.send_goodbye,

@@ -183,7 +183,7 @@ test "whatever has piled up, each supervisor's command fits in their connection'
     Backlog { frames: 256, moves: 256, requests: 256, answers: 512 },
   )
   names = List.filled_by(each(2, 1000), i => "n{i}")
-  limits = driver_link.options_for(names, names + ["ann"], ["sam"]).limits
+  limits = driver_link.options.limits
   with Shared = busy_site(names, backlog) {
     _ = sign_in("ann")
     for (message, held) in [
