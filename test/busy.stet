@@ -1,4 +1,5 @@
 // Holds the floor of a busy site, on the built relay and real sockets.
+import sockets
 import tasks
 import ./site { Peer, connect, numbered, token }
 
@@ -105,7 +106,39 @@ fn check_full_tracks() {
   site.stop(relay)
 }
 
+// The relay has seconds of frames to work through, since each one copies the answers that are
+// waiting for a driver. Neither a supervisor nor a robot's stop may have to wait for all of that.
+fn check_relay_behind() {
+  relay = site.start(numbered("r", 400), numbered("d", 400), ["sam"])
+  var sam = new_supervisor("sam"), robots = List<Peer>(), drivers = List<Peer>()
+  for i in 0..400 {
+    var (robot, driver) = new_pair("r{i}", "d{i}")
+    _ = Sockets.set_option(driver.socket, :receive_buffer, :number(4096))
+    robots.push(robot)
+    drivers.push(driver)
+  }
+
+  for robot in robots { robot.socket.add(frame("0", "x".repeat(250_000))) }
+  _ = tasks.sleep(200ms)
+  for driver in drivers { driver.socket.add("drive 1 1 forward 100 100\n".repeat(250)) }
+  for robot in robots { robot.socket.add(frame("0").repeat(1000)) }
+  _ = tasks.sleep(1s)
+
+  for _ in 0..3 {
+    started = Clock.monotonic()
+    if ask(edit sam, "hold") != "ok" { panic("the hold wasn't placed") }
+    for edit robot in robots { _ = robot.wait_for("stop held") }
+    if ask(edit sam, "resume") != "ok" { panic("the hold wasn't lifted") }
+    if Clock.monotonic() - started > 2s { panic("a hold waited for the relay to catch up") }
+  }
+
+  drivers.clear()
+  robots.clear()
+  site.stop(relay)
+}
+
 fn main() {
+  check_relay_behind()
   check_drivers_behind()
   check_full_tracks()
 }
