@@ -11,13 +11,14 @@ import ./supervisor_link
 import ./wire { Goodbye }
 
 // A driver's own lines are short, but its connection holds each frame while that's sent.
-//
+const frame_options = link.options(wire.max_frame_line_size)
+
 // No connection here has a memory limit of its own, since a supervisor's would have to fit the
 // whole site. A change copies each row that it edits, with all that's waiting in it, and a floor
 // hold edits every one. A row is far smaller than the room that's kept for its connection.
 pub const options: listener.Options = listener.Options {
-  ..link.options(wire.max_frame_line_size),
-  limits: tasks.request_limits,
+  ..frame_options,
+  limits: tasks.Limits { ..frame_options.limits, memory: Size.max_items() },
 }
 
 // However the connection ends, dropping this stops the driver's robot and frees it, unless the

@@ -14,7 +14,12 @@ pub fn options(max_line_size: Size) -> listener.Options {
     shutdown_timeout: 4s,
     files_per_connection: 0,
     memory_per_connection: (20 << 10) + 4 * max_line_size,
-    limits: tasks.Limits { cpu: :per_slice(10s), memory: (1 << 20) + 16 * max_line_size },
+    limits: tasks.Limits {
+      cpu: :per_slice(10s),
+      memory: (1 << 20) + 16 * max_line_size,
+      // Or else a connection that has been busy would wait for the others, with its stop or hold.
+      queues_new_callers: false,
+    },
   }
 }
 
