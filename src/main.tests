@@ -1014,12 +1014,12 @@ test "SIGHUP ends a robot's connection, so the robot brakes without a stop" {
 
 // Has the robot sent its first move, on a first frame that shows it at rest with 5000 mm all round.
 // Returns that frame's tick, and the time at which the move was sent.
-fn start_move(edit robot: Client, edit driver: Client, move: Str) -> (Int, Int) {
+fn start_move(edit robot: Client, edit driver: Client, move: Str, number: Int = 1) -> (Int, Int) {
   expect robot.await_tick() == ""
   tick = robot.tick()
   expect robot.send("frame {tick} 0 forward 0 5000 5000 5000 5000 -") == ""
   expect driver.receive().starts_with("frame 1 ")
-  age = checked_age(driver.send("drive 1 1 {move}"), "age=", 8)
+  age = checked_age(driver.send("drive {number} 1 {move}"), "age=", 8)
   expect robot.receive() == "move 1 {move} {tick}\n"
   (tick, tick + age)
 }
@@ -1749,6 +1749,34 @@ test "after signing in again, a driver's numbers start afresh, and their earlier
       and answer.ends_with(" ordered=280 remaining=720\n")
     expect robot.receive().starts_with("move 2 forward 100 100 ")
     expect ann.send(drive) == "refused 1 out_of_order\n"
+  })
+}
+
+test "a command that's sent again on a new connection doesn't undo a stop" {
+  with_relay(() => {
+    var (robot, first) = new_pair()
+    (tick, _) = start_move(edit robot, edit first, "forward 1000 500", number: 6)
+    expect without_figures(first.send("drive 7 1 forward 50 100\nstop"))
+      == "sent 7\nstopped requested\n"
+    expect robot.receive() == "move 2 forward 50 100 {tick}\nstop requested\n"
+
+    var ann = dial_back_in("ann", has_r1)
+    expect ann.send("drive 6 1 forward 1000 500") == "refused 6 out_of_order\n"
+    expect robot.receive() == "stop refused\n"
+
+    frame = show(edit robot, edit ann, 5000, ended: 2)
+    expect ann.send("drive 7 {frame} forward 100 100").starts_with("sent 7 ")
+    expect robot.receive().starts_with("move 3 forward 100 100 ")
+  })
+}
+
+test "a new connection can't drive by a frame from before it, even if the old one never drove" {
+  with_relay(() => {
+    var (robot, first) = new_pair()
+    expect show(edit robot, edit first, 5000) == 1 and show(edit robot, edit first, 5000) == 2
+    var ann = dial_back_in("ann", has_r1)
+    expect ann.send("drive 1 2 forward 100 100") == "refused 1 out_of_order\n"
+    expect robot.receive() == "stop refused\n"
   })
 }
 
