@@ -8,6 +8,13 @@ const max_silence = 500  // ms
 
 pub type Request = drive(Command) | stop(connection: Size)
 
+pub spec fn Request.connection(self) -> Size {
+  match self {
+    :drive(command) => command.connection
+    :stop(connection) => connection
+  }
+}
+
 pub type StopReason =
   | connected
   | new_driver
@@ -38,6 +45,9 @@ spec fn follows(command: Command, earlier: Command) -> Bool {
     or (earlier.connection == command.connection and earlier.number < command.number)
 }
 
+// A moment at which the driver could still speak on a connection, and the robot's last frame then.
+data Moment { connection: Size, last_frame: Int }
+
 pub type Pairing {
   pub readonly driver: Text,
   pub readonly heard_at: Time,
@@ -48,6 +58,7 @@ pub type Pairing {
   pub readonly views_before: ProofOnly<List<View>>,
   judged: ProofOnly<List<Command>> = proof_only([]),
   forwarded: ProofOnly<List<Command>> = proof_only([]),
+  moments: ProofOnly<List<Moment>> = proof_only([]),  // one for each request
 }
   claim every command in @judged { @highest is some(highest) and not follows(command, highest) }
   claim every command in @forwarded { command.frame <= @oldest_frame }
@@ -59,8 +70,17 @@ pub type Pairing {
     or (@views_before.last() is some(view) and view.number + 1 == @oldest_frame)
     or (@forwarded.last() is some(command) and command.frame == @oldest_frame)
 
+// Numbers say nothing across connections. But a command whose frame is newer than everything that
+// was said on the older ones must have been given after all of that.
+spec fn postdates(command: Command, moments: [Moment]) -> Bool {
+  every moment in moments {
+    if moment.connection < command.connection { moment.last_frame < command.frame }
+  }
+}
+
 spec fn Pairing.is_in_order(self, command: Command) -> Bool {
   (every earlier in @judged { follows(command, earlier) })
+    and postdates(command, @moments)
     and (every earlier in @forwarded { earlier.frame <= command.frame })
     and (every view in @views_before { view.number < command.frame })
 }
@@ -117,7 +137,9 @@ pub type Robot {
   }
   claim every method {
     if old @pairing is some(before) and @pairing is some(after) {
-      only_grew(before.judged, after.judged) and only_grew(before.forwarded, after.forwarded)
+      only_grew(before.judged, after.judged)
+        and only_grew(before.forwarded, after.forwarded)
+        and only_grew(before.moments, after.moments)
     }
   }
   claim every method except [resume] {
@@ -285,11 +307,18 @@ pub fn Robot.submit(edit self, driver: Str, request: Request, now: Time) {
   claim @now == now and @driver() == driver
   claim @pairing is some(after) and after.heard_at == now
   claim @requests() == (old self).requests() + [request]
+  claim @pairing is some(after)
+    and after.moments.last()
+      == Moment { connection: request.connection(), last_frame: @track.last_number() }
 
   @advance(now)
   edit pairing = @pairing else panic("the robot has a driver")
   pairing.heard_at = now
   pairing.waiting.push(request)
+  pairing.moments = proof_only(
+    pairing.moments
+      + [Moment { connection: request.connection(), last_frame: @track.last_number() }]
+  )
 }
 
 pub fn Robot.backlog(self) -> Size {
