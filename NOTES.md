@@ -6,7 +6,7 @@ None.
 ## What must always hold
 1. A move never allows more travel, braking included, than the clearance that remains as it's forwarded.
 2. A command that's based on a stale view is never forwarded.
-3. A command that's out of order never reaches a robot.
+3. A command that's out of order never reaches a robot, whichever of its driver's connections it comes on.
 4. A robot has at most one driver, and nobody else can move it.
 5. When its driver goes silent, or its frames do, a robot is sent a stop.
 6. When its driver changes, a robot is sent a stop before any other move.
@@ -33,12 +33,11 @@ None.
 - The relay keeps only a robot's last 256 fresh frames. Any number up to that of the last one it dropped is refused as stale, whoever's frame it was.
 - A second robot or supervisor under the same name is turned away, so one whose link died may wait 10 s to get back in.
 - Nothing more is read from a driver's connection once it's replaced. The lines and the frame that were waiting for it are dropped, and a write that's under way gets up to 5 s to finish before `bye replaced`. If it doesn't, the connection is reset, and the log may say `cleanup failed`.
-- A replaced connection's requests that were still waiting for the robot keep their turn, so a `stop` isn't lost. They're judged by that connection's own numbers, and nobody hears the answers.
-- Only command numbers start afresh on a new connection. Its frames still can't be from before the last forwarded command's.
+- A replaced connection's requests that were still waiting for the robot keep their turn, so a `stop` isn't lost. They're judged by that connection's own numbers and frames, and nobody hears the answers.
 - A driver who signs in while their connection is already ending gets in at once, and is idle. That isn't logged as a replacement, and the old connection keeps its own `bye`.
 - A hold that comes after `done`, but before the robot has been sent `bye cleared`, keeps that back until the hold is lifted. Meanwhile the robot isn't stuck, so it can't be listed or assigned.
 - A driver whose connection is ending can't be listed or assigned, even while their last lines are still being sent.
-- A frame has reached the relay once the relay has read all of it. After a hold, as after a pairing, a number is `out_of_order` if it's no higher than that of the robot's own last frame before then.
+- A frame has reached the relay once the relay has read all of it. After a pairing, a hold or a replacement, a number is `out_of_order` if it's no higher than that of the robot's own last frame before then.
 - `resume` with a name that isn't a robot's gets `error not_holding`.
 - A supervisor's next command isn't read while the relay is waiting to write to them.
 - The log records a repeated hold too, and no command that got an error.

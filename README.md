@@ -113,7 +113,7 @@ stops the robot.
 | Refused as | Because |
 |-|-|
 | `stale` | The frame is over 500 ms old or is no longer kept, or the command waited that long. |
-| `out_of_order` | Its number isn't above every earlier one in this pairing on this connection, or its frame is from before the pairing, before the robot's last hold was lifted, or before the last forwarded command's. |
+| `out_of_order` | Its number isn't above every earlier one in this pairing on this connection, or its frame is from before the pairing, before the robot's last hold was lifted, before this connection replaced another, or before the last forwarded command's. |
 | `held` | The robot is held, and the command isn't out of order. |
 | `no_clearance FIGURES` | No speed fits. |
 | `other_direction` | The robot was moving another way in that frame or the latest, or has been told to since. Wait for a frame that shows it at rest. |
@@ -130,8 +130,9 @@ After `welcome NAME`, the new one hears where they stand:
 - In line, `waiting`. They keep their place.
 - Otherwise nothing more. A robot or a place that they had already lost doesn't come back.
 
-The new connection's first `drive` may have any number, and it hears no answers to the old one's
-commands. The log records each replacement, with the driver's name.
+The new connection's first `drive` may have any number, but needs a frame that reached the relay after
+the replacement. It hears no answers to the old one's commands. The log records each replacement, with
+the driver's name.
 
 ### Supervisors
 
@@ -217,6 +218,8 @@ the claims of Stet's libraries, and don't cover what a robot does with its order
 - Its frame is at most 500 ms old, and reached the relay during this pairing and after the robot's
   last hold was lifted. Its number is above that of every earlier command in the pairing on the same
   connection, and its frame is no earlier than the last forwarded one's.
+- Its frame also reached the relay after each older connection of this pairing was last heard, and was
+  replaced. So a command that's sent again on a new connection can't undo what was said on an old one.
 - It has the direction and time that were asked for, the tick of the frame that was named, and the
   highest speed that's safe, up to the one that was asked for and the robot's top speed.
 
@@ -251,8 +254,8 @@ the claims of Stet's libraries, and don't cover what a robot does with its order
 
 **Dialing back in** (src/relay.stet):
 
-- A driver who signs in again keeps their robot or their place in line, and no robot, line or other
-  driver is touched.
+- A driver who signs in again keeps their robot or their place in line. All that changes for their robot
+  is which frames can be named, and no line, other robot or other driver is touched.
 - The new connection starts with just where they stand. Lines that were still waiting for the old one
   are dropped, so a driver can miss a line such as `stopped obstacle`.
 - From then on, they're told of each order that their robot is sent, unless it answers the old connection.
@@ -286,8 +289,7 @@ that's taken from a waiting line is in that line.
 - Checking names and tokens, signing in, and passing on `--approach-speed`, the robots' names, the clock's time and what was read from a line.
 - Getting each batch to the right socket at once, and looking for silence every 50 ms.
 - That a driver who is behind in reading is still heard at once, loses no answer, and skips to the newest frame.
-- That each driver's connection passes on its own number, so that its commands are numbered afresh, and
-  that a replaced one is sent `bye replaced` and closed.
+- That each connection passes on its own number, and that a replaced one is sent `bye replaced` and closed.
 - The stop when a connection ends, the limits on time and line length, and the reasons in `bye` and `idle` lines and a driver's `error` lines.
 - That those who have waited longest are paired first, and without delay. Three robots and three
   drivers come, go and drive at random, and each has to hear just what a plain model says. So do two

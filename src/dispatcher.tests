@@ -56,6 +56,10 @@ pub fn Dispatcher.add_driver(edit self, driver: Str) {
     if @is_held(robot) { @tell(driver, "held") }
   }
 
+  if @pairs.find_where(pair => pair.driver == driver) is some(at) {
+    @pairs[at].oldest_frame = @first_new_frame(@pairs[at].robot)
+  }
+
   if @driver_line.has(driver) { @tell(driver, "waiting") }
 }
 

@@ -104,6 +104,8 @@ fn Session.is_behind(self) -> Bool {
 }
 
 fn Session.hear(self, message: DriverMessage) {
+  proved require if message is :request(request) { request.connection() == @number }
+
   shared_state.change(Shared, (state, tx) => state.hear_driver(edit tx, @name, @number, message))
 }
 

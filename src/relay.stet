@@ -113,6 +113,13 @@ pub type Relay {
     }
   }
 
+  // A robot's controls know which connection is their driver's newest.
+  claim every name: Text {
+    if @robots.get(name) is some(row) and row.robot.pairing is some(pairing) {
+      @connection_of(pairing.driver) == pairing.connection
+    }
+  }
+
   // A robot's next frame gets a higher number than any that it has sent.
   claim every name: Text {
     if @robots.get(name) is some(row) { row.robot.track.last_number() <= @frame_count }
@@ -428,7 +435,7 @@ fn take_orders(edit robot: Robot, now: Time) -> List<Order> {
   claim robot.driver() == (old robot).driver() and robot.track.views == (old robot).track.views
   claim robot.track.approach_speed == (old robot).track.approach_speed
   claim robot.track.drivetrain == (old robot).track.drivetrain
-  claim robot.is_held == (old robot).is_held
+  claim robot.is_held == (old robot).is_held and robot.connection() == (old robot).connection()
   claim if robot.is_held {
     every order in result { order is not :move(_, _) }
   }
@@ -448,9 +455,26 @@ pub fn Relay.add_driver(edit self, edit tx: Tx, name: Str) -> Size {
   claim result == @connection_count == old @connection_count + 1
   claim @connection_of(name) == result and @is_connected(name)
 
-  // They keep their robot or their place, and no robot or other driver is touched.
+  // They keep their robot or their place. Their robot only notes the new connection, and no other
+  // robot or driver is touched.
   claim @robot_of(name) == (old self).robot_of(name)
-  claim identical(self, Relay { ..old self, drivers: @drivers, connection_count: result })
+  claim identical(self, Relay {
+    ..old self,
+    robots: @robots,
+    drivers: @drivers,
+    connection_count: result,
+  })
+
+  claim every robot: Text {
+    if @robot_of(name) == robot and (old @robots).get(robot) is some(was) {
+      @robots.get(robot) is some(row)
+        and identical(row, RobotRow { ..was, robot: row.robot })
+        and row.robot.is_reconnected(was.robot, result)
+    } else {
+      identical(@robots.get(robot), (old @robots).get(robot))
+    }
+  }
+
   claim every other: Text {
     other == name or identical(@drivers.get(other), (old @drivers).get(other))
   }
@@ -485,6 +509,7 @@ pub fn Relay.add_driver(edit self, edit tx: Tx, name: Str) -> Size {
   }
 
   @connection_count += 1
+  if robot is some(kept) { @robots.at_to_edit(kept).robot.reconnect(@connection_count) }
   @drivers.put(name, DriverRow { connection: @connection_count, robot, notices })
   tx.wake_all(driver_key(name))
   @connection_count
@@ -529,6 +554,8 @@ pub fn Relay.hear_driver(
   connection: Size,
   message: DriverMessage,
 ) {
+  proved require if message is :request(request) { request.connection() == connection }
+
   // Nothing that a driver says touches a robot that another driver has.
   claim @keeps_robots(old self, name)
 
@@ -586,6 +613,7 @@ pub fn Relay.hear_driver(
 }
 
 fn Relay.submit(edit self, edit tx: Tx, driver: Str, request: Request) {
+  proved require @connection_of(driver) == request.connection()
   claim @keeps_robots(old self, driver) and @keeps_stuck(old self, none)
 
   // A request is refused as `not_driving` just when that's so. Or else it goes to the driver's own
@@ -714,7 +742,7 @@ fn Relay.pair(edit self, edit tx: Tx, name: Str, driver: Str) {
     @waiting_drivers.has(other) == (other != driver and (old @waiting_drivers).has(other))
   }
 
-  @robots.at_to_edit(name).robot.pair(driver, now)
+  @robots.at_to_edit(name).robot.pair(driver, @drivers.at(driver).connection, now)
   @drivers.at_to_edit(driver).robot = name
   prove every other: Text {
     other == driver or identical(@drivers.get(other), (old @drivers).get(other))

@@ -48,17 +48,26 @@ spec fn follows(command: Command, earlier: Command) -> Bool {
 // A moment at which the driver could still speak on a connection, and the robot's last frame then.
 data Moment { connection: Size, last_frame: Int }
 
+spec fn moment_on(connection: Size, track: Track) -> Moment {
+  Moment { connection, last_frame: track.last_number() }
+}
+
+// A request, and the lowest frame number that the connection it came on may name.
+data Waiting { request: Request, first_frame: Size }
+
 pub type Pairing {
   pub readonly driver: Text,
+  pub readonly connection: Size,  // their newest
+  first_frame: Size = 0,          // Any earlier frame came before that replaced another.
   pub readonly heard_at: Time,
-  pub readonly waiting: List<Request> = [],
+  waiting: List<Waiting> = [],
   highest: Command? = none,  // A command that doesn't follow this one is out of order,
   oldest_frame: Size,        // and so is one that names an earlier frame.
   // All that the robot reported before the pairing began, or before it was last resumed.
   pub readonly views_before: ProofOnly<List<View>>,
   judged: ProofOnly<List<Command>> = proof_only([]),
   forwarded: ProofOnly<List<Command>> = proof_only([]),
-  moments: ProofOnly<List<Moment>> = proof_only([]),  // one for each request
+  moments: ProofOnly<List<Moment>> = proof_only([]),  // one for each request and each replacement
 }
   claim every command in @judged { @highest is some(highest) and not follows(command, highest) }
   claim every command in @forwarded { command.frame <= @oldest_frame }
@@ -69,6 +78,23 @@ pub type Pairing {
   claim @oldest_frame == 0
     or (@views_before.last() is some(view) and view.number + 1 == @oldest_frame)
     or (@forwarded.last() is some(command) and command.frame == @oldest_frame)
+
+  // A connection's first frame is the one just after the last moment of any older connection.
+  claim every moment in @moments { moment.connection <= @connection }
+  claim is_first_frame(@first_frame, @connection, @moments)
+  claim every entry in @waiting {
+    entry.request.connection() <= @connection
+      and is_first_frame(entry.first_frame, entry.request.connection(), @moments)
+  }
+
+spec fn is_first_frame(frame: Size, connection: Size, moments: [Moment]) -> Bool {
+  (every moment in moments {
+    if moment.connection < connection { moment.last_frame < frame }
+  })
+    and (frame == 0 or any moment in moments {
+      moment.connection < connection and moment.last_frame + 1 == frame
+    })
+}
 
 // Numbers say nothing across connections. But a command whose frame is newer than everything that
 // was said on the older ones must have been given after all of that.
@@ -119,6 +145,9 @@ pub type Robot {
 
   // The robot's next frame will be in order, so resuming never lowers that limit.
   claim if @pairing is some(pairing) { pairing.oldest_frame <= @track.last_number() + 1 }
+  claim if @pairing is some(pairing) {
+    every moment in pairing.moments { moment.last_frame <= @track.last_number() }
+  }
 
   // A stop that the driver asks for takes its turn among their requests.
   claim @stop_due is not some(:requested(_))
@@ -137,16 +166,18 @@ pub type Robot {
   }
   claim every method {
     if old @pairing is some(before) and @pairing is some(after) {
-      only_grew(before.judged, after.judged)
-        and only_grew(before.forwarded, after.forwarded)
-        and only_grew(before.moments, after.moments)
+      only_grew(before.judged, after.judged) and only_grew(before.forwarded, after.forwarded)
     }
+  }
+  claim every method except [submit, reconnect] {
+    if old @pairing is some(before) and @pairing is some(after) { after.moments == before.moments }
   }
   claim every method except [resume] {
     if old @pairing is some(before) and @pairing is some(after) {
       after.views_before == before.views_before
     }
   }
+  claim every method except [pair, unpair, reconnect] { @connection() == (old self).connection() }
 
   // Only a request from the driver ends their silence.
   claim every method except [submit] {
@@ -185,7 +216,23 @@ pub fn Robot.new(take track: Track, is_held: Bool = false) -> Robot {
 pub fn Robot.driver(self) -> Text? { @pairing?.driver }
 
 pub spec fn Robot.requests(self) -> [Request] {
-  if @pairing is some(pairing) { pairing.waiting } else { [] }
+  if @pairing is some(pairing) { pairing.waiting.map(entry => entry.request) } else { [] }
+}
+
+pub spec fn Robot.connection(self) -> Size? { @pairing?.connection }
+
+// Whether this is just as it was in `before`, apart from its driver's new connection.
+pub spec fn Robot.is_reconnected(self, before: Robot, connection: Size) -> Bool {
+  before.pairing is some(was)
+    and @pairing is some(pairing)
+    and identical(self, Robot { ..before, pairing: @pairing })
+    and identical(pairing, Pairing {
+      ..was,
+      connection,
+      first_frame: pairing.first_frame,
+      moments: pairing.moments,
+    })
+    and pairing.moments == was.moments + [moment_on(was.connection, @track)]
 }
 
 pub spec fn Robot.is_stopping_for(self, reason: StopReason) -> Bool { @stop_due == reason }
@@ -254,22 +301,42 @@ fn first_unreported(track: Track) -> Size {
   if track.views.last() is some(latest) { latest.number + 1 } else { 0 }
 }
 
-pub fn Robot.pair(edit self, driver: Str, now: Time) {
+pub fn Robot.pair(edit self, driver: Str, connection: Size, now: Time) {
   require @pairing is none
   proved require @pairing is none
   claim @now == now and @driver() == driver and @stop_due is some(:new_driver)
+  claim @connection() == connection
   claim @pairing is some(pairing) and pairing.waiting.is_empty() and pairing.heard_at == now
   claim @pairing is some(pairing)
     and pairing.views_before == @track.reported
     and pairing.judged.is_empty()
     and pairing.forwarded.is_empty()
+    and pairing.moments.is_empty()
 
   @advance(now)
 
   // The new driver hasn't been shown any of the frames so far.
   oldest_frame = first_unreported(@track)
-  @pairing = Pairing { driver, heard_at: now, oldest_frame, views_before: @track.reported }
+  @pairing = Pairing {
+    driver,
+    connection,
+    heard_at: now,
+    oldest_frame,
+    views_before: @track.reported,
+  }
+
   @stop_due = :new_driver
+}
+
+// A command on one of the frames so far could be one that the old connection has since overruled.
+pub fn Robot.reconnect(edit self, connection: Size) {
+  proved require @connection() is some(former) and former < connection
+  claim @is_reconnected(old self, connection)
+
+  edit pairing = @pairing else panic("the robot has a driver")
+  pairing.moments = proof_only(pairing.moments + [moment_on(pairing.connection, @track)])
+  pairing.connection = connection
+  pairing.first_frame = first_unreported(@track)
 }
 
 // Whatever the driver still had waiting is dropped.
@@ -303,22 +370,19 @@ pub fn Robot.resume(edit self) {
 
 pub fn Robot.submit(edit self, driver: Str, request: Request, now: Time) {
   require @driver() == driver
-  proved require @driver() == driver
+  proved require @driver() == driver and @connection() == request.connection()
   claim @now == now and @driver() == driver
   claim @pairing is some(after) and after.heard_at == now
   claim @requests() == (old self).requests() + [request]
-  claim @pairing is some(after)
-    and after.moments.last()
-      == Moment { connection: request.connection(), last_frame: @track.last_number() }
+  claim old @pairing is some(before)
+    and @pairing is some(after)
+    and after.moments == before.moments + [moment_on(request.connection(), @track)]
 
   @advance(now)
   edit pairing = @pairing else panic("the robot has a driver")
   pairing.heard_at = now
-  pairing.waiting.push(request)
-  pairing.moments = proof_only(
-    pairing.moments
-      + [Moment { connection: request.connection(), last_frame: @track.last_number() }]
-  )
+  pairing.waiting.push(Waiting { request, first_frame: pairing.first_frame })
+  pairing.moments = proof_only(pairing.moments + [moment_on(request.connection(), @track)])
 }
 
 pub fn Robot.backlog(self) -> Size {
@@ -388,7 +452,7 @@ pub fn Robot.next_order(edit self, now: Time) -> Order? {
   // It comes from the robot's driver, and in order.
   claim if result is some(:move(command, _)) {
     old @pairing is some(before)
-      and before.waiting.first() == :drive(command)
+      and before.waiting.first()?.request == :drive(command)
       and before.is_in_order(command)
       and @pairing is some(after)
       and after.judged == before.judged + [command]
@@ -407,7 +471,7 @@ pub fn Robot.next_order(edit self, now: Time) -> Order? {
   // A command is refused as out of order just when it is. Later ones have to be above it even so.
   claim if result is some(:refuse(command, why)) {
     old @pairing is some(before)
-      and before.waiting.first() == :drive(command)
+      and before.waiting.first()?.request == :drive(command)
       and (why is :out_of_order) == not before.is_in_order(command)
       and @pairing is some(after)
       and after.judged == before.judged + [command]
@@ -429,7 +493,8 @@ pub fn Robot.next_order(edit self, now: Time) -> Order? {
 
 fn Pairing.next_order(edit self, edit track: Track, is_held: Bool, now: Time) -> Order? {
   if @waiting.is_empty() { return none }
-  command = match @waiting.remove(0) {
+  Waiting { request, first_frame } = @waiting.remove(0)
+  command = match request {
     :drive(command) => command
     :stop(connection) => return :stop(:requested(connection))
   }
@@ -440,7 +505,7 @@ fn Pairing.next_order(edit self, edit track: Track, is_held: Bool, now: Time) ->
   }
 
   if is_highest { @highest = command }
-  is_in_order = is_highest and command.frame >= @oldest_frame
+  is_in_order = is_highest and command.frame >= max(@oldest_frame, first_frame)
   @judged = proof_only(@judged + [command])
   if not is_in_order { return :refuse(command, :out_of_order) }
   if is_held { return :refuse(command, :held) }

@@ -33,7 +33,7 @@ fn Robot.orders(edit self, now: Time) -> List<Text> {
 fn driven_by_ann() -> Robot {
   var robot = Robot(Track(Drivetrain { top_speed: 1000, braking: 1000 }, 500))
   expect robot.orders(0) == ["stop connected"]
-  robot.pair("ann", 0)
+  robot.pair("ann", 1, 0)
   expect robot.orders(0) == ["stop new_driver"]
   expect robot.report(view(1, 0), 0) and robot.report(view(2, 0), 0)
   robot
@@ -66,28 +66,37 @@ test "a command's number has to rise, and its frame can't go back" {
   ]
 }
 
-test "each connection's numbers start afresh, even behind an older one's, but its frames don't" {
+test "each connection has numbers of its own and needs a new frame, even behind an older one" {
   var robot = driven_by_ann()
-  for request in [
-    drive(40, 1),
-    drive(39, 1),
-    drive(5, 2, connection: 2),
-    drive(5, 2, connection: 2),
-    drive(0, 2, connection: 7),
-    drive(9, 1, connection: 8),
-    drive(9, 2, connection: 8),
-  ] {
-    robot.submit("ann", request, 10)
+  for request in [drive(40, 1), drive(39, 1)] { robot.submit("ann", request, 10) }
+
+  robot.reconnect(2)
+  expect robot.report(view(3, 10), 10)
+  for (number, frame) in [(4, 2), (4, 3), (5, 3), (5, 3)] {
+    robot.submit("ann", drive(number, frame, connection: 2), 10)
   }
+
+  robot.reconnect(7)
+  expect robot.report(view(4, 10), 10) and robot.report(view(5, 10), 10)
+  for (number, frame) in [(0, 3), (1, 5), (2, 4)] {
+    robot.submit("ann", drive(number, frame, connection: 7), 10)
+  }
+
+  robot.reconnect(8)
+  expect robot.report(view(6, 10), 10)
+  robot.submit("ann", drive(0, 6, connection: 8), 10)
 
   expect robot.orders(10) == [
     "move 40",
     "refuse 39 out_of_order",
+    "refuse 4 out_of_order",
+    "refuse 4 out_of_order",
     "move 5",
     "refuse 5 out_of_order",
+    "refuse 0 out_of_order",
+    "move 1",
+    "refuse 2 out_of_order",
     "move 0",
-    "refuse 9 out_of_order",
-    "refuse 9 out_of_order",
   ]
 }
 
@@ -126,7 +135,7 @@ test "a new driver starts from a stop, with nothing of the last one's" {
   var robot = driven_by_ann()
   robot.submit("ann", drive(9, 2), 10)
   robot.unpair()
-  robot.pair("bob", 10)
+  robot.pair("bob", 1, 10)
   expect robot.report(view(3, 10), 10)
   robot.submit("bob", drive(1, 2), 10)
   robot.submit("bob", drive(2, 3), 10)
@@ -188,7 +197,7 @@ test "of an obstacle and another stop, the later gives its reason, even from a s
 
   var handed_over = moving()
   handed_over.unpair()
-  handed_over.pair("bob", 0)
+  handed_over.pair("bob", 1, 0)
   expect handed_over.report(view(3, 0, 0), 0)
   expect handed_over.orders(0) == ["stop obstacle 3 needs 15"]
 }
@@ -229,7 +238,7 @@ test "a hold outlasts a change of driver" {
   var robot = driven_by_ann()
   robot.hold(0)
   robot.unpair()
-  robot.pair("bob", 0)
+  robot.pair("bob", 1, 0)
   expect robot.report(view(3, 0), 0)
   robot.submit("bob", drive(1, 3), 0)
   expect robot.orders(0) == ["stop new_driver", "refuse 1 held"]

@@ -196,6 +196,7 @@ spec fn RobotRow.follows(self, before: RobotRow, is_covered: Bool) -> Bool {
   @robot.is_held == is_covered
     and @is_cleared == before.is_cleared
     and @robot.driver() == before.robot.driver()
+    and @robot.connection() == before.robot.connection()
     and identical(@robot.track, before.robot.track)
     and (if is_covered and not before.robot.is_held { @robot.is_stopping_for(:held) })
     and (if before.robot.is_held and not is_covered { @robot.has_no_usable_frame() })
