@@ -1876,3 +1876,39 @@ test "however a driver's connections race, one is left with the robot, and none 
     expect consoles.count(console => not console.is_closed) == 1
   })
 }
+
+test "a supervisor who signs in again takes over at once, and their holds are still theirs" {
+  with_relay(() => {
+    var first = new_supervisor("sam")
+    expect first.send("hold r1") == "ok\n"
+
+    since = checkpoint()
+    var sam = new_supervisor("sam")
+    expect first.send("resume r1") == "bye replaced\n" and first.is_closed
+    first.hang_up()
+    expect since.log_lines() == [`supervisor "sam" replaced their connection`]
+    expect sam.send("list") == "hold sam r1\nend\n"
+    expect sam.send("resume r1") == "ok\n"
+  })
+}
+
+test "a supervisor who isn't reading is replaced at once, and what's left of their input is ignored" {
+  with_relay(() => {
+    var first = new_supervisor("sam")
+    first.post("hold r2\n" + "list\n".repeat(10_000) + "resume r2\nhold r3")
+    _ = tasks.sleep(100ms)
+
+    var sam = new_supervisor("sam")
+    expect sam.send("hold") == "ok\n"
+    match each("catch up", "hang up", "close", "stall") {
+      "catch up" =>
+        expect first.receive(50ms).ends_with("\nend\nbye replaced\n") and first.is_closed
+      "hang up" => first.hang_up()
+      "close" => first.stop_sending()
+      else => {}
+    }
+
+    expect sam.receive(6s) == ""
+    expect sam.send("list") == "hold sam\nhold sam r2\nend\n"
+  })
+}
