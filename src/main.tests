@@ -1814,16 +1814,16 @@ test "commands that wait for a robot that isn't reading aren't answered on a new
   })
 }
 
-test "as drivers dial back in, each client hears just what the model says" {
+test "as drivers and supervisors dial back in, each client hears just what the model says" {
   set_time_limit(120s)
-  seed = each(0..40)
+  seed = each(0..60)
   with_relay(() => {
     var rng = random.new(u64(seed)), model = Dispatcher(), signed_in_at = Map<Text, Int>()
     var members = ["r1", "r2", "ann", "bob", "cy", "sam"].map(name => Member { name })
     var replaced = List<Client>()
     for step in 0..110 {
       edit member = members[rng.below(members.size)]
-      if ["ann", "bob", "cy"].has(member.name) and rng.below(4) == 0 {
+      if not member.name.starts_with("r") and rng.below(4) == 0 {
         if member.client.take() is some(client) { replaced.push(client) }
       }
 
@@ -1910,5 +1910,37 @@ test "a supervisor who isn't reading is replaced at once, and what's left of the
 
     expect sam.receive(6s) == ""
     expect sam.send("list") == "hold sam\nhold sam r2\nend\n"
+  })
+}
+
+// Each connection holds and resumes a robot of its own, so the holds show what it got done.
+test "however a supervisor's connections race, one is left, and a command counts just if it's answered" {
+  set_time_limit(120s)
+  with_relay(() => {
+    var sue = new_supervisor("sue"), consoles = List.filled_by(3, _ => Client(driver_port))
+    simulate(only: [], () => tasks.each(edit consoles, (at, console) => {
+      console.post("supervisor {token("sam")}")
+      for verb in ["hold", "resume", "hold", "resume", "hold"] {
+        console.post("{verb} r{at + 1}")
+        _ = tasks.sleep(1ms)
+      }
+    }))
+
+    _ = tasks.sleep(200ms)
+    holds = sue.send("list")
+    for at, edit console in consoles {
+      heard = console.receive()
+      answer_count = heard.count("ok\n")
+      start = "welcome sam\n" + "ok\n".repeat(answer_count)
+      if console.is_closed {
+        expect heard == start + "bye replaced\n"
+      } else {
+        expect heard == start and answer_count == 5
+      }
+
+      expect holds.contains("hold sam r{at + 1}\n") == (answer_count % 2 == 1)
+    }
+
+    expect consoles.count(console => not console.is_closed) == 1
   })
 }
