@@ -58,7 +58,7 @@ direction is `forward`, `back`, `left` or `right`. For a robot that turns on the
 and right along the arc of its outermost corner.
 
 Before it closes a connection, the relay sends `bye WHY`: `cleared`, `bad_line`, `bad_frame`,
-`bad_token`, `already_connected` for a second robot or supervisor, `replaced` for a driver who has
+`bad_token`, `already_connected` for a second robot, `replaced` for a driver or supervisor who has
 signed in again, `try_later`, `shutdown`, or `silent` after 10 s without input.
 
 ### Robots
@@ -173,7 +173,11 @@ in, rounded down, and `PLACE` counts from 1 in its line.
 Everyone else keeps their order. Any former driver hears `idle reassigned`, and the rest is as for any
 new pairing. A held robot can be assigned, and its new driver hears `held` straight after `paired`.
 
-The log records each hold, resume and assignment, with the supervisor's name.
+**A supervisor who signs in again** takes their connection's place at once, as a driver does. The new one
+hears `welcome NAME`, and no answers to the old one's commands. Their holds stay, and are still theirs
+to lift.
+
+The log records each hold, resume, assignment and replacement, with the supervisor's name.
 
 ## Limits
 
@@ -190,8 +194,9 @@ The log records each hold, resume and assignment, with the supervisor's name.
   it, it has 300 ms more to go than `left` says, and an obstacle within that stretch brings no stop.
 - Any driver may be paired with any robot, and keeps it for as long as they ping, unless a supervisor
   assigns it to another.
-- Whoever has a driver's token can take over their connection, and their robot with it. A console
-  shouldn't redial by itself after `bye replaced`, or two of them will keep replacing each other.
+- Whoever has a driver's or a supervisor's token can take over their connection, and their robot or
+  their holds with it. A console shouldn't redial by itself after `bye replaced`, or two of them will
+  keep replacing each other.
 - Plain `done` clears whichever robot the driver has when it arrives. If they lose theirs and are
   assigned another while it's on its way, it clears one that they haven't seen. `done ROBOT` can't.
 - `ok` means that a hold is in place, and not that the robot is at rest. Its stop still has to reach it,
@@ -252,16 +257,17 @@ the claims of Stet's libraries, and don't cover what a robot does with its order
   approach speed.
 - Each tick on a robot's connection is above the last, and a frame that's dated after the last is rejected.
 
-**Dialing back in** (src/relay.stet):
+**Dialing back in** (src/relay.stet, src/supervision.stet):
 
 - A driver who signs in again keeps their robot or their place in line. All that changes for their robot
   is which frames can be named, and no line, other robot or other driver is touched.
 - The new connection starts with just where they stand. Lines that were still waiting for the old one
   are dropped, so a driver can miss a line such as `stopped obstacle`.
 - From then on, they're told of each order that their robot is sent, unless it answers the old connection.
+- A supervisor who signs in again changes nothing but which of their connections is heard.
 - Once a connection is replaced, nothing more that it says has any effect, and nor does its ending. It's
-  given no more frames or answers. But its requests that were already waiting keep their turn, and can
-  still move or stop the robot.
+  given no more frames or answers. But a driver's requests that were already waiting keep their turn,
+  and can still move or stop the robot.
 
 **Holds and assignments** (src/holds.stet, src/supervision.stet, src/relay.stet):
 
@@ -272,7 +278,7 @@ the claims of Stet's libraries, and don't cover what a robot does with its order
   else changes a hold.
 - `assign` gets the first error that applies. If none does, the driver gets the robot, its next order
   is a stop, its earlier moves still count, and no other robot that has a driver is touched.
-- A supervisor's command changes nothing unless it's answered `ok`.
+- Each command on a supervisor's newest connection gets an answer, and changes nothing unless that's `ok`.
 
 **Lines** (src/wire.stet):
 
@@ -293,7 +299,7 @@ that's taken from a waiting line is in that line.
 - The stop when a connection ends, the limits on time and line length, and the reasons in `bye` and `idle` lines and a driver's `error` lines.
 - That those who have waited longest are paired first, and without delay. Three robots and three
   drivers come, go and drive at random, and each has to hear just what a plain model says. So do two
-  supervisors, who hold, resume, assign and list meanwhile, and drivers who dial back in.
+  supervisors, who hold, resume, assign and list meanwhile, and drivers and supervisors who dial back in.
 - What's in a list and its order, that drivers hear `held` and `resumed`, and the log.
 - The formula's fit to a real robot. A model robot with a reckless driver and a slow network gets
   within 20 mm of two walls, and hits neither.

@@ -1140,13 +1140,12 @@ fn new_supervisor(name: Str) -> Client {
   supervisor
 }
 
-test "a supervisor needs a supervisor's token, and has one connection at a time" {
+test "a supervisor needs a supervisor's token, and a failed try leaves their connection alone" {
   with_relay(() => {
     (hello, why) = each(
       ("supervisor {token("ann")}", "bad_token"),
       ("supervisor {token("r1")}", "bad_token"),
       ("driver {token("sam")}", "bad_token"),
-      ("supervisor {token("sam")}", "already_connected"),
       ("supervisor", "bad_line"),
     )
     var sam = new_supervisor("sam"), other = Client(driver_port), robot = Client(robot_port)
@@ -1545,11 +1544,13 @@ test "a supervisor who reads nothing holds up nobody, and is dropped after five 
     sam.post("hold r2\n" + "list\n".repeat(10_000) + "resume r2")
     expect sue.send("hold r1") == "ok\n"
     expect robot.receive(4800ms) == "stop held\n"
-    var early = Client(driver_port)
-    expect early.send("supervisor {token("sam")}") == "bye already_connected\n"
 
-    _ = tasks.sleep(400ms)
+    // The log shows whether the first connection was still there to be replaced.
+    is_early = each(true, false)
+    if not is_early { _ = tasks.sleep(400ms) }
+    since = checkpoint()
     var again = new_supervisor("sam")
+    expect since.log_lines().has("supervisor sam replaced their connection") == is_early
     expect again.send("list").ends_with("\nhold sam r2\nhold sue r1\nend\n")
   })
 }
@@ -1717,14 +1718,14 @@ test "a driver whose connection is ending gets back in at once, without their ro
   })
 }
 
-test "a wrong token, a second robot and a second supervisor replace nobody" {
+test "a wrong token and a second robot replace nobody" {
   with_relay(() => {
     var (robot, ann) = new_pair()
     var sam = new_supervisor("sam")
     for (port, hello, answer) in [
       (driver_port, "driver {token("eve")}", "bye bad_token\n"),
       (robot_port, robot_hello("r1"), "stop closing\nbye already_connected\n"),
-      (driver_port, "supervisor {token("sam")}", "bye already_connected\n"),
+      (driver_port, "supervisor {token("sam")}x", "bye bad_token\n"),
     ] {
       var other = Client(net.Port(port))
       expect other.send(hello) == answer
@@ -1886,7 +1887,7 @@ test "a supervisor who signs in again takes over at once, and their holds are st
     var sam = new_supervisor("sam")
     expect first.send("resume r1") == "bye replaced\n" and first.is_closed
     first.hang_up()
-    expect since.log_lines() == [`supervisor "sam" replaced their connection`]
+    expect since.log_lines() == ["supervisor sam replaced their connection"]
     expect sam.send("list") == "hold sam r1\nend\n"
     expect sam.send("resume r1") == "ok\n"
   })

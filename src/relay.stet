@@ -13,6 +13,7 @@ const max_backlog = 256  // requests that a robot's connection has yet to take
 const max_notices = 256  // No more is read from a driver while this many are waiting for them.
 const robot_news = tasks.Notify.new()
 const driver_news = tasks.Notify.new()
+const supervisor_news = tasks.Notify.new()
 
 pub shared port Shared = SharedState<Relay>
 
@@ -56,7 +57,7 @@ data RobotRow {
 // What to send to a robot, at once.
 pub data RobotOutput { orders: List<Order> = [], tick: Time? = none, is_cleared: Bool }
 
-data SupervisorRow {}
+data SupervisorRow { connection: Size }  // their newest, as for a driver
 
 // Each name comes from a token and has one row at most, which bounds the tables.
 pub type Relay {
@@ -65,7 +66,7 @@ pub type Relay {
   started: MonotonicTime,
   beat: Int = 0,
   frame_count: Size = 0,  // All robots share it, so one's frame can't be taken for another's.
-  // It's kept here since an old connection can outlast its driver's row.
+  // It's kept here since an old connection can outlast its driver's or supervisor's row.
   connection_count: Size = 0,
   robots: Table<Text, RobotRow> = Table(),
   drivers: Table<Text, DriverRow> = Table(),
@@ -108,9 +109,20 @@ pub type Relay {
     if @drivers.get(driver) is some(row) { row.connection <= @connection_count }
   }
   claim every method except [add_driver] {
-    @connection_count == old @connection_count and every driver: Text {
+    every driver: Text {
       if @drivers.has(driver) { @connection_of(driver) == (old self).connection_of(driver) }
     }
+  }
+
+  // The same goes for a supervisor's.
+  claim every name: Text {
+    if @supervisors.get(name) is some(row) { row.connection <= @connection_count }
+  }
+  claim every method except [add_supervisor, remove_supervisor] {
+    @keeps_supervisors(old self, none)
+  }
+  claim every method except [add_driver, add_supervisor] {
+    @connection_count == old @connection_count
   }
 
   // A robot's controls know which connection is their driver's newest.
@@ -153,6 +165,8 @@ spec fn Relay.driver_of(self, robot: Str) -> Text? {
 spec fn Relay.robot_of(self, driver: Str) -> Text? { @drivers.get(driver)?.robot }
 
 spec fn Relay.connection_of(self, driver: Str) -> Size? { @drivers.get(driver)?.connection }
+
+spec fn Relay.supervisor_connection(self, name: Str) -> Size? { @supervisors.get(name)?.connection }
 
 spec fn Relay.drivetrain_of(self, robot: Str) -> Drivetrain? {
   @robots.get(robot)?.robot.track.drivetrain
@@ -206,6 +220,13 @@ spec fn Relay.keeps_held_robots(self, before: Relay) -> Bool {
 // Whether the same robots are stuck as in `before`, apart from `robot`.
 spec fn Relay.keeps_stuck(self, before: Relay, robot: Text?) -> Bool {
   every name: Text { name == robot or @is_stuck(name) == before.is_stuck(name) }
+}
+
+// Whether each supervisor has the same connection as in `before`, apart from `supervisor`.
+spec fn Relay.keeps_supervisors(self, before: Relay, supervisor: Text?) -> Bool {
+  every name: Text {
+    name == supervisor or @supervisor_connection(name) == before.supervisor_connection(name)
+  }
 }
 
 spec fn Relay.keeps_tracks(self, before: Relay) -> Bool {
@@ -269,6 +290,8 @@ fn Relay.now(self) -> Time { (Clock.monotonic() - @started).ms() }
 pub fn robot_key(name: Str) -> tasks.Notify { robot_news.derive_from_text(name) }
 
 pub fn driver_key(name: Str) -> tasks.Notify { driver_news.derive_from_text(name) }
+
+pub fn supervisor_key(name: Str) -> tasks.Notify { supervisor_news.derive_from_text(name) }
 
 // Makes a tick due for every robot. Sending it also checks that robot for silence.
 pub fn Relay.start_beat(edit self, edit tx: Tx) {

@@ -39,8 +39,12 @@ fn ann_says(message: DriverMessage, connection: Size = 1) {
   shared_state.change(Shared, (state, tx) => state.hear_driver(edit tx, "ann", connection, message))
 }
 
+// Each command comes on a connection of its own.
 fn sam_says(message: SupervisorMessage) -> Reply {
-  shared_state.change(Shared, (state, tx) => state.hear_supervisor(edit tx, "sam", message))
+  shared_state.change(Shared, (state, tx) => {
+    connection = state.add_supervisor(edit tx, "sam")
+    state.hear_supervisor(edit tx, "sam", connection, message) else panic("sam was replaced")
+  })
 }
 
 fn take_notices(driver: Str, connection: Size = 1) -> List<Notice> {

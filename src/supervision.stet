@@ -29,55 +29,85 @@ pub data ListedDriver { name: Text, status: DriverStatus }
 
 pub type DriverStatus = idle | waiting(place: Int) | driving(robot: Text)
 
-// Returns false if that supervisor is already connected.
-pub fn Relay.add_supervisor(edit self, name: Str) -> Bool {
-  if @supervisors.has(name) { return false }
-  @supervisors.put(name, SupervisorRow {})
-  true
+// Returns the number of the supervisor's new connection, which takes the place of any that they
+// had.
+pub fn Relay.add_supervisor(edit self, edit tx: Tx, name: Str) -> Size {
+  claim result == @connection_count == old @connection_count + 1
+  claim @supervisor_connection(name) == result and @keeps_supervisors(old self, name)
+  claim identical(self, Relay { ..old self, supervisors: @supervisors, connection_count: result })
+
+  if @supervisors.has(name) {
+    tx.log_after_commit("supervisor {name} replaced their connection")
+  }
+
+  @connection_count += 1
+  @supervisors.put(name, SupervisorRow { connection: @connection_count })
+  tx.wake_all(supervisor_key(name))
+  @connection_count
 }
 
-pub fn Relay.remove_supervisor(edit self, name: Str) { @supervisors.remove(name) }
+pub fn Relay.is_supervisor_replaced(self, name: Str, connection: Size) -> Bool {
+  claim result == (@supervisor_connection(name) != connection)
 
+  @supervisors.get(name)?.connection != connection
+}
+
+pub fn Relay.remove_supervisor(edit self, name: Str, connection: Size) {
+  claim if (old self).is_supervisor_replaced(name, connection) {
+    identical(self, old self)
+  } else {
+    not @supervisors.has(name) and @keeps_supervisors(old self, name)
+  }
+
+  if not @is_supervisor_replaced(name, connection) { @supervisors.remove(name) }
+}
+
+// Returns none if the connection has been replaced.
 pub fn Relay.hear_supervisor(
   edit self,
   edit tx: Tx,
   name: Str,
+  connection: Size,
   message: SupervisorMessage,
-) -> Reply {
-  // Only `ok` comes with a change.
-  claim result is :ok or identical(self, old self)
+) -> Reply? {
+  // Only their newest connection is answered, and only `ok` comes with a change.
+  claim (result is none) == (old self).is_supervisor_replaced(name, connection)
+  claim result is some(:ok) or identical(self, old self)
 
   // A supervisor places or lifts just the hold that they name, and it's their own.
-  claim match message {
-    :hold(scope) => if scope is :robot(robot) and not @robot_names.has(robot) {
-      result is :unknown_robot
-    } else {
-      result is :ok and @holds.has(name, scope) and @holds.differ_only_in(old @holds, name, scope)
+  claim if result is some(reply) {
+    match message {
+      :hold(scope) => if scope is :robot(robot) and not @robot_names.has(robot) {
+        reply is :unknown_robot
+      } else {
+        reply is :ok and @holds.has(name, scope) and @holds.differ_only_in(old @holds, name, scope)
+      }
+      :resume(scope) => if (old @holds).has(name, scope) {
+        reply is :ok
+          and not @holds.has(name, scope)
+          and @holds.differ_only_in(old @holds, name, scope)
+      } else {
+        reply is :not_holding
+      }
+      :ping | :list | :assign(_, _) => identical(@holds, old @holds)
     }
-    :resume(scope) => if (old @holds).has(name, scope) {
-      result is :ok
-        and not @holds.has(name, scope)
-        and @holds.differ_only_in(old @holds, name, scope)
-    } else {
-      result is :not_holding
-    }
-    :ping | :list | :assign(_, _) => identical(@holds, old @holds)
   }
 
   // An assignment gets the first error that applies. Or else that driver has the robot, whose next
   // order is a stop.
-  claim if message is :assign(robot, driver) {
+  claim if result is some(reply) and message is :assign(robot, driver) {
     if not (old self).is_stuck(robot) {
-      result is :not_stuck
+      reply is :not_stuck
     } else if not (old self).is_connected(driver) {
-      result is :no_driver
+      reply is :no_driver
     } else if (old self).robot_of(driver) is not none {
-      result is :already_driving
+      reply is :already_driving
     } else {
-      result is :ok and @is_newly_paired(robot, driver)
+      reply is :ok and @is_newly_paired(robot, driver)
     }
   }
 
+  if @is_supervisor_replaced(name, connection) { return none }
   match message {
     :ping => return :pong
     :list => return :listing(Listing {

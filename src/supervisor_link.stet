@@ -7,33 +7,43 @@ import ./link
 import ./relay { Shared }
 import ./wire { Goodbye }
 
-// However the connection ends, dropping this frees the name. The supervisor's holds stay.
-unique type Session { name: Text } cleanup leave(name)
+// However the connection ends, dropping this frees the name, unless the connection has been
+// replaced. The supervisor's holds stay. The relay knows the connection by `number`.
+unique type Session { name: Text, number: Size } cleanup leave(name, number)
 
-fn leave(name: Str) {
-  shared_state.change(Shared, (state, _) => state.remove_supervisor(name))
+fn leave(name: Str, number: Size) {
+  shared_state.change(Shared, (state, _) => state.remove_supervisor(name, number))
 }
 
 // Ends only by failing.
 pub fn serve(edit connection: listener.Connection, token: Str, tokens: config.Tokens) {
   name = link.sign_in(connection, token, tokens)
-  if not shared_state.change(Shared, (state, _) => state.add_supervisor(name)) {
-    fail Goodbye.already_connected
-  }
-
-  session = Session { name }
+  number = shared_state.change(Shared, (state, tx) => state.add_supervisor(edit tx, name))
+  session = Session { name, number }
   connection.send("welcome {session.name}\n")
-  loop {
+  while not session.is_replaced() {
     connection.mark_idle()
 
     // As for a driver, the limit on silence runs until a whole line has come.
     line = tasks.limit_waits(
       connection.idle_timeout,
-      () => connection.read_line(wire.max_short_line_size),
-    )
+      () => connection.read_line_or(
+        wire.max_short_line_size,
+        relay.supervisor_key(name),
+        () => session.is_replaced(),
+      ),
+    ) else break
     message = wire.parse_supervisor_message(line) else fail Goodbye.bad_line
-    reply =
-      shared_state.change(Shared, (state, tx) => state.hear_supervisor(edit tx, name, message))
+    reply = shared_state.change(
+      Shared,
+      (state, tx) => state.hear_supervisor(edit tx, name, number, message),
+    ) else break
     connection.send(wire.reply_lines(reply))
   }
+
+  fail Goodbye.replaced
+}
+
+fn Session.is_replaced(self) -> Bool {
+  shared_state.read(Shared, state => state.is_supervisor_replaced(@name, @number))
 }
