@@ -1999,3 +1999,42 @@ test "an earlier connection signs in as usual while the name isn't connected" {
     }
   })
 }
+
+// Connections open in one order, and sign in in another. One that's too late tries to do harm.
+test "however late connections sign in, none disturbs a later one, and the rest get in" {
+  set_time_limit(120s)
+  seed = each(0..60)
+  with_relay(() => {
+    var rng = random.new(u64(seed)), model = Dispatcher(), opened_at = Map<Text, Int>()
+    var members = ["ann", "bob", "sam", "r1", "r2"].map(name => Member { name })
+    var silent = List<(Client, Int)>(), dropped = List<(Client, Text)>()
+    for step in 0..110 {
+      at = rng.below(members.size)
+      edit member = members[at]
+      name = copy member.name
+      if rng.below(5) == 0 {
+        silent.push((Client(driver_port), step))
+      } else if at < 3 and not silent.is_empty() and rng.below(4) == 0 {
+        (client, opened) = silent.remove(rng.below(silent.size))
+        client.post("{if name == "sam" { "supervisor" } else { "driver" }} {token(name)}")
+        if member.client is not none and (opened_at.get(name) else panic("no start")) > opened {
+          client.post(if name == "sam" { "hold" } else { "release" })
+          client.stop_sending()
+          dropped.push((client, "bye already_connected\n"))
+        } else {
+          if member.client.take() is some(former) { dropped.push((former, "bye replaced\n")) }
+          member.client = client
+          opened_at[name] = opened
+          if name == "sam" { model.add_supervisor(name) } else { model.add_driver(name) }
+        }
+      } else {
+        if member.client is none { opened_at[name] = step }
+        member.act(edit model, edit rng, step)
+      }
+
+      expect_heard(edit members, model.settle())
+    }
+
+    for edit entry in dropped { expect entry.0.receive() == entry.1 and entry.0.is_closed }
+  })
+}
