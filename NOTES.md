@@ -21,6 +21,7 @@ None.
 15. A driver who replaces their connection keeps their robot or their place in line, however the old connection then ends.
 16. `done ROBOT` never clears any other robot.
 17. A floor hold takes effect and is answered, however far behind robots and drivers are.
+18. While a driver or supervisor is signed in, nothing more that an older connection of theirs says, nor its ending, has any effect.
 
 ## Other rules that a user would notice
 - Only `drive` and `stop` end a driver's silence. `ping` keeps the connection, and the robot is still stopped. Signing in again doesn't end it either.
@@ -35,7 +36,7 @@ None.
 - Nothing more is read from a driver's connection once it's replaced. The lines and the frame that were waiting for it are dropped, and a write that's under way gets up to 5 s to finish before `bye replaced`. If it doesn't, the connection is reset, and the log may say `cleanup failed`.
 - A supervisor's replaced connection still gets the answers to the commands that it had already had carried out, before `bye replaced`. If it isn't reading, it stays open for up to 5 s, and has no effect.
 - A replaced connection's requests that were still waiting for the robot keep their turn, so a `stop` isn't lost. They're judged by that connection's own numbers and frames, and nobody hears the answers.
-- A driver who signs in while their connection is already ending gets in at once, and is idle. That isn't logged as a replacement, and the old connection keeps its own `bye`.
+- A driver who signs in while their connection is already ending gets in at once, even on an earlier connection, and is idle. That isn't logged as a replacement, and the old connection keeps its own `bye`.
 - A hold that comes after `done`, but before the robot has been sent `bye cleared`, keeps that back until the hold is lifted. Meanwhile the robot isn't stuck, so it can't be listed or assigned.
 - A driver whose connection is ending can't be listed or assigned, even while their last lines are still being sent.
 - A frame has reached the relay once the relay has read all of it. After a pairing, a hold or a replacement, a number is `out_of_order` if it's no higher than that of the robot's own last frame before then.

@@ -58,8 +58,9 @@ direction is `forward`, `back`, `left` or `right`. For a robot that turns on the
 and right along the arc of its outermost corner.
 
 Before it closes a connection, the relay sends `bye WHY`: `cleared`, `bad_line`, `bad_frame`,
-`bad_token`, `already_connected` for a second robot, `replaced` for a driver or supervisor who has
-signed in again, `try_later`, `shutdown`, or `silent` after 10 s without input.
+`bad_token`, `already_connected` for a second robot or a sign-in that's been overtaken, `replaced` for
+a driver or supervisor who has signed in again, `try_later`, `shutdown`, or `silent` after 10 s without
+input.
 
 ### Robots
 
@@ -134,6 +135,9 @@ The new connection's first `drive` may have any number, but needs a frame that r
 the replacement. It hears no answers to the old one's commands. The log records each replacement, with
 the driver's name.
 
+A connection never replaces one that the relay accepted after it. It gets `bye already_connected`, and
+changes nothing. If the name isn't connected, it signs in as usual.
+
 ### Supervisors
 
 They use the drivers' port, with the same limits. Their commands are answered in turn, and an error
@@ -173,9 +177,9 @@ in, rounded down, and `PLACE` counts from 1 in its line.
 Everyone else keeps their order. Any former driver hears `idle reassigned`, and the rest is as for any
 new pairing. A held robot can be assigned, and its new driver hears `held` straight after `paired`.
 
-**A supervisor who signs in again** takes their connection's place at once, as a driver does. The new one
-hears `welcome NAME`, and no answers to the old one's commands. Their holds stay, and are still theirs
-to lift.
+**A supervisor who signs in again** takes their connection's place at once, as a driver does, unless
+the relay accepted that one later. The new one hears `welcome NAME`, and no answers to the old one's
+commands. Their holds stay, and are still theirs to lift.
 
 The log records each hold, resume, assignment and replacement, with the supervisor's name.
 
@@ -197,6 +201,9 @@ The log records each hold, resume, assignment and replacement, with the supervis
 - Whoever has a driver's or a supervisor's token can take over their connection, and their robot or
   their holds with it. A console shouldn't redial by itself after `bye replaced`, or two of them will
   keep replacing each other.
+- The relay knows only the order in which connections reached it, and not the order in which they were
+  dialed. If a dial that was given up is itself held up, as a tunnel may do, and opens after the next
+  one, it still replaces that.
 - Plain `done` clears whichever robot the driver has when it arrives. If they lose theirs and are
   assigned another while it's on its way, it clears one that they haven't seen. `done ROBOT` can't.
 - `ok` means that a hold is in place, and not that the robot is at rest. Its stop still has to reach it,
@@ -259,6 +266,8 @@ the claims of Stet's libraries, and don't cover what a robot does with its order
 
 **Dialing back in** (src/relay.stet, src/supervision.stet):
 
+- A driver's or supervisor's sign-in is turned away just if they're connected on a connection whose
+  number is no lower, and then nothing changes.
 - A driver who signs in again keeps their robot or their place in line. All that changes for their robot
   is which frames can be named, and no line, other robot or other driver is touched.
 - The new connection starts with just where they stand. Lines that were still waiting for the old one
@@ -287,15 +296,17 @@ the claims of Stet's libraries, and don't cover what a robot does with its order
 - When orders, answers or a list are written as lines, none is left out or reordered, and each has
   its own numbers, direction and reason.
 
-**Checked on every call:** time doesn't go back, a named frame isn't from the future, and a name
-that's taken from a waiting line is in that line.
+**Checked on every call:** time doesn't go back, a named frame isn't from the future, a name that's
+taken from a waiting line is in that line, a connection's number was given out, and a pairing moves only
+to a later connection.
 
 **Only tested:**
 
 - Checking names and tokens, signing in, and passing on `--approach-speed`, the robots' names, the clock's time and what was read from a line.
 - Getting each batch to the right socket at once, and looking for silence every 50 ms.
 - That a driver who is behind in reading is still heard at once, loses no answer, and skips to the newest frame.
-- That each connection passes on its own number, and that a replaced one is sent `bye replaced` and closed.
+- That connections are numbered in the order that they reached the relay, that each signs in once and
+  passes on its own number, and that a replaced one is sent `bye replaced` and closed.
 - The stop when a connection ends, the limits on time and line length, and the reasons in `bye` and `idle` lines and a driver's `error` lines.
 - That those who have waited longest are paired first, and without delay. Three robots and three
   drivers come, go and drive at random, and each has to hear just what a plain model says. So do two

@@ -35,23 +35,28 @@ pub fn handle_connection(
   driver_tokens: config.Tokens,
   supervisor_tokens: config.Tokens,
 ) {
+  // Nothing may wait before this, or a later connection could get a lower number.
+  number = shared_state.change(Shared, (state, _) => state.accept())
   connection.mark_idle()
   hello = connection.read_line(wire.max_short_line_size)
   {
     if wire.parse_supervisor_hello(hello) is some(token) {
-      supervisor_link.serve(edit connection, token, supervisor_tokens)
+      supervisor_link.serve(edit connection, number, token, supervisor_tokens)
     } else {
       token = wire.parse_driver_hello(hello) else fail Goodbye.bad_line
-      serve(edit connection, token, driver_tokens)
+      serve(edit connection, number, token, driver_tokens)
     }
   } catch Goodbye(why) {
     connection.send(wire.goodbye_line(why))
   }
 }
 
-fn serve(edit connection: listener.Connection, token: Str, tokens: config.Tokens) {
+fn serve(edit connection: listener.Connection, number: Size, token: Str, tokens: config.Tokens) {
   name = link.sign_in(connection, token, tokens)
-  number = shared_state.change(Shared, (state, tx) => state.add_driver(edit tx, name))
+  if not shared_state.change(Shared, (state, tx) => state.add_driver(edit tx, name, number)) {
+    fail Goodbye.already_connected
+  }
+
   session = Session { name, number }
   connection.send("welcome {session.name}\n")
   connection.flush()

@@ -1845,7 +1845,7 @@ test "as drivers and supervisors dial back in, each client hears just what the m
 }
 
 // Each connection has numbers of its own, so an answer shows whose command it's for.
-test "however a driver's connections race, one is left with the robot, and none hears another's answers" {
+test "however a driver's connections race, the last keeps the robot, and none hears another's answers" {
   set_time_limit(120s)
   with_relay(() => {
     var (robot, first) = new_pair()
@@ -1868,13 +1868,14 @@ test "however a driver's connections race, one is left with the robot, and none 
       answers = List.filled_by(4, round => "refused {10 * at + round} unknown_frame\n")
       whole = "welcome ann\n" + has_r1 + answers.join("")
       if console.is_closed {
-        expect heard.strip_suffix("bye replaced\n") is some(start) and whole.starts_with(start)
+        expect heard == "bye already_connected\n"
+          or (heard.strip_suffix("bye replaced\n") is some(start) and whole.starts_with(start))
       } else {
         expect heard == whole
       }
     }
 
-    expect consoles.count(console => not console.is_closed) == 1
+    expect consoles.map(console => console.is_closed) == [true, true, false]
   })
 }
 
@@ -1915,7 +1916,7 @@ test "a supervisor who isn't reading is replaced at once, and what's left of the
 }
 
 // Each connection holds and resumes a robot of its own, so the holds show what it got done.
-test "however a supervisor's connections race, one is left, and a command counts just if it's answered" {
+test "however a supervisor's connections race, the last is left, and just what's answered counts" {
   set_time_limit(120s)
   with_relay(() => {
     var sue = new_supervisor("sue"), consoles = List.filled_by(3, _ => Client(driver_port))
@@ -1934,7 +1935,7 @@ test "however a supervisor's connections race, one is left, and a command counts
       answer_count = heard.count("ok\n")
       start = "welcome sam\n" + "ok\n".repeat(answer_count)
       if console.is_closed {
-        expect heard == start + "bye replaced\n"
+        expect heard == start + "bye replaced\n" or heard == "bye already_connected\n"
       } else {
         expect heard == start and answer_count == 5
       }
@@ -1942,7 +1943,7 @@ test "however a supervisor's connections race, one is left, and a command counts
       expect holds.contains("hold sam r{at + 1}\n") == (answer_count % 2 == 1)
     }
 
-    expect consoles.count(console => not console.is_closed) == 1
+    expect consoles.map(console => console.is_closed) == [true, true, false]
   })
 }
 

@@ -37,7 +37,7 @@ pub type Notice =
 pub data Sighting { view: View, sensor_data: Frozen<Text> }
 
 data DriverRow {
-  connection: Size,  // The number of their newest connection. Any other has been replaced.
+  connection: Size,  // the number of the one that they're heard on
   robot: Text? = none,
   notices: List<Notice> = [],
   sighting: Sighting? = none,  // Only the newest is kept, so a slow driver skips frames.
@@ -57,7 +57,7 @@ data RobotRow {
 // What to send to a robot, at once.
 pub data RobotOutput { orders: List<Order> = [], tick: Time? = none, is_cleared: Bool }
 
-data SupervisorRow { connection: Size }  // their newest, as for a driver
+data SupervisorRow { connection: Size }  // as for a driver
 
 // Each name comes from a token and has one row at most, which bounds the tables.
 pub type Relay {
@@ -66,7 +66,7 @@ pub type Relay {
   started: MonotonicTime,
   beat: Int = 0,
   frame_count: Size = 0,  // All robots share it, so one's frame can't be taken for another's.
-  // It's kept here since an old connection can outlast its driver's or supervisor's row.
+  // Drivers' and supervisors' connections are numbered as they open, whenever they sign in.
   connection_count: Size = 0,
   robots: Table<Text, RobotRow> = Table(),
   drivers: Table<Text, DriverRow> = Table(),
@@ -104,7 +104,7 @@ pub type Relay {
     }
   }
 
-  // A driver's next connection gets a new number, and one that's been replaced never comes back.
+  // A driver's next connection gets a higher number, and only signing in changes which is heard.
   claim every driver: Text {
     if @drivers.get(driver) is some(row) { row.connection <= @connection_count }
   }
@@ -121,9 +121,7 @@ pub type Relay {
   claim every method except [add_supervisor, remove_supervisor] {
     @keeps_supervisors(old self, none)
   }
-  claim every method except [add_driver, add_supervisor] {
-    @connection_count == old @connection_count
-  }
+  claim every method except [accept] { @connection_count == old @connection_count }
 
   // A robot's controls know which connection is their driver's newest.
   claim every name: Text {
@@ -473,26 +471,38 @@ fn take_orders(edit robot: Robot, now: Time) -> List<Order> {
   orders
 }
 
-// Returns the number of the driver's new connection, which takes the place of any that they had.
-pub fn Relay.add_driver(edit self, edit tx: Tx, name: Str) -> Size {
-  claim result == @connection_count == old @connection_count + 1
-  claim @connection_of(name) == result and @is_connected(name)
+// Returns the number of a driver's or supervisor's connection that has just opened.
+pub fn Relay.accept(edit self) -> Size {
+  claim result == old @connection_count + 1
+  claim identical(self, Relay { ..old self, connection_count: result })
+
+  @connection_count += 1
+  @connection_count
+}
+
+// The connection takes the place of any that the driver had. Returns false if they're connected on
+// a later one.
+pub fn Relay.add_driver(edit self, edit tx: Tx, name: Str, connection: Size) -> Bool {
+  require connection <= @connection_count
+  claim result
+    == not ((old self).is_connected(name)
+      and (old self).connection_of(name) is some(former)
+      and former >= connection)
+  claim if result {
+    @connection_of(name) == connection and @is_connected(name)
+  } else {
+    identical(self, old self)
+  }
 
   // They keep their robot or their place. Their robot only notes the new connection, and no other
   // robot or driver is touched.
   claim @robot_of(name) == (old self).robot_of(name)
-  claim identical(self, Relay {
-    ..old self,
-    robots: @robots,
-    drivers: @drivers,
-    connection_count: result,
-  })
-
+  claim identical(self, Relay { ..old self, robots: @robots, drivers: @drivers })
   claim every robot: Text {
-    if @robot_of(name) == robot and (old @robots).get(robot) is some(was) {
+    if result and @robot_of(name) == robot and (old @robots).get(robot) is some(was) {
       @robots.get(robot) is some(row)
         and identical(row, RobotRow { ..was, robot: row.robot })
-        and row.robot.is_reconnected(was.robot, result)
+        and row.robot.is_reconnected(was.robot, connection)
     } else {
       identical(@robots.get(robot), (old @robots).get(robot))
     }
@@ -503,21 +513,23 @@ pub fn Relay.add_driver(edit self, edit tx: Tx, name: Str) -> Size {
   }
 
   // They're told where they stand, and nothing that was waiting for the old connection.
-  claim @sighting_for(name) is none
-  claim if @robot_of(name) is some(robot) {
-    @drivetrain_of(robot) is some(drivetrain)
-      and if @holds.cover(robot) {
-        @notices_for(name) == [Notice.paired(robot, drivetrain), Notice.held]
-      } else {
-        @notices_for(name) == [Notice.paired(robot, drivetrain)]
-      }
-  } else if @waiting_drivers.has(name) {
-    @notices_for(name) == [Notice.waiting]
-  } else {
-    @notices_for(name).is_empty()
-  }
+  claim if result { @sighting_for(name) is none }
+  claim not result
+    or if @robot_of(name) is some(robot) {
+      @drivetrain_of(robot) is some(drivetrain)
+        and if @holds.cover(robot) {
+          @notices_for(name) == [Notice.paired(robot, drivetrain), Notice.held]
+        } else {
+          @notices_for(name) == [Notice.paired(robot, drivetrain)]
+        }
+    } else if @waiting_drivers.has(name) {
+      @notices_for(name) == [Notice.waiting]
+    } else {
+      @notices_for(name).is_empty()
+    }
 
   if @drivers.get(name) is some(row) and not row.is_leaving {
+    if row.connection >= connection { return false }
     tx.log_after_commit("{name} replaced their connection")
   }
 
@@ -531,11 +543,10 @@ pub fn Relay.add_driver(edit self, edit tx: Tx, name: Str) -> Size {
     []
   }
 
-  @connection_count += 1
-  if robot is some(kept) { @robots.at_to_edit(kept).robot.reconnect(@connection_count) }
-  @drivers.put(name, DriverRow { connection: @connection_count, robot, notices })
+  if robot is some(kept) { @robots.at_to_edit(kept).robot.reconnect(connection) }
+  @drivers.put(name, DriverRow { connection, robot, notices })
   tx.wake_all(driver_key(name))
-  @connection_count
+  true
 }
 
 // The connection that replaced this one may itself have ended since.

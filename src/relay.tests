@@ -32,7 +32,9 @@ test "a robot that signs in just before a beat isn't sent the same tick twice"
 
 // Returns the connection's number.
 fn sign_in(driver: Str) -> Size {
-  shared_state.change(Shared, (state, tx) => state.add_driver(edit tx, driver))
+  connection = shared_state.change(Shared, (state, _) => state.accept())
+  expect shared_state.change(Shared, (state, tx) => state.add_driver(edit tx, driver, connection))
+  connection
 }
 
 fn ann_says(message: DriverMessage, connection: Size = 1) {
@@ -42,7 +44,8 @@ fn ann_says(message: DriverMessage, connection: Size = 1) {
 // Each command comes on a connection of its own.
 fn sam_says(message: SupervisorMessage) -> Reply {
   shared_state.change(Shared, (state, tx) => {
-    connection = state.add_supervisor(edit tx, "sam")
+    connection = state.accept()
+    expect state.add_supervisor(edit tx, "sam", connection)
     state.hear_supervisor(edit tx, "sam", connection, message) else panic("sam was replaced")
   })
 }
@@ -161,7 +164,8 @@ fn busy_site(names: [Text], backlog: Backlog) -> SharedState<Relay> {
   for name in names {
     relay.robots.put(name, RobotRow { robot: Robot(track), signed_in_at: Clock.monotonic() })
     relay.waiting_robots.push_back(name)
-    connection = relay.add_driver(edit tx, name)
+    connection = relay.accept()
+    expect relay.add_driver(edit tx, name, connection)
     relay.hear_driver(edit tx, name, connection, :ready)
     relay.drivers.at_to_edit(name).notices = List.filled(backlog.answers, Notice.pong)
     edit robot = relay.robots.at_to_edit(name).robot

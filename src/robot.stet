@@ -330,7 +330,7 @@ pub fn Robot.pair(edit self, driver: Str, connection: Size, now: Time) {
 
 // A command on one of the frames so far could be one that the old connection has since overruled.
 pub fn Robot.reconnect(edit self, connection: Size) {
-  proved require @connection() is some(former) and former < connection
+  require @pairing is some(former) and former.connection < connection
   claim @is_reconnected(old self, connection)
 
   edit pairing = @pairing else panic("the robot has a driver")

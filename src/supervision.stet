@@ -29,21 +29,24 @@ pub data ListedDriver { name: Text, status: DriverStatus }
 
 pub type DriverStatus = idle | waiting(place: Int) | driving(robot: Text)
 
-// Returns the number of the supervisor's new connection, which takes the place of any that they
-// had.
-pub fn Relay.add_supervisor(edit self, edit tx: Tx, name: Str) -> Size {
-  claim result == @connection_count == old @connection_count + 1
-  claim @supervisor_connection(name) == result and @keeps_supervisors(old self, name)
-  claim identical(self, Relay { ..old self, supervisors: @supervisors, connection_count: result })
+// The connection takes the place of any that the supervisor had. Returns false if they're connected
+// on a later one.
+pub fn Relay.add_supervisor(edit self, edit tx: Tx, name: Str, connection: Size) -> Bool {
+  require connection <= @connection_count
+  claim result
+    == not ((old self).supervisor_connection(name) is some(former) and former >= connection)
+  claim if result { @supervisor_connection(name) == connection } else { identical(self, old self) }
+  claim @keeps_supervisors(old self, name)
+  claim identical(self, Relay { ..old self, supervisors: @supervisors })
 
-  if @supervisors.has(name) {
+  if @supervisors.get(name) is some(row) {
+    if row.connection >= connection { return false }
     tx.log_after_commit("supervisor {name} replaced their connection")
   }
 
-  @connection_count += 1
-  @supervisors.put(name, SupervisorRow { connection: @connection_count })
+  @supervisors.put(name, SupervisorRow { connection })
   tx.wake_all(supervisor_key(name))
-  @connection_count
+  true
 }
 
 pub fn Relay.is_supervisor_replaced(self, name: Str, connection: Size) -> Bool {

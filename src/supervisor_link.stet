@@ -16,9 +16,17 @@ fn leave(name: Str, number: Size) {
 }
 
 // Ends only by failing.
-pub fn serve(edit connection: listener.Connection, token: Str, tokens: config.Tokens) {
+pub fn serve(
+  edit connection: listener.Connection,
+  number: Size,
+  token: Str,
+  tokens: config.Tokens,
+) {
   name = link.sign_in(connection, token, tokens)
-  number = shared_state.change(Shared, (state, tx) => state.add_supervisor(edit tx, name))
+  if not shared_state.change(Shared, (state, tx) => state.add_supervisor(edit tx, name, number)) {
+    fail Goodbye.already_connected
+  }
+
   session = Session { name, number }
   connection.send("welcome {session.name}\n")
   while not session.is_replaced() {

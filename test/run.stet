@@ -134,6 +134,18 @@ fn check_dead_links(robot_port: net.Port, driver_port: net.Port) {
   _ = robot.wait_for("bye ")
 }
 
+// The relay has to number a connection as it opens, even if it's silent and another is just behind.
+fn check_late_sign_ins(port: net.Port) {
+  for hello in ["driver {token("d0")}", "supervisor {token("s0")}"] {
+    for _ in 0..50 {
+      var earlier = site.dial(port), later = connect(port, hello)
+      _ = later.wait_for("welcome ")
+      earlier.socket.add("{hello}\n")
+      if earlier.wait_for("") != "bye already_connected" { panic("an earlier connection got in") }
+    }
+  }
+}
+
 // Every supervisor holds every robot. Their list needs more memory than a frame does.
 fn check_long_list(port: net.Port) {
   robots = numbered("r", pair_count + 1)
@@ -172,6 +184,7 @@ fn main() {
   for size in [1000, 5000, 50_000, max_line_size] { check_slow_driver(robot_port, edit slow, size) }
   check_silent_driver(robot_port, edit slow)
   check_dead_links(robot_port, driver_port)
+  check_late_sign_ins(driver_port)
 
   _ = tasks.all(
     () => tasks.map_index(pair_count, i => be_robot(robot_port, "r{i}")),

@@ -6,8 +6,10 @@ import settings
 
 pub type Peer { pub socket: net.Conn, unread: List<u8> = [] }
 
+pub fn dial(port: net.Port) -> Peer { Peer { socket: net.connect("127.0.0.1", port) } }
+
 pub fn connect(port: net.Port, hello: Str) -> Peer {
-  peer = Peer { socket: net.connect("127.0.0.1", port) }
+  peer = dial(port)
   peer.socket.add("{hello}\n")
   peer
 }
