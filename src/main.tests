@@ -2039,3 +2039,43 @@ test "however late connections sign in, none disturbs a later one, and the rest 
     for edit entry in dropped { expect entry.0.receive() == entry.1 and entry.0.is_closed }
   })
 }
+
+// Starts a relay with that value for one of the three settings. Returns whether it started, and
+// then the token's owner, who is called x, has to be able to sign in.
+fn starts_with_token(setting: Str, value: Str, secret: Str) -> Bool {
+  var has_started = false
+  others = [("ROBOT_TOKENS", "r1"), ("DRIVER_TOKENS", "ann"), ("SUPERVISOR_TOKENS", "sam")]
+    .filter(other => other.0 != setting)
+    .map(other => "{other.0}={other.1}:{token(other.1)}")
+  scenarios.run(main, autostart: false, settings: others + ["{setting}={value}"], scene: () => {
+    relay = scenarios.start_command(addresses)
+    if relay.wait_for_exit(100ms) is some(code) {
+      printed = relay.stdout() + relay.stderr()
+      expect code == 2 and printed.contains(setting)
+      expect not printed.contains(secret) and not printed.contains("listening")
+      return
+    }
+
+    has_started = true
+    var owner = Client(if setting == "ROBOT_TOKENS" { robot_port } else { driver_port })
+    hello = match setting {
+      "ROBOT_TOKENS" => "robot {secret} 10000 100000"
+      "DRIVER_TOKENS" => "driver {secret}"
+      else => "supervisor {secret}"
+    }
+
+    expect owner.send(hello).starts_with("welcome x\n")
+  })
+
+  has_started
+}
+
+test "the relay won't start with a token that could never sign in" {
+  setting = each("ROBOT_TOKENS", "DRIVER_TOKENS", "SUPERVISOR_TOKENS")
+  for secret in ["correct horse battery staple", "café-0123456789abcdef", "a".repeat(1001)] {
+    expect not starts_with_token(setting, "x:{secret}", secret)
+  }
+
+  longest = "a".repeat(1000)
+  expect starts_with_token(setting, "x:{longest}", longest)
+}
