@@ -882,10 +882,11 @@ test "a shutdown lets a driver who is behind catch up, and doesn't wait long for
 }
 
 // The JSON form of the setting can hold any character, if it's escaped.
-fn token_json(secret: Str, name: Str) -> Text {
-  escaped = name.char_list().map(char => "\\u{Int(char).hex(4)}").join("")
-  "\{\"{secret}\":\"{escaped}\"}"
+fn escaped(text: Str) -> Text {
+  text.char_list().map(char => "\\u{Int(char).hex(4)}").join("")
 }
+
+fn token_json(secret: Str, name: Str) -> Text { "\{\"{secret}\":\"{escaped(name)}\"}" }
 
 // Starts a relay with one robot and one driver, and returns what the driver hears as they're
 // paired, or none if the relay won't start.
@@ -2078,4 +2079,33 @@ test "the relay won't start with a token that could never sign in" {
 
   longest = "a".repeat(1000)
   expect starts_with_token(setting, "x:{longest}", longest)
+}
+
+// The token is the second of two, in either form of the setting.
+fn starts_with_second_token(setting: Str, secret: Str, is_json: Bool) -> Bool {
+  value = if is_json {
+    " \{\"{token("y")}\": \"y\", \"{escaped(secret)}\": \"x\"} "
+  } else {
+    "y:{token("y")},x:{secret}"
+  }
+
+  starts_with_token(setting, value, secret)
+}
+
+test "the relay starts just when each token is one word of printable ASCII, and then it signs in" {
+  set_time_limit(120s)
+  code = each(1..=128)
+  setting = ["ROBOT_TOKENS", "DRIVER_TOKENS", "SUPERVISOR_TOKENS"][code % 3]
+  secret = if code == 128 { "0123456789é-abcdef" } else { "0123456789{Char(u8(code))}-abcdef" }
+  is_json = each(true, false)
+
+  // Only JSON can hold a quote or a comma.
+  is_valid = 33 <= code <= 126 and (is_json or not (secret.contains("\"") or secret.contains(",")))
+  expect starts_with_second_token(setting, secret, is_json) == is_valid
+}
+
+test "the relay starts just when no token is over 1,000 bytes, however it's written" {
+  setting = each("ROBOT_TOKENS", "DRIVER_TOKENS", "SUPERVISOR_TOKENS")
+  size = each(1, 15, 999, 1000, 1001, 1025, 16_384)
+  expect starts_with_second_token(setting, "Z".repeat(size), each(true, false)) == (size <= 1000)
 }
