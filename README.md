@@ -8,8 +8,9 @@ Supervisors can see the floor, hold robots still and assign drivers.
     ./demo.sh tmp/main    # plays a robot and a driver, and prints what they say and hear
 
 To run it yourself, give each robot, driver and supervisor a name and a random token of 16 bytes or
-more. Each is one word of printable ASCII, and the relay won't start with any other name. Two settings
-may share a name, but it exits with 2 if they share a token. `SUPERVISOR_TOKENS` is optional:
+more. Each is one word of printable ASCII, and a token is at most 1,000 bytes. Otherwise the relay exits
+with 2 before it listens, though a short token brings only a warning. Two settings may share a name, but
+it exits with 2 if they share a token. `SUPERVISOR_TOKENS` is optional:
 
     export ROBOT_TOKENS=r1:$(openssl rand -hex 16),r2:$(openssl rand -hex 16)
     export DRIVER_TOKENS=ann:$(openssl rand -hex 16)

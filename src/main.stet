@@ -3,6 +3,7 @@
 // Pairs stuck robots with remote drivers. README.md describes the protocol.
 
 import cli
+import json
 import net
 import settings
 import tasks
@@ -12,6 +13,9 @@ import ./driver_link
 import ./motion { Speed }
 import ./relay { Shared }
 import ./robot_link
+
+// The longest line that signs in, a robot's, then fits in `wire.max_short_line_size`.
+const max_token_size = 1000
 
 data Options is cli.Cli {
   robots: net.Address,          // where robots connect
@@ -49,14 +53,37 @@ fn main() {
   }
 }
 
-// Names are sent in the protocol's lines, so each has to be one word.
+// Names and tokens are sent in the protocol's lines, so each has to be one word.
 fn read_tokens(setting: Literal) -> config.Tokens {
   tokens = config.tokens_from_env(setting)
-  if not tokens.names().all(name => name.bytes.all(byte => byte is '!'..='~')) {
+  if not tokens.names().all(name => is_word(name)) {
     fail settings.invalid(setting, "each name has to be printable ASCII, with no spaces")
   }
 
+  if not tokens_as_written(setting).all(token => is_word(token) and token.size <= max_token_size) {
+    fail settings.invalid(
+      setting,
+      "each token has to be printable ASCII, with no spaces, and at most {max_token_size} bytes",
+    )
+  }
+
   tokens
+}
+
+fn is_word(text: Str) -> Bool { text.bytes.all(byte => byte is '!'..='~') }
+
+// `config.Tokens` keeps only hashes, so this reads a setting again, once `config` has accepted it.
+fn tokens_as_written(setting: Literal) -> List<Text> {
+  secret = settings.secret(setting) else fail settings.invalid(setting, "it isn't set")
+  value = secret.expose().trim()
+  if not value.starts_with("\{") {
+    return value.split(',').map(pair => copy (pair.cut(':').1 else ""))
+  }
+
+  // The parser's own message could quote a token.
+  json.parse(value).root().entries().map(member => copy member.name) catch _ {
+    fail settings.invalid(setting, "it isn't a JSON object")
+  }
 }
 
 fn serve_robots(address: net.Address, tokens: config.Tokens) {
