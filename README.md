@@ -211,6 +211,8 @@ The log records each hold, resume, assignment and replacement, with the supervis
   behind any move that was already sent. A robot that isn't connected isn't stopped at all.
 - Only its own supervisor can lift a hold, so one who has gone home leaves it until a restart.
 - Nothing else is done while a list is made. That takes under 100 ms for 100,000 holds.
+- The same goes for a floor hold, which takes about 50 ms for 3,000 robots that have each sent 256
+  frames. While it's placed or lifted, the relay needs memory for a copy of all that's waiting.
 - Drivers are trusted to name the frame that they saw. Frame numbers can be guessed.
 - Drivers don't acknowledge frames. The relay keeps no backlog of them, but a tunnel or the driver's
   own machine can. Commands on old frames are refused as stale, so driving may be impossible on a link
@@ -308,6 +310,8 @@ to a later connection.
 - That a driver who is behind in reading is still heard at once, loses no answer, and skips to the newest frame.
 - That connections are numbered in the order that they reached the relay, that each signs in once and
   passes on its own number, and that a replaced one is sent `bye replaced` and closed.
+- That a hold takes effect and is answered on a busy site. Each supervisor's command is tried on 1,000
+  pairs with every backlog at its limit, and a floor hold on real sockets while the relay itself is behind.
 - The stop when a connection ends, the limits on time and line length, and the reasons in `bye` and `idle` lines and a driver's `error` lines.
 - That those who have waited longest are paired first, and without delay. Three robots and three
   drivers come, go and drive at random, and each has to hear just what a plain model says. So do two
