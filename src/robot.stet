@@ -58,7 +58,7 @@ data Waiting { request: Request, first_frame: Size }
 pub type Pairing {
   pub readonly driver: Text,
   pub readonly connection: Size,  // their newest
-  first_frame: Size = 0,          // Any earlier frame came before that replaced another.
+  first_frame: Size = 0,          // the first since that one replaced another, if it did
   pub readonly heard_at: Time,
   waiting: List<Waiting> = [],
   highest: Command? = none,  // A command that doesn't follow this one is out of order,

@@ -429,6 +429,11 @@ pub fn Track.decide(edit self, command: Command, now: Time) -> Verdict {
         <= latest.frame.clearances.toward(grant.move.direction)
   }
 
+  // So the latest frame doesn't block the move.
+  claim if result is :granted(grant) {
+    @views.last() is some(latest) and not grant.move.is_blocked(latest.frame, @drivetrain.braking)
+  }
+
   verdict = @judge(command, now)
   if verdict is :granted(grant) {
     @moves.push(grant.move)
