@@ -34,7 +34,7 @@ None.
 - The relay keeps only a robot's last 256 fresh frames. Any number up to that of the last one it dropped is refused as stale, whoever's frame it was.
 - A second robot under the same name is turned away, so one whose link died may wait 10 s to get back in.
 - Nothing more is read from a driver's connection once it's replaced. The lines and the frame that were waiting for it are dropped, and a write that's under way gets up to 5 s to finish before `bye replaced`. If it doesn't, the connection is reset, and the log may say `cleanup failed`.
-- A supervisor's replaced connection still gets the answers to the commands that it had already had carried out, before `bye replaced`. If it isn't reading, it stays open for up to 5 s, and has no effect.
+- A supervisor's replaced connection still gets the answers to its commands that had taken effect, before `bye replaced`. If it isn't reading, it stays open for up to 5 s, and has no effect.
 - A replaced connection's requests that were still waiting for the robot keep their turn, so a `stop` isn't lost. They're judged by that connection's own numbers and frames, and nobody hears the answers.
 - A driver who signs in while their connection is already ending gets in at once, even on an earlier connection, and is idle. That isn't logged as a replacement, and the old connection keeps its own `bye`.
 - A hold that comes after `done`, but before the robot has been sent `bye cleared`, keeps that back until the hold is lifted. Meanwhile the robot isn't stuck, so it can't be listed or assigned.

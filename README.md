@@ -233,8 +233,8 @@ the claims of Stet's libraries, and don't cover what a robot does with its order
 - Its frame is at most 500 ms old, and reached the relay during this pairing and after the robot's
   last hold was lifted. Its number is above that of every earlier command in the pairing on the same
   connection, and its frame is no earlier than the last forwarded one's.
-- Its frame also reached the relay after each older connection of this pairing was last heard, and was
-  replaced. So a command that's sent again on a new connection can't undo what was said on an old one.
+- Order holds across connections too. Its frame reached the relay after every request on an older
+  connection of this pairing, and after that connection was replaced.
 - It has the direction and time that were asked for, the tick of the frame that was named, and the
   highest speed that's safe, up to the one that was asked for and the robot's top speed.
 
@@ -269,8 +269,8 @@ the claims of Stet's libraries, and don't cover what a robot does with its order
 
 **Dialing back in** (src/relay.stet, src/supervision.stet):
 
-- A driver's or supervisor's sign-in is turned away just if they're connected on a connection whose
-  number is no lower, and then nothing changes.
+- A driver's or supervisor's sign-in is turned away just if they're already connected on a later
+  connection, and then nothing changes.
 - A driver who signs in again keeps their robot or their place in line. All that changes for their robot
   is which frames can be named, and no line, other robot or other driver is touched.
 - The new connection starts with just where they stand. Lines that were still waiting for the old one
