@@ -14,25 +14,38 @@ const robot_port = 8090
 const driver_port = 9000
 const addresses = "--robots 127.0.0.1:8090 --drivers 127.0.0.1:9000"
 
+// Runs `scenario` against a relay that has three robots, three drivers and two supervisors.
 fn with_relay(scenario: fn(), approach_speed: Str? = none) {
-  var options = List<Text>()
-  if approach_speed is some(speed) { options = ["--approach-speed", copy speed] }
+  var arguments = addresses.words().map(word => copy word)
+  if approach_speed is some(speed) { arguments += ["--approach-speed", copy speed] }
   scenarios.run(
     main,
-    settings: options + [
-      "--robots",
-      "127.0.0.1:8090",
-      "--drivers",
-      "127.0.0.1:9000",
-      "DRIVER_TOKENS=ann:ann-0123456789abcdef,bob:bob-0123456789abcdef,cy:cy-0123456789abcdef",
-      "ROBOT_TOKENS=r1:r1-0123456789abcdef,r2:r2-0123456789abcdef,r3:r3-0123456789abcdef",
-      "SUPERVISOR_TOKENS=sam:sam-0123456789abcdef,sue:sue-0123456789abcdef",
+    settings: arguments + [
+      "ROBOT_TOKENS=" + tokens_for(["r1", "r2", "r3"]),
+      "DRIVER_TOKENS=" + tokens_for(["ann", "bob", "cy"]),
+      "SUPERVISOR_TOKENS=" + tokens_for(["sam", "sue"]),
     ],
     scenario,
   )
 }
 
+// Starts a relay, and gives `scene` its process once that has had time to listen or to exit. Unless
+// `given` says otherwise, it has r1, ann and no supervisor.
+fn with_settings(given: List<Text>, scene: fn(scenarios.HostProcess)) {
+  defaults = [("ROBOT_TOKENS=", "r1"), ("DRIVER_TOKENS=", "ann")]
+    .filter(((start, _)) => not given.any(setting => setting.starts_with(start)))
+    .map(((start, name)) => "{start}{name}:{token(name)}")
+  scenarios.run(main, autostart: false, settings: given + defaults, scene: () => {
+    relay = scenarios.start_command(addresses)
+    _ = relay.wait_for_exit(100ms)
+    scene(relay)
+  })
+}
+
 fn token(name: Str) -> Text { "{name}-0123456789abcdef" }
+
+// The value of a setting that gives each of these names its token.
+fn tokens_for(names: [Str]) -> Text { names.map(name => "{name}:{token(name)}").join(",") }
 
 // Signs in a robot whose top speed is 1000 mm/s, and that brakes at 1000 mm/s².
 fn robot_hello(name: Str) -> Text { "robot {token(name)} 1000 1000" }
@@ -894,9 +907,8 @@ fn pairing_with_names(robot_name: Str, driver_name: Str) -> Text? {
   var heard: Text? = none
   robots = "ROBOT_TOKENS=" + token_json(token("r1"), robot_name)
   drivers = "DRIVER_TOKENS=" + token_json(token("ann"), driver_name)
-  scenarios.run(main, autostart: false, settings: [robots, drivers], scene: () => {
-    relay = scenarios.start_command(addresses)
-    if relay.wait_for_exit(100ms) is some(code) {
+  with_settings([robots, drivers], relay => {
+    if relay.exit_code() is some(code) {
       expect code == 2
       return
     }
@@ -996,11 +1008,8 @@ test "however its link slows, a robot starts just the moves whose view is at mos
 }
 
 test "SIGHUP ends a robot's connection, so the robot brakes without a stop" {
-  robots = "ROBOT_TOKENS=r1:{token("r1")}"
-  drivers = "DRIVER_TOKENS=ann:{token("ann")}"
-  scenarios.run(main, autostart: false, settings: [robots, drivers], scene: () => {
-    relay = scenarios.start_command(addresses)
-    expect relay.wait_for_exit(100ms) is none
+  with_settings([], relay => {
+    expect relay.exit_code() is none
     var (robot, ann) = new_pair()
     var rig = Rig(robot, 10_000)
     rig.send_frame()
@@ -1122,9 +1131,8 @@ test "the relay won't start if a robot's token is also a driver's, and doesn't p
     "ROBOT_TOKENS=" + each("r1:{secret}", "r1:{token("r1")},r2:{secret}", token_json(secret, "r1"))
   drivers = "DRIVER_TOKENS="
     + each("ann:{secret}", "ann:{token("ann")},bob:{secret}", token_json(secret, "r1"))
-  scenarios.run(main, autostart: false, settings: [robots, drivers], scene: () => {
-    relay = scenarios.start_command(addresses)
-    expect relay.wait_for_exit(100ms) == 2
+  with_settings([robots, drivers], relay => {
+    expect relay.exit_code() == 2
     printed = relay.stdout() + relay.stderr()
     expect printed.contains("ROBOT_TOKENS") and printed.contains("DRIVER_TOKENS")
     expect not printed.contains(secret)
@@ -1189,17 +1197,9 @@ test "a supervisor's connection has a driver's limits" {
   })
 }
 
-// Starts a relay that has r1, ann and those other settings, and gives `scene` its process.
-fn with_settings(others: List<Text>, scene: fn(scenarios.HostProcess)) {
-  settings = others + ["ROBOT_TOKENS=r1:{token("r1")}", "DRIVER_TOKENS=ann:{token("ann")}"]
-  scenarios.run(main, autostart: false, settings: settings, scene: () => {
-    scene(scenarios.start_command(addresses))
-  })
-}
-
 test "without SUPERVISOR_TOKENS the relay starts, and nobody is a supervisor" {
   with_settings([], relay => {
-    expect relay.wait_for_exit(100ms) is none
+    expect relay.exit_code() is none
     var stranger = Client(driver_port)
     expect stranger.send("supervisor {each(token("sam"), token("ann"), "x")}") == "bye bad_token\n"
   })
@@ -1208,7 +1208,7 @@ test "without SUPERVISOR_TOKENS the relay starts, and nobody is a supervisor" {
 test "the relay won't start if a supervisor's token is anyone else's, and doesn't print it" {
   (secret, setting) = each((token("r1"), "ROBOT_TOKENS"), (token("ann"), "DRIVER_TOKENS"))
   with_settings(["SUPERVISOR_TOKENS=sam:{token("sam")},sue:{secret}"], relay => {
-    expect relay.wait_for_exit(100ms) == 2
+    expect relay.exit_code() == 2
     printed = relay.stdout() + relay.stderr()
     expect printed.contains("SUPERVISOR_TOKENS") and printed.contains(setting)
     expect not printed.contains(secret)
@@ -1218,14 +1218,14 @@ test "the relay won't start if a supervisor's token is anyone else's, and doesn'
 test "a supervisor's name has to be one word of printable ASCII" {
   with_settings(
     ["SUPERVISOR_TOKENS=" + token_json(token("sam"), each("a b", "a\nb", "aéb"))],
-    relay => { expect relay.wait_for_exit(100ms) == 2 },
+    relay => { expect relay.exit_code() == 2 },
   )
 }
 
 test "a supervisor may share a name with a robot or a driver who is connected" {
   name = each("r1", "ann")
   with_settings(["SUPERVISOR_TOKENS={name}:{token("sam")}"], relay => {
-    expect relay.wait_for_exit(100ms) is none
+    expect relay.exit_code() is none
     var (robot, ann) = new_pair()
     var supervisor = Client(driver_port)
     expect supervisor.send("supervisor {token("sam")}\nping") == "welcome {name}\npong\n"
@@ -1432,17 +1432,14 @@ test "a list counts whole seconds from a robot's signing in, whoever has had it 
 
 test "a list is sorted bytewise" {
   names = ["b", "a9", "~", "a10", "B", "a"]
-  with_settings(
-    ["SUPERVISOR_TOKENS=" + names.map(name => "{name}:{token(name)}").join(",")],
-    relay => {
-      expect relay.wait_for_exit(100ms) is none
-      var supervisors = names.map(new_supervisor)
-      for edit supervisor in supervisors { expect supervisor.send("hold r1\nhold") == "ok\nok\n" }
-      expect supervisors[0].send("list")
-        == ["B", "a", "a10", "a9", "b", "~"].map(name => "hold {name}\nhold {name} r1\n").join("")
-          + "end\n"
-    },
-  )
+  with_settings(["SUPERVISOR_TOKENS=" + tokens_for(names)], relay => {
+    expect relay.exit_code() is none
+    var supervisors = names.map(new_supervisor)
+    for edit supervisor in supervisors { expect supervisor.send("hold r1\nhold") == "ok\nok\n" }
+    expect supervisors[0].send("list")
+      == ["B", "a", "a10", "a9", "b", "~"].map(name => "hold {name}\nhold {name} r1\n").join("")
+        + "end\n"
+  })
 }
 
 test "a driver whose connection is ending isn't listed, and can't be given a robot" {
@@ -2044,13 +2041,10 @@ test "however late connections sign in, none disturbs a later one, and the rest 
 // Starts a relay with that value for one of the three settings. Returns whether it started, and
 // then the token's owner, who is called x, has to be able to sign in.
 fn starts_with_token(setting: Str, value: Str, secret: Str) -> Bool {
-  var has_started = false
-  others = [("ROBOT_TOKENS", "r1"), ("DRIVER_TOKENS", "ann"), ("SUPERVISOR_TOKENS", "sam")]
-    .filter(other => other.0 != setting)
-    .map(other => "{other.0}={other.1}:{token(other.1)}")
-  scenarios.run(main, autostart: false, settings: others + ["{setting}={value}"], scene: () => {
-    relay = scenarios.start_command(addresses)
-    if relay.wait_for_exit(100ms) is some(code) {
+  var has_started = false, given: List<Text> = ["{setting}={value}"]
+  if setting != "SUPERVISOR_TOKENS" { given.push("SUPERVISOR_TOKENS=" + tokens_for(["sam"])) }
+  with_settings(given, relay => {
+    if relay.exit_code() is some(code) {
       printed = relay.stdout() + relay.stderr()
       expect code == 2 and printed.contains(setting)
       expect not printed.contains(secret) and not printed.contains("listening")
