@@ -191,11 +191,18 @@ test "a line that isn't a frame ends a robot's connection" {
   })
 }
 
-fn new_driver(name: Str) -> Client {
-  var driver = Client(driver_port)
-  expect driver.send("driver {token(name)}") == "welcome {name}\n"
-  driver
+// Signs in on the drivers' port, and expects to hear the welcome and then `standing`.
+fn sign_in(role: Str, name: Str, standing: Str) -> Client {
+  var client = Client(driver_port)
+  expect client.send("{role} {token(name)}") == "welcome {name}\n" + standing
+  client
 }
+
+// `standing` is what a driver who is already connected should be told of their robot or their
+// place.
+fn new_driver(name: Str, standing: Str = "") -> Client { sign_in("driver", name, standing) }
+
+fn new_supervisor(name: Str) -> Client { sign_in("supervisor", name, "") }
 
 fn paired_with(robot: Str) -> Text { "paired {robot} 1000 1000\nstopped new_driver\n" }
 
@@ -257,7 +264,7 @@ test "the driver who has waited longest is paired first" {
 test "of drivers who ask at once, only one gets the robot" {
   with_relay(() => {
     _robot = new_robot("r1")
-    var drivers = ["ann", "bob", "cy"].map(new_driver), replies = List<Text>()
+    var drivers = ["ann", "bob", "cy"].map(name => new_driver(name)), replies = List<Text>()
     simulate(only: [], () => tasks.each(edit drivers, (_, driver) => driver.post("ready")))
     for edit driver in drivers { replies.push(driver.receive(300ms)) }
     expect replies.count(reply => reply.contains("paired")) == 1
@@ -1143,12 +1150,6 @@ test "a robot and a driver may share a name" {
   expect pairing_with_names("ann", "ann") == "welcome ann\nwaiting\n" + paired_with("ann")
 }
 
-fn new_supervisor(name: Str) -> Client {
-  var supervisor = Client(driver_port)
-  expect supervisor.send("supervisor {token(name)}") == "welcome {name}\n"
-  supervisor
-}
-
 test "a supervisor needs a supervisor's token, and a failed try leaves their connection alone" {
   with_relay(() => {
     (hello, why) = each(
@@ -1586,13 +1587,6 @@ test "a `done` names one robot at most, and is only refused as held for the driv
   })
 }
 
-// Signs in a driver who is already connected, and checks what they hear after the welcome.
-fn dial_back_in(name: Str, standing: Str) -> Client {
-  var driver = Client(driver_port)
-  expect driver.send("driver {token(name)}") == "welcome {name}\n" + standing
-  driver
-}
-
 const has_r1 = "paired r1 1000 1000\n"
 
 test "a driver who signs in again keeps their robot, and nobody else hears of it" {
@@ -1603,7 +1597,7 @@ test "a driver who signs in again keeps their robot, and nobody else hears of it
     expect show(edit robot, edit first, 5000) == 1
 
     since = checkpoint()
-    var ann = dial_back_in("ann", has_r1)
+    var ann = new_driver("ann", standing: has_r1)
     expect first.receive() == "bye replaced\n" and first.is_closed
     first.hang_up()
     expect show(edit robot, edit ann, 5000) == 2
@@ -1618,14 +1612,14 @@ test "a driver who signs in again keeps their place in line, unless they had lef
   with_relay(() => {
     var first = new_driver("ann"), bob = new_driver("bob")
     expect first.send("ready") + bob.send("ready") == "waiting\nwaiting\n"
-    var ann = dial_back_in("ann", "waiting\n")
+    var ann = new_driver("ann", standing: "waiting\n")
     var robot = Client(robot_port)
     expect robot.send(robot_hello("r1")) == "welcome r1\nstop new_driver\n"
     expect ann.receive() == paired_with("r1")
     expect first.receive() == "bye replaced\n"
 
     expect bob.send("release") == "idle released\n"
-    var again = dial_back_in("bob", "")
+    var again = new_driver("bob")
     expect bob.receive() == "bye replaced\n"
     expect ann.send("release") + again.receive() == "idle released\n"
   })
@@ -1636,7 +1630,7 @@ test "a driver who signs in again is told that their robot is held" {
     var (robot, _first) = new_pair()
     var sam = new_supervisor("sam")
     expect sam.send("hold r1") + robot.receive() == "ok\nstop held\n"
-    var ann = dial_back_in("ann", has_r1 + "held\n")
+    var ann = new_driver("ann", standing: has_r1 + "held\n")
     expect ann.send("done r1") == "error held\n"
     expect sam.send("resume r1") + ann.receive() == "ok\nresumed\n"
     expect robot.receive() == ""
@@ -1665,13 +1659,13 @@ test "a connection that isn't reading is replaced at once, and its end doesn't c
     expect bob.send("ready") == "waiting\n"
     expect stream_frames(edit robot, edit bob, 1) == "stop driver_silent\n"
 
-    var ann = dial_back_in("ann", has_r1)
+    var ann = new_driver("ann", standing: has_r1)
     expect stream_frames(edit robot, edit ann, 6) + bob.receive() == ""
     expect not first.receive().contains("bye") and first.is_closed
 
     ann.hang_up()
     expect bob.receive() == paired_with("r1")
-    _ = dial_back_in("ann", "")
+    _ = new_driver("ann")
   })
 }
 
@@ -1683,7 +1677,7 @@ test "however a replaced connection that was behind ends, its driver keeps the r
     // With 300 answers waiting, the relay has stopped reading from her.
     first.post_part("ping\n".repeat(each(1, 300)))
     expect robot.receive() == ""
-    var ann = dial_back_in("ann", has_r1)
+    var ann = new_driver("ann", standing: has_r1)
     match each("catch up", "hang up", "close", "release", "done", "fly") {
       "catch up" =>
         expect without_frames(first.receive(50ms)) == ["bye replaced"] and first.is_closed
@@ -1705,7 +1699,7 @@ test "a driver whose connection is ending gets back in at once, without their ro
     expect robot.receive() == "stop driver_left\n"
 
     since = checkpoint()
-    var ann = dial_back_in("ann", "")
+    var ann = new_driver("ann")
     expect since.log_lines() == []
     expect ann.send("ready") == "waiting\n" + paired_with("r1")
     expect without_frames(first.receive(50ms)) == ["bye bad_line"]
@@ -1741,7 +1735,7 @@ test "after signing in again, a driver's numbers start afresh, and their earlier
       .starts_with("sent 40 ")
     expect robot.receive().starts_with("move 1 forward 400 500 ")
 
-    var ann = dial_back_in("ann", has_r1)
+    var ann = new_driver("ann", standing: has_r1)
     drive = "drive 1 {show(edit robot, edit ann, 1000)} forward 100 100"
     answer = ann.send(drive)
     expect answer.starts_with("sent 1 speed=100 ")
@@ -1759,7 +1753,7 @@ test "a command that's sent again on a new connection doesn't undo a stop" {
       == "sent 7\nstopped requested\n"
     expect robot.receive() == "move 2 forward 50 100 {tick}\nstop requested\n"
 
-    var ann = dial_back_in("ann", has_r1)
+    var ann = new_driver("ann", standing: has_r1)
     expect ann.send("drive 6 1 forward 1000 500") == "refused 6 out_of_order\n"
     expect robot.receive() == "stop refused\n"
 
@@ -1773,7 +1767,7 @@ test "a new connection can't drive by a frame from before it, even if the old on
   with_relay(() => {
     var (robot, first) = new_pair()
     expect show(edit robot, edit first, 5000) == 1 and show(edit robot, edit first, 5000) == 2
-    var ann = dial_back_in("ann", has_r1)
+    var ann = new_driver("ann", standing: has_r1)
     expect ann.send("drive 1 2 forward 100 100") == "refused 1 out_of_order\n"
     expect robot.receive() == "stop refused\n"
   })
@@ -1784,7 +1778,7 @@ test "a move that outlasts its connection is still stopped for an obstacle, or f
     var (robot, first) = new_pair()
     (tick, _) = start_move(edit robot, edit first, "forward 1000 500")
     expect robot.receive(300ms) == ""
-    var ann = dial_back_in("ann", has_r1)
+    var ann = new_driver("ann", standing: has_r1)
     if each(true, false) {
       expect robot.send("frame {tick} 0 forward 1000 999 0 0 0 -") == "stop obstacle\n"
       expect without_frames(ann.receive()) == ["stopped obstacle frame=2 clearance=999 needed=1000"]
@@ -1806,7 +1800,7 @@ test "commands that wait for a robot that isn't reading aren't answered on a new
       stop_count += 100
     }
 
-    var ann = dial_back_in("ann", has_r1)
+    var ann = new_driver("ann", standing: has_r1)
     expect ann.send("drive 1 77 forward 100 100") == ""
     expect robot.receive(50ms) == "stop requested\n".repeat(stop_count) + "stop refused\n"
     expect ann.receive() == "refused 1 unknown_frame\n"
