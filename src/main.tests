@@ -50,11 +50,7 @@ fn tokens_for(names: [Str]) -> Text { names.map(name => "{name}:{token(name)}").
 // Signs in a robot whose top speed is 1000 mm/s, and that brakes at 1000 mm/s².
 fn robot_hello(name: Str) -> Text { "robot {token(name)} 1000 1000" }
 
-fn new_robot(name: Str) -> Client {
-  var robot = Client(robot_port)
-  expect robot.send(robot_hello(name)) == "welcome {name}\nstop connected\n"
-  robot
-}
+fn new_robot(name: Str) -> Client { sign_in(:robot, name, "stop connected\n") }
 
 test "a robot with the wrong token is turned away" {
   with_relay(() => {
@@ -191,18 +187,29 @@ test "a line that isn't a frame ends a robot's connection" {
   })
 }
 
-// Signs in on the drivers' port, and expects to hear the welcome and then `standing`.
-fn sign_in(role: Str, name: Str, standing: Str) -> Client {
-  var client = Client(driver_port)
-  expect client.send("{role} {token(name)}") == "welcome {name}\n" + standing
+type Role = robot | driver | supervisor
+
+fn Role.dial(self) -> Client {
+  Client(if self is :robot { robot_port } else { driver_port })
+}
+
+// The line that signs in.
+fn Role.hello(self, name: Str) -> Text {
+  if self is :robot { robot_hello(name) } else { "{@name} {token(name)}" }
+}
+
+// Signs in, and expects to hear the welcome and then `rest`.
+fn sign_in(role: Role, name: Str, rest: Str) -> Client {
+  var client = role.dial()
+  expect client.send(role.hello(name)) == "welcome {name}\n" + rest
   client
 }
 
 // `standing` is what a driver who is already connected should be told of their robot or their
 // place.
-fn new_driver(name: Str, standing: Str = "") -> Client { sign_in("driver", name, standing) }
+fn new_driver(name: Str, standing: Str = "") -> Client { sign_in(:driver, name, standing) }
 
-fn new_supervisor(name: Str) -> Client { sign_in("supervisor", name, "") }
+fn new_supervisor(name: Str) -> Client { sign_in(:supervisor, name, "") }
 
 fn paired_with(robot: Str) -> Text { "paired {robot} 1000 1000\nstopped new_driver\n" }
 
@@ -653,7 +660,16 @@ test "a new driver can't drive by a frame from before their pairing, however fre
   })
 }
 
-type Member { name: Text, client: Client? = none }
+type Member { role: Role, name: Text, client: Client? = none }
+
+fn new_members(groups: [(Role, List<Text>)]) -> List<Member> {
+  var members = List<Member>()
+  for (role, names) in groups {
+    for name in names { members.push(Member { role, name }) }
+  }
+
+  members
+}
 
 // Leaves out the ages and the figures, which the model doesn't know.
 fn without_figures(text: Str) -> Text {
@@ -666,28 +682,56 @@ fn without_figures(text: Str) -> Text {
     .join("")
 }
 
-// Has one client do something, and tells the model.
-fn Member.act(edit self, edit model: Dispatcher, edit rng: random.Rng, step: Int) {
-  name = copy @name
-  if name.starts_with("s") { return @supervise(edit model, edit rng) }
-  is_robot = name.starts_with("r")
-  edit client = @client else {
-    client = Client(if is_robot { robot_port } else { driver_port })
-    client.post(if is_robot { robot_hello(name) } else { "driver {token(name)}" })
-    @client = client
-    return if is_robot { model.add_robot(name) } else { model.add_driver(name) }
+// Has one client do something, and tells the model. Any `drive` gets that number.
+fn Member.act(edit self, edit model: Dispatcher, edit rng: random.Rng, number: Int) {
+  client = @client else return @sign_in(@role.dial(), edit model)
+  is_staying = match @role {
+    :robot => act_as_robot(client, @name, edit model, edit rng)
+    :driver => act_as_driver(client, @name, edit model, edit rng, number)
+    :supervisor => act_as_supervisor(client, @name, edit model, edit rng)
   }
 
+  if not is_staying { @client = none }
+}
+
+fn Member.sign_in(edit self, take client: Client, edit model: Dispatcher) {
+  client.post(@role.hello(@name))
+  @client = client
+  match @role {
+    :robot => model.add_robot(@name)
+    :driver => model.add_driver(@name)
+    :supervisor => model.add_supervisor(@name)
+  }
+}
+
+// This and the next two return false if the client is to hang up.
+fn act_as_robot(client: Client, name: Str, edit model: Dispatcher, edit rng: random.Rng) -> Bool {
   if rng.below(8) == 0 {
-    @client = none
-    if is_robot { model.remove_robot(name) } else { model.remove_driver(name) }
-  } else if is_robot {
-    client.post("frame {client.tick()} 0 forward 0 9000 0 0 0 {name}")
-    model.frame(name, client.tick())
-  } else if rng.below(3) == 0 {
+    model.remove_robot(name)
+    return false
+  }
+
+  client.post("frame {client.tick()} 0 forward 0 9000 0 0 0 {name}")
+  model.frame(name, client.tick())
+  true
+}
+
+fn act_as_driver(
+  client: Client,
+  name: Str,
+  edit model: Dispatcher,
+  edit rng: random.Rng,
+  number: Int,
+) -> Bool {
+  if rng.below(8) == 0 {
+    model.remove_driver(name)
+    return false
+  }
+
+  if rng.below(3) == 0 {
     frame = max(model.frame_count() - rng.below(3), 0)
-    client.post("drive {step} {frame} forward 1 1")
-    model.drive(name, step, frame)
+    client.post("drive {number} {frame} forward 1 1")
+    model.drive(name, number, frame)
   } else {
     words = ["ready", "ready", "ready", "release", "release", "done", "stop"]
     word = words[rng.below(words.size)]
@@ -695,23 +739,20 @@ fn Member.act(edit self, edit model: Dispatcher, edit rng: random.Rng, step: Int
     client.post(line)
     model.say(name, line)
   }
+
+  true
 }
 
-fn Member.supervise(edit self, edit model: Dispatcher, edit rng: random.Rng) {
-  client = @client else {
-    client = Client(driver_port)
-    client.post("supervisor {token(@name)}")
-    @client = client
-    return model.add_supervisor(@name)
-  }
-
+fn act_as_supervisor(
+  client: Client,
+  name: Str,
+  edit model: Dispatcher,
+  edit rng: random.Rng,
+) -> Bool {
   robot = "r{1 + rng.below(4)}"
   assignment = "assign {robot} {["ann", "bob", "cy"][rng.below(3)]}"
   line = match rng.below(16) {
-    0 => {
-      @client = none
-      return
-    }
+    0 => return false
     1 => "hold"
     2..=3 => "resume"
     4..=5 => "hold {robot}"
@@ -721,7 +762,8 @@ fn Member.supervise(edit self, edit model: Dispatcher, edit rng: random.Rng) {
   }
 
   client.post(line)
-  model.supervise(@name, line)
+  model.supervise(name, line)
+  true
 }
 
 fn expect_heard(edit members: [Member], expected: Map<Text, Text>) {
@@ -732,12 +774,15 @@ fn expect_heard(edit members: [Member], expected: Map<Text, Text>) {
   })
 }
 
-test "as robots and drivers come and go, each hears just what a plain model says, at once" {
-  set_time_limit(120s)
-  seed = each(0..40)
+// Three robots, three drivers and these supervisors act at random.
+fn play_against_model(seed: Int, supervisors: List<Text>) {
   with_relay(() => {
     var rng = random.new(u64(seed)), model = Dispatcher()
-    var members = ["r1", "r2", "r3", "ann", "bob", "cy"].map(name => Member { name })
+    var members = new_members([
+      (:robot, ["r1", "r2", "r3"]),
+      (:driver, ["ann", "bob", "cy"]),
+      (:supervisor, supervisors),
+    ])
     for step in 0..110 {
       members[rng.below(members.size)].act(edit model, edit rng, step)
       expect_heard(edit members, model.settle())
@@ -745,17 +790,14 @@ test "as robots and drivers come and go, each hears just what a plain model says
   })
 }
 
+test "as robots and drivers come and go, each hears just what a plain model says, at once" {
+  set_time_limit(120s)
+  play_against_model(seed: each(0..40), supervisors: [])
+}
+
 test "as supervisors hold, resume, assign and list, each client hears just what the model says" {
   set_time_limit(120s)
-  seed = each(0..100)
-  with_relay(() => {
-    var rng = random.new(u64(seed)), model = Dispatcher()
-    var members = ["r1", "r2", "r3", "ann", "bob", "cy", "sam", "sue"].map(name => Member { name })
-    for step in 0..110 {
-      members[rng.below(members.size)].act(edit model, edit rng, step)
-      expect_heard(edit members, model.settle())
-    }
-  })
+  play_against_model(seed: each(0..100), supervisors: ["sam", "sue"])
 }
 
 test "a frame that was held up reaches the driver with its true age" {
@@ -821,11 +863,11 @@ test "while a driver reads nothing, everyone else hears what the model says, and
     robot.swamp_driver()
     for _ in 0..3 { model.frame("r1", tick) }
 
-    var ann = Member { name: "ann", client }, owed = ""
+    var ann = Member { role: :driver, name: "ann", client }, owed = ""
     var others = [
-      Member { name: "r1", client: robot },
-      Member { name: "r2" },
-      Member { name: "bob" },
+      Member { role: :robot, name: "r1", client: robot },
+      Member { role: :robot, name: "r2" },
+      Member { role: :driver, name: "bob" },
     ]
     for step in 0..20 {
       edit member = if rng.below(2) == 0 { ann } else { others[rng.below(others.size)] }
@@ -1812,11 +1854,12 @@ test "as drivers and supervisors dial back in, each client hears just what the m
   seed = each(0..60)
   with_relay(() => {
     var rng = random.new(u64(seed)), model = Dispatcher(), signed_in_at = Map<Text, Int>()
-    var members = ["r1", "r2", "ann", "bob", "cy", "sam"].map(name => Member { name })
+    var members =
+      new_members([(:robot, ["r1", "r2"]), (:driver, ["ann", "bob", "cy"]), (:supervisor, ["sam"])])
     var replaced = List<Client>()
     for step in 0..110 {
       edit member = members[rng.below(members.size)]
-      if not member.name.starts_with("r") and rng.below(4) == 0 {
+      if member.role is not :robot and rng.below(4) == 0 {
         if member.client.take() is some(client) { replaced.push(client) }
       }
 
@@ -1999,26 +2042,25 @@ test "however late connections sign in, none disturbs a later one, and the rest 
   seed = each(0..60)
   with_relay(() => {
     var rng = random.new(u64(seed)), model = Dispatcher(), opened_at = Map<Text, Int>()
-    var members = ["ann", "bob", "sam", "r1", "r2"].map(name => Member { name })
+    var members =
+      new_members([(:driver, ["ann", "bob"]), (:supervisor, ["sam"]), (:robot, ["r1", "r2"])])
     var silent = List<(Client, Int)>(), dropped = List<(Client, Text)>()
     for step in 0..110 {
-      at = rng.below(members.size)
-      edit member = members[at]
+      edit member = members[rng.below(members.size)]
       name = copy member.name
       if rng.below(5) == 0 {
         silent.push((Client(driver_port), step))
-      } else if at < 3 and not silent.is_empty() and rng.below(4) == 0 {
+      } else if member.role is not :robot and not silent.is_empty() and rng.below(4) == 0 {
         (client, opened) = silent.remove(rng.below(silent.size))
-        client.post("{if name == "sam" { "supervisor" } else { "driver" }} {token(name)}")
         if member.client is not none and (opened_at.get(name) else panic("no start")) > opened {
-          client.post(if name == "sam" { "hold" } else { "release" })
+          client.post(member.role.hello(name))
+          client.post(if member.role is :supervisor { "hold" } else { "release" })
           client.stop_sending()
           dropped.push((client, "bye already_connected\n"))
         } else {
           if member.client.take() is some(former) { dropped.push((former, "bye replaced\n")) }
-          member.client = client
+          member.sign_in(client, edit model)
           opened_at[name] = opened
-          if name == "sam" { model.add_supervisor(name) } else { model.add_driver(name) }
         }
       } else {
         if member.client is none { opened_at[name] = step }
