@@ -3,19 +3,23 @@ import net
 import random
 import tasks
 import server/scenarios { checkpoint, send_sigterm }
-import ./client { Client }
-import ./corridor { Corridor, Delay }
-import ./dispatcher { Dispatcher }
-import ./rig { Rig }
+import ./testing/answers { checked_age, has_r1, paired_with, without_figures, without_frames }
+import ./testing/client { Client }
+import ./testing/corridor { Corridor, Delay }
+import ./testing/dispatcher { Dispatcher }
+import ./testing/member { Member, expect_heard, new_members }
+import ./testing/rig { Rig }
+import ./testing/steps {
+  driver_port, new_driver, new_pair, new_robot, new_supervisor, robot_hello, robot_port, show,
+  start_move, token, tokens_for,
+}
 
 with scenarios
 
-const robot_port = 8090
-const driver_port = 9000
-const addresses = "--robots 127.0.0.1:8090 --drivers 127.0.0.1:9000"
+const addresses = "--robots 127.0.0.1:{robot_port} --drivers 127.0.0.1:{driver_port}"
 
 // Runs `scenario` against a relay that has three robots, three drivers and two supervisors.
-fn with_relay(scenario: fn(), approach_speed: Str? = none) {
+pub fn with_relay(scenario: fn(), approach_speed: Str? = none) {
   var arguments = addresses.words().map(word => copy word)
   if approach_speed is some(speed) { arguments += ["--approach-speed", copy speed] }
   scenarios.run(
@@ -31,7 +35,7 @@ fn with_relay(scenario: fn(), approach_speed: Str? = none) {
 
 // Starts a relay, and gives `scene` its process once that has had time to listen or to exit. Unless
 // `given` says otherwise, it has r1, ann and no supervisor.
-fn with_settings(given: List<Text>, scene: fn(scenarios.HostProcess)) {
+pub fn with_settings(given: List<Text>, scene: fn(scenarios.HostProcess)) {
   defaults = [("ROBOT_TOKENS=", "r1"), ("DRIVER_TOKENS=", "ann")]
     .filter(((start, _)) => not given.any(setting => setting.starts_with(start)))
     .map(((start, name)) => "{start}{name}:{token(name)}")
@@ -41,16 +45,6 @@ fn with_settings(given: List<Text>, scene: fn(scenarios.HostProcess)) {
     scene(relay)
   })
 }
-
-fn token(name: Str) -> Text { "{name}-0123456789abcdef" }
-
-// The value of a setting that gives each of these names its token.
-fn tokens_for(names: [Str]) -> Text { names.map(name => "{name}:{token(name)}").join(",") }
-
-// Signs in a robot whose top speed is 1000 mm/s, and that brakes at 1000 mm/s².
-fn robot_hello(name: Str) -> Text { "robot {token(name)} 1000 1000" }
-
-fn new_robot(name: Str) -> Client { sign_in(:robot, name, "stop connected\n") }
 
 test "a robot with the wrong token is turned away" {
   with_relay(() => {
@@ -123,12 +117,6 @@ test "a robot that closes its own side is still sent a stop" {
   })
 }
 
-// Sends a frame that's as fresh as can be, of a robot at rest, and returns what the robot is sent.
-fn Client.send_frame(edit self, forward: Int, ended: Int = 0) -> Text {
-  before = @receive()
-  before + @send("frame {@tick()} {ended} forward 0 {forward} 2000 30 40 aW1hZ2U=")
-}
-
 test "a robot hears a tick every 50 ms" {
   with_relay(() => {
     var robot = new_robot("r1")
@@ -185,40 +173,6 @@ test "a line that isn't a frame ends a robot's connection" {
     )
     expect robot.send(line) == "stop closing\nbye bad_line\n"
   })
-}
-
-type Role = robot | driver | supervisor
-
-fn Role.dial(self) -> Client {
-  Client(if self is :robot { robot_port } else { driver_port })
-}
-
-// The line that signs in.
-fn Role.hello(self, name: Str) -> Text {
-  if self is :robot { robot_hello(name) } else { "{@name} {token(name)}" }
-}
-
-// Signs in, and expects to hear the welcome and then `rest`.
-fn sign_in(role: Role, name: Str, rest: Str) -> Client {
-  var client = role.dial()
-  expect client.send(role.hello(name)) == "welcome {name}\n" + rest
-  client
-}
-
-// `standing` is what a driver who is already connected should be told of their robot or their
-// place.
-fn new_driver(name: Str, standing: Str = "") -> Client { sign_in(:driver, name, standing) }
-
-fn new_supervisor(name: Str) -> Client { sign_in(:supervisor, name, "") }
-
-fn paired_with(robot: Str) -> Text { "paired {robot} 1000 1000\nstopped new_driver\n" }
-
-// Returns r1, and ann, who is driving it.
-fn new_pair() -> (Client, Client) {
-  var robot = new_robot("r1"), ann = new_driver("ann")
-  expect ann.send("ready") == "waiting\n" + paired_with("r1")
-  expect robot.receive() == "stop new_driver\n"
-  (robot, ann)
 }
 
 test "a driver needs a driver's token, and a failed try leaves their connection alone" {
@@ -312,23 +266,6 @@ test "a robot that's been driven clear is let go" {
     expect robot.receive() == "stop driver_left\nstop closing\nbye cleared\n"
     expect robot.is_closed
   })
-}
-
-// Has the robot send a frame, and returns the number that it reaches the driver with.
-fn show(edit robot: Client, edit driver: Client, forward: Int, ended: Int = 0) -> Int {
-  expect robot.send_frame(forward, ended) == ""
-  seen = driver.receive()
-  ["frame", number, ..] = seen.words().list() else panic("the driver got no frame")
-  number.to_int() else panic("a bad frame number")
-}
-
-// Reads an age, and checks it against the time that the test has spent since it noticed the tick.
-// The simulated network may add 1 ms to the tick and 1 ms to our line, and noticing takes up to 1
-// ms.
-fn checked_age(line: Str, after: Str, spent: Int) -> Int {
-  age = (line.cut_text(after).1 else "").cut(' ').0.to_int() else panic("the line has no age")
-  expect spent <= age <= spent + 3
-  age
 }
 
 // The figures in the answer to a command that names frame 1, which had 400 mm of clearance.
@@ -660,120 +597,6 @@ test "a new driver can't drive by a frame from before their pairing, however fre
   })
 }
 
-type Member { role: Role, name: Text, client: Client? = none }
-
-fn new_members(groups: [(Role, List<Text>)]) -> List<Member> {
-  var members = List<Member>()
-  for (role, names) in groups {
-    for name in names { members.push(Member { role, name }) }
-  }
-
-  members
-}
-
-// Leaves out the ages and the figures, which the model doesn't know.
-fn without_figures(text: Str) -> Text {
-  text.lines()
-    .map(line => match line.words().list() {
-      ["sent", number, ..] => "sent {number}\n"
-      ["frame", number, _, _, _, _, _, _, _, sensor_data] => "frame {number} {sensor_data}\n"
-      else => "{line}\n"
-    })
-    .join("")
-}
-
-// Has one client do something, and tells the model. Any `drive` gets that number.
-fn Member.act(edit self, edit model: Dispatcher, edit rng: random.Rng, number: Int) {
-  client = @client else return @sign_in(@role.dial(), edit model)
-  is_staying = match @role {
-    :robot => act_as_robot(client, @name, edit model, edit rng)
-    :driver => act_as_driver(client, @name, edit model, edit rng, number)
-    :supervisor => act_as_supervisor(client, @name, edit model, edit rng)
-  }
-
-  if not is_staying { @client = none }
-}
-
-fn Member.sign_in(edit self, take client: Client, edit model: Dispatcher) {
-  client.post(@role.hello(@name))
-  @client = client
-  match @role {
-    :robot => model.add_robot(@name)
-    :driver => model.add_driver(@name)
-    :supervisor => model.add_supervisor(@name)
-  }
-}
-
-// This and the next two return false if the client is to hang up.
-fn act_as_robot(client: Client, name: Str, edit model: Dispatcher, edit rng: random.Rng) -> Bool {
-  if rng.below(8) == 0 {
-    model.remove_robot(name)
-    return false
-  }
-
-  client.post("frame {client.tick()} 0 forward 0 9000 0 0 0 {name}")
-  model.frame(name, client.tick())
-  true
-}
-
-fn act_as_driver(
-  client: Client,
-  name: Str,
-  edit model: Dispatcher,
-  edit rng: random.Rng,
-  number: Int,
-) -> Bool {
-  if rng.below(8) == 0 {
-    model.remove_driver(name)
-    return false
-  }
-
-  if rng.below(3) == 0 {
-    frame = max(model.frame_count() - rng.below(3), 0)
-    client.post("drive {number} {frame} forward 1 1")
-    model.drive(name, number, frame)
-  } else {
-    words = ["ready", "ready", "ready", "release", "release", "done", "stop"]
-    word = words[rng.below(words.size)]
-    line = if word == "done" and rng.below(2) == 0 { "done r{1 + rng.below(4)}" } else { word }
-    client.post(line)
-    model.say(name, line)
-  }
-
-  true
-}
-
-fn act_as_supervisor(
-  client: Client,
-  name: Str,
-  edit model: Dispatcher,
-  edit rng: random.Rng,
-) -> Bool {
-  robot = "r{1 + rng.below(4)}"
-  assignment = "assign {robot} {["ann", "bob", "cy"][rng.below(3)]}"
-  line = match rng.below(16) {
-    0 => return false
-    1 => "hold"
-    2..=3 => "resume"
-    4..=5 => "hold {robot}"
-    6..=10 => "resume {robot}"
-    11..=13 => assignment
-    else => "list"
-  }
-
-  client.post(line)
-  model.supervise(name, line)
-  true
-}
-
-fn expect_heard(edit members: [Member], expected: Map<Text, Text>) {
-  tasks.each(edit members, (_, member) => {
-    edit client = member.client else return
-    expect without_figures(client.receive()) == (expected.get(member.name) else "")
-    if client.is_closed { member.client = none }
-  })
-}
-
 // Three robots, three drivers and these supervisors act at random.
 fn play_against_model(seed: Int, supervisors: List<Text>) {
   with_relay(() => {
@@ -825,12 +648,6 @@ test "a driver who reads nothing for five seconds loses the robot" {
   })
 }
 
-// Sends frames that fill the connection of a driver who isn't reading.
-fn Client.swamp_driver(edit self) {
-  frame = "frame {@tick()} 0 forward 0 9000 0 0 0 " + "x".repeat(100_000)
-  for _ in 0..3 { expect @send(frame) == "" }
-}
-
 test "a driver can stop the robot while a frame is still on its way to them" {
   with_relay(() => {
     var (robot, ann) = new_pair()
@@ -843,10 +660,6 @@ test "a driver can stop the robot while a frame is still on its way to them" {
     ann.post("stop")
     expect robot.receive() == "stop requested\n"
   })
-}
-
-fn without_frames(text: Str) -> List<Text> {
-  text.lines().filter(line => not line.starts_with("frame ")).map(line => copy line)
 }
 
 test "while a driver reads nothing, everyone else hears what the model says, and no answer is lost" {
@@ -1069,18 +882,6 @@ test "SIGHUP ends a robot's connection, so the robot brakes without a stop" {
     relay.signal(:hup)
     expect rig.run(4) == "" and not rig.world.is_driven()
   })
-}
-
-// Has the robot sent its first move, on a first frame that shows it at rest with 5000 mm all round.
-// Returns that frame's tick, and the time at which the move was sent.
-fn start_move(edit robot: Client, edit driver: Client, move: Str, number: Int = 1) -> (Int, Int) {
-  expect robot.await_tick() == ""
-  tick = robot.tick()
-  expect robot.send("frame {tick} 0 forward 0 5000 5000 5000 5000 -") == ""
-  expect driver.receive().starts_with("frame 1 ")
-  age = checked_age(driver.send("drive {number} 1 {move}"), "age=", 8)
-  expect robot.receive() == "move 1 {move} {tick}\n"
-  (tick, tick + age)
 }
 
 test "a frame with too little room for the move under way brings one stop, and driving goes on" {
@@ -1628,8 +1429,6 @@ test "a `done` names one robot at most, and is only refused as held for the driv
     expect ann.send("done r1 r1") == "bye bad_line\n"
   })
 }
-
-const has_r1 = "paired r1 1000 1000\n"
 
 test "a driver who signs in again keeps their robot, and nobody else hears of it" {
   with_relay(() => {

@@ -69,3 +69,15 @@ pub fn Client.hang_up(edit self) {
   _ = Net.close(@socket)
   _ = tasks.sleep(4ms)
 }
+
+// Sends a frame that's as fresh as can be, of a robot at rest, and returns what the robot is sent.
+pub fn Client.send_frame(edit self, forward: Int, ended: Int = 0) -> Text {
+  before = @receive()
+  before + @send("frame {@tick()} {ended} forward 0 {forward} 2000 30 40 aW1hZ2U=")
+}
+
+// Sends frames that fill the connection of a driver who isn't reading.
+pub fn Client.swamp_driver(edit self) {
+  frame = "frame {@tick()} 0 forward 0 9000 0 0 0 " + "x".repeat(100_000)
+  for _ in 0..3 { expect @send(frame) == "" }
+}
