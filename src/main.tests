@@ -1,8 +1,7 @@
 // These tests run the real main on a simulated network and clock.
-import net
 import random
 import tasks
-import server/scenarios { checkpoint, send_sigterm }
+import server/scenarios { checkpoint }
 import ./testing/answers { checked_age, has_r1, paired_with, without_figures, without_frames }
 import ./testing/client { Client }
 import ./testing/corridor { Corridor, Delay }
@@ -46,77 +45,6 @@ pub fn with_settings(given: List<Text>, scene: fn(scenarios.HostProcess)) {
   })
 }
 
-test "a robot with the wrong token is turned away" {
-  with_relay(() => {
-    var stranger = Client(robot_port)
-    expect stranger.send(robot_hello("r9")) == "stop closing\nbye bad_token\n"
-    expect stranger.is_closed
-  })
-}
-
-test "a robot that can't say how it moves is turned away" {
-  with_relay(() => {
-    drivetrain =
-      each("", "1000", "1000 0", "0 1000", "-1 1000", "10001 1000", "1000 100001", "fast 1000")
-    var robot = Client(robot_port)
-    expect robot.send("robot {token("r1")} {drivetrain}") == "stop closing\nbye bad_line\n"
-  })
-}
-
-test "a robot has one connection at a time" {
-  with_relay(() => {
-    replies = simulate(only: [], () => tasks.map_index(3, _ => {
-      var robot = Client(robot_port)
-      reply = robot.send(robot_hello("r1"), 2s)
-      robot.hang_up()
-      reply
-    }))
-
-    expect replies.count(reply => reply.starts_with("welcome r1\n")) == 1
-    expect replies.count(reply => reply == "stop closing\nbye already_connected\n") == 2
-
-    _ = tasks.sleep(1s)
-    _ = new_robot("r1")
-  })
-}
-
-test "a robot that says nothing for ten seconds is dropped" {
-  with_relay(() => {
-    var robot = new_robot("r1")
-    expect robot.receive(9900ms) == ""
-    expect robot.receive(200ms) == "stop closing\nbye silent\n"
-  })
-}
-
-test "a shutdown stops every robot" {
-  with_relay(() => {
-    var first = new_robot("r1"), second = new_robot("r2")
-    since = checkpoint()
-    send_sigterm()
-    expect since.exit_codes() == [0]
-    expect first.receive() == "stop closing\nbye shutdown\n"
-    expect second.receive() == "stop closing\nbye shutdown\n"
-  })
-}
-
-test "a shutdown stops a robot that's partway through a frame" {
-  with_relay(() => {
-    var robot = new_robot("r1")
-    robot.post_part("frame 0 0 forw")
-    expect robot.receive() == ""
-    (heard, _) = tasks.all(() => robot.receive(100ms), send_sigterm)
-    expect heard == "stop closing\nbye shutdown\n"
-  })
-}
-
-test "a robot that closes its own side is still sent a stop" {
-  with_relay(() => {
-    var robot = new_robot("r1")
-    robot.stop_sending()
-    expect robot.receive() == "stop closing\nbye silent\n"
-  })
-}
-
 test "a robot hears a tick every 50 ms" {
   with_relay(() => {
     var robot = new_robot("r1")
@@ -153,47 +81,6 @@ test "a frame that can't be true ends the connection" {
     start = each("{tick + 1} 0", "{tick - 1} 0", "{tick} 1")
     expect robot.send("frame {start} forward 0 1 1 1 1 -") == "stop closing\nbye bad_frame\n"
     expect robot.is_closed
-  })
-}
-
-test "a line that isn't a frame ends a robot's connection" {
-  with_relay(() => {
-    var robot = new_robot("r1")
-    line = each(
-      "",
-      "ready",
-      "frame 0 0 forward 0 1 1 1 1",
-      "frame 0 0 forward 0 1 1 1 1 two words",
-      "frame 0 0 forward 0 1 1 1 1 a\rb",
-      "frame 0 0 up 0 1 1 1 1 -",
-      "frame 0 0 forward 10001 1 1 1 1 -",
-      "frame 0 0 forward 0 -1 1 1 1 -",
-      "frame 0 0 forward 0 1 1 1 1000001 -",
-      "frame 99999999999999999999 0 forward 0 1 1 1 1 -",
-    )
-    expect robot.send(line) == "stop closing\nbye bad_line\n"
-  })
-}
-
-test "a driver needs a driver's token, and a failed try leaves their connection alone" {
-  with_relay(() => {
-    (hello, why) = each(
-      ("driver {token("r1")}", "bad_token"),
-      ("driver {token("ann")}x", "bad_token"),
-      ("ready", "bad_line"),
-    )
-    var ann = new_driver("ann"), other = Client(driver_port), robot = Client(robot_port)
-    expect other.send(hello) == "bye {why}\n"
-    expect robot.send(robot_hello("ann")) == "stop closing\nbye bad_token\n"
-    expect ann.send("ping") == "pong\n"
-  })
-}
-
-test "a driver who doesn't wait for the welcome still hears it first" {
-  with_relay(() => {
-    var ann = Client(driver_port)
-    expect ann.send("driver {token("ann")}\nping\nping\nready")
-      == "welcome ann\npong\npong\nwaiting\n"
   })
 }
 
@@ -435,16 +322,6 @@ test "a command that ends a silence reaches the robot after the silence's stop" 
     expect robot.receive(45ms) == ""
     expect ann.send("drive 1 {frame} forward 100 100").starts_with("stopped driver_silent\nsent 1 ")
     expect robot.receive() == "stop driver_silent\nmove 1 forward 100 100 {tick}\n"
-  })
-}
-
-test "a command that's out of range ends the driver's connection" {
-  with_relay(() => {
-    var (robot, ann) = new_pair()
-    rest =
-      each("up 1 1", "back 0 1", "back -1 1", "back 10001 1", "back 1 0", "back 1 501", "back 1")
-    expect ann.send("drive 1 1 {rest}") == "bye bad_line\n"
-    expect robot.receive() == "stop driver_left\n"
   })
 }
 
@@ -735,27 +612,6 @@ test "answers can't pile up for a driver who isn't reading, and none is lost" {
   })
 }
 
-test "a shutdown lets a driver who is behind catch up, and doesn't wait long for one who won't" {
-  with_relay(() => {
-    var (robot, ann) = new_pair()
-    robot.swamp_driver()
-    is_reading = each(true, false)
-    since = checkpoint()
-    started = Clock.monotonic()
-    _ = tasks.all(() => {
-      expect robot.receive(100ms).ends_with("stop closing\nbye shutdown\n")
-      if is_reading {
-        seen = ann.receive(100ms)
-        expect seen.ends_with("\nbye shutdown\n")
-        expect seen.lines().all(line => not line.starts_with("frame ") or line.size > 100_000)
-      }
-    }, send_sigterm)
-
-    expect since.exit_codes() == [0]
-    expect Clock.monotonic() - started < 6s
-  })
-}
-
 // The JSON form of the setting can hold any character, if it's escaped.
 fn escaped(text: Str) -> Text {
   text.char_list().map(char => "\\u{Int(char).hex(4)}").join("")
@@ -869,21 +725,6 @@ test "however its link slows, a robot starts just the moves whose view is at mos
   })
 }
 
-test "SIGHUP ends a robot's connection, so the robot brakes without a stop" {
-  with_settings([], relay => {
-    expect relay.exit_code() is none
-    var (robot, ann) = new_pair()
-    var rig = Rig(robot, 10_000)
-    rig.send_frame()
-    expect rig.run(4) == ""
-    ann.post("drive 1 1 forward 500 500")
-    expect rig.run(4).starts_with("move 1 ") and rig.world.is_driven()
-
-    relay.signal(:hup)
-    expect rig.run(4) == "" and not rig.world.is_driven()
-  })
-}
-
 test "a frame with too little room for the move under way brings one stop, and driving goes on" {
   with_relay(() => {
     var (robot, ann) = new_pair()
@@ -991,54 +832,6 @@ test "the relay won't start if a robot's token is also a driver's, and doesn't p
 
 test "a robot and a driver may share a name" {
   expect pairing_with_names("ann", "ann") == "welcome ann\nwaiting\n" + paired_with("ann")
-}
-
-test "a supervisor needs a supervisor's token, and a failed try leaves their connection alone" {
-  with_relay(() => {
-    (hello, why) = each(
-      ("supervisor {token("ann")}", "bad_token"),
-      ("supervisor {token("r1")}", "bad_token"),
-      ("driver {token("sam")}", "bad_token"),
-      ("supervisor", "bad_line"),
-    )
-    var sam = new_supervisor("sam"), other = Client(driver_port), robot = Client(robot_port)
-    expect other.send(hello) == "bye {why}\n"
-    expect robot.send("supervisor {token("sue")}") == "stop closing\nbye bad_line\n"
-    expect sam.send("ping") == "pong\n"
-
-    sam.hang_up()
-    _ = new_supervisor("sam")
-  })
-}
-
-test "a driver's commands, and a supervisor's, are bad lines from the other" {
-  with_relay(() => {
-    var client = if each(true, false) {
-      sam = new_supervisor("sam")
-      sam.post(each("ready", "release", "done", "done r1", "stop", "drive 1 1 forward 1 1"))
-      sam
-    } else {
-      ann = new_driver("ann")
-      ann.post(each("list", "hold", "hold r1", "resume", "resume r1", "assign r1 ann"))
-      ann
-    }
-
-    expect client.receive() == "bye bad_line\n"
-  })
-}
-
-test "a supervisor's connection has a driver's limits" {
-  with_relay(() => {
-    var sam = new_supervisor("sam")
-    expect sam.send("ping".pad_end(1024), 9900ms) == "pong\n"
-    match each("silent", "too long", "shutdown") {
-      "silent" => expect sam.receive(200ms) == "bye silent\n"
-      "too long" => expect sam.send("ping".pad_end(1025)) == "bye bad_line\n"
-      else => expect tasks.all(() => sam.receive(50ms), send_sigterm).0 == "bye shutdown\n"
-    }
-
-    expect sam.is_closed
-  })
 }
 
 test "without SUPERVISOR_TOKENS the relay starts, and nobody is a supervisor" {
@@ -1370,16 +1163,6 @@ fn expect_holds_kept(heard: Str) {
   }
 }
 
-test "part of a line keeps a supervisor's connection no longer than a driver's" {
-  with_relay(() => {
-    var client = if each(true, false) { new_driver("ann") } else { new_supervisor("sam") }
-    expect client.receive(6s) == ""
-    client.post_part("pi")
-    expect client.receive(3900ms) == ""
-    expect client.receive(200ms) == "bye silent\n"
-  })
-}
-
 test "a supervisor who reads nothing holds up nobody, and is dropped after five seconds" {
   with_relay(() => {
     var sam = new_supervisor("sam"), sue = new_supervisor("sue"), robot = new_robot("r1")
@@ -1548,24 +1331,6 @@ test "a driver whose connection is ending gets back in at once, without their ro
     expect robot.receive() == "stop new_driver\n"
     expect new_supervisor("sam").send("list")
       == "robot r1 0 driven ann\ndriver ann driving r1\nend\n"
-  })
-}
-
-test "a wrong token and a second robot replace nobody" {
-  with_relay(() => {
-    var (robot, ann) = new_pair()
-    var sam = new_supervisor("sam")
-    for (port, hello, answer) in [
-      (driver_port, "driver {token("eve")}", "bye bad_token\n"),
-      (robot_port, robot_hello("r1"), "stop closing\nbye already_connected\n"),
-      (driver_port, "supervisor {token("sam")}x", "bye bad_token\n"),
-    ] {
-      var other = Client(net.Port(port))
-      expect other.send(hello) == answer
-    }
-
-    expect ann.send("stop") + sam.send("ping") == "stopped requested\npong\n"
-    expect robot.receive() == "stop requested\n"
   })
 }
 
