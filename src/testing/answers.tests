@@ -27,3 +27,13 @@ pub fn without_figures(text: Str) -> Text {
     })
     .join("")
 }
+
+// Each driver has asked for a speed of their own, so the orders show whose they are.
+pub fn expect_stop_between_drivers(orders: Str) {
+  var moving_at = ""
+  for line in orders.lines() {
+    speed = if line.words().list() is ["move", _, _, asked, _, _] { asked } else { "" }
+    expect speed == "" or moving_at == "" or speed == moving_at
+    moving_at = copy speed
+  }
+}
