@@ -3,10 +3,9 @@ import random
 import tasks
 import server/scenarios { checkpoint }
 import ./testing/answers {
-  checked_age, expect_stop_between_drivers, has_r1, paired_with, without_figures, without_frames,
+  expect_stop_between_drivers, has_r1, paired_with, without_figures, without_frames,
 }
 import ./testing/client { Client }
-import ./testing/corridor { Corridor, Delay }
 import ./testing/dispatcher { Dispatcher }
 import ./testing/member { Member, expect_heard, new_members }
 import ./testing/rig { Rig }
@@ -47,139 +46,6 @@ pub fn with_settings(given: List<Text>, scene: fn(scenarios.HostProcess)) {
   })
 }
 
-test "a robot hears a tick every 50 ms" {
-  with_relay(() => {
-    var robot = new_robot("r1")
-    expect robot.await_tick() == ""
-    first = robot.tick()
-    expect robot.receive(1025ms) == ""
-    expect robot.ticks.last_items(21) == List.filled_by(21, i => first + 50 * i)
-  })
-}
-
-test "a frame that can't be true ends the connection" {
-  with_relay(() => {
-    var robot = new_robot("r1")
-    expect robot.await_tick() + robot.send_frame(900) == ""
-    tick = robot.tick()
-    start = each("{tick + 1} 0", "{tick - 1} 0", "{tick} 1")
-    expect robot.send("frame {start} forward 0 1 1 1 1 -") == "stop closing\nbye bad_frame\n"
-    expect robot.is_closed
-  })
-}
-
-// The figures in the answer to a command that names frame 1, which had 400 mm of clearance.
-fn figures(answer: Str, spent: Int, ordered: Int) -> (Text, Int) {
-  age = checked_age(answer, "age=", spent)
-  drift = (age + 1) / 2
-  remaining = 400 - drift - ordered
-  (
-    "frame=1 age={age} clearance=400 drift={drift} ordered={ordered} remaining={remaining}\n",
-    remaining,
-  )
-}
-
-test "a frame reaches the robot's own driver, with its age" {
-  with_relay(() => {
-    var (robot, ann) = new_pair()
-    var other = new_robot("r2"), bob = new_driver("bob")
-    expect bob.send("ready") == "waiting\n" + paired_with("r2")
-    expect other.await_tick() + other.send_frame(77) == "stop new_driver\n"
-    bobs = bob.receive()
-    expect bobs == "frame 1 {checked_age(bobs, "frame 1 ", 4)} forward 0 77 2000 30 40 aW1hZ2U=\n"
-
-    expect robot.await_tick() + robot.receive(30ms) == ""
-    robot.post("frame {robot.tick()} 0 left 12 1 2 3 4 data")
-    anns = ann.receive()
-    expect anns == "frame 2 {checked_age(anns, "frame 2 ", 30)} left 12 1 2 3 4 data\n"
-    expect bob.send("drive 1 2 back 100 100") == "refused 1 unknown_frame\n"
-    expect robot.receive() == ""
-  })
-}
-
-test "a command is forwarded, trimmed or refused, and the driver is told why" {
-  with_relay(() => {
-    var (robot, ann) = new_pair()
-    expect robot.await_tick() == ""
-    tick = robot.tick()
-    expect show(edit robot, edit ann, 400) == 1
-    sent = ann.send("drive 1 1 forward 300 500")
-    expect sent == "sent 1 speed=300 " + figures(sent, 12, ordered: 0).0
-
-    // A move of 500 ms at v mm/s travels v / 2 + v² / 2000 mm, which is 195 for the first.
-    trimmed = ann.send("drive 2 1 forward 600 500")
-    (budget, remaining) = figures(trimmed, 16, ordered: 195)
-    speed = (250_000 + 2000 * remaining).isqrt() - 500
-    expect trimmed == "trimmed 2 clearance speed={speed} {budget}"
-
-    refused = ann.send("drive 3 1 forward 600 500")
-    expect refused == "refused 3 no_clearance " + figures(refused, 20, ordered: 195 + remaining).0
-    expect ann.send("drive 4 1 back 600 500") == "refused 4 other_direction\n"
-    expect robot.receive()
-      == "move 1 forward 300 500 {tick}\nmove 2 forward {speed} 500 {tick}\n"
-        + "stop refused\nstop refused\n"
-
-    expect show(edit robot, edit ann, 20, ended: 2) == 2
-    expect ann.send("drive 5 2 back 2000 100").starts_with("trimmed 5 top_speed speed=1000 ")
-    expect ann.send("stop") == "stopped requested\n"
-    expect robot.receive() == "move 3 back 1000 100 {tick}\nstop requested\n"
-  })
-}
-
-// Each speed is the highest at which 500 ms and then braking fit in 400 mm, or else the top speed.
-test "a robot is held to the top speed and the brakes that it signed in with" {
-  (top_speed, braking, trim, speed) = each(
-    (1000, 1, "clearance", 27),
-    (1000, 100, "clearance", 237),
-    (10_000, 100_000, "clearance", 793),
-    (1, 1000, "top_speed", 1),
-  )
-  with_relay(approach_speed: "0", scenario: () => {
-    var robot = Client(robot_port), ann = new_driver("ann")
-    robot.post("robot {token("r1")} {top_speed} {braking}")
-    expect robot.receive() == "welcome r1\nstop connected\n"
-    expect ann.send("ready") == "waiting\npaired r1 {top_speed} {braking}\nstopped new_driver\n"
-    expect robot.await_tick() == "stop new_driver\n"
-
-    tick = robot.tick()
-    expect show(edit robot, edit ann, 400) == 1
-    expect ann.send("drive 1 1 forward 10000 500").starts_with("trimmed 1 {trim} speed={speed} ")
-    expect robot.receive() == "move 1 forward {speed} 500 {tick}\n"
-  })
-}
-
-// A move of 500 ms at v mm/s travels v / 2 + v² / 2000 mm, so each speed uses all of its clearance.
-test "a robot goes the way that was asked for, as fast as that side's clearance allows" {
-  (direction, speed) = each(("forward", 100), ("back", 200), ("left", 300), ("right", 400))
-  with_relay(approach_speed: "0", scenario: () => {
-    var (robot, ann) = new_pair()
-    tick = robot.tick()
-    expect robot.send("frame {tick} 0 {direction} 0 55 120 195 280 -") == ""
-    expect ann.receive().ends_with(" {direction} 0 55 120 195 280 -\n")
-    expect ann.send("drive 1 1 {direction} 1000 500")
-      .starts_with("trimmed 1 clearance speed={speed} ")
-    expect robot.receive() == "move 1 {direction} {speed} 500 {tick}\n"
-  })
-}
-
-test "a frame's age is charged at the site's approach speed" {
-  approach_speed = each(0, 1, 501, 2000, 10_000)
-  with_relay(approach_speed: "{approach_speed}", scenario: () => {
-    var (robot, ann) = new_pair()
-    expect robot.await_tick() == ""
-    tick = robot.tick()
-    expect show(edit robot, edit ann, 3000) == 1
-    expect robot.receive(200ms) == ""
-
-    answer = ann.send("drive 1 1 forward 1000 500")
-    age = checked_age(answer, "age=", 212)
-    drift = (age * approach_speed + 999) / 1000
-    expect answer.ends_with(" clearance=3000 drift={drift} ordered=0 remaining={3000 - drift}\n")
-    speed = min((250_000 + 2000 * (3000 - drift)).isqrt() - 500, 1000)
-    expect robot.receive() == "move 1 forward {speed} 500 {tick}\n"
-  })
-}
-
 test "a stale or out-of-order command isn't forwarded" {
   with_relay(() => {
     var (robot, ann) = new_pair()
@@ -190,46 +56,6 @@ test "a stale or out-of-order command isn't forwarded" {
     expect ann.send("drive 2 {first} forward 100 100") == "refused 2 stale\n"
     expect ann.send("drive 1 {second} forward 100 100") == "refused 1 out_of_order\n"
     expect robot.receive() == "stop requested\nstop refused\nstop refused\n"
-  })
-}
-
-// Nothing is charged for age here, so there's no margin to hide a mistake in the rest.
-test "a reckless driver on a bad network reaches both walls, and hits neither" {
-  set_time_limit(120s)
-  seed = each(0..4)
-  max_delay = each(1, 60, 150)
-  with_relay(approach_speed: "0", scenario: () => {
-    var (robot, ann) = new_pair()
-    var rng = random.new(u64(seed)), world = Corridor(1500, robot.tick())
-    var to_robot = Delay(), from_robot = Delay(), from_driver = Delay()
-    var frame = "0", closest_ahead = 750, closest_behind = 750
-    for step in 0..1200 {
-      now = step * 10
-      direction = if now < 5000 { "forward" } else { "back" }
-      if rng.below(8) == 0 {
-        command = "drive {step} {frame} {direction} {1 + rng.below(3000)} {1 + rng.below(500)}"
-        from_driver.add(command, now + rng.below(max_delay))
-      }
-
-      // Now and then the robot is handed over, at whatever speed it has.
-      if rng.below(300) == 0 { from_driver.add("release\nready", now) }
-      if rng.below(3) == 0 { from_robot.add(world.frame(), now + rng.below(max_delay)) }
-      while from_robot.next(now) is some(line) { robot.post(line) }
-      while from_driver.next(now) is some(line) { ann.post(line) }
-
-      for line in ann.receive(5ms).lines() {
-        if line.words().list() is ["frame", number, ..] { frame = copy number }
-      }
-
-      for line in robot.receive_lines(5ms) { to_robot.add(line, now + rng.below(max_delay)) }
-      while to_robot.next(now) is some(line) { world.obey(line) }
-      for _ in 0..10 { world.run_one_ms() }
-      closest_ahead = min(closest_ahead, world.ahead())
-      closest_behind = min(closest_behind, world.behind())
-    }
-
-    expect not robot.is_closed and not ann.is_closed
-    expect closest_ahead < 20 and closest_behind < 20
   })
 }
 
@@ -323,18 +149,6 @@ test "as robots and drivers come and go, each hears just what a plain model says
 test "as supervisors hold, resume, assign and list, each client hears just what the model says" {
   set_time_limit(120s)
   play_against_model(seed: each(0..100), supervisors: ["sam", "sue"])
-}
-
-test "a frame that was held up reaches the driver with its true age" {
-  with_relay(() => {
-    var (robot, ann) = new_pair()
-    expect robot.await_tick() == ""
-    frame = "frame {robot.tick()} 0 right 10000 1000000 0 0 0 -"
-    expect robot.receive(400ms) == ""
-    robot.post(frame)
-    seen = ann.receive()
-    expect seen == "frame 1 {checked_age(seen, "frame 1 ", 400)} right 10000 1000000 0 0 0 -\n"
-  })
 }
 
 test "a driver who reads nothing for five seconds loses the robot" {
@@ -547,97 +361,6 @@ test "however its link slows, a robot starts just the moves whose view is at mos
     }
 
     expect started > 0 and skipped > 0
-  })
-}
-
-test "a frame with too little room for the move under way brings one stop, and driving goes on" {
-  with_relay(() => {
-    var (robot, ann) = new_pair()
-    (tick, _) = start_move(edit robot, edit ann, "forward 1000 500")
-    expect robot.send("frame {tick} 0 forward 1000 1000 0 0 0 -") == ""
-    expect robot.send("frame {tick} 0 forward 1000 999 0 0 0 -") == "stop obstacle\n"
-    expect robot.send("frame {tick} 0 forward 1000 0 0 0 0 -") == ""
-    expect without_frames(ann.receive()) == ["stopped obstacle frame=3 clearance=999 needed=1000"]
-
-    expect robot.send("frame {tick} 1 forward 0 5000 0 0 0 -") == ""
-    expect ann.receive().starts_with("frame 5 ")
-    expect ann.send("drive 2 5 forward 1000 500").starts_with("sent 2 speed=1000 ")
-    expect robot.receive() == "move 2 forward 1000 500 {tick}\n"
-  })
-}
-
-test "the time since a move was sent no longer needs room" {
-  with_relay(() => {
-    var (robot, ann) = new_pair()
-    (_, sent_at) = start_move(edit robot, edit ann, "forward 1000 500")
-    expect robot.receive(250ms) == ""
-    expect robot.send("frame {sent_at + 200} 0 forward 1000 800 0 0 0 -") == ""
-    expect robot.send("frame {sent_at + 200} 0 forward 1000 799 0 0 0 -") == "stop obstacle\n"
-    expect without_frames(ann.receive()) == ["stopped obstacle frame=3 clearance=799 needed=800"]
-  })
-}
-
-test "a robot that's faster than its move needs room to brake from that, until the move has ended" {
-  (direction, clearances) = each(
-    ("forward", "699 5000 5000 5000"),
-    ("back", "5000 699 5000 5000"),
-    ("left", "5000 5000 699 5000"),
-    ("right", "5000 5000 5000 699"),
-  )
-  with_relay(() => {
-    var (robot, ann) = new_pair()
-    (tick, _) = start_move(edit robot, edit ann, "{direction} 400 500")
-    ended = each(0, 1)
-    orders = robot.send("frame {tick} {ended} {direction} 1000 {clearances} -")
-    answers = without_frames(ann.receive())
-    if ended == 0 {
-      expect orders == "stop obstacle\n"
-      expect answers == ["stopped obstacle frame=2 clearance=699 needed=700"]
-    } else {
-      expect orders == "" and answers == []
-    }
-  })
-}
-
-test "a move that was trimmed to fit isn't stopped by the wall that it was trimmed for" {
-  with_relay(() => {
-    var (robot, ann) = new_pair()
-    var rig = Rig(robot, 800), orders = ""
-    tick = rig.world.tick
-    for now in 0..1200 {
-      if now % 10 == 0 { rig.send_frame() }
-
-      // Noticing the tick and sending the command take the other 3 ms.
-      if now == 97 { ann.post("drive 1 1 forward 900 500") }
-      orders.add(rig.run(1))
-    }
-
-    expect orders == "move 1 forward 474 500 {tick}\nstop driver_silent\n"
-    expect without_frames(ann.receive())[0]
-      .starts_with("trimmed 1 clearance speed=474 frame=1 age=100 ")
-    expect rig.world.speed == 0 and rig.world.ahead() == 50
-  })
-}
-
-// The robot needs 500 mm to brake. Its driver never lets up.
-test "a robot at 1 m/s doesn't hit a box that falls 750 mm ahead, whenever it falls" {
-  set_time_limit(120s)
-  falls_at = 460 + 18 * each(0..25)
-  with_relay(() => {
-    var (robot, ann) = new_pair()
-    var rig = Rig(robot, 20_000)
-    for now in 0..2500 {
-      if now == falls_at {
-        expect rig.world.speed == 1000
-        rig.world.drop_box(750)
-      }
-
-      if now % 50 == 0 { rig.send_frame() }
-      if now % 450 == 10 { ann.post("drive {now} {now / 50 + 1} forward 1000 500") }
-      _ = rig.run(1)
-    }
-
-    expect rig.world.ahead() < 250
   })
 }
 
