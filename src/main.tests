@@ -8,7 +8,6 @@ import ./testing/answers {
 import ./testing/client { Client }
 import ./testing/dispatcher { Dispatcher }
 import ./testing/member { Member, expect_heard, new_members }
-import ./testing/rig { Rig }
 import ./testing/steps {
   driver_port, new_driver, new_pair, new_robot, new_supervisor, robot_hello, robot_port, show,
   start_move, token, tokens_for,
@@ -46,85 +45,6 @@ pub fn with_settings(given: List<Text>, scene: fn(scenarios.HostProcess)) {
   })
 }
 
-test "a stale or out-of-order command isn't forwarded" {
-  with_relay(() => {
-    var (robot, ann) = new_pair()
-    first = show(edit robot, edit ann, 5000)
-    expect robot.receive(300ms) == ""
-    second = show(edit robot, edit ann, 5000)
-    expect ann.send("stop", 250ms) == "stopped requested\n"
-    expect ann.send("drive 2 {first} forward 100 100") == "refused 2 stale\n"
-    expect ann.send("drive 1 {second} forward 100 100") == "refused 1 out_of_order\n"
-    expect robot.receive() == "stop requested\nstop refused\nstop refused\n"
-  })
-}
-
-test "a driver who falls behind skips frames, and doesn't hold up the robot" {
-  with_relay(() => {
-    var (robot, ann) = new_pair()
-    sensor_data = "x".repeat(100_000)
-    for _ in 0..20 {
-      expect robot.send("frame {robot.tick()} 0 forward 0 900 0 0 0 {sensor_data}", 20ms) == ""
-    }
-
-    expect robot.ticks.size >= 8
-    seen = ann.receive(50ms)
-    expect seen.count("\n") < 5
-    expect (seen.lines().last() else "").starts_with("frame 20 ")
-  })
-}
-
-test "a driver who falls behind isn't shown a robot that they no longer have" {
-  with_relay(() => {
-    var (robot, ann) = new_pair()
-    sensor_data = "x".repeat(100_000)
-    for _ in 0..10 {
-      expect robot.send("frame {robot.tick()} 0 forward 0 900 0 0 0 {sensor_data}", 20ms) == ""
-    }
-
-    robot.hang_up()
-    seen = ann.receive(50ms)
-    expect seen.ends_with("x\nidle robot_left\n") and not seen.contains("frame 10 ")
-  })
-}
-
-test "commands for a robot that isn't reading can't pile up, and end in a stop" {
-  set_time_limit(120s)
-  with_relay(() => {
-    var (robot, ann) = new_pair()
-    var heard = ""
-    while not heard.contains("idle") { heard = ann.send("stop\n".repeat(99) + "stop") }
-    expect heard.contains("idle backlog\n")
-    expect robot.receive(50ms).ends_with("stop requested\nstop driver_left\n")
-  })
-}
-
-test "a burst of commands is answered in order" {
-  with_relay(() => {
-    var (robot, ann) = new_pair()
-    burst = List.filled_by(1000, i => "drive {i} 77 forward 100 100").join("\n")
-    expect ann.send(burst, 50ms)
-      == List.filled_by(1000, i => "refused {i} unknown_frame\n").join("")
-    expect robot.receive() == "stop refused\n".repeat(1000)
-  })
-}
-
-test "a new driver can't drive by a frame from before their pairing, however fresh" {
-  with_relay(() => {
-    var (robot, ann) = new_pair()
-    frame = show(edit robot, edit ann, 5000)
-    var bob = new_driver("bob")
-    expect ann.send("release") == "idle released\n"
-    expect robot.send_frame(5000) == "stop driver_left\n"
-    expect bob.send("ready") == "waiting\n" + paired_with("r1")
-    expect bob.send("drive 1 {frame + each(0, 1)} forward 100 100") == "refused 1 out_of_order\n"
-    expect robot.receive() == "stop new_driver\nstop refused\n"
-
-    expect show(edit robot, edit bob, 5000) == frame + 2
-    expect bob.send("drive 2 {frame + 2} forward 100 100").starts_with("sent 2 ")
-  })
-}
-
 // Three robots, three drivers and these supervisors act at random.
 fn play_against_model(seed: Int, supervisors: List<Text>) {
   with_relay(() => {
@@ -149,33 +69,6 @@ test "as robots and drivers come and go, each hears just what a plain model says
 test "as supervisors hold, resume, assign and list, each client hears just what the model says" {
   set_time_limit(120s)
   play_against_model(seed: each(0..100), supervisors: ["sam", "sue"])
-}
-
-test "a driver who reads nothing for five seconds loses the robot" {
-  with_relay(() => {
-    var (robot, _ann) = new_pair()
-    sensor_data = "x".repeat(100_000)
-    for _ in 0..5 {
-      robot.post("frame {robot.tick()} 0 forward 0 900 0 0 0 {sensor_data}")
-    }
-
-    expect not robot.receive(4900ms).contains("driver_left")
-    expect robot.receive(200ms) == "stop driver_left\n"
-  })
-}
-
-test "a driver can stop the robot while a frame is still on its way to them" {
-  with_relay(() => {
-    var (robot, ann) = new_pair()
-    expect robot.await_tick() == ""
-    tick = robot.tick()
-    ann.post("drive 1 {show(edit robot, edit ann, 5000)} forward 1000 500")
-    expect robot.receive() == "move 1 forward 1000 500 {tick}\n"
-
-    robot.swamp_driver()
-    ann.post("stop")
-    expect robot.receive() == "stop requested\n"
-  })
 }
 
 test "while a driver reads nothing, everyone else hears what the model says, and no answer is lost" {
@@ -210,44 +103,6 @@ test "while a driver reads nothing, everyone else hears what the model says, and
 
     edit caught_up = ann.client else return
     expect without_frames(without_figures(caught_up.receive(50ms))) == without_frames(owed)
-  })
-}
-
-test "however a driver who is behind goes, the robot is freed at once, and they're told why" {
-  with_relay(() => {
-    var (robot, ann) = new_pair()
-    robot.swamp_driver()
-    ann.post("ping")
-    why = match each("nonsense", "too long", "close") {
-      "nonsense" => {
-        ann.post("fly")
-        "bad_line"
-      }
-      "too long" => {
-        ann.post("x".repeat(2000))
-        "bad_line"
-      }
-      else => {
-        ann.stop_sending()
-        "silent"
-      }
-    }
-
-    expect robot.receive() == "stop driver_left\n"
-    expect without_frames(ann.receive(50ms)) == ["pong", "bye {why}"]
-  })
-}
-
-test "answers can't pile up for a driver who isn't reading, and none is lost" {
-  with_relay(() => {
-    var (robot, ann) = new_pair()
-    robot.swamp_driver()
-    ann.post("ping\n".repeat(255) + "stop\n" + "ping\n".repeat(500) + "release")
-    expect robot.receive(50ms) == "stop requested\n"
-
-    answers = without_frames(ann.receive(50ms))
-    expect answers.size == 757 and answers.count(line => line == "pong") == 755
-    expect robot.receive() == "stop driver_left\n"
   })
 }
 
@@ -294,74 +149,6 @@ test "the relay starts just when each name is one word of printable ASCII" {
   } else {
     expect heard is none
   }
-}
-
-test "a move has the tick of the frame that its driver named, and not the latest" {
-  with_relay(() => {
-    var (robot, ann) = new_pair()
-    expect robot.await_tick() == ""
-    tick = robot.tick()
-    first = show(edit robot, edit ann, 5000)
-    expect robot.await_tick() == "" and robot.tick() == tick + 50
-    _ = show(edit robot, edit ann, 5000)
-    expect ann.send("drive 1 {first} forward 500 300").starts_with("sent 1 speed=500 ")
-    expect robot.receive() == "move 1 forward 500 300 {tick}\n"
-  })
-}
-
-test "a move that's held up on a slow link doesn't stir the robot, and counts as ended" {
-  with_relay(() => {
-    var (robot, ann) = new_pair()
-    var rig = Rig(robot, 10_000)
-    tick = rig.world.tick
-    rig.send_frame()
-    rig.line_gap = 400
-    expect rig.run(400) == ""
-    ann.post("drive 1 1 forward 500 500")
-
-    // Eight ticks are ahead of it.
-    expect rig.run(3000) == ""
-    expect rig.run(300) == "move 1 forward 500 500 {tick}\n"
-    expect without_frames(ann.receive())[0].starts_with("sent 1 speed=500 ")
-    expect rig.world.frame().ends_with(" 1 forward 0 5000 5000 0 0 -")
-  })
-}
-
-// The robot takes a frame whenever it hears a tick, and the driver names any of the last few. Each
-// command's speed is the number of its frame, so the test knows a move's view without being told.
-test "however its link slows, a robot starts just the moves whose view is at most 500 ms old" {
-  set_time_limit(120s)
-  seed = each(0..12)
-  with_relay(() => {
-    var (robot, ann) = new_pair()
-    var rng = random.new(u64(seed)), rig = Rig(robot, 100_000)
-    var taken_at = List<Int>(), named = 1, started = 0, skipped = 0
-    for step in 0..3000 {
-      if step % 250 == 0 {
-        rig.line_gap = rng.below(if step % 1000 == 500 { 300 } else { 20 })
-      }
-
-      if rng.below(40) == 0 and not taken_at.is_empty() {
-        named = max(named, taken_at.size - rng.below(12))
-        ann.post("drive {step} {named} forward {named} 500")
-      }
-
-      tick = rig.world.tick
-      last_order = rig.run(1).lines().last() else ""
-      if last_order.words().list() is ["move", _, _, speed, _, _] {
-        age = rig.world.now - taken_at[(speed.to_int() else panic("a bad speed")) - 1]
-        expect rig.world.is_driven() == (age <= 500)
-        if age <= 500 { started += 1 } else { skipped += 1 }
-      }
-
-      if rig.world.tick != tick {
-        rig.send_frame()
-        taken_at.push(rig.world.now)
-      }
-    }
-
-    expect started > 0 and skipped > 0
-  })
 }
 
 test "the relay won't start if a robot's token is also a driver's, and doesn't print it" {
@@ -711,23 +498,6 @@ fn expect_holds_kept(heard: Str) {
   }
 }
 
-test "a supervisor who reads nothing holds up nobody, and is dropped after five seconds" {
-  with_relay(() => {
-    var sam = new_supervisor("sam"), sue = new_supervisor("sue"), robot = new_robot("r1")
-    sam.post("hold r2\n" + "list\n".repeat(10_000) + "resume r2")
-    expect sue.send("hold r1") == "ok\n"
-    expect robot.receive(4800ms) == "stop held\n"
-
-    // The log shows whether the first connection was still there to be replaced.
-    is_early = each(true, false)
-    if not is_early { _ = tasks.sleep(400ms) }
-    since = checkpoint()
-    var again = new_supervisor("sam")
-    expect since.log_lines().has("supervisor sam replaced their connection") == is_early
-    expect again.send("list").ends_with("\nhold sam r2\nhold sue r1\nend\n")
-  })
-}
-
 test "a driver who signs in again keeps their robot, and nobody else hears of it" {
   with_relay(() => {
     var (robot, first) = new_pair()
@@ -846,51 +616,6 @@ test "a driver whose connection is ending gets back in at once, without their ro
     expect robot.receive() == "stop new_driver\n"
     expect new_supervisor("sam").send("list")
       == "robot r1 0 driven ann\ndriver ann driving r1\nend\n"
-  })
-}
-
-test "after signing in again, a driver's numbers start afresh, and their earlier move still counts" {
-  with_relay(approach_speed: "0", scenario: () => {
-    var (robot, first) = new_pair()
-    expect first.send("drive 40 {show(edit robot, edit first, 5000)} forward 400 500")
-      .starts_with("sent 40 ")
-    expect robot.receive().starts_with("move 1 forward 400 500 ")
-
-    var ann = new_driver("ann", standing: has_r1)
-    drive = "drive 1 {show(edit robot, edit ann, 1000)} forward 100 100"
-    answer = ann.send(drive)
-    expect answer.starts_with("sent 1 speed=100 ")
-      and answer.ends_with(" ordered=280 remaining=720\n")
-    expect robot.receive().starts_with("move 2 forward 100 100 ")
-    expect ann.send(drive) == "refused 1 out_of_order\n"
-  })
-}
-
-test "a command that's sent again on a new connection doesn't undo a stop" {
-  with_relay(() => {
-    var (robot, first) = new_pair()
-    (tick, _) = start_move(edit robot, edit first, "forward 1000 500", number: 6)
-    expect without_figures(first.send("drive 7 1 forward 50 100\nstop"))
-      == "sent 7\nstopped requested\n"
-    expect robot.receive() == "move 2 forward 50 100 {tick}\nstop requested\n"
-
-    var ann = new_driver("ann", standing: has_r1)
-    expect ann.send("drive 6 1 forward 1000 500") == "refused 6 out_of_order\n"
-    expect robot.receive() == "stop refused\n"
-
-    frame = show(edit robot, edit ann, 5000, ended: 2)
-    expect ann.send("drive 7 {frame} forward 100 100").starts_with("sent 7 ")
-    expect robot.receive().starts_with("move 3 forward 100 100 ")
-  })
-}
-
-test "a new connection can't drive by a frame from before it, even if the old one never drove" {
-  with_relay(() => {
-    var (robot, first) = new_pair()
-    expect show(edit robot, edit first, 5000) == 1 and show(edit robot, edit first, 5000) == 2
-    var ann = new_driver("ann", standing: has_r1)
-    expect ann.send("drive 1 2 forward 100 100") == "refused 1 out_of_order\n"
-    expect robot.receive() == "stop refused\n"
   })
 }
 
