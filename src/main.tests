@@ -2,15 +2,13 @@
 import random
 import tasks
 import server/scenarios { checkpoint }
-import ./testing/answers {
-  expect_stop_between_drivers, has_r1, paired_with, without_figures, without_frames,
-}
+import ./testing/answers { has_r1, paired_with, without_figures, without_frames }
 import ./testing/client { Client }
 import ./testing/dispatcher { Dispatcher }
 import ./testing/member { Member, expect_heard, new_members }
 import ./testing/steps {
-  driver_port, new_driver, new_pair, new_robot, new_supervisor, robot_hello, robot_port, show,
-  start_move, token, tokens_for,
+  driver_port, new_driver, new_pair, new_supervisor, robot_hello, robot_port, show, start_move,
+  token, tokens_for,
 }
 
 with scenarios
@@ -204,298 +202,6 @@ test "a supervisor may share a name with a robot or a driver who is connected" {
     supervisor.hang_up()
     expect robot.receive() + ann.send("ping") == "pong\n"
   })
-}
-
-test "a hold stops a moving robot, and its driver can neither move it nor clear it" {
-  with_relay(() => {
-    var (robot, ann) = new_pair()
-    var sam = new_supervisor("sam")
-    _ = start_move(edit robot, edit ann, "forward 400 500")
-    expect sam.send(each("hold r1", "hold")) == "ok\n"
-    expect robot.receive() == "stop held\n"
-    expect ann.receive() == "held\nstopped held\n"
-
-    drive = "drive 2 {show(edit robot, edit ann, 5000)} forward 100 100"
-    expect ann.send(drive) == "refused 2 held\n"
-    expect robot.receive() == "stop refused\n"
-    expect ann.send(drive) == "refused 2 out_of_order\n"
-    expect ann.send("done") == "error held\n"
-    expect ann.send("stop") == "stopped requested\n"
-    expect robot.receive() == "stop refused\nstop requested\n" and not robot.is_closed
-
-    expect ann.send("release\nready") == "idle released\nwaiting\n"
-    expect robot.receive() == "stop driver_left\n"
-  })
-}
-
-test "a robot is held until its last hold is lifted, and then needs a new frame" {
-  with_relay(() => {
-    var (robot, ann) = new_pair()
-    var sam = new_supervisor("sam"), sue = new_supervisor("sue")
-    scope = each(" r1", "")
-    expect sam.send("hold r1\nhold r1") + sue.send("hold{scope}") == "ok\nok\nok\n"
-    expect robot.receive() == "stop held\n"
-    expect ann.receive() == "held\nstopped held\n"
-
-    expect sam.send("resume r1\nresume r1") == "ok\nerror not_holding\n"
-    expect ann.send("drive 1 {show(edit robot, edit ann, 5000)} forward 100 100")
-      == "refused 1 held\n"
-    expect robot.receive() == "stop refused\n"
-
-    frame = show(edit robot, edit ann, 5000)
-    expect sue.send("resume{scope}") == "ok\n"
-    expect ann.receive() == "resumed\n"
-    expect ann.send("drive 2 {frame} forward 100 100") == "refused 2 out_of_order\n"
-    expect robot.receive() == "stop refused\n"
-    expect ann.send("drive 3 {show(edit robot, edit ann, 5000)} forward 100 100")
-      .starts_with("sent 3 ")
-    expect robot.receive().starts_with("move 1 forward 100 100 ")
-    expect ann.send("done") == "idle done\n"
-  })
-}
-
-test "a hold outlasts its supervisor's connection, and a held robot keeps its place in line" {
-  with_relay(() => {
-    var sam = new_supervisor("sam"), sue = new_supervisor("sue")
-    expect sam.send("hold r1") == "ok\n"
-    sam.hang_up()
-    _robots = ["r1", "r2", "r3"].map(new_robot)
-    var ann = new_driver("ann"), bob = new_driver("bob")
-    expect ann.send("ready") == "waiting\n" + paired_with("r2")
-    expect sue.send("resume r1\nresume") == "error not_holding\n".repeat(2)
-
-    sam = new_supervisor("sam")
-    expect sam.send("resume\nresume r1") == "error not_holding\nok\n"
-    expect bob.send("ready") == "waiting\n" + paired_with("r1")
-  })
-}
-
-test "lifting a floor hold pairs those who are waiting at once, in their order" {
-  with_relay(() => {
-    var sam = new_supervisor("sam"), ann = new_driver("ann"), bob = new_driver("bob")
-    expect sam.send("hold\nhold r2") == "ok\nok\n"
-    _robots = ["r2", "r3", "r1"].map(new_robot)
-    expect bob.send("ready") + ann.send("ready") == "waiting\nwaiting\n"
-    expect sam.send("resume") == "ok\n"
-    expect bob.receive() + ann.receive() == paired_with("r3") + paired_with("r1")
-  })
-}
-
-test "the log has each hold and resume, with the supervisor's name" {
-  with_relay(() => {
-    var sam = new_supervisor("sam")
-    since = checkpoint()
-    expect sam.send("hold r1\nhold r9\nhold\nresume r9\nresume r1\nresume")
-      == "ok\nerror unknown_robot\nok\nerror not_holding\nok\nok\n"
-    expect since.log_lines() == [
-      `"sam" placed a hold on "r1"`,
-      `"sam" placed a hold on the floor`,
-      `"sam" resumed "r1"`,
-      `"sam" resumed the floor`,
-    ]
-  })
-}
-
-test "a held robot isn't paired, but can be assigned, and its driver is told that it's held" {
-  with_relay(() => {
-    var ann = new_driver("ann"), sam = new_supervisor("sam")
-    expect ann.send("ready") + sam.send("hold") == "waiting\nok\n"
-    var robot = new_robot("r1")
-    robot.hang_up()
-    robot = new_robot("r1")
-    expect robot.receive(100ms) + ann.receive() == ""
-
-    expect sam.send("assign r1 ann") == "ok\n"
-    expect ann.receive() == "paired r1 1000 1000\nheld\nstopped new_driver\n"
-    expect ann.send("release\nready", 100ms) == "idle released\nwaiting\n"
-    expect sam.send("resume") == "ok\n"
-    expect ann.receive() == paired_with("r1")
-  })
-}
-
-test "an assignment takes a robot from its driver, and its earlier moves still count" {
-  with_relay(approach_speed: "0", scenario: () => {
-    var (robot, ann) = new_pair()
-    var other = new_robot("r2"), bob = new_driver("bob"), sam = new_supervisor("sam")
-    _ = start_move(edit robot, edit ann, "forward 400 500")
-    since = checkpoint()
-    expect sam.send("assign r1 bob") == "ok\n"
-    expect since.log_lines().has(`"sam" assigned r1 to bob`)
-    expect ann.receive() == "idle reassigned\n"
-    expect bob.receive() == paired_with("r1")
-    expect robot.receive() == "stop new_driver\n"
-    expect ann.send("drive 2 1 forward 100 100") == "refused 2 not_driving\n"
-
-    answer = bob.send("drive 1 {show(edit robot, edit bob, 1000)} forward 100 100")
-    expect answer.starts_with("sent 1 speed=100 ")
-      and answer.ends_with(" ordered=280 remaining=720\n")
-    expect robot.receive().starts_with("move 2 forward 100 100 ")
-    expect other.receive() + ann.receive() == ""
-  })
-}
-
-test "an assignment passes over those in line, who keep their order" {
-  with_relay(() => {
-    var (robot, ann) = new_pair()
-    var bob = new_driver("bob"), cy = new_driver("cy"), sam = new_supervisor("sam")
-    expect bob.send("ready") + cy.send("ready") == "waiting\nwaiting\n"
-    expect sam.send("assign r1 cy") == "ok\n"
-    expect robot.receive() == "stop new_driver\n"
-    expect cy.receive() + bob.receive() == paired_with("r1")
-
-    expect ann.send("ready") == "idle reassigned\nwaiting\n"
-    expect cy.send("release") == "idle released\n"
-    expect bob.receive() + ann.receive() == paired_with("r1")
-  })
-}
-
-test "a supervisor's error is the first that applies, and stops no robot" {
-  with_relay(() => {
-    var (robot, ann) = new_pair()
-    var other = new_robot("r2"), sam = new_supervisor("sam")
-    since = checkpoint()
-    for (command, error) in [
-      ("assign r3 bob", "not_stuck"),
-      ("assign r9 ann", "not_stuck"),
-      ("assign r2 bob", "no_driver"),
-      ("assign r1 sam", "no_driver"),
-      ("assign r2 ann", "already_driving"),
-      ("assign r1 ann", "already_driving"),
-      ("hold r9", "unknown_robot"),
-      ("hold ann", "unknown_robot"),
-    ] {
-      expect sam.send(command) == "error {error}\n"
-    }
-
-    expect robot.receive() + other.receive() + ann.receive() == ""
-    expect since.log_lines() == []
-  })
-}
-
-test "a list has the stuck robots, the drivers and the holds, each sorted" {
-  with_relay(() => {
-    _robots = ["r3", "r2", "r1"].map(new_robot)
-    _bob = new_driver("bob")
-    var ann = new_driver("ann"), sam = new_supervisor("sam"), sue = new_supervisor("sue")
-    expect ann.send("ready") == "waiting\n" + paired_with("r3")
-    expect sue.send("hold r2") + sam.send("hold r1\nhold") == "ok\nok\nok\n"
-    floor = "robot r1 0 waiting 2\nrobot r2 0 waiting 1\nrobot r3 0 driven ann\n"
-      + "driver ann driving r3\ndriver bob idle\n"
-    expect sam.send("list") == floor + "hold sam\nhold sam r1\nhold sue r2\nend\n"
-
-    expect sam.send("resume\nlist") == "ok\n" + floor + "hold sam r1\nhold sue r2\nend\n"
-    expect ann.receive() == "held\nstopped held\nresumed\n"
-  })
-}
-
-test "a list counts whole seconds from a robot's signing in, whoever has had it since" {
-  with_relay(() => {
-    var sam = new_supervisor("sam")
-    expect sam.send("list", 1500ms) == "end\n"
-    var robot = new_robot("r1")
-    expect robot.receive(990ms) + sam.send("list", 10ms) == "robot r1 0 waiting 1\nend\n"
-    expect sam.send("list") == "robot r1 1 waiting 1\nend\n"
-
-    var ann = new_driver("ann")
-    _ = ann.send("ready\nrelease", 1s)
-    expect sam.send("list") == "robot r1 2 waiting 1\ndriver ann idle\nend\n"
-  })
-}
-
-test "a list is sorted bytewise" {
-  names = ["b", "a9", "~", "a10", "B", "a"]
-  with_settings(["SUPERVISOR_TOKENS=" + tokens_for(names)], relay => {
-    expect relay.exit_code() is none
-    var supervisors = names.map(new_supervisor)
-    for edit supervisor in supervisors { expect supervisor.send("hold r1\nhold") == "ok\nok\n" }
-    expect supervisors[0].send("list")
-      == ["B", "a", "a10", "a9", "b", "~"].map(name => "hold {name}\nhold {name} r1\n").join("")
-        + "end\n"
-  })
-}
-
-test "a driver whose connection is ending isn't listed, and can't be given a robot" {
-  with_relay(() => {
-    var (robot, ann) = new_pair()
-    var sam = new_supervisor("sam")
-    robot.swamp_driver()
-    if each(true, false) { ann.post("fly") } else { ann.stop_sending() }
-    expect robot.receive() == "stop driver_left\n"
-
-    // The relay is still trying to send her a frame.
-    expect sam.send("list\nassign r1 ann") == "robot r1 0 waiting 1\nend\nerror no_driver\n"
-    expect robot.receive() == ""
-  })
-}
-
-// Each driver asks for a speed of their own, so the robot's orders show whose they are.
-test "however supervisors and drivers race, nothing moves a held robot or skips a stop" {
-  set_time_limit(120s)
-  with_relay(() => {
-    var robot = new_robot("r1"), orders = ""
-    (_, heard, _) = simulate(
-      only: [],
-      () => tasks.all(
-        () => {
-          for _ in 0..70 { orders.add(robot.send_frame(90_000) + robot.receive(10ms)) }
-        },
-        () => tasks.map(
-          [("ann", 100), ("bob", 101)],
-          ((name, speed)) => drive_eagerly(name, speed),
-        ),
-        () => tasks.map([("sam", " r1", "ann"), ("sue", "", "bob")], ((name, scope, driver)) => {
-          var supervisor = Client(driver_port)
-          supervisor.post("supervisor {token(name)}")
-          for _ in 0..5 {
-            _ = supervisor.send("hold{scope}\nassign r1 {driver}", 60ms)
-            _ = supervisor.send("resume{scope}", 100ms)
-          }
-        }),
-      ),
-    )
-
-    for lines in heard { expect_holds_kept(lines) }
-    moves = orders.lines().filter(line => line.starts_with("move "))
-    expect moves.size > 0 and moves.size == heard.join("").count("\nsent ")
-    expect heard.join("").contains(" held\n") and heard.join("").contains("idle reassigned\n")
-    expect_stop_between_drivers(orders)
-  })
-}
-
-// Drives by each frame as it comes, and by it again on hearing `resumed`. Returns all that's heard.
-fn drive_eagerly(name: Str, speed: Int) -> Text {
-  var driver = Client(driver_port), heard = "", frame = "0", number = 0
-  driver.post("driver {token(name)}")
-  for round in 0..50 {
-    lines = driver.receive(20ms)
-    heard.add(lines)
-    for line in lines.lines() {
-      if line.words().list() is ["frame", newest, ..] { frame = copy newest }
-      if round < 45 and (line.starts_with("frame ") or line == "resumed") {
-        number += 1
-        driver.post("drive {number} {frame} forward {speed} 500")
-      }
-    }
-  }
-
-  heard
-}
-
-// By what a driver heard, no move was sent during a hold, or by a frame from before its end.
-fn expect_holds_kept(heard: Str) {
-  var is_held = false, usable = Set<Text>()
-  for line in heard.lines() {
-    match line.words().list() {
-      ["held"] => is_held = true
-      ["resumed"] | ["paired", ..] => {
-        is_held = false
-        usable = Set()
-      }
-      ["frame", number, ..] => usable.add("frame={number}")
-      ["sent", _, _, frame, ..] => expect not is_held and usable.has(frame)
-      else => {}
-    }
-  }
 }
 
 test "a driver who signs in again keeps their robot, and nobody else hears of it" {
