@@ -1,11 +1,8 @@
-// These tests run the real main on a simulated network and clock.
-import random
-import tasks
+// Starts the real main on a simulated network and clock, and tests its settings. The tests of what
+// clients then see are in scenes/, with a file for each subject.
 import server/scenarios
-import ./testing/answers { paired_with, without_figures, without_frames }
+import ./testing/answers { paired_with }
 import ./testing/client { Client }
-import ./testing/dispatcher { Dispatcher }
-import ./testing/member { Member, expect_heard, new_members }
 import ./testing/steps { driver_port, new_pair, robot_hello, robot_port, token, tokens_for }
 
 with scenarios
@@ -40,67 +37,6 @@ pub fn with_settings(given: List<Text>, scene: fn(scenarios.HostProcess)) {
   })
 }
 
-// Three robots, three drivers and these supervisors act at random.
-fn play_against_model(seed: Int, supervisors: List<Text>) {
-  with_relay(() => {
-    var rng = random.new(u64(seed)), model = Dispatcher()
-    var members = new_members([
-      (:robot, ["r1", "r2", "r3"]),
-      (:driver, ["ann", "bob", "cy"]),
-      (:supervisor, supervisors),
-    ])
-    for step in 0..110 {
-      members[rng.below(members.size)].act(edit model, edit rng, step)
-      expect_heard(edit members, model.settle())
-    }
-  })
-}
-
-test "as robots and drivers come and go, each hears just what a plain model says, at once" {
-  set_time_limit(120s)
-  play_against_model(seed: each(0..40), supervisors: [])
-}
-
-test "as supervisors hold, resume, assign and list, each client hears just what the model says" {
-  set_time_limit(120s)
-  play_against_model(seed: each(0..100), supervisors: ["sam", "sue"])
-}
-
-test "while a driver reads nothing, everyone else hears what the model says, and no answer is lost" {
-  set_time_limit(120s)
-  seed = each(0..30)
-  with_relay(() => {
-    var (robot, client) = new_pair()
-    var rng = random.new(u64(seed)), model = Dispatcher()
-    model.add_robot("r1")
-    model.add_driver("ann")
-    model.say("ann", "ready")
-    _ = model.settle()
-    tick = robot.tick()
-    robot.swamp_driver()
-    for _ in 0..3 { model.frame("r1", tick) }
-
-    var ann = Member { role: :driver, name: "ann", client }, owed = ""
-    var others = [
-      Member { role: :robot, name: "r1", client: robot },
-      Member { role: :robot, name: "r2" },
-      Member { role: :driver, name: "bob" },
-    ]
-    for step in 0..20 {
-      edit member = if rng.below(2) == 0 { ann } else { others[rng.below(others.size)] }
-      member.act(edit model, edit rng, step)
-      expected = model.settle()
-
-      // The step takes its time even if nobody else is connected.
-      _ = tasks.all(() => expect_heard(edit others, expected), () => tasks.sleep(4ms))
-      owed = if ann.client is none { "" } else { owed + (expected.get("ann") else "") }
-    }
-
-    edit caught_up = ann.client else return
-    expect without_frames(without_figures(caught_up.receive(50ms))) == without_frames(owed)
-  })
-}
-
 // The JSON form of the setting can hold any character, if it's escaped.
 fn escaped(text: Str) -> Text {
   text.char_list().map(char => "\\u{Int(char).hex(4)}").join("")
@@ -127,146 +63,6 @@ fn pairing_with_names(robot_name: Str, driver_name: Str) -> Text? {
   })
 
   heard
-}
-
-test "a robot's name can't pass for its top speed" {
-  expect pairing_with_names("lift 12", "ann") is none
-}
-
-test "the relay starts just when each name is one word of printable ASCII" {
-  set_time_limit(120s)
-  code = each(1..=128)
-  name = if code == 128 { "aéb" } else { "a{Char(u8(code))}b" }
-  (robot, driver) = if each(true, false) { (copy name, "ann") } else { ("r1", copy name) }
-  heard = pairing_with_names(robot, driver)
-  if 33 <= code <= 126 {
-    expect heard == "welcome {driver}\nwaiting\n" + paired_with(robot)
-  } else {
-    expect heard is none
-  }
-}
-
-test "the relay won't start if a robot's token is also a driver's, and doesn't print it" {
-  secret = token("x")
-  robots =
-    "ROBOT_TOKENS=" + each("r1:{secret}", "r1:{token("r1")},r2:{secret}", token_json(secret, "r1"))
-  drivers = "DRIVER_TOKENS="
-    + each("ann:{secret}", "ann:{token("ann")},bob:{secret}", token_json(secret, "r1"))
-  with_settings([robots, drivers], relay => {
-    expect relay.exit_code() == 2
-    printed = relay.stdout() + relay.stderr()
-    expect printed.contains("ROBOT_TOKENS") and printed.contains("DRIVER_TOKENS")
-    expect not printed.contains(secret)
-  })
-}
-
-test "a robot and a driver may share a name" {
-  expect pairing_with_names("ann", "ann") == "welcome ann\nwaiting\n" + paired_with("ann")
-}
-
-test "without SUPERVISOR_TOKENS the relay starts, and nobody is a supervisor" {
-  with_settings([], relay => {
-    expect relay.exit_code() is none
-    var stranger = Client(driver_port)
-    expect stranger.send("supervisor {each(token("sam"), token("ann"), "x")}") == "bye bad_token\n"
-  })
-}
-
-test "the relay won't start if a supervisor's token is anyone else's, and doesn't print it" {
-  (secret, setting) = each((token("r1"), "ROBOT_TOKENS"), (token("ann"), "DRIVER_TOKENS"))
-  with_settings(["SUPERVISOR_TOKENS=sam:{token("sam")},sue:{secret}"], relay => {
-    expect relay.exit_code() == 2
-    printed = relay.stdout() + relay.stderr()
-    expect printed.contains("SUPERVISOR_TOKENS") and printed.contains(setting)
-    expect not printed.contains(secret)
-  })
-}
-
-test "a supervisor's name has to be one word of printable ASCII" {
-  with_settings(
-    ["SUPERVISOR_TOKENS=" + token_json(token("sam"), each("a b", "a\nb", "aéb"))],
-    relay => { expect relay.exit_code() == 2 },
-  )
-}
-
-test "a supervisor may share a name with a robot or a driver who is connected" {
-  name = each("r1", "ann")
-  with_settings(["SUPERVISOR_TOKENS={name}:{token("sam")}"], relay => {
-    expect relay.exit_code() is none
-    var (robot, ann) = new_pair()
-    var supervisor = Client(driver_port)
-    expect supervisor.send("supervisor {token("sam")}\nping") == "welcome {name}\npong\n"
-    supervisor.hang_up()
-    expect robot.receive() + ann.send("ping") == "pong\n"
-  })
-}
-
-test "as drivers and supervisors dial back in, each client hears just what the model says" {
-  set_time_limit(120s)
-  seed = each(0..60)
-  with_relay(() => {
-    var rng = random.new(u64(seed)), model = Dispatcher(), signed_in_at = Map<Text, Int>()
-    var members =
-      new_members([(:robot, ["r1", "r2"]), (:driver, ["ann", "bob", "cy"]), (:supervisor, ["sam"])])
-    var replaced = List<Client>()
-    for step in 0..110 {
-      edit member = members[rng.below(members.size)]
-      if member.role is not :robot and rng.below(4) == 0 {
-        if member.client.take() is some(client) { replaced.push(client) }
-      }
-
-      // Each connection counts its commands from its own start.
-      if member.client is none { signed_in_at[member.name] = step }
-      member.act(
-        edit model,
-        edit rng,
-        step - (signed_in_at.get(member.name) else panic("no start")),
-      )
-      expect_heard(edit members, model.settle())
-    }
-
-    for edit client in replaced {
-      expect client.receive() == "bye replaced\n" and client.is_closed
-    }
-  })
-}
-
-// Connections open in one order, and sign in in another. One that's too late tries to do harm.
-test "however late connections sign in, none disturbs a later one, and the rest get in" {
-  set_time_limit(120s)
-  seed = each(0..60)
-  with_relay(() => {
-    var rng = random.new(u64(seed)), model = Dispatcher(), opened_at = Map<Text, Int>()
-    var members =
-      new_members([(:driver, ["ann", "bob"]), (:supervisor, ["sam"]), (:robot, ["r1", "r2"])])
-    var silent = List<(Client, Int)>(), dropped = List<(Client, Text)>()
-    for step in 0..110 {
-      edit member = members[rng.below(members.size)]
-      name = copy member.name
-      if rng.below(5) == 0 {
-        silent.push((Client(driver_port), step))
-      } else if member.role is not :robot and not silent.is_empty() and rng.below(4) == 0 {
-        (client, opened) = silent.remove(rng.below(silent.size))
-        if member.client is not none and (opened_at.get(name) else panic("no start")) > opened {
-          client.post(member.role.hello(name))
-          client.post(if member.role is :supervisor { "hold" } else { "release" })
-          client.stop_sending()
-          dropped.push((client, "bye already_connected\n"))
-        } else {
-          if member.client.take() is some(former) { dropped.push((former, "bye replaced\n")) }
-          member.sign_in(client, edit model)
-          opened_at[name] = opened
-        }
-      } else {
-        if member.client is none { opened_at[name] = step }
-        member.act(edit model, edit rng, step)
-      }
-
-      expect_heard(edit members, model.settle())
-    }
-
-    for edit entry in dropped { expect entry.0.receive() == entry.1 and entry.0.is_closed }
-  })
 }
 
 // Starts a relay with that value for one of the three settings. Returns whether it started, and
@@ -296,16 +92,6 @@ fn starts_with_token(setting: Str, value: Str, secret: Str) -> Bool {
   has_started
 }
 
-test "the relay won't start with a token that could never sign in" {
-  setting = each("ROBOT_TOKENS", "DRIVER_TOKENS", "SUPERVISOR_TOKENS")
-  for secret in ["correct horse battery staple", "café-0123456789abcdef", "a".repeat(1001)] {
-    expect not starts_with_token(setting, "x:{secret}", secret)
-  }
-
-  longest = "a".repeat(1000)
-  expect starts_with_token(setting, "x:{longest}", longest)
-}
-
 // The token is the second of two, in either form of the setting.
 fn starts_with_second_token(setting: Str, secret: Str, is_json: Bool) -> Bool {
   value = if is_json {
@@ -315,6 +101,64 @@ fn starts_with_second_token(setting: Str, secret: Str, is_json: Bool) -> Bool {
   }
 
   starts_with_token(setting, value, secret)
+}
+
+test "without SUPERVISOR_TOKENS the relay starts, and nobody is a supervisor" {
+  with_settings([], relay => {
+    expect relay.exit_code() is none
+    var stranger = Client(driver_port)
+    expect stranger.send("supervisor {each(token("sam"), token("ann"), "x")}") == "bye bad_token\n"
+  })
+}
+
+test "a robot's name can't pass for its top speed" {
+  expect pairing_with_names("lift 12", "ann") is none
+}
+
+test "the relay starts just when each name is one word of printable ASCII" {
+  set_time_limit(120s)
+  code = each(1..=128)
+  name = if code == 128 { "aéb" } else { "a{Char(u8(code))}b" }
+  (robot, driver) = if each(true, false) { (copy name, "ann") } else { ("r1", copy name) }
+  heard = pairing_with_names(robot, driver)
+  if 33 <= code <= 126 {
+    expect heard == "welcome {driver}\nwaiting\n" + paired_with(robot)
+  } else {
+    expect heard is none
+  }
+}
+
+test "a supervisor's name has to be one word of printable ASCII" {
+  with_settings(
+    ["SUPERVISOR_TOKENS=" + token_json(token("sam"), each("a b", "a\nb", "aéb"))],
+    relay => { expect relay.exit_code() == 2 },
+  )
+}
+
+test "a robot and a driver may share a name" {
+  expect pairing_with_names("ann", "ann") == "welcome ann\nwaiting\n" + paired_with("ann")
+}
+
+test "a supervisor may share a name with a robot or a driver who is connected" {
+  name = each("r1", "ann")
+  with_settings(["SUPERVISOR_TOKENS={name}:{token("sam")}"], relay => {
+    expect relay.exit_code() is none
+    var (robot, ann) = new_pair()
+    var supervisor = Client(driver_port)
+    expect supervisor.send("supervisor {token("sam")}\nping") == "welcome {name}\npong\n"
+    supervisor.hang_up()
+    expect robot.receive() + ann.send("ping") == "pong\n"
+  })
+}
+
+test "the relay won't start with a token that could never sign in" {
+  setting = each("ROBOT_TOKENS", "DRIVER_TOKENS", "SUPERVISOR_TOKENS")
+  for secret in ["correct horse battery staple", "café-0123456789abcdef", "a".repeat(1001)] {
+    expect not starts_with_token(setting, "x:{secret}", secret)
+  }
+
+  longest = "a".repeat(1000)
+  expect starts_with_token(setting, "x:{longest}", longest)
 }
 
 test "the relay starts just when each token is one word of printable ASCII, and then it signs in" {
@@ -333,4 +177,28 @@ test "the relay starts just when no token is over 1,000 bytes, however it's writ
   setting = each("ROBOT_TOKENS", "DRIVER_TOKENS", "SUPERVISOR_TOKENS")
   size = each(1, 15, 999, 1000, 1001, 1025, 16_384)
   expect starts_with_second_token(setting, "Z".repeat(size), each(true, false)) == (size <= 1000)
+}
+
+test "the relay won't start if a robot's token is also a driver's, and doesn't print it" {
+  secret = token("x")
+  robots =
+    "ROBOT_TOKENS=" + each("r1:{secret}", "r1:{token("r1")},r2:{secret}", token_json(secret, "r1"))
+  drivers = "DRIVER_TOKENS="
+    + each("ann:{secret}", "ann:{token("ann")},bob:{secret}", token_json(secret, "r1"))
+  with_settings([robots, drivers], relay => {
+    expect relay.exit_code() == 2
+    printed = relay.stdout() + relay.stderr()
+    expect printed.contains("ROBOT_TOKENS") and printed.contains("DRIVER_TOKENS")
+    expect not printed.contains(secret)
+  })
+}
+
+test "the relay won't start if a supervisor's token is anyone else's, and doesn't print it" {
+  (secret, setting) = each((token("r1"), "ROBOT_TOKENS"), (token("ann"), "DRIVER_TOKENS"))
+  with_settings(["SUPERVISOR_TOKENS=sam:{token("sam")},sue:{secret}"], relay => {
+    expect relay.exit_code() == 2
+    printed = relay.stdout() + relay.stderr()
+    expect printed.contains("SUPERVISOR_TOKENS") and printed.contains(setting)
+    expect not printed.contains(secret)
+  })
 }
