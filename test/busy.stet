@@ -1,25 +1,13 @@
 // Holds the floor of a busy site, on the built relay and real sockets.
 import sockets
 import tasks
-import ./site { Peer, connect, numbered, token }
-
-fn new_robot(name: Str) -> Peer { connect(site.ports().0, "robot {token(name)} 1000 1000") }
-
-fn new_supervisor(name: Str) -> Peer {
-  var supervisor = connect(site.ports().1, "supervisor {token(name)}")
-  _ = supervisor.wait_for("welcome ")
-  supervisor
-}
+import ./site { Peer, frame, numbered, sign_in }
 
 fn new_pair(robot_name: Str, driver_name: Str) -> (Peer, Peer) {
-  robot = new_robot(robot_name)
-  var driver = connect(site.ports().1, "driver {token(driver_name)}\nready")
+  robot = sign_in(:robot, robot_name)
+  var driver = sign_in(:driver, driver_name, next_lines: "ready\n")
   _ = driver.wait_for("paired {robot_name} ")
   (robot, driver)
-}
-
-fn frame(tick: Str, sensor_data: Str = "-") -> Text {
-  "frame {tick} 0 forward 0 5000 5000 5000 5000 {sensor_data}\n"
 }
 
 // Returns the first line of the answer.
@@ -54,7 +42,7 @@ fn drive_blindly(drivers: [Peer]) {
 fn check_drivers_behind() {
   relay = site.start(numbered("r", 101), numbered("d", 100) + ["ann"], ["sam"])
   var (robot, ann) = new_pair("r100", "ann")
-  var sam = new_supervisor("sam"), robots = List<Peer>(), drivers = List<Peer>()
+  var sam = sign_in(:supervisor, "sam"), robots = List<Peer>(), drivers = List<Peer>()
   for i in 0..100 {
     (other, driver) = new_pair("r{i}", "d{i}")
     robots.push(other)
@@ -91,7 +79,7 @@ fn send_256_frames(edit robots: [Peer]) {
 fn check_full_tracks() {
   names = numbered("r", 300)
   relay = site.start(names, ["ann"], ["sam"])
-  var robots = names.map(name => new_robot(name)), sam = new_supervisor("sam")
+  var robots = names.map(name => sign_in(:robot, name)), sam = sign_in(:supervisor, "sam")
 
   // The frames are still kept. But at 400 ms they're about to go stale, and a silence that falls
   // due just after a hold gives the stop its own reason.
@@ -110,7 +98,7 @@ fn check_full_tracks() {
 // waiting for a driver. Neither a supervisor nor a robot's stop may have to wait for all of that.
 fn check_relay_behind() {
   relay = site.start(numbered("r", 400), numbered("d", 400), ["sam"])
-  var sam = new_supervisor("sam"), robots = List<Peer>(), drivers = List<Peer>()
+  var sam = sign_in(:supervisor, "sam"), robots = List<Peer>(), drivers = List<Peer>()
   for i in 0..400 {
     var (robot, driver) = new_pair("r{i}", "d{i}")
     _ = Sockets.set_option(driver.socket, :receive_buffer, :number(4096))

@@ -1,17 +1,40 @@
-// Starts the built relay for a script, and connects to it. The program's path is in PROGRAM, and
-// two free ports start at PORT.
+// What the scripts share: starting the built relay, signing in and making frames. The program's
+// path is in PROGRAM, and two free ports start at PORT.
 import exec
 import net
 import settings
 
 pub type Peer { pub socket: net.Conn, unread: List<u8> = [] }
 
-pub fn dial(port: net.Port) -> Peer { Peer { socket: net.connect("127.0.0.1", port) } }
+pub type Role = robot | driver | supervisor
 
-pub fn connect(port: net.Port, hello: Str) -> Peer {
-  peer = dial(port)
-  peer.socket.add("{hello}\n")
+// Opens a connection that has yet to say anything.
+pub fn Role.dial(self) -> Peer {
+  (robot_port, driver_port) = ports()
+  Peer { socket: net.connect("127.0.0.1", if self is :robot { robot_port } else { driver_port }) }
+}
+
+// The line that signs in.
+pub fn Role.hello(self, name: Str) -> Text {
+  if self is :robot { "robot {token(name)} 1000 1000\n" } else { "{@name} {token(name)}\n" }
+}
+
+// Returns once the welcome has come. `next_lines` are sent without waiting for it.
+pub fn sign_in(role: Role, name: Str, next_lines: Str = "") -> Peer {
+  var peer = role.dial()
+  peer.socket.add(role.hello(name) + next_lines)
+  _ = peer.wait_for("welcome ")
   peer
+}
+
+// The line for a frame of a robot at rest.
+pub fn frame(tick: Str, sensor_data: Str = "-") -> Text {
+  "frame {tick} 0 forward 0 5000 4000 3000 2000 {sensor_data}\n"
+}
+
+// The same, with enough sensor data to make it `size` bytes before its line end.
+pub fn frame_of_size(tick: Str, size: Size) -> Text {
+  frame(tick, "x".repeat(size + 1 - frame(tick, "").size))
 }
 
 // Skips lines until one starts with `prefix`, and returns the rest of it.
@@ -36,7 +59,7 @@ pub fn Peer.newest_tick(edit self) -> Text {
   }
 }
 
-pub fn token(name: Str) -> Text { "{name}-0123456789abcdef" }
+fn token(name: Str) -> Text { "{name}-0123456789abcdef" }
 
 pub fn numbered(prefix: Str, count: Size) -> List<Text> {
   List.filled_by(count, i => "{prefix}{i}")
@@ -45,7 +68,7 @@ pub fn numbered(prefix: Str, count: Size) -> List<Text> {
 fn tokens(names: [Text]) -> Text { names.map(name => "{name}:{token(name)}").join(",") }
 
 // Returns the robots' port and the drivers'.
-pub fn ports() -> (net.Port, net.Port) {
+fn ports() -> (net.Port, net.Port) {
   robot_port = settings.port("PORT") else panic("PORT isn't set")
   (robot_port, net.Port(robot_port + 1))
 }
