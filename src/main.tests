@@ -179,6 +179,16 @@ test "the relay starts just when no token is over 1,000 bytes, however it's writ
   expect starts_with_second_token(setting, "Z".repeat(size), each(true, false)) == (size <= 1000)
 }
 
+test "a short token signs in, and brings a warning that doesn't show it" {
+  with_settings(["DRIVER_TOKENS=ann:zq7"], relay => {
+    expect relay.exit_code() is none
+    printed = relay.stdout() + relay.stderr()
+    expect printed.contains("DRIVER_TOKENS has a token under 16 bytes")
+    expect not printed.contains("zq7")
+    expect Client(driver_port).send("driver zq7") == "welcome ann\n"
+  })
+}
+
 test "the relay won't start if a robot's token is also a driver's, and doesn't print it" {
   secret = token("x")
   robots =

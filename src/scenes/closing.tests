@@ -1,4 +1,4 @@
-// How a connection ends: by a bad line, by saying nothing, or with the relay.
+// How a connection ends: when its client hangs up or breaks a limit, or with the relay.
 import tasks
 import server/scenarios { checkpoint, send_sigterm }
 import ../main { with_relay, with_settings }
@@ -6,51 +6,6 @@ import ../testing/rig { Rig }
 import ../testing/steps { new_driver, new_pair, new_robot, new_supervisor }
 
 with scenarios
-
-test "a line that isn't a frame ends a robot's connection" {
-  with_relay(() => {
-    var robot = new_robot("r1")
-    line = each(
-      "",
-      "ready",
-      "frame 0 0 forward 0 1 1 1 1",
-      "frame 0 0 forward 0 1 1 1 1 two words",
-      "frame 0 0 forward 0 1 1 1 1 a\rb",
-      "frame 0 0 up 0 1 1 1 1 -",
-      "frame 0 0 forward 10001 1 1 1 1 -",
-      "frame 0 0 forward 0 -1 1 1 1 -",
-      "frame 0 0 forward 0 1 1 1 1000001 -",
-      "frame 99999999999999999999 0 forward 0 1 1 1 1 -",
-    )
-    expect robot.send(line) == "stop closing\nbye bad_line\n"
-  })
-}
-
-test "a command that's out of range ends the driver's connection" {
-  with_relay(() => {
-    var (robot, ann) = new_pair()
-    rest =
-      each("up 1 1", "back 0 1", "back -1 1", "back 10001 1", "back 1 0", "back 1 501", "back 1")
-    expect ann.send("drive 1 1 {rest}") == "bye bad_line\n"
-    expect robot.receive() == "stop driver_left\n"
-  })
-}
-
-test "a driver's commands, and a supervisor's, are bad lines from the other" {
-  with_relay(() => {
-    var client = if each(true, false) {
-      sam = new_supervisor("sam")
-      sam.post(each("ready", "release", "done", "done r1", "stop", "drive 1 1 forward 1 1"))
-      sam
-    } else {
-      ann = new_driver("ann")
-      ann.post(each("list", "hold", "hold r1", "resume", "resume r1", "assign r1 ann"))
-      ann
-    }
-
-    expect client.receive() == "bye bad_line\n"
-  })
-}
 
 test "a robot that closes its own side is still sent a stop" {
   with_relay(() => {

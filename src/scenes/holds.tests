@@ -58,6 +58,36 @@ test "a robot is held until its last hold is lifted, and then needs a new frame"
   })
 }
 
+test "a frame that was taken during a hold, but arrives after it, can be driven on" {
+  with_relay(() => {
+    var (robot, ann) = new_pair()
+    var sam = new_supervisor("sam")
+    expect sam.send("hold r1") + robot.await_tick() == "ok\nstop held\n"
+    tick = robot.tick()
+    expect ann.receive(200ms) == "held\nstopped held\n"
+    expect sam.send("resume r1") + ann.receive() == "ok\nresumed\n"
+
+    expect robot.send("frame {tick} 0 forward 0 5000 5000 5000 5000 -") == ""
+    expect ann.receive().starts_with("frame 1 ")
+    expect ann.send("drive 1 1 forward 100 100").starts_with("sent 1 ")
+    expect robot.receive() == "move 1 forward 100 100 {tick}\n"
+  })
+}
+
+test "a driver who is behind can hear `resumed`, and then a frame that's too old to drive on" {
+  with_relay(() => {
+    var (robot, ann) = new_pair()
+    var sam = new_supervisor("sam")
+    expect sam.send("hold r1") + robot.receive() == "ok\nstop held\n"
+    robot.swamp_driver(count: 8, size: 250_000, gap: 10ms)
+    expect sam.send("resume r1") == "ok\n"
+
+    expect ann.receive(50ms).contains("\nresumed\nframe 8 ")
+    expect ann.send("drive 1 8 forward 100 100") == "refused 1 out_of_order\n"
+    expect robot.receive() == "stop refused\n"
+  })
+}
+
 test "a hold outlasts its supervisor's connection, and a held robot keeps its place in line" {
   with_relay(() => {
     var sam = new_supervisor("sam"), sue = new_supervisor("sue")
@@ -96,6 +126,22 @@ test "the log has each hold and resume, with the supervisor's name" {
       `"sam" placed a hold on the floor`,
       `"sam" resumed "r1"`,
       `"sam" resumed the floor`,
+    ]
+  })
+}
+
+test "the log has a pairing's start and end, and a repeated hold, in order" {
+  with_relay(() => {
+    since = checkpoint()
+    var (_robot, ann) = new_pair()
+    expect new_supervisor("sam").send("hold r1\nhold r1\nresume r1") == "ok\nok\nok\n"
+    expect ann.send("done r1").ends_with("idle done\n")
+    expect since.log_lines() == [
+      `"ann" is driving r1`,
+      `"sam" placed a hold on "r1"`,
+      `"sam" placed a hold on "r1"`,
+      `"sam" resumed "r1"`,
+      `"ann" is no longer driving r1: done`,
     ]
   })
 }

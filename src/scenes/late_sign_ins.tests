@@ -1,6 +1,7 @@
 // A connection never replaces one that the relay accepted after it.
 import server/scenarios { checkpoint }
 import ../main { with_relay }
+import ../testing/answers { paired_with, without_frames }
 import ../testing/client { Client }
 import ../testing/steps { driver_port, new_driver, new_pair, new_supervisor, show, token }
 
@@ -57,5 +58,24 @@ test "an earlier connection signs in as usual while the name isn't connected" {
       later.hang_up()
       expect earlier.send("{hello}\nping") == "welcome {name}\npong\n"
     }
+  })
+}
+
+test "an earlier connection gets in while a later one is ending, and outlasts it" {
+  with_relay(() => {
+    var earlier = dial_early()
+    var (robot, later) = new_pair()
+    robot.swamp_driver(count: 8, size: 250_000)
+    later.post("fly")
+    expect robot.receive() == "stop driver_left\n"
+
+    expect earlier.send("driver {token("ann")}") == "welcome ann\n"
+    expect earlier.send("ready") == "waiting\n" + paired_with("r1")
+    expect robot.receive() == "stop new_driver\n"
+    expect without_frames(later.receive(50ms)) == ["bye bad_line"]
+    later.hang_up()
+
+    frame = show(edit robot, edit earlier, 5000)
+    expect earlier.send("drive 1 {frame} forward 100 100").starts_with("sent 1 ")
   })
 }

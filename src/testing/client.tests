@@ -77,7 +77,7 @@ pub fn Client.send_frame(edit self, forward: Int, ended: Int = 0) -> Text {
 }
 
 // Sends frames that fill the connection of a driver who isn't reading.
-pub fn Client.swamp_driver(edit self) {
-  frame = "frame {@tick()} 0 forward 0 9000 0 0 0 " + "x".repeat(100_000)
-  for _ in 0..3 { expect @send(frame) == "" }
+pub fn Client.swamp_driver(edit self, count: Size = 3, size: Size = 100_000, gap: Duration = 4ms) {
+  frame = "frame {@tick()} 0 forward 0 9000 0 0 0 " + "x".repeat(size)
+  for _ in 0..count { expect @send(frame, gap) == "" }
 }
