@@ -66,9 +66,9 @@ fn serve(edit connection: listener.Connection, number: Size, token: Str, tokens:
   var last_answers = ""
   tasks.cancel_when(
     () => keep_reading(edit connection, session) catch e {
-      // The robot is let go now, since the last writes may be slow.
+      // The driver leaves now, so that their robot needn't wait for the last writes.
       last_answers = session.take_output()
-      shared_state.change(Shared, (state, tx) => state.dismiss_driver(edit tx, name, number))
+      leave(name, number)
       fail e
     },
     () => keep_writing(socket, session),

@@ -41,7 +41,6 @@ data DriverRow {
   robot: Text? = none,
   notices: List<Notice> = [],
   sighting: Sighting? = none,  // Only the newest is kept, so a slow driver skips frames.
-  is_leaving: Bool = false,    // They're no longer heard, and their last lines are being sent.
 }
 
 pub data DriverOutput { notices: List<Notice>, sighting: Sighting?, now: Time }
@@ -186,10 +185,6 @@ spec fn Relay.latest_view(self, robot: Str) -> View? {
 
 spec fn Relay.is_stuck(self, robot: Str) -> Bool {
   @robots.get(robot) is some(row) and not row.is_cleared
-}
-
-spec fn Relay.is_connected(self, driver: Str) -> Bool {
-  @drivers.get(driver) is some(row) and not row.is_leaving
 }
 
 // Whether that driver has the robot, a stop is due, and no earlier driver's request is waiting.
@@ -484,15 +479,8 @@ pub fn Relay.accept(edit self) -> Size {
 // a later one.
 pub fn Relay.add_driver(edit self, edit tx: Tx, name: Str, connection: Size) -> Bool {
   require connection <= @connection_count
-  claim result
-    == not ((old self).is_connected(name)
-      and (old self).connection_of(name) is some(former)
-      and former >= connection)
-  claim if result {
-    @connection_of(name) == connection and @is_connected(name)
-  } else {
-    identical(self, old self)
-  }
+  claim result == not ((old self).connection_of(name) is some(former) and former >= connection)
+  claim if result { @connection_of(name) == connection } else { identical(self, old self) }
 
   // They keep their robot or their place. Their robot only notes the new connection, and no other
   // robot or driver is touched.
@@ -528,7 +516,7 @@ pub fn Relay.add_driver(edit self, edit tx: Tx, name: Str, connection: Size) -> 
       @notices_for(name).is_empty()
     }
 
-  if @drivers.get(name) is some(row) and not row.is_leaving {
+  if @drivers.get(name) is some(row) {
     if row.connection >= connection { return false }
     tx.log_after_commit("{name} replaced their connection")
   }
@@ -554,19 +542,6 @@ pub fn Relay.is_replaced(self, name: Str, connection: Size) -> Bool {
   claim result == (@connection_of(name) != connection)
 
   @drivers.get(name)?.connection != connection
-}
-
-// Lets a driver's robot go, and keeps them from being given another on this connection.
-pub fn Relay.dismiss_driver(edit self, edit tx: Tx, name: Str, connection: Size) {
-  claim if (old self).is_replaced(name, connection) {
-    identical(self, old self)
-  } else {
-    not @is_connected(name) and @robot_of(name) is none and @keeps_robots(old self, name)
-  }
-
-  if @is_replaced(name, connection) { return }
-  @make_idle(edit tx, name, :released)
-  @drivers.at_to_edit(name).is_leaving = true
 }
 
 pub fn Relay.remove_driver(edit self, edit tx: Tx, name: Str, connection: Size) {

@@ -89,7 +89,6 @@ test "a reassigned driver's waiting requests get no other answer, and never reac
 }
 
 fn hang_up(driver: Str, connection: Size) {
-  shared_state.change(Shared, (state, tx) => state.dismiss_driver(edit tx, driver, connection))
   shared_state.change(Shared, (state, tx) => state.remove_driver(edit tx, driver, connection))
 }
 

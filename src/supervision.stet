@@ -101,7 +101,7 @@ pub fn Relay.hear_supervisor(
   claim if result is some(reply) and message is :assign(robot, driver) {
     if not (old self).is_stuck(robot) {
       reply is :not_stuck
-    } else if not (old self).is_connected(driver) {
+    } else if not (old @drivers).has(driver) {
       reply is :no_driver
     } else if (old self).robot_of(driver) is not none {
       reply is :already_driving
@@ -161,7 +161,7 @@ fn Relay.list_robots(self) -> List<ListedRobot> {
 
 fn Relay.list_drivers(self) -> List<ListedDriver> {
   places = places_in(@waiting_drivers)
-  @drivers.keys_where((_, row) => not row.is_leaving).sorted().map(name => {
+  @drivers.keys().sorted().map(name => {
     status: DriverStatus = match (@drivers.at(name).robot, places.get(name)) {
       (some(robot), _) => :driving(robot)
       (none, some(place)) => :waiting(place)
@@ -279,7 +279,6 @@ fn apply_holds(
 fn Relay.assignment_error(self, robot: Str, driver: Str) -> Reply? {
   if not (@robots.get(robot) is some(row) and not row.is_cleared) { return :not_stuck }
   assignee = @drivers.get(driver) else return :no_driver
-  if assignee.is_leaving { return :no_driver }
   if assignee.robot is not none { :already_driving } else { none }
 }
 
