@@ -8,6 +8,7 @@ import server/listener
 import ./link
 import ./relay { DriverMessage, Shared }
 import ./supervisor_link
+import ./track { ConnectionId }
 import ./wire { Goodbye }
 
 // A driver's own lines are short, but its connection holds each frame while that's sent.
@@ -22,11 +23,11 @@ pub const options: listener.Options = listener.Options {
 }
 
 // However the connection ends, dropping this stops the driver's robot and frees it, unless the
-// connection has been replaced. The relay knows the connection by `number`.
-unique type Session { name: Text, number: Size } cleanup leave(name, number)
+// connection has been replaced.
+unique type Session { name: Text, connection_id: ConnectionId } cleanup leave(name, connection_id)
 
-fn leave(name: Str, number: Size) {
-  shared_state.change(Shared, (state, tx) => state.remove_driver(edit tx, name, number))
+fn leave(name: Str, connection_id: ConnectionId) {
+  shared_state.change(Shared, (state, tx) => state.remove_driver(edit tx, name, connection_id))
 }
 
 // Supervisors share the drivers' port, and the first line says which has come.
@@ -36,28 +37,36 @@ pub fn handle_connection(
   supervisor_tokens: config.Tokens,
 ) {
   // Nothing may wait before this, or a later connection could get a lower number.
-  number = shared_state.change(Shared, (state, _) => state.accept())
+  connection_id = shared_state.change(Shared, (state, _) => state.accept())
   connection.mark_idle()
   hello = connection.read_line(wire.max_short_line_size)
   {
     if wire.parse_supervisor_hello(hello) is some(token) {
-      supervisor_link.serve(edit connection, number, token, supervisor_tokens)
+      supervisor_link.serve(edit connection, connection_id, token, supervisor_tokens)
     } else {
       token = wire.parse_driver_hello(hello) else fail Goodbye.bad_line
-      serve(edit connection, number, token, driver_tokens)
+      serve(edit connection, connection_id, token, driver_tokens)
     }
   } catch Goodbye(why) {
     connection.send(wire.goodbye_line(why))
   }
 }
 
-fn serve(edit connection: listener.Connection, number: Size, token: Str, tokens: config.Tokens) {
+fn serve(
+  edit connection: listener.Connection,
+  connection_id: ConnectionId,
+  token: Str,
+  tokens: config.Tokens,
+) {
   name = link.sign_in(connection, token, tokens)
-  if not shared_state.change(Shared, (state, tx) => state.add_driver(edit tx, name, number)) {
+  if not shared_state.change(
+    Shared,
+    (state, tx) => state.add_driver(edit tx, name, connection_id),
+  ) {
     fail Goodbye.already_connected
   }
 
-  session = Session { name, number }
+  session = Session { name, connection_id }
   connection.send("welcome {session.name}\n")
   connection.flush()
 
@@ -68,7 +77,7 @@ fn serve(edit connection: listener.Connection, number: Size, token: Str, tokens:
     () => keep_reading(edit connection, session) catch e {
       // The driver leaves now, so that their robot needn't wait for the last writes.
       last_answers = session.take_output()
-      leave(name, number)
+      leave(name, connection_id)
       fail e
     },
     () => keep_writing(socket, session),
@@ -96,22 +105,25 @@ fn keep_reading(edit connection: listener.Connection, session: Session) {
         () => session.is_behind() or session.is_replaced(),
       ),
     ) else continue
-    session.hear(wire.parse_driver_message(line, session.number) else fail Goodbye.bad_line)
+    session.hear(wire.parse_driver_message(line, session.connection_id) else fail Goodbye.bad_line)
   }
 }
 
 fn Session.is_replaced(self) -> Bool {
-  shared_state.read(Shared, state => state.is_replaced(@name, @number))
+  shared_state.read(Shared, state => state.is_replaced(@name, @connection_id))
 }
 
 fn Session.is_behind(self) -> Bool {
-  shared_state.read(Shared, state => state.is_driver_behind(@name, @number))
+  shared_state.read(Shared, state => state.is_driver_behind(@name, @connection_id))
 }
 
 fn Session.hear(self, message: DriverMessage) {
-  proved require if message is :request(request) { request.connection() == @number }
+  proved require if message is :request(request) { request.connection_id() == @connection_id }
 
-  shared_state.change(Shared, (state, tx) => state.hear_driver(edit tx, @name, @number, message))
+  shared_state.change(
+    Shared,
+    (state, tx) => state.hear_driver(edit tx, @name, @connection_id, message),
+  )
 }
 
 // Ends when it's canceled, or the driver can't be written to.
@@ -128,12 +140,15 @@ fn keep_writing(socket: net.ConnId, session: Session) {
 }
 
 fn Session.has_output(self) -> Bool {
-  shared_state.read(Shared, state => state.has_driver_output(@name, @number))
+  shared_state.read(Shared, state => state.has_driver_output(@name, @connection_id))
 }
 
 fn Session.take_output(self) -> Text {
   wire.driver_lines(
-    shared_state.change(Shared, (state, tx) => state.take_driver_output(edit tx, @name, @number))
+    shared_state.change(
+      Shared,
+      (state, tx) => state.take_driver_output(edit tx, @name, @connection_id),
+    )
   )
 }
 

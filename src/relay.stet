@@ -7,7 +7,7 @@ import tasks
 import ./holds { Hold, Holds, Scope }
 import ./motion { Drivetrain, Speed }
 import ./robot { Order, Request, Robot }
-import ./track { Frame, Move, Time, Track, View }
+import ./track { ConnectionId, Frame, Move, Time, Track, View }
 
 const max_backlog = 256  // requests that a robot's connection has yet to take
 const max_notices = 256  // No more is read from a driver while this many are waiting for them.
@@ -37,7 +37,7 @@ pub type Notice =
 pub data Sighting { view: View, sensor_data: Frozen<Text> }
 
 data DriverRow {
-  connection: Size,  // the number of the one that they're heard on
+  connection_id: ConnectionId,  // the one that they're heard on
   robot: Text? = none,
   notices: List<Notice> = [],
   sighting: Sighting? = none,  // Only the newest is kept, so a slow driver skips frames.
@@ -56,7 +56,7 @@ data RobotRow {
 // What to send to a robot, at once.
 pub data RobotOutput { orders: List<Order> = [], tick: Time? = none, is_cleared: Bool }
 
-data SupervisorRow { connection: Size }  // as for a driver
+data SupervisorRow { connection_id: ConnectionId }  // as for a driver
 
 // Each name comes from a token and has one row at most, which bounds the tables.
 pub type Relay {
@@ -105,7 +105,7 @@ pub type Relay {
 
   // A driver's next connection gets a higher number, and only signing in changes which is heard.
   claim every driver: Text {
-    if @drivers.get(driver) is some(row) { row.connection <= @connection_count }
+    if @drivers.get(driver) is some(row) { row.connection_id <= @connection_count }
   }
   claim every method except [add_driver] {
     every driver: Text {
@@ -115,7 +115,7 @@ pub type Relay {
 
   // The same goes for a supervisor's.
   claim every name: Text {
-    if @supervisors.get(name) is some(row) { row.connection <= @connection_count }
+    if @supervisors.get(name) is some(row) { row.connection_id <= @connection_count }
   }
   claim every method except [add_supervisor, remove_supervisor] {
     @keeps_supervisors(old self, none)
@@ -125,7 +125,7 @@ pub type Relay {
   // A robot's controls know which connection is their driver's newest.
   claim every name: Text {
     if @robots.get(name) is some(row) and row.robot.pairing is some(pairing) {
-      @connection_of(pairing.driver) == pairing.connection
+      @connection_of(pairing.driver) == pairing.connection_id
     }
   }
 
@@ -161,9 +161,13 @@ spec fn Relay.driver_of(self, robot: Str) -> Text? {
 
 spec fn Relay.robot_of(self, driver: Str) -> Text? { @drivers.get(driver)?.robot }
 
-spec fn Relay.connection_of(self, driver: Str) -> Size? { @drivers.get(driver)?.connection }
+spec fn Relay.connection_of(self, driver: Str) -> ConnectionId? {
+  @drivers.get(driver)?.connection_id
+}
 
-spec fn Relay.supervisor_connection(self, name: Str) -> Size? { @supervisors.get(name)?.connection }
+spec fn Relay.supervisor_connection(self, name: Str) -> ConnectionId? {
+  @supervisors.get(name)?.connection_id
+}
 
 spec fn Relay.drivetrain_of(self, robot: Str) -> Drivetrain? {
   @robots.get(robot)?.robot.track.drivetrain
@@ -379,9 +383,9 @@ pub fn Relay.take_robot_output(edit self, edit tx: Tx, name: Str) -> RobotOutput
 
   // The robot's driver is told of each order, apart from the answers to a replaced connection.
   claim if @driver_of(name) is some(driver) {
-    @connection_of(driver) is some(connection)
+    @connection_of(driver) is some(connection_id)
       and @notices_for(driver)
-        == (old self).notices_for(driver) + notices_of(result.orders, connection)
+        == (old self).notices_for(driver) + notices_of(result.orders, connection_id)
   }
 
   now = @now()
@@ -402,24 +406,24 @@ pub fn Relay.take_robot_output(edit self, edit tx: Tx, name: Str) -> RobotOutput
 
 fn Relay.tell_orders(edit self, edit tx: Tx, driver: Str, orders: [Order]) {
   proved require @drivers.has(driver)
-  claim @connection_of(driver) is some(connection)
-    and @notices_for(driver) == (old self).notices_for(driver) + notices_of(orders, connection)
+  claim @connection_of(driver) is some(connection_id)
+    and @notices_for(driver) == (old self).notices_for(driver) + notices_of(orders, connection_id)
   claim identical(@robots, old @robots)
 
-  connection = @drivers.at(driver).connection
+  connection_id = @drivers.at(driver).connection_id
   for at, order in orders {
-    invariant @connection_of(driver) == connection
+    invariant @connection_of(driver) == connection_id
     invariant @notices_for(driver)
-      == (old self).notices_for(driver) + notices_of(orders[..at], connection)
+      == (old self).notices_for(driver) + notices_of(orders[..at], connection_id)
 
-    if order.is_told_on(connection) { @tell(edit tx, driver, :ordered(order)) }
+    if order.is_told_on(connection_id) { @tell(edit tx, driver, :ordered(order)) }
   }
 }
 
-spec fn notices_of(orders: [Order], connection: Size) -> [Notice] {
+spec fn notices_of(orders: [Order], connection_id: ConnectionId) -> [Notice] {
   orders.flat_map(order => match order {
-    :move(command, _) | :refuse(command, _) if command.connection != connection => []
-    :stop(:requested(asked_on)) if asked_on != connection => []
+    :move(command, _) | :refuse(command, _) if command.connection_id != connection_id => []
+    :stop(:requested(asked_on)) if asked_on != connection_id => []
     else => [Notice.ordered(order)]
   })
 }
@@ -437,7 +441,7 @@ spec fn are_all_orders(orders: [Order], before: Robot, after: Robot) -> Bool {
 spec fn requests_answered_by(orders: [Order]) -> [Request] {
   orders.flat_map(order => match order {
     :move(command, _) | :refuse(command, _) => [Request.drive(command)]
-    :stop(:requested(connection)) => [Request.stop(connection)]
+    :stop(:requested(connection_id)) => [Request.stop(connection_id)]
     :stop(_) => []
   })
 }
@@ -451,7 +455,8 @@ fn take_orders(edit robot: Robot, now: Time) -> List<Order> {
   claim robot.driver() == (old robot).driver() and robot.track.views == (old robot).track.views
   claim robot.track.approach_speed == (old robot).track.approach_speed
   claim robot.track.drivetrain == (old robot).track.drivetrain
-  claim robot.is_held == (old robot).is_held and robot.connection() == (old robot).connection()
+  claim robot.is_held == (old robot).is_held
+    and robot.connection_id() == (old robot).connection_id()
   claim if robot.is_held {
     every order in result { order is not :move(_, _) }
   }
@@ -467,7 +472,7 @@ fn take_orders(edit robot: Robot, now: Time) -> List<Order> {
 }
 
 // Returns the number of a driver's or supervisor's connection that has just opened.
-pub fn Relay.accept(edit self) -> Size {
+pub fn Relay.accept(edit self) -> ConnectionId {
   claim result == old @connection_count + 1
   claim identical(self, Relay { ..old self, connection_count: result })
 
@@ -477,10 +482,10 @@ pub fn Relay.accept(edit self) -> Size {
 
 // The connection takes the place of any that the driver had. Returns false if they're connected on
 // a later one.
-pub fn Relay.add_driver(edit self, edit tx: Tx, name: Str, connection: Size) -> Bool {
-  require connection <= @connection_count
-  claim result == not ((old self).connection_of(name) is some(former) and former >= connection)
-  claim if result { @connection_of(name) == connection } else { identical(self, old self) }
+pub fn Relay.add_driver(edit self, edit tx: Tx, name: Str, connection_id: ConnectionId) -> Bool {
+  require connection_id <= @connection_count
+  claim result == not ((old self).connection_of(name) is some(former) and former >= connection_id)
+  claim if result { @connection_of(name) == connection_id } else { identical(self, old self) }
 
   // They keep their robot or their place. Their robot only notes the new connection, and no other
   // robot or driver is touched.
@@ -490,7 +495,7 @@ pub fn Relay.add_driver(edit self, edit tx: Tx, name: Str, connection: Size) -> 
     if result and @robot_of(name) == robot and (old @robots).get(robot) is some(was) {
       @robots.get(robot) is some(row)
         and identical(row, RobotRow { ..was, robot: row.robot })
-        and row.robot.is_reconnected(was.robot, connection)
+        and row.robot.is_reconnected(was.robot, connection_id)
     } else {
       identical(@robots.get(robot), (old @robots).get(robot))
     }
@@ -517,7 +522,7 @@ pub fn Relay.add_driver(edit self, edit tx: Tx, name: Str, connection: Size) -> 
     }
 
   if @drivers.get(name) is some(row) {
-    if row.connection >= connection { return false }
+    if row.connection_id >= connection_id { return false }
     tx.log_after_commit("{name} replaced their connection")
   }
 
@@ -531,27 +536,27 @@ pub fn Relay.add_driver(edit self, edit tx: Tx, name: Str, connection: Size) -> 
     []
   }
 
-  if robot is some(kept) { @robots.at_to_edit(kept).robot.reconnect(connection) }
-  @drivers.put(name, DriverRow { connection, robot, notices })
+  if robot is some(kept) { @robots.at_to_edit(kept).robot.reconnect(connection_id) }
+  @drivers.put(name, DriverRow { connection_id, robot, notices })
   tx.wake_all(driver_key(name))
   true
 }
 
 // The connection that replaced this one may itself have ended since.
-pub fn Relay.is_replaced(self, name: Str, connection: Size) -> Bool {
-  claim result == (@connection_of(name) != connection)
+pub fn Relay.is_replaced(self, name: Str, connection_id: ConnectionId) -> Bool {
+  claim result == (@connection_of(name) != connection_id)
 
-  @drivers.get(name)?.connection != connection
+  @drivers.get(name)?.connection_id != connection_id
 }
 
-pub fn Relay.remove_driver(edit self, edit tx: Tx, name: Str, connection: Size) {
-  claim if (old self).is_replaced(name, connection) {
+pub fn Relay.remove_driver(edit self, edit tx: Tx, name: Str, connection_id: ConnectionId) {
+  claim if (old self).is_replaced(name, connection_id) {
     identical(self, old self)
   } else {
     not @drivers.has(name) and @keeps_robots(old self, name)
   }
 
-  if @is_replaced(name, connection) { return }
+  if @is_replaced(name, connection_id) { return }
   @make_idle(edit tx, name, :released)
   @drivers.remove(name)
 }
@@ -560,10 +565,10 @@ pub fn Relay.hear_driver(
   edit self,
   edit tx: Tx,
   name: Str,
-  connection: Size,
+  connection_id: ConnectionId,
   message: DriverMessage,
 ) {
-  proved require if message is :request(request) { request.connection() == connection }
+  proved require if message is :request(request) { request.connection_id() == connection_id }
 
   // Nothing that a driver says touches a robot that another driver has.
   claim @keeps_robots(old self, name)
@@ -581,7 +586,7 @@ pub fn Relay.hear_driver(
 
   // What they say on their newest connection is acted on, and an older one changes nothing.
   claim match message {
-    _ if (old self).is_replaced(name, connection) => identical(self, old self)
+    _ if (old self).is_replaced(name, connection_id) => identical(self, old self)
     :ready => @waiting_drivers.has(name) or @robot_of(name) is not none
     :release => @robot_of(name) is none
     :done(named) => if (old self).robot_of(name) is some(robot) and (named else robot) == robot {
@@ -601,7 +606,7 @@ pub fn Relay.hear_driver(
     :ping => identical(@robots, old @robots)
   }
 
-  if @is_replaced(name, connection) { return }
+  if @is_replaced(name, connection_id) { return }
   is_driving = @drivers.at(name).robot is not none
   match message {
     :ready if is_driving => @tell(edit tx, name, :already_driving)
@@ -622,7 +627,7 @@ pub fn Relay.hear_driver(
 }
 
 fn Relay.submit(edit self, edit tx: Tx, driver: Str, request: Request) {
-  proved require @connection_of(driver) == request.connection()
+  proved require @connection_of(driver) == request.connection_id()
   claim @keeps_robots(old self, driver) and @keeps_stuck(old self, none)
 
   // A request is refused as `not_driving` just when that's so. Or else it goes to the driver's own
@@ -656,23 +661,23 @@ fn Relay.submit(edit self, edit tx: Tx, driver: Str, request: Request) {
   tx.wake_all(robot_key(name))
 }
 
-pub fn Relay.has_driver_output(self, name: Str, connection: Size) -> Bool {
-  if @is_replaced(name, connection) { return false }
+pub fn Relay.has_driver_output(self, name: Str, connection_id: ConnectionId) -> Bool {
+  if @is_replaced(name, connection_id) { return false }
   row = @drivers.at(name)
   not row.notices.is_empty() or row.sighting is not none
 }
 
-pub fn Relay.is_driver_behind(self, name: Str, connection: Size) -> Bool {
-  not @is_replaced(name, connection) and @drivers.at(name).notices.size >= max_notices
+pub fn Relay.is_driver_behind(self, name: Str, connection_id: ConnectionId) -> Bool {
+  not @is_replaced(name, connection_id) and @drivers.at(name).notices.size >= max_notices
 }
 
 pub fn Relay.take_driver_output(
   edit self,
   edit tx: Tx,
   name: Str,
-  connection: Size,
+  connection_id: ConnectionId,
 ) -> DriverOutput {
-  claim if (old self).is_replaced(name, connection) {
+  claim if (old self).is_replaced(name, connection_id) {
     result.sighting is none and result.notices.is_empty() and identical(self, old self)
   } else {
     result.sighting == (old self).sighting_for(name)
@@ -682,8 +687,8 @@ pub fn Relay.take_driver_output(
   }
 
   now = @now()
-  if @is_replaced(name, connection) { return DriverOutput { notices: [], sighting: none, now } }
-  if @is_driver_behind(name, connection) { tx.wake_all(driver_key(name)) }
+  if @is_replaced(name, connection_id) { return DriverOutput { notices: [], sighting: none, now } }
+  if @is_driver_behind(name, connection_id) { tx.wake_all(driver_key(name)) }
   edit row = @drivers.at_to_edit(name)
   DriverOutput { notices: replace(edit row.notices, []), sighting: row.sighting.take(), now }
 }
@@ -751,7 +756,7 @@ fn Relay.pair(edit self, edit tx: Tx, name: Str, driver: Str) {
     @waiting_drivers.has(other) == (other != driver and (old @waiting_drivers).has(other))
   }
 
-  @robots.at_to_edit(name).robot.pair(driver, @drivers.at(driver).connection, now)
+  @robots.at_to_edit(name).robot.pair(driver, @drivers.at(driver).connection_id, now)
   @drivers.at_to_edit(driver).robot = name
   prove every other: Text {
     other == driver or identical(@drivers.get(other), (old @drivers).get(other))

@@ -30,30 +30,35 @@ test "a robot that signs in just before a beat isn't sent the same tick twice"
   expect take_tick() == joined_at + 50
 }
 
-// Returns the connection's number.
-fn sign_in(driver: Str) -> Size {
-  connection = shared_state.change(Shared, (state, _) => state.accept())
-  expect shared_state.change(Shared, (state, tx) => state.add_driver(edit tx, driver, connection))
-  connection
+fn sign_in(driver: Str) -> ConnectionId {
+  connection_id = shared_state.change(Shared, (state, _) => state.accept())
+  expect shared_state.change(
+    Shared,
+    (state, tx) => state.add_driver(edit tx, driver, connection_id),
+  )
+  connection_id
 }
 
-fn ann_says(message: DriverMessage, connection: Size = 1) {
-  shared_state.change(Shared, (state, tx) => state.hear_driver(edit tx, "ann", connection, message))
+fn ann_says(message: DriverMessage, connection_id: ConnectionId = 1) {
+  shared_state.change(
+    Shared,
+    (state, tx) => state.hear_driver(edit tx, "ann", connection_id, message),
+  )
 }
 
 // Each command comes on a connection of its own.
 fn sam_says(message: SupervisorMessage) -> Reply {
   shared_state.change(Shared, (state, tx) => {
-    connection = state.accept()
-    expect state.add_supervisor(edit tx, "sam", connection)
-    state.hear_supervisor(edit tx, "sam", connection, message) else panic("sam was replaced")
+    connection_id = state.accept()
+    expect state.add_supervisor(edit tx, "sam", connection_id)
+    state.hear_supervisor(edit tx, "sam", connection_id, message) else panic("sam was replaced")
   })
 }
 
-fn take_notices(driver: Str, connection: Size = 1) -> List<Notice> {
+fn take_notices(driver: Str, connection_id: ConnectionId = 1) -> List<Notice> {
   shared_state.change(
     Shared,
-    (state, tx) => state.take_driver_output(edit tx, driver, connection),
+    (state, tx) => state.take_driver_output(edit tx, driver, connection_id),
   ).notices
 }
 
@@ -88,8 +93,8 @@ test "a reassigned driver's waiting requests get no other answer, and never reac
   expect take_notices("ann") is [:idle(:reassigned)]
 }
 
-fn hang_up(driver: Str, connection: Size) {
-  shared_state.change(Shared, (state, tx) => state.remove_driver(edit tx, driver, connection))
+fn hang_up(driver: Str, connection_id: ConnectionId) {
+  shared_state.change(Shared, (state, tx) => state.remove_driver(edit tx, driver, connection_id))
 }
 
 test "a replaced connection can do nothing, even once its driver has left and come back"
@@ -114,11 +119,11 @@ test "a replaced connection's waiting requests reach the robot, and the new one 
     with Shared = new(500, ["r1"]) {
   pair_r1_with_ann()
   ann_says(:request(:stop(1)))
-  command = Command { connection: 1, number: 40, frame: 9, direction: :back, speed: 1, time: 1 }
+  command = Command { connection_id: 1, number: 40, frame: 9, direction: :back, speed: 1, time: 1 }
   ann_says(:request(:drive(command)))
   ann_says(:ping)
   expect sign_in("ann") == 2
-  ann_says(:request(:drive(Command { ..command, connection: 2, number: 1 })), 2)
+  ann_says(:request(:drive(Command { ..command, connection_id: 2, number: 1 })), 2)
 
   expect take_output().orders is [
     :stop(:new_driver),
@@ -136,8 +141,8 @@ test "a replaced connection's waiting requests reach the robot, and the new one 
 // How much there is of each thing that can pile up for a robot and its driver.
 data Backlog { frames: Size = 1, moves: Size = 0, requests: Size = 0, answers: Size = 0 }
 
-fn tiny_move(number: Size, connection: Size) -> Command {
-  Command { connection, number, frame: 1, direction: :back, speed: 1, time: 1 }
+fn tiny_move(number: Size, connection_id: ConnectionId) -> Command {
+  Command { connection_id, number, frame: 1, direction: :back, speed: 1, time: 1 }
 }
 
 fn track_with(backlog: Backlog) -> Track {
@@ -163,13 +168,13 @@ fn busy_site(names: [Text], backlog: Backlog) -> SharedState<Relay> {
   for name in names {
     relay.robots.put(name, RobotRow { robot: Robot(track), signed_in_at: Clock.monotonic() })
     relay.waiting_robots.push_back(name)
-    connection = relay.accept()
-    expect relay.add_driver(edit tx, name, connection)
-    relay.hear_driver(edit tx, name, connection, :ready)
+    connection_id = relay.accept()
+    expect relay.add_driver(edit tx, name, connection_id)
+    relay.hear_driver(edit tx, name, connection_id, :ready)
     relay.drivers.at_to_edit(name).notices = List.filled(backlog.answers, Notice.pong)
     edit robot = relay.robots.at_to_edit(name).robot
     for number in 0..backlog.requests {
-      robot.submit(name, :drive(tiny_move(number, connection)), 0)
+      robot.submit(name, :drive(tiny_move(number, connection_id)), 0)
     }
   }
 

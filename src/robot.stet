@@ -2,16 +2,16 @@
 //
 // A driver's commands wait here, and each is judged only when the robot's connection is ready to
 // send it. So no decision can grow old in a queue.
-import ./track { Command, Grant, Move, Obstacle, Refusal, Time, Track, View }
+import ./track { Command, ConnectionId, Grant, Move, Obstacle, Refusal, Time, Track, View }
 
 const max_silence = 500  // ms
 
-pub type Request = drive(Command) | stop(connection: Size)
+pub type Request = drive(Command) | stop(connection_id: ConnectionId)
 
-pub spec fn Request.connection(self) -> Size {
+pub spec fn Request.connection_id(self) -> ConnectionId {
   match self {
-    :drive(command) => command.connection
-    :stop(connection) => connection
+    :drive(command) => command.connection_id
+    :stop(connection_id) => connection_id
   }
 }
 
@@ -21,7 +21,7 @@ pub type StopReason =
   | driver_left
   | driver_silent
   | robot_silent
-  | requested(connection: Size)
+  | requested(connection_id: ConnectionId)
   | held
   | obstacle(Obstacle)
 
@@ -31,25 +31,25 @@ pub type Order = move(Command, Grant) | refuse(Command, Refusal) | stop(StopReas
 
 // Whether a driver is told of this order on that connection. An answer is only for the one that
 // asked.
-pub fn Order.is_told_on(self, connection: Size) -> Bool {
+pub fn Order.is_told_on(self, connection_id: ConnectionId) -> Bool {
   match self {
-    :move(command, _) | :refuse(command, _) => command.connection == connection
-    :stop(:requested(asked_on)) => asked_on == connection
+    :move(command, _) | :refuse(command, _) => command.connection_id == connection_id
+    :stop(:requested(asked_on)) => asked_on == connection_id
     :stop(_) => true
   }
 }
 
 // Whether a command is from a newer connection than `earlier`, or has a higher number on the same.
 spec fn follows(command: Command, earlier: Command) -> Bool {
-  earlier.connection < command.connection
-    or (earlier.connection == command.connection and earlier.number < command.number)
+  earlier.connection_id < command.connection_id
+    or (earlier.connection_id == command.connection_id and earlier.number < command.number)
 }
 
 // A moment at which the driver could still speak on a connection, and the robot's last frame then.
-data Moment { connection: Size, last_frame: Int }
+data Moment { connection_id: ConnectionId, last_frame: Int }
 
-spec fn moment_on(connection: Size, track: Track) -> Moment {
-  Moment { connection, last_frame: track.last_number() }
+spec fn moment_on(connection_id: ConnectionId, track: Track) -> Moment {
+  Moment { connection_id, last_frame: track.last_number() }
 }
 
 // A request, and the lowest frame number that the connection it came on may name.
@@ -57,8 +57,8 @@ data Waiting { request: Request, first_frame: Size }
 
 pub type Pairing {
   pub readonly driver: Text,
-  pub readonly connection: Size,  // their newest
-  first_frame: Size = 0,          // the first since that one replaced another, if it did
+  pub readonly connection_id: ConnectionId,  // their newest
+  first_frame: Size = 0,                     // the first since that one replaced another, if it did
   pub readonly heard_at: Time,
   waiting: List<Waiting> = [],
   highest: Command? = none,  // A command that doesn't follow this one is out of order,
@@ -80,19 +80,19 @@ pub type Pairing {
     or (@forwarded.last() is some(command) and command.frame == @oldest_frame)
 
   // A connection's first frame is the one just after the last moment of any older connection.
-  claim every moment in @moments { moment.connection <= @connection }
-  claim is_first_frame(@first_frame, @connection, @moments)
+  claim every moment in @moments { moment.connection_id <= @connection_id }
+  claim is_first_frame(@first_frame, @connection_id, @moments)
   claim every entry in @waiting {
-    entry.request.connection() <= @connection
-      and is_first_frame(entry.first_frame, entry.request.connection(), @moments)
+    entry.request.connection_id() <= @connection_id
+      and is_first_frame(entry.first_frame, entry.request.connection_id(), @moments)
   }
 
-spec fn is_first_frame(frame: Size, connection: Size, moments: [Moment]) -> Bool {
+spec fn is_first_frame(frame: Size, connection_id: ConnectionId, moments: [Moment]) -> Bool {
   (every moment in moments {
-    if moment.connection < connection { moment.last_frame < frame }
+    if moment.connection_id < connection_id { moment.last_frame < frame }
   })
     and (frame == 0 or any moment in moments {
-      moment.connection < connection and moment.last_frame + 1 == frame
+      moment.connection_id < connection_id and moment.last_frame + 1 == frame
     })
 }
 
@@ -100,7 +100,7 @@ spec fn is_first_frame(frame: Size, connection: Size, moments: [Moment]) -> Bool
 // was said on the older ones must have been given after all of that.
 spec fn postdates(command: Command, moments: [Moment]) -> Bool {
   every moment in moments {
-    if moment.connection < command.connection { moment.last_frame < command.frame }
+    if moment.connection_id < command.connection_id { moment.last_frame < command.frame }
   }
 }
 
@@ -177,7 +177,9 @@ pub type Robot {
       after.views_before == before.views_before
     }
   }
-  claim every method except [pair, unpair, reconnect] { @connection() == (old self).connection() }
+  claim every method except [pair, unpair, reconnect] {
+    @connection_id() == (old self).connection_id()
+  }
 
   // Only a request from the driver ends their silence.
   claim every method except [submit] {
@@ -219,20 +221,20 @@ pub spec fn Robot.requests(self) -> [Request] {
   if @pairing is some(pairing) { pairing.waiting.map(entry => entry.request) } else { [] }
 }
 
-pub spec fn Robot.connection(self) -> Size? { @pairing?.connection }
+pub spec fn Robot.connection_id(self) -> ConnectionId? { @pairing?.connection_id }
 
 // Whether this is just as it was in `before`, apart from its driver's new connection.
-pub spec fn Robot.is_reconnected(self, before: Robot, connection: Size) -> Bool {
+pub spec fn Robot.is_reconnected(self, before: Robot, connection_id: ConnectionId) -> Bool {
   before.pairing is some(was)
     and @pairing is some(pairing)
     and identical(self, Robot { ..before, pairing: @pairing })
     and identical(pairing, Pairing {
       ..was,
-      connection,
+      connection_id,
       first_frame: pairing.first_frame,
       moments: pairing.moments,
     })
-    and pairing.moments == was.moments + [moment_on(was.connection, @track)]
+    and pairing.moments == was.moments + [moment_on(was.connection_id, @track)]
 }
 
 pub spec fn Robot.is_stopping_for(self, reason: StopReason) -> Bool { @stop_due == reason }
@@ -301,11 +303,11 @@ fn first_unreported(track: Track) -> Size {
   if track.views.last() is some(latest) { latest.number + 1 } else { 0 }
 }
 
-pub fn Robot.pair(edit self, driver: Str, connection: Size, now: Time) {
+pub fn Robot.pair(edit self, driver: Str, connection_id: ConnectionId, now: Time) {
   require @pairing is none
   proved require @pairing is none
   claim @now == now and @driver() == driver and @stop_due is some(:new_driver)
-  claim @connection() == connection
+  claim @connection_id() == connection_id
   claim @pairing is some(pairing) and pairing.waiting.is_empty() and pairing.heard_at == now
   claim @pairing is some(pairing)
     and pairing.views_before == @track.reported
@@ -319,7 +321,7 @@ pub fn Robot.pair(edit self, driver: Str, connection: Size, now: Time) {
   oldest_frame = first_unreported(@track)
   @pairing = Pairing {
     driver,
-    connection,
+    connection_id,
     heard_at: now,
     oldest_frame,
     views_before: @track.reported,
@@ -329,13 +331,13 @@ pub fn Robot.pair(edit self, driver: Str, connection: Size, now: Time) {
 }
 
 // A command on one of the frames so far could be one that the old connection has since overruled.
-pub fn Robot.reconnect(edit self, connection: Size) {
-  require @pairing is some(former) and former.connection < connection
-  claim @is_reconnected(old self, connection)
+pub fn Robot.reconnect(edit self, connection_id: ConnectionId) {
+  require @pairing is some(former) and former.connection_id < connection_id
+  claim @is_reconnected(old self, connection_id)
 
   edit pairing = @pairing else panic("the robot has a driver")
-  pairing.moments = proof_only(pairing.moments + [moment_on(pairing.connection, @track)])
-  pairing.connection = connection
+  pairing.moments = proof_only(pairing.moments + [moment_on(pairing.connection_id, @track)])
+  pairing.connection_id = connection_id
   pairing.first_frame = first_unreported(@track)
 }
 
@@ -370,19 +372,19 @@ pub fn Robot.resume(edit self) {
 
 pub fn Robot.submit(edit self, driver: Str, request: Request, now: Time) {
   require @driver() == driver
-  proved require @driver() == driver and @connection() == request.connection()
+  proved require @driver() == driver and @connection_id() == request.connection_id()
   claim @now == now and @driver() == driver
   claim @pairing is some(after) and after.heard_at == now
   claim @requests() == (old self).requests() + [request]
   claim old @pairing is some(before)
     and @pairing is some(after)
-    and after.moments == before.moments + [moment_on(request.connection(), @track)]
+    and after.moments == before.moments + [moment_on(request.connection_id(), @track)]
 
   @advance(now)
   edit pairing = @pairing else panic("the robot has a driver")
   pairing.heard_at = now
   pairing.waiting.push(Waiting { request, first_frame: pairing.first_frame })
-  pairing.moments = proof_only(pairing.moments + [moment_on(request.connection(), @track)])
+  pairing.moments = proof_only(pairing.moments + [moment_on(request.connection_id(), @track)])
 }
 
 pub fn Robot.backlog(self) -> Size {
@@ -413,7 +415,8 @@ pub fn Robot.next_order(edit self, now: Time) -> Order? {
     @requests() == (old self).requests()
   } else {
     @requests() == (old self).requests()[1..] and match (old self).requests()[0] {
-      :stop(connection) => result is some(:stop(:requested(answered))) and answered == connection
+      :stop(connection_id) =>
+        result is some(:stop(:requested(answered))) and answered == connection_id
       :drive(command) =>
         result is some(:move(answered, _) | :refuse(answered, _)) and answered == command
     }
@@ -496,11 +499,12 @@ fn Pairing.next_order(edit self, edit track: Track, is_held: Bool, now: Time) ->
   Waiting { request, first_frame } = @waiting.remove(0)
   command = match request {
     :drive(command) => command
-    :stop(connection) => return :stop(:requested(connection))
+    :stop(connection_id) => return :stop(:requested(connection_id))
   }
 
   is_highest = match @highest {
-    some(highest) => (command.connection, command.number) > (highest.connection, highest.number)
+    some(highest) =>
+      (command.connection_id, command.number) > (highest.connection_id, highest.number)
     none => true
   }
 

@@ -9,8 +9,8 @@ fn view(number: Size, taken_at: Time, forward: Clearance = 9000) -> View {
   }
 }
 
-fn drive(number: Size, frame: Size, connection: Size = 1) -> Request {
-  :drive(Command { connection, number, frame, direction: :forward, speed: 100, time: 100 })
+fn drive(number: Size, frame: Size, connection_id: ConnectionId = 1) -> Request {
+  :drive(Command { connection_id, number, frame, direction: :forward, speed: 100, time: 100 })
 }
 
 // Takes every order that's ready, and describes each in a few words.
@@ -73,18 +73,18 @@ test "each connection has numbers of its own and needs a new frame, even behind 
   robot.reconnect(2)
   expect robot.report(view(3, 10), 10)
   for (number, frame) in [(4, 2), (4, 3), (5, 3), (5, 3)] {
-    robot.submit("ann", drive(number, frame, connection: 2), 10)
+    robot.submit("ann", drive(number, frame, connection_id: 2), 10)
   }
 
   robot.reconnect(7)
   expect robot.report(view(4, 10), 10) and robot.report(view(5, 10), 10)
   for (number, frame) in [(0, 3), (1, 5), (2, 4)] {
-    robot.submit("ann", drive(number, frame, connection: 7), 10)
+    robot.submit("ann", drive(number, frame, connection_id: 7), 10)
   }
 
   robot.reconnect(8)
   expect robot.report(view(6, 10), 10)
-  robot.submit("ann", drive(0, 6, connection: 8), 10)
+  robot.submit("ann", drive(0, 6, connection_id: 8), 10)
 
   expect robot.orders(10) == [
     "move 40",

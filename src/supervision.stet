@@ -31,38 +31,48 @@ pub type DriverStatus = idle | waiting(place: Int) | driving(robot: Text)
 
 // The connection takes the place of any that the supervisor had. Returns false if they're connected
 // on a later one.
-pub fn Relay.add_supervisor(edit self, edit tx: Tx, name: Str, connection: Size) -> Bool {
-  require connection <= @connection_count
+pub fn Relay.add_supervisor(
+  edit self,
+  edit tx: Tx,
+  name: Str,
+  connection_id: ConnectionId,
+) -> Bool {
+  require connection_id <= @connection_count
   claim result
-    == not ((old self).supervisor_connection(name) is some(former) and former >= connection)
-  claim if result { @supervisor_connection(name) == connection } else { identical(self, old self) }
+    == not ((old self).supervisor_connection(name) is some(former) and former >= connection_id)
+  claim if result {
+    @supervisor_connection(name) == connection_id
+  } else {
+    identical(self, old self)
+  }
+
   claim @keeps_supervisors(old self, name)
   claim identical(self, Relay { ..old self, supervisors: @supervisors })
 
   if @supervisors.get(name) is some(row) {
-    if row.connection >= connection { return false }
+    if row.connection_id >= connection_id { return false }
     tx.log_after_commit("supervisor {name} replaced their connection")
   }
 
-  @supervisors.put(name, SupervisorRow { connection })
+  @supervisors.put(name, SupervisorRow { connection_id })
   tx.wake_all(supervisor_key(name))
   true
 }
 
-pub fn Relay.is_supervisor_replaced(self, name: Str, connection: Size) -> Bool {
-  claim result == (@supervisor_connection(name) != connection)
+pub fn Relay.is_supervisor_replaced(self, name: Str, connection_id: ConnectionId) -> Bool {
+  claim result == (@supervisor_connection(name) != connection_id)
 
-  @supervisors.get(name)?.connection != connection
+  @supervisors.get(name)?.connection_id != connection_id
 }
 
-pub fn Relay.remove_supervisor(edit self, name: Str, connection: Size) {
-  claim if (old self).is_supervisor_replaced(name, connection) {
+pub fn Relay.remove_supervisor(edit self, name: Str, connection_id: ConnectionId) {
+  claim if (old self).is_supervisor_replaced(name, connection_id) {
     identical(self, old self)
   } else {
     not @supervisors.has(name) and @keeps_supervisors(old self, name)
   }
 
-  if not @is_supervisor_replaced(name, connection) { @supervisors.remove(name) }
+  if not @is_supervisor_replaced(name, connection_id) { @supervisors.remove(name) }
 }
 
 // Returns none if the connection has been replaced.
@@ -70,11 +80,11 @@ pub fn Relay.hear_supervisor(
   edit self,
   edit tx: Tx,
   name: Str,
-  connection: Size,
+  connection_id: ConnectionId,
   message: SupervisorMessage,
 ) -> Reply? {
   // Only their newest connection is answered, and only `ok` comes with a change.
-  claim (result is none) == (old self).is_supervisor_replaced(name, connection)
+  claim (result is none) == (old self).is_supervisor_replaced(name, connection_id)
   claim result is some(:ok) or identical(self, old self)
 
   // A supervisor places or lifts just the hold that they name, and it's their own.
@@ -110,7 +120,7 @@ pub fn Relay.hear_supervisor(
     }
   }
 
-  if @is_supervisor_replaced(name, connection) { return none }
+  if @is_supervisor_replaced(name, connection_id) { return none }
   match message {
     :ping => return :pong
     :list => return :listing(Listing {
@@ -229,7 +239,7 @@ spec fn RobotRow.follows(self, before: RobotRow, is_covered: Bool) -> Bool {
   @robot.is_held == is_covered
     and @is_cleared == before.is_cleared
     and @robot.driver() == before.robot.driver()
-    and @robot.connection() == before.robot.connection()
+    and @robot.connection_id() == before.robot.connection_id()
     and identical(@robot.track, before.robot.track)
     and (if is_covered and not before.robot.is_held { @robot.is_stopping_for(:held) })
     and (if before.robot.is_held and not is_covered { @robot.has_no_usable_frame() })

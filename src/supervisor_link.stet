@@ -5,29 +5,33 @@ import server/config
 import server/listener
 import ./link
 import ./relay { Shared }
+import ./track { ConnectionId }
 import ./wire { Goodbye }
 
 // However the connection ends, dropping this frees the name, unless the connection has been
-// replaced. The supervisor's holds stay. The relay knows the connection by `number`.
-unique type Session { name: Text, number: Size } cleanup leave(name, number)
+// replaced. The supervisor's holds stay.
+unique type Session { name: Text, connection_id: ConnectionId } cleanup leave(name, connection_id)
 
-fn leave(name: Str, number: Size) {
-  shared_state.change(Shared, (state, _) => state.remove_supervisor(name, number))
+fn leave(name: Str, connection_id: ConnectionId) {
+  shared_state.change(Shared, (state, _) => state.remove_supervisor(name, connection_id))
 }
 
 // Ends only by failing.
 pub fn serve(
   edit connection: listener.Connection,
-  number: Size,
+  connection_id: ConnectionId,
   token: Str,
   tokens: config.Tokens,
 ) {
   name = link.sign_in(connection, token, tokens)
-  if not shared_state.change(Shared, (state, tx) => state.add_supervisor(edit tx, name, number)) {
+  if not shared_state.change(
+    Shared,
+    (state, tx) => state.add_supervisor(edit tx, name, connection_id),
+  ) {
     fail Goodbye.already_connected
   }
 
-  session = Session { name, number }
+  session = Session { name, connection_id }
   connection.send("welcome {session.name}\n")
   while not session.is_replaced() {
     connection.mark_idle()
@@ -44,7 +48,7 @@ pub fn serve(
     message = wire.parse_supervisor_message(line) else fail Goodbye.bad_line
     reply = shared_state.change(
       Shared,
-      (state, tx) => state.hear_supervisor(edit tx, name, number, message),
+      (state, tx) => state.hear_supervisor(edit tx, name, connection_id, message),
     ) else break
     connection.send(wire.reply_lines(reply))
   }
@@ -53,5 +57,5 @@ pub fn serve(
 }
 
 fn Session.is_replaced(self) -> Bool {
-  shared_state.read(Shared, state => state.is_supervisor_replaced(@name, @number))
+  shared_state.read(Shared, state => state.is_supervisor_replaced(@name, @connection_id))
 }

@@ -106,9 +106,12 @@ pub data Budget {
 
 pub fn Budget.remaining(self) -> Int { @clearance - @drift - @ordered }
 
+// The number of a driver's or a supervisor's connection. One that opened later has a higher number.
+pub type ConnectionId = Size
+
 // What a driver asks for, and the number of the frame that they were looking at.
 pub data Command {
-  connection: Size,  // the one that it came on, since each numbers its commands afresh
+  connection_id: ConnectionId,  // the one that it came on, since each numbers its commands afresh
   number: Size,
   frame: Size,
   direction: Direction,

@@ -39,7 +39,7 @@ test "only fresh views are kept, and not too many" {
 }
 
 fn drive(frame: Size, speed: Speed, direction: Direction = :forward) -> Command {
-  Command { connection: 1, number: 1, frame, direction, speed, time: 500 }
+  Command { connection_id: 1, number: 1, frame, direction, speed, time: 500 }
 }
 
 fn granted(verdict: Verdict) -> (Speed, Trim?) {

@@ -9,7 +9,8 @@ import ./relay {
 }
 import ./robot { Order, StopReason }
 import ./track {
-  Budget, Clearance, Clearances, Command, Direction, Frame, Grant, Obstacle, Refusal, Time,
+  Budget, Clearance, Clearances, Command, ConnectionId, Direction, Frame, Grant, Obstacle, Refusal,
+  Time,
 }
 
 pub const max_short_line_size = 1024
@@ -125,7 +126,7 @@ pub fn parse_driver_hello(line: [u8]) -> Text? {
 }
 
 // A request is marked with the number of the connection that it came on.
-pub fn parse_driver_message(line: [u8], connection: Size) -> DriverMessage? {
+pub fn parse_driver_message(line: [u8], connection_id: ConnectionId) -> DriverMessage? {
   claim (result is some(:ready)) == says(line, "ready")
   claim (result is some(:release)) == says(line, "release")
   claim (result is some(:done(none))) == says(line, "done")
@@ -136,7 +137,7 @@ pub fn parse_driver_message(line: [u8], connection: Size) -> DriverMessage? {
 
   claim (result is some(:ping)) == says(line, "ping")
   claim (result is some(:request(:stop(_)))) == says(line, "stop")
-  claim if result is some(:request(:stop(asked_on))) { asked_on == connection }
+  claim if result is some(:request(:stop(asked_on))) { asked_on == connection_id }
   claim (result is some(:request(:drive(_))))
     == (words_of(line) is [first, number, frame, direction, speed, time]
       and first == "drive"
@@ -147,7 +148,7 @@ pub fn parse_driver_message(line: [u8], connection: Size) -> DriverMessage? {
       and is_number(time, 1, 500))
   claim if result is some(:request(:drive(command))) {
     words_of(line) is [_, number, frame, direction, speed, time]
-      and command.connection == connection
+      and command.connection_id == connection_id
       and command.number == number_of(number)
       and command.frame == number_of(frame)
       and word_for(command.direction) == direction
@@ -161,12 +162,12 @@ pub fn parse_driver_message(line: [u8], connection: Size) -> DriverMessage? {
     ["done"] => :done(none)
     ["done", robot] => :done(robot)
     ["ping"] => :ping
-    ["stop"] => :request(:stop(connection))
+    ["stop"] => :request(:stop(connection_id))
     ["drive", number, frame, direction, asked, time] => {
       speed = try Speed.of(try asked.parse_digits(10))
       if speed == 0 { return none }
       :request(:drive(Command {
-        connection,
+        connection_id,
         number: try Size.of(try number.parse_digits(10)),
         frame: try Size.of(try frame.parse_digits(10)),
         direction: try Direction.from_name(direction),
