@@ -110,7 +110,7 @@ fn keep_reading(edit connection: listener.Connection, session: Session) {
 }
 
 fn Session.is_replaced(self) -> Bool {
-  shared_state.read(Shared, state => state.is_replaced(@name, @connection_id))
+  shared_state.read(Shared, state => state.is_replaced(:driver, @name, @connection_id))
 }
 
 fn Session.is_behind(self) -> Bool {

@@ -1,6 +1,6 @@
 // The state that all connections share: who is here, who is paired with whom, and what each of them
 // has yet to be told.
-part supervision
+part relay/connections, supervision
 
 import shared_state { KeyQueue, SharedState, Table, Tx, Visitor }
 import tasks
@@ -109,7 +109,9 @@ pub type Relay {
   }
   claim every method except [add_driver] {
     every driver: Text {
-      if @drivers.has(driver) { @connection_of(driver) == (old self).connection_of(driver) }
+      if @drivers.has(driver) {
+        @driver_connection(driver) == (old self).driver_connection(driver)
+      }
     }
   }
 
@@ -125,7 +127,7 @@ pub type Relay {
   // A robot's controls know which connection is their driver's newest.
   claim every name: Text {
     if @robots.get(name) is some(row) and row.robot.pairing is some(pairing) {
-      @connection_of(pairing.driver) == pairing.connection_id
+      @driver_connection(pairing.driver) == pairing.connection_id
     }
   }
 
@@ -161,7 +163,7 @@ spec fn Relay.driver_of(self, robot: Str) -> Text? {
 
 spec fn Relay.robot_of(self, driver: Str) -> Text? { @drivers.get(driver)?.robot }
 
-spec fn Relay.connection_of(self, driver: Str) -> ConnectionId? {
+spec fn Relay.driver_connection(self, driver: Str) -> ConnectionId? {
   @drivers.get(driver)?.connection_id
 }
 
@@ -383,7 +385,7 @@ pub fn Relay.take_robot_output(edit self, edit tx: Tx, name: Str) -> RobotOutput
 
   // The robot's driver is told of each order, apart from the answers to a replaced connection.
   claim if @driver_of(name) is some(driver) {
-    @connection_of(driver) is some(connection_id)
+    @driver_connection(driver) is some(connection_id)
       and @notices_for(driver)
         == (old self).notices_for(driver) + notices_of(result.orders, connection_id)
   }
@@ -406,13 +408,13 @@ pub fn Relay.take_robot_output(edit self, edit tx: Tx, name: Str) -> RobotOutput
 
 fn Relay.tell_orders(edit self, edit tx: Tx, driver: Str, orders: [Order]) {
   proved require @drivers.has(driver)
-  claim @connection_of(driver) is some(connection_id)
+  claim @driver_connection(driver) is some(connection_id)
     and @notices_for(driver) == (old self).notices_for(driver) + notices_of(orders, connection_id)
   claim identical(@robots, old @robots)
 
   connection_id = @drivers.at(driver).connection_id
   for at, order in orders {
-    invariant @connection_of(driver) == connection_id
+    invariant @driver_connection(driver) == connection_id
     invariant @notices_for(driver)
       == (old self).notices_for(driver) + notices_of(orders[..at], connection_id)
 
@@ -471,21 +473,13 @@ fn take_orders(edit robot: Robot, now: Time) -> List<Order> {
   orders
 }
 
-// Returns the number of a driver's or supervisor's connection that has just opened.
-pub fn Relay.accept(edit self) -> ConnectionId {
-  claim result == old @connection_count + 1
-  claim identical(self, Relay { ..old self, connection_count: result })
-
-  @connection_count += 1
-  @connection_count
-}
-
 // The connection takes the place of any that the driver had. Returns false if they're connected on
 // a later one.
 pub fn Relay.add_driver(edit self, edit tx: Tx, name: Str, connection_id: ConnectionId) -> Bool {
   require connection_id <= @connection_count
-  claim result == not ((old self).connection_of(name) is some(former) and former >= connection_id)
-  claim if result { @connection_of(name) == connection_id } else { identical(self, old self) }
+  claim result
+    == not ((old self).driver_connection(name) is some(former) and former >= connection_id)
+  claim if result { @driver_connection(name) == connection_id } else { identical(self, old self) }
 
   // They keep their robot or their place. Their robot only notes the new connection, and no other
   // robot or driver is touched.
@@ -521,10 +515,7 @@ pub fn Relay.add_driver(edit self, edit tx: Tx, name: Str, connection_id: Connec
       @notices_for(name).is_empty()
     }
 
-  if @drivers.get(name) is some(row) {
-    if row.connection_id >= connection_id { return false }
-    tx.log_after_commit("{name} replaced their connection")
-  }
+  if not @admit(edit tx, :driver, name, connection_id) { return false }
 
   robot = @drivers.get(name)?.robot
   notices: List<Notice> = if robot is some(kept) {
@@ -542,21 +533,14 @@ pub fn Relay.add_driver(edit self, edit tx: Tx, name: Str, connection_id: Connec
   true
 }
 
-// The connection that replaced this one may itself have ended since.
-pub fn Relay.is_replaced(self, name: Str, connection_id: ConnectionId) -> Bool {
-  claim result == (@connection_of(name) != connection_id)
-
-  @drivers.get(name)?.connection_id != connection_id
-}
-
 pub fn Relay.remove_driver(edit self, edit tx: Tx, name: Str, connection_id: ConnectionId) {
-  claim if (old self).is_replaced(name, connection_id) {
+  claim if (old self).is_replaced(:driver, name, connection_id) {
     identical(self, old self)
   } else {
     not @drivers.has(name) and @keeps_robots(old self, name)
   }
 
-  if @is_replaced(name, connection_id) { return }
+  if @is_replaced(:driver, name, connection_id) { return }
   @make_idle(edit tx, name, :released)
   @drivers.remove(name)
 }
@@ -586,7 +570,7 @@ pub fn Relay.hear_driver(
 
   // What they say on their newest connection is acted on, and an older one changes nothing.
   claim match message {
-    _ if (old self).is_replaced(name, connection_id) => identical(self, old self)
+    _ if (old self).is_replaced(:driver, name, connection_id) => identical(self, old self)
     :ready => @waiting_drivers.has(name) or @robot_of(name) is not none
     :release => @robot_of(name) is none
     :done(named) => if (old self).robot_of(name) is some(robot) and (named else robot) == robot {
@@ -606,7 +590,7 @@ pub fn Relay.hear_driver(
     :ping => identical(@robots, old @robots)
   }
 
-  if @is_replaced(name, connection_id) { return }
+  if @is_replaced(:driver, name, connection_id) { return }
   is_driving = @drivers.at(name).robot is not none
   match message {
     :ready if is_driving => @tell(edit tx, name, :already_driving)
@@ -627,7 +611,7 @@ pub fn Relay.hear_driver(
 }
 
 fn Relay.submit(edit self, edit tx: Tx, driver: Str, request: Request) {
-  proved require @connection_of(driver) == request.connection_id()
+  proved require @driver_connection(driver) == request.connection_id()
   claim @keeps_robots(old self, driver) and @keeps_stuck(old self, none)
 
   // A request is refused as `not_driving` just when that's so. Or else it goes to the driver's own
@@ -662,13 +646,13 @@ fn Relay.submit(edit self, edit tx: Tx, driver: Str, request: Request) {
 }
 
 pub fn Relay.has_driver_output(self, name: Str, connection_id: ConnectionId) -> Bool {
-  if @is_replaced(name, connection_id) { return false }
+  if @is_replaced(:driver, name, connection_id) { return false }
   row = @drivers.at(name)
   not row.notices.is_empty() or row.sighting is not none
 }
 
 pub fn Relay.is_driver_behind(self, name: Str, connection_id: ConnectionId) -> Bool {
-  not @is_replaced(name, connection_id) and @drivers.at(name).notices.size >= max_notices
+  not @is_replaced(:driver, name, connection_id) and @drivers.at(name).notices.size >= max_notices
 }
 
 pub fn Relay.take_driver_output(
@@ -677,7 +661,7 @@ pub fn Relay.take_driver_output(
   name: Str,
   connection_id: ConnectionId,
 ) -> DriverOutput {
-  claim if (old self).is_replaced(name, connection_id) {
+  claim if (old self).is_replaced(:driver, name, connection_id) {
     result.sighting is none and result.notices.is_empty() and identical(self, old self)
   } else {
     result.sighting == (old self).sighting_for(name)
@@ -687,7 +671,10 @@ pub fn Relay.take_driver_output(
   }
 
   now = @now()
-  if @is_replaced(name, connection_id) { return DriverOutput { notices: [], sighting: none, now } }
+  if @is_replaced(:driver, name, connection_id) {
+    return DriverOutput { notices: [], sighting: none, now }
+  }
+
   if @is_driver_behind(name, connection_id) { tx.wake_all(driver_key(name)) }
   edit row = @drivers.at_to_edit(name)
   DriverOutput { notices: replace(edit row.notices, []), sighting: row.sighting.take(), now }

@@ -49,30 +49,20 @@ pub fn Relay.add_supervisor(
   claim @keeps_supervisors(old self, name)
   claim identical(self, Relay { ..old self, supervisors: @supervisors })
 
-  if @supervisors.get(name) is some(row) {
-    if row.connection_id >= connection_id { return false }
-    tx.log_after_commit("supervisor {name} replaced their connection")
-  }
-
+  if not @admit(edit tx, :supervisor, name, connection_id) { return false }
   @supervisors.put(name, SupervisorRow { connection_id })
   tx.wake_all(supervisor_key(name))
   true
 }
 
-pub fn Relay.is_supervisor_replaced(self, name: Str, connection_id: ConnectionId) -> Bool {
-  claim result == (@supervisor_connection(name) != connection_id)
-
-  @supervisors.get(name)?.connection_id != connection_id
-}
-
 pub fn Relay.remove_supervisor(edit self, name: Str, connection_id: ConnectionId) {
-  claim if (old self).is_supervisor_replaced(name, connection_id) {
+  claim if (old self).is_replaced(:supervisor, name, connection_id) {
     identical(self, old self)
   } else {
     not @supervisors.has(name) and @keeps_supervisors(old self, name)
   }
 
-  if not @is_supervisor_replaced(name, connection_id) { @supervisors.remove(name) }
+  if not @is_replaced(:supervisor, name, connection_id) { @supervisors.remove(name) }
 }
 
 // Returns none if the connection has been replaced.
@@ -84,7 +74,7 @@ pub fn Relay.hear_supervisor(
   message: SupervisorMessage,
 ) -> Reply? {
   // Only their newest connection is answered, and only `ok` comes with a change.
-  claim (result is none) == (old self).is_supervisor_replaced(name, connection_id)
+  claim (result is none) == (old self).is_replaced(:supervisor, name, connection_id)
   claim result is some(:ok) or identical(self, old self)
 
   // A supervisor places or lifts just the hold that they name, and it's their own.
@@ -120,7 +110,7 @@ pub fn Relay.hear_supervisor(
     }
   }
 
-  if @is_supervisor_replaced(name, connection_id) { return none }
+  if @is_replaced(:supervisor, name, connection_id) { return none }
   match message {
     :ping => return :pong
     :list => return :listing(Listing {

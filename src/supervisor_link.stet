@@ -57,5 +57,5 @@ pub fn serve(
 }
 
 fn Session.is_replaced(self) -> Bool {
-  shared_state.read(Shared, state => state.is_supervisor_replaced(@name, @connection_id))
+  shared_state.read(Shared, state => state.is_replaced(:supervisor, @name, @connection_id))
 }
