@@ -1,73 +1,16 @@
-// One driver's connection.
+// One driver's connection, once they have signed in.
 import net
 import shared_state
 import sockets
 import tasks
-import server/config
 import server/listener
 import ./link
 import ./relay { DriverMessage, Shared }
-import ./supervisor_link
-import ./track { ConnectionId }
+import ./session { Session }
 import ./wire { Goodbye }
 
-// A driver's own lines are short, but its connection holds each frame while that's sent.
-const frame_options = link.options(wire.max_frame_line_size)
-
-// No connection here has a memory limit of its own, since a supervisor's would have to fit the
-// whole site. A change copies each row that it edits, with all that's waiting in it, and a floor
-// hold edits every one. A row is far smaller than the room that's kept for its connection.
-pub const options: listener.Options = listener.Options {
-  ..frame_options,
-  limits: tasks.Limits { ..frame_options.limits, memory: Size.max_items() },
-}
-
-// However the connection ends, dropping this stops the driver's robot and frees it, unless the
-// connection has been replaced.
-unique type Session { name: Text, connection_id: ConnectionId } cleanup leave(name, connection_id)
-
-fn leave(name: Str, connection_id: ConnectionId) {
-  shared_state.change(Shared, (state, tx) => state.remove_driver(edit tx, name, connection_id))
-}
-
-// Supervisors share the drivers' port, and the first line says which has come.
-pub fn handle_connection(
-  edit connection: listener.Connection,
-  driver_tokens: config.Tokens,
-  supervisor_tokens: config.Tokens,
-) {
-  // Nothing may wait before this, or a later connection could get a lower number.
-  connection_id = shared_state.change(Shared, (state, _) => state.accept())
-  connection.mark_idle()
-  hello = connection.read_line(wire.max_short_line_size)
-  {
-    if wire.parse_supervisor_hello(hello) is some(token) {
-      supervisor_link.serve(edit connection, connection_id, token, supervisor_tokens)
-    } else {
-      token = wire.parse_driver_hello(hello) else fail Goodbye.bad_line
-      serve(edit connection, connection_id, token, driver_tokens)
-    }
-  } catch Goodbye(why) {
-    connection.send(wire.goodbye_line(why))
-  }
-}
-
-fn serve(
-  edit connection: listener.Connection,
-  connection_id: ConnectionId,
-  token: Str,
-  tokens: config.Tokens,
-) {
-  name = link.sign_in(connection, token, tokens)
-  if not shared_state.change(
-    Shared,
-    (state, tx) => state.add_driver(edit tx, name, connection_id),
-  ) {
-    fail Goodbye.already_connected
-  }
-
-  session = Session { name, connection_id }
-  connection.send("welcome {session.name}\n")
+pub fn serve(edit connection: listener.Connection, session: Session) {
+  // The welcome has to go first, and the writes below don't use the connection's buffer.
   connection.flush()
 
   // One task reads and another writes, so that a `stop` never waits for a frame to be sent.
@@ -76,8 +19,8 @@ fn serve(
   tasks.cancel_when(
     () => keep_reading(edit connection, session) catch e {
       // The driver leaves now, so that their robot needn't wait for the last writes.
-      last_answers = session.take_output()
-      leave(name, connection_id)
+      last_answers = take_output(session)
+      session.sign_out_early()
       fail e
     },
     () => keep_writing(socket, session),
@@ -92,37 +35,25 @@ fn keep_reading(edit connection: listener.Connection, session: Session) {
   key = relay.driver_key(session.name)
   loop {
     // A driver who asks faster than they read has to wait, or their answers would pile up.
-    if not key.wait_until(test: () => not session.is_behind()) { fail listener.EndReason.aborted }
-    if session.is_replaced() { fail Goodbye.replaced }
-    connection.mark_idle()
-
-    // The listener's own limit on silence is extended while a driver is receiving frames.
-    line = tasks.limit_waits(
-      options.idle_timeout,
-      () => connection.read_line_or(
-        wire.max_short_line_size,
-        key,
-        () => session.is_behind() or session.is_replaced(),
-      ),
-    ) else continue
-    session.hear(wire.parse_driver_message(line, session.connection_id) else fail Goodbye.bad_line)
+    if not key.wait_until(test: () => not is_behind(session)) { fail listener.EndReason.aborted }
+    line =
+      session.read_line(edit connection, key, should_pause: () => is_behind(session)) else continue
+    hear(session, wire.parse_driver_message(line, session.connection_id) else fail Goodbye.bad_line)
   }
 }
 
-fn Session.is_replaced(self) -> Bool {
-  shared_state.read(Shared, state => state.is_replaced(:driver, @name, @connection_id))
+fn is_behind(session: Session) -> Bool {
+  shared_state.read(Shared, state => state.is_driver_behind(session.name, session.connection_id))
 }
 
-fn Session.is_behind(self) -> Bool {
-  shared_state.read(Shared, state => state.is_driver_behind(@name, @connection_id))
-}
-
-fn Session.hear(self, message: DriverMessage) {
-  proved require if message is :request(request) { request.connection_id() == @connection_id }
+fn hear(session: Session, message: DriverMessage) {
+  proved require if message is :request(request) {
+    request.connection_id() == session.connection_id
+  }
 
   shared_state.change(
     Shared,
-    (state, tx) => state.hear_driver(edit tx, @name, @connection_id, message),
+    (state, tx) => state.hear_driver(edit tx, session.name, session.connection_id, message),
   )
 }
 
@@ -134,20 +65,20 @@ fn keep_writing(socket: net.ConnId, session: Session) {
   _ = Sockets.set_option(socket, :unsent_limit, :number(1))
 
   key = relay.driver_key(session.name)
-  while key.wait_until(test: () => session.has_output()) and not tasks.is_canceled() {
-    if not write(socket, session.take_output()) { return }
+  while key.wait_until(test: () => has_output(session)) and not tasks.is_canceled() {
+    if not write(socket, take_output(session)) { return }
   }
 }
 
-fn Session.has_output(self) -> Bool {
-  shared_state.read(Shared, state => state.has_driver_output(@name, @connection_id))
+fn has_output(session: Session) -> Bool {
+  shared_state.read(Shared, state => state.has_driver_output(session.name, session.connection_id))
 }
 
-fn Session.take_output(self) -> Text {
+fn take_output(session: Session) -> Text {
   wire.driver_lines(
     shared_state.change(
       Shared,
-      (state, tx) => state.take_driver_output(edit tx, @name, @connection_id),
+      (state, tx) => state.take_driver_output(edit tx, session.name, session.connection_id),
     )
   )
 }
@@ -155,11 +86,7 @@ fn Session.take_output(self) -> Text {
 // Returns false if the driver has gone or has stopped reading, and then nothing more can be
 // written. A cancel doesn't cut a line short, so that `bye` can follow it.
 fn write(socket: net.ConnId, lines: Str) -> Bool {
-  (outcome, _) = as_cleanup(() => net.write_counted(socket, lines, options.write_timeout))
+  (outcome, _) = as_cleanup(() => net.write_counted(socket, lines, link.write_timeout))
   if outcome is not :sent { Net.shutdown(socket) }
   outcome is :sent
-}
-
-pub fn send_goodbye(socket: net.Conn, reason: listener.EndReason) {
-  if link.goodbye_for(reason) is some(why) { _ = Net.write(socket, wire.goodbye_line(why)) }
 }

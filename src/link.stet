@@ -5,12 +5,14 @@ import server/config
 import server/listener
 import ./wire { Goodbye }
 
+pub const write_timeout = 5s
+
 // The settings for a listener whose connections each carry lines of up to `max_line_size` bytes.
 pub fn options(max_line_size: Size) -> listener.Options {
   listener.Options {
     idle_timeout: 10s,
     request_read_timeout: 10s,
-    write_timeout: 5s,
+    write_timeout,
     shutdown_timeout: 4s,
     files_per_connection: 0,
     memory_per_connection: (20 << 10) + 4 * max_line_size,
@@ -24,7 +26,7 @@ pub fn options(max_line_size: Size) -> listener.Options {
 }
 
 // Returns the name that the token belongs to.
-pub fn sign_in(connection: listener.Connection, token: Str, tokens: config.Tokens) -> Text {
+pub fn token_owner(connection: listener.Connection, token: Str, tokens: config.Tokens) -> Text {
   match auth_throttle.verify_token_text(connection.socket, token, tokens) {
     :valid(name) => name
     :invalid => fail Goodbye.bad_token

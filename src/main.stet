@@ -9,7 +9,7 @@ import settings
 import tasks
 import server/config
 import server/listener
-import ./driver_link
+import ./drivers_port
 import ./motion { Speed }
 import ./relay { Shared }
 import ./robot_link
@@ -103,10 +103,10 @@ fn serve_drivers(address: net.Address, tokens: config.Tokens, supervisor_tokens:
   has_listened = listener.serve(
     address.host,
     address.port,
-    driver_link.options,
+    drivers_port.options,
     port => Console.line("drivers: listening on {address.line_with_port(port)}"),
-    connection => driver_link.handle_connection(edit connection, tokens, supervisor_tokens),
-    driver_link.send_goodbye,
+    connection => drivers_port.handle_connection(edit connection, tokens, supervisor_tokens),
+    drivers_port.send_goodbye,
   )
   if not has_listened { tasks.quit(1) }
 }

@@ -1,4 +1,4 @@
-import ./driver_link
+import ./drivers_port
 import ./track { Clearances, Command }
 
 // Takes r1's output, as its connection would.
@@ -195,7 +195,7 @@ test "whatever has piled up, each supervisor's command fits in their connection'
     Backlog { frames: 256, moves: 256, requests: 256, answers: 512 },
   )
   names = List.filled_by(each(2, 1000), i => "n{i}")
-  limits = driver_link.options.limits
+  limits = drivers_port.options.limits
   with Shared = busy_site(names, backlog) {
     _ = sign_in("ann")
     for (message, held) in [

@@ -27,7 +27,7 @@ fn serve(edit connection: listener.Connection, tokens: config.Tokens) {
   connection.mark_idle()
   hello = wire.parse_robot_hello(connection.read_line(wire.max_short_line_size))
     else fail Goodbye.bad_line
-  name = link.sign_in(connection, hello.token, tokens)
+  name = link.token_owner(connection, hello.token, tokens)
   if not shared_state.change(
     Shared,
     (state, tx) => state.add_robot(edit tx, name, hello.drivetrain),
