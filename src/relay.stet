@@ -127,7 +127,7 @@ pub type Relay {
   // A robot's controls know which connection is their driver's newest.
   claim every name: Text {
     if @robots.get(name) is some(row) and row.robot.pairing is some(pairing) {
-      @driver_connection(pairing.driver) == pairing.connection_id
+      @driver_connection(pairing.driver) == row.robot.connection_id()
     }
   }
 

@@ -1,7 +1,9 @@
 // One robot's controls: who has them, and what the robot is to be told next.
 //
 // A driver's commands wait here, and each is judged only when the robot's connection is ready to
-// send it. So no decision can grow old in a queue.
+// send it. So no decision can grow old in a queue. The rule of order is in sequence.stet, and the
+// rules of speed and staleness are in track.stet.
+import ./sequence { Past, Sequence, moment_on, postdates }
 import ./track { Command, ConnectionId, Grant, Move, Obstacle, Refusal, Time, Track, View }
 
 const max_silence = 500  // ms
@@ -39,77 +41,24 @@ pub fn Order.is_told_on(self, connection_id: ConnectionId) -> Bool {
   }
 }
 
-// Whether a command is from a newer connection than `earlier`, or has a higher number on the same.
-spec fn follows(command: Command, earlier: Command) -> Bool {
-  earlier.connection_id < command.connection_id
-    or (earlier.connection_id == command.connection_id and earlier.number < command.number)
-}
-
-// A moment at which the driver could still speak on a connection, and the robot's last frame then.
-data Moment { connection_id: ConnectionId, last_frame: Int }
-
-spec fn moment_on(connection_id: ConnectionId, track: Track) -> Moment {
-  Moment { connection_id, last_frame: track.last_number() }
-}
-
-// A request, and the lowest frame number that the connection it came on may name.
-data Waiting { request: Request, first_frame: Size }
+// A request, and whether `Sequence.cuts_off` ruled it out as it arrived.
+data Waiting { request: Request, is_cut_off: Bool }
 
 pub type Pairing {
   pub readonly driver: Text,
-  pub readonly connection_id: ConnectionId,  // their newest
-  first_frame: Size = 0,                     // the first since that one replaced another, if it did
   pub readonly heard_at: Time,
+  sequence: Sequence,
   waiting: List<Waiting> = [],
-  highest: Command? = none,  // A command that doesn't follow this one is out of order,
-  oldest_frame: Size,        // and so is one that names an earlier frame.
-  // All that the robot reported before the pairing began, or before it was last resumed.
-  pub readonly views_before: ProofOnly<List<View>>,
-  judged: ProofOnly<List<Command>> = proof_only([]),
-  forwarded: ProofOnly<List<Command>> = proof_only([]),
-  moments: ProofOnly<List<Moment>> = proof_only([]),  // one for each request and each replacement
 }
-  claim every command in @judged { @highest is some(highest) and not follows(command, highest) }
-  claim every command in @forwarded { command.frame <= @oldest_frame }
-  claim every view in @views_before { view.number < @oldest_frame }
-
-  // Neither limit is any higher than it has to be.
-  claim if @highest is some(highest) { @judged.has(highest) }
-  claim @oldest_frame == 0
-    or (@views_before.last() is some(view) and view.number + 1 == @oldest_frame)
-    or (@forwarded.last() is some(command) and command.frame == @oldest_frame)
-
-  // A connection's first frame is the one just after the last moment of any older connection.
-  claim every moment in @moments { moment.connection_id <= @connection_id }
-  claim is_first_frame(@first_frame, @connection_id, @moments)
+  // What was found as a command arrived is still true, whatever has happened since.
   claim every entry in @waiting {
-    entry.request.connection_id() <= @connection_id
-      and is_first_frame(entry.first_frame, entry.request.connection_id(), @moments)
+    entry.request.connection_id() <= @sequence.connection_id
+      and if entry.request is :drive(command) {
+        entry.is_cut_off == not postdates(command, @sequence.past.moments)
+      }
   }
 
-spec fn is_first_frame(frame: Size, connection_id: ConnectionId, moments: [Moment]) -> Bool {
-  (every moment in moments {
-    if moment.connection_id < connection_id { moment.last_frame < frame }
-  })
-    and (frame == 0 or any moment in moments {
-      moment.connection_id < connection_id and moment.last_frame + 1 == frame
-    })
-}
-
-// Numbers say nothing across connections. But a command whose frame is newer than everything that
-// was said on the older ones must have been given after all of that.
-spec fn postdates(command: Command, moments: [Moment]) -> Bool {
-  every moment in moments {
-    if moment.connection_id < command.connection_id { moment.last_frame < command.frame }
-  }
-}
-
-spec fn Pairing.is_in_order(self, command: Command) -> Bool {
-  (every earlier in @judged { follows(command, earlier) })
-    and postdates(command, @moments)
-    and (every earlier in @forwarded { earlier.frame <= command.frame })
-    and (every view in @views_before { view.number < command.frame })
-}
+spec fn Pairing.past(self) -> Past { @sequence.past }
 
 fn Pairing.is_silent(self, now: Time) -> Bool { now - @heard_at > max_silence }
 
@@ -144,10 +93,7 @@ pub type Robot {
   claim every method except [hold, resume] { @is_held == old @is_held }
 
   // The robot's next frame will be in order, so resuming never lowers that limit.
-  claim if @pairing is some(pairing) { pairing.oldest_frame <= @track.last_number() + 1 }
-  claim if @pairing is some(pairing) {
-    every moment in pairing.moments { moment.last_frame <= @track.last_number() }
-  }
+  claim if @pairing is some(pairing) { pairing.sequence.admits_next_frame(@track) }
 
   // A stop that the driver asks for takes its turn among their requests.
   claim @stop_due is not some(:requested(_))
@@ -166,15 +112,18 @@ pub type Robot {
   }
   claim every method {
     if old @pairing is some(before) and @pairing is some(after) {
-      only_grew(before.judged, after.judged) and only_grew(before.forwarded, after.forwarded)
+      only_grew(before.past().judged, after.past().judged)
+        and only_grew(before.past().forwarded, after.past().forwarded)
     }
   }
   claim every method except [submit, reconnect] {
-    if old @pairing is some(before) and @pairing is some(after) { after.moments == before.moments }
+    if old @pairing is some(before) and @pairing is some(after) {
+      after.past().moments == before.past().moments
+    }
   }
   claim every method except [resume] {
     if old @pairing is some(before) and @pairing is some(after) {
-      after.views_before == before.views_before
+      after.past().views_before == before.past().views_before
     }
   }
   claim every method except [pair, unpair, reconnect] {
@@ -221,27 +170,22 @@ pub spec fn Robot.requests(self) -> [Request] {
   if @pairing is some(pairing) { pairing.waiting.map(entry => entry.request) } else { [] }
 }
 
-pub spec fn Robot.connection_id(self) -> ConnectionId? { @pairing?.connection_id }
+pub spec fn Robot.connection_id(self) -> ConnectionId? { @pairing?.sequence.connection_id }
 
 // Whether this is just as it was in `before`, apart from its driver's new connection.
 pub spec fn Robot.is_reconnected(self, before: Robot, connection_id: ConnectionId) -> Bool {
   before.pairing is some(was)
     and @pairing is some(pairing)
     and identical(self, Robot { ..before, pairing: @pairing })
-    and identical(pairing, Pairing {
-      ..was,
-      connection_id,
-      first_frame: pairing.first_frame,
-      moments: pairing.moments,
-    })
-    and pairing.moments == was.moments + [moment_on(was.connection_id, @track)]
+    and identical(pairing, Pairing { ..was, sequence: pairing.sequence })
+    and pairing.sequence.is_reconnected(was.sequence, connection_id, @track)
 }
 
 pub spec fn Robot.is_stopping_for(self, reason: StopReason) -> Bool { @stop_due == reason }
 
 // Whether a command would be out of order on any frame that the robot has reported so far.
 pub spec fn Robot.has_no_usable_frame(self) -> Bool {
-  if @pairing is some(pairing) { pairing.views_before == @track.reported }
+  if @pairing is some(pairing) { pairing.past().views_before == @track.reported }
 }
 
 // Whether a stop is due, or either side has gone silent since the last time that we looked.
@@ -298,11 +242,6 @@ pub fn Robot.report(edit self, view: View, now: Time) -> Bool {
   true
 }
 
-// The lowest frame number that's above all of the robot's so far.
-fn first_unreported(track: Track) -> Size {
-  if track.views.last() is some(latest) { latest.number + 1 } else { 0 }
-}
-
 pub fn Robot.pair(edit self, driver: Str, connection_id: ConnectionId, now: Time) {
   require @pairing is none
   proved require @pairing is none
@@ -310,35 +249,22 @@ pub fn Robot.pair(edit self, driver: Str, connection_id: ConnectionId, now: Time
   claim @connection_id() == connection_id
   claim @pairing is some(pairing) and pairing.waiting.is_empty() and pairing.heard_at == now
   claim @pairing is some(pairing)
-    and pairing.views_before == @track.reported
-    and pairing.judged.is_empty()
-    and pairing.forwarded.is_empty()
-    and pairing.moments.is_empty()
+    and pairing.past().views_before == @track.reported
+    and pairing.past().judged.is_empty()
+    and pairing.past().forwarded.is_empty()
+    and pairing.past().moments.is_empty()
 
   @advance(now)
-
-  // The new driver hasn't been shown any of the frames so far.
-  oldest_frame = first_unreported(@track)
-  @pairing = Pairing {
-    driver,
-    connection_id,
-    heard_at: now,
-    oldest_frame,
-    views_before: @track.reported,
-  }
-
+  @pairing = Pairing { driver, heard_at: now, sequence: Sequence(connection_id, @track) }
   @stop_due = :new_driver
 }
 
-// A command on one of the frames so far could be one that the old connection has since overruled.
 pub fn Robot.reconnect(edit self, connection_id: ConnectionId) {
-  require @pairing is some(former) and former.connection_id < connection_id
+  require @pairing is some(former) and former.sequence.connection_id < connection_id
   claim @is_reconnected(old self, connection_id)
 
   edit pairing = @pairing else panic("the robot has a driver")
-  pairing.moments = proof_only(pairing.moments + [moment_on(pairing.connection_id, @track)])
-  pairing.connection_id = connection_id
-  pairing.first_frame = first_unreported(@track)
+  pairing.sequence.reconnect(connection_id, @track)
 }
 
 // Whatever the driver still had waiting is dropped.
@@ -365,9 +291,7 @@ pub fn Robot.resume(edit self) {
   claim @has_no_usable_frame()
 
   @is_held = false
-  edit pairing = @pairing else return
-  pairing.oldest_frame = first_unreported(@track)
-  pairing.views_before = @track.reported
+  if edit @pairing is some(pairing) { pairing.sequence.resume(@track) }
 }
 
 pub fn Robot.submit(edit self, driver: Str, request: Request, now: Time) {
@@ -378,13 +302,14 @@ pub fn Robot.submit(edit self, driver: Str, request: Request, now: Time) {
   claim @requests() == (old self).requests() + [request]
   claim old @pairing is some(before)
     and @pairing is some(after)
-    and after.moments == before.moments + [moment_on(request.connection_id(), @track)]
+    and after.past().moments == before.past().moments + [moment_on(request.connection_id(), @track)]
 
   @advance(now)
   edit pairing = @pairing else panic("the robot has a driver")
   pairing.heard_at = now
-  pairing.waiting.push(Waiting { request, first_frame: pairing.first_frame })
-  pairing.moments = proof_only(pairing.moments + [moment_on(request.connection_id(), @track)])
+  pairing.sequence.note_moment(@track)
+  is_cut_off = request is :drive(command) and pairing.sequence.cuts_off(command)
+  pairing.waiting.push(Waiting { request, is_cut_off })
 }
 
 pub fn Robot.backlog(self) -> Size {
@@ -456,10 +381,10 @@ pub fn Robot.next_order(edit self, now: Time) -> Order? {
   claim if result is some(:move(command, _)) {
     old @pairing is some(before)
       and before.waiting.first()?.request == :drive(command)
-      and before.is_in_order(command)
+      and before.past().is_in_order(command)
       and @pairing is some(after)
-      and after.judged == before.judged + [command]
-      and after.forwarded == before.forwarded + [command]
+      and after.past().judged == before.past().judged + [command]
+      and after.past().forwarded == before.past().forwarded + [command]
   }
 
   // Nobody drives by a frame that was meant for an earlier driver, or for none, or that came before
@@ -468,17 +393,17 @@ pub fn Robot.next_order(edit self, now: Time) -> Order? {
     @pairing is some(pairing)
       and @track.view_named_by(command) is some(seen)
       and @track.reported.has(seen)
-      and not pairing.views_before.has(seen)
+      and not pairing.past().views_before.has(seen)
   }
 
   // A command is refused as out of order just when it is. Later ones have to be above it even so.
   claim if result is some(:refuse(command, why)) {
     old @pairing is some(before)
       and before.waiting.first()?.request == :drive(command)
-      and (why is :out_of_order) == not before.is_in_order(command)
+      and (why is :out_of_order) == not before.past().is_in_order(command)
       and @pairing is some(after)
-      and after.judged == before.judged + [command]
-      and after.forwarded == before.forwarded
+      and after.past().judged == before.past().judged + [command]
+      and after.past().forwarded == before.past().forwarded
   }
 
   @advance(now)
@@ -496,30 +421,20 @@ pub fn Robot.next_order(edit self, now: Time) -> Order? {
 
 fn Pairing.next_order(edit self, edit track: Track, is_held: Bool, now: Time) -> Order? {
   if @waiting.is_empty() { return none }
-  Waiting { request, first_frame } = @waiting.remove(0)
+  Waiting { request, is_cut_off } = @waiting.remove(0)
   command = match request {
     :drive(command) => command
     :stop(connection_id) => return :stop(:requested(connection_id))
   }
 
-  is_highest = match @highest {
-    some(highest) =>
-      (command.connection_id, command.number) > (highest.connection_id, highest.number)
-    none => true
-  }
-
-  if is_highest { @highest = command }
-  is_in_order = is_highest and command.frame >= max(@oldest_frame, first_frame)
-  @judged = proof_only(@judged + [command])
-  if not is_in_order { return :refuse(command, :out_of_order) }
+  if not @sequence.judge(command, is_cut_off) { return :refuse(command, :out_of_order) }
   if is_held { return :refuse(command, :held) }
   if @is_silent(now) { return :refuse(command, :stale) }
 
   match track.decide(command, now) {
     :refused(why) => :refuse(command, why)
     :granted(grant) => {
-      @oldest_frame = command.frame
-      @forwarded = proof_only(@forwarded + [command])
+      @sequence.note_forwarded(command)
       :move(command, grant)
     }
   }
