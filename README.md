@@ -300,8 +300,7 @@ the claims of Stet's libraries, and don't cover what a robot does with its order
   its own numbers, direction and reason.
 
 **Checked on every call:** time doesn't go back, a named frame isn't from the future, a name that's
-taken from a waiting line is in that line, a connection's number was given out, and a pairing moves only
-to a later connection.
+taken from a waiting line is in that line, and a connection's number was given out.
 
 **Only tested:**
 

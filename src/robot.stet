@@ -243,7 +243,6 @@ pub fn Robot.report(edit self, view: View, now: Time) -> Bool {
 }
 
 pub fn Robot.pair(edit self, driver: Str, connection_id: ConnectionId, now: Time) {
-  require @pairing is none
   proved require @pairing is none
   claim @now == now and @driver() == driver and @stop_due is some(:new_driver)
   claim @connection_id() == connection_id
@@ -260,7 +259,7 @@ pub fn Robot.pair(edit self, driver: Str, connection_id: ConnectionId, now: Time
 }
 
 pub fn Robot.reconnect(edit self, connection_id: ConnectionId) {
-  require @pairing is some(former) and former.sequence.connection_id < connection_id
+  proved require @connection_id() is some(former) and former < connection_id
   claim @is_reconnected(old self, connection_id)
 
   edit pairing = @pairing else panic("the robot has a driver")
@@ -295,7 +294,6 @@ pub fn Robot.resume(edit self) {
 }
 
 pub fn Robot.submit(edit self, driver: Str, request: Request, now: Time) {
-  require @driver() == driver
   proved require @driver() == driver and @connection_id() == request.connection_id()
   claim @now == now and @driver() == driver
   claim @pairing is some(after) and after.heard_at == now
