@@ -1,6 +1,6 @@
 // The state that all connections share: who is here, who is paired with whom, and what each of them
 // has yet to be told.
-part relay/connections, supervision
+part relay/connections, relay/pairing, relay/specs, relay/supervisors
 
 import shared_state { KeyQueue, SharedState, Table, Tx, Visitor }
 import tasks
@@ -18,9 +18,6 @@ const supervisor_news = tasks.Notify.new()
 pub shared port Shared = SharedState<Relay>
 
 pub type DriverMessage = ready | release | done(robot: Text?) | ping | request(Request)
-
-// Why a driver no longer has a robot.
-pub type IdleReason = released | done | robot_left | backlog | reassigned
 
 pub type Notice =
   | waiting
@@ -152,111 +149,6 @@ pub type Relay {
 
   // While a robot is here, it keeps its drivetrain, and no change of driver wipes out its moves.
   claim every method except [remove_robot] { @keeps_tracks(old self) }
-
-spec fn Relay.driver_of(self, robot: Str) -> Text? {
-  if @robots.get(robot) is some(row) and row.robot.pairing is some(pairing) {
-    pairing.driver
-  } else {
-    none
-  }
-}
-
-spec fn Relay.robot_of(self, driver: Str) -> Text? { @drivers.get(driver)?.robot }
-
-spec fn Relay.driver_connection(self, driver: Str) -> ConnectionId? {
-  @drivers.get(driver)?.connection_id
-}
-
-spec fn Relay.supervisor_connection(self, name: Str) -> ConnectionId? {
-  @supervisors.get(name)?.connection_id
-}
-
-spec fn Relay.drivetrain_of(self, robot: Str) -> Drivetrain? {
-  @robots.get(robot)?.robot.track.drivetrain
-}
-
-spec fn Relay.sighting_for(self, driver: Str) -> Sighting? { @drivers.get(driver)?.sighting }
-
-spec fn Relay.notices_for(self, driver: Str) -> [Notice] {
-  if @drivers.get(driver) is some(row) { row.notices } else { [] }
-}
-
-spec fn Relay.requests_for(self, robot: Str) -> [Request] {
-  if @robots.get(robot) is some(row) { row.robot.requests() } else { [] }
-}
-
-spec fn Relay.latest_view(self, robot: Str) -> View? {
-  if @robots.get(robot) is some(row) { row.robot.track.views.last() } else { none }
-}
-
-spec fn Relay.is_stuck(self, robot: Str) -> Bool {
-  @robots.get(robot) is some(row) and not row.is_cleared
-}
-
-// Whether that driver has the robot, a stop is due, and no earlier driver's request is waiting.
-spec fn Relay.is_newly_paired(self, name: Str, driver: Str) -> Bool {
-  @driver_of(name) == driver
-    and @robots.get(name) is some(row)
-    and row.robot.is_stopping_for(:new_driver)
-    and row.robot.requests().is_empty()
-}
-
-// Whether every robot that had a driver in `before` is just as it was, apart from `driver`'s.
-spec fn Relay.keeps_robots(self, before: Relay, driver: Text?) -> Bool {
-  every name: Text {
-    if before.driver_of(name) is not none and before.driver_of(name) != driver {
-      identical(@robots.get(name), before.robots.get(name))
-    }
-  }
-}
-
-spec fn Relay.keeps_held_robots(self, before: Relay) -> Bool {
-  every name: Text {
-    if before.holds.cover(name) { identical(@robots.get(name), before.robots.get(name)) }
-  }
-}
-
-// Whether the same robots are stuck as in `before`, apart from `robot`.
-spec fn Relay.keeps_stuck(self, before: Relay, robot: Text?) -> Bool {
-  every name: Text { name == robot or @is_stuck(name) == before.is_stuck(name) }
-}
-
-// Whether each supervisor has the same connection as in `before`, apart from `supervisor`.
-spec fn Relay.keeps_supervisors(self, before: Relay, supervisor: Text?) -> Bool {
-  every name: Text {
-    name == supervisor or @supervisor_connection(name) == before.supervisor_connection(name)
-  }
-}
-
-spec fn Relay.keeps_tracks(self, before: Relay) -> Bool {
-  every name: Text {
-    if before.robots.get(name) is some(was) {
-      @robots.get(name) is some(row)
-        and row.robot.track.drivetrain == was.robot.track.drivetrain
-        and was.robot.track.history.is_prefix_of(row.robot.track.history)
-    }
-  }
-}
-
-// Whether the same robots are stuck as in `before`, and each has the same drivetrain.
-spec fn Relay.has_same_robots(self, before: Relay) -> Bool {
-  every name: Text {
-    @is_stuck(name) == before.is_stuck(name) and @drivetrain_of(name) == before.drivetrain_of(name)
-  }
-}
-
-// Whether each driver who was in line in `before` is still there or has a robot, and every other is
-// just as they were.
-spec fn Relay.keeps_drivers(self, before: Relay) -> Bool {
-  every driver: Text {
-    if before.waiting_drivers.has(driver) {
-      @waiting_drivers.has(driver) or @robot_of(driver) is not none
-    } else {
-      not @waiting_drivers.has(driver)
-        and identical(@drivers.get(driver), before.drivers.get(driver))
-    }
-  }
-}
 
 fn Relay.visit_tables(edit self, edit visitor: Visitor) {
   claim every supervisor: Text {
@@ -687,119 +579,4 @@ fn Relay.tell(edit self, edit tx: Tx, driver: Str, take notice: Notice) {
 
   @drivers.at_to_edit(driver).notices.push(notice)
   tx.wake_all(driver_key(driver))
-}
-
-// The robot that has waited longest, of those that aren't held.
-fn Relay.next_in_line(self) -> Text? {
-  claim if result is some(name) { not @holds.cover(name) }
-  claim if @waiting_robots.first() is some(front) and not @holds.cover(front) { result == front }
-  claim if result is none and @waiting_robots.first() is not none {
-    every name in @waiting_robots.keys() { @holds.cover(name) }
-  }
-
-  // The whole line is only listed if its front is held.
-  first = try @waiting_robots.first()
-  if not @holds.cover(first) { return first }
-  @waiting_robots.keys().first_where(name => not @holds.cover(name))
-}
-
-// Gives the next robot in line to the driver who has waited longest.
-fn Relay.pair_waiting(edit self, edit tx: Tx) {
-  claim @next_in_line() is none or @waiting_drivers.first() is none
-  claim @keeps_robots(old self, none)
-  claim @keeps_drivers(old self)
-  claim @has_same_robots(old self)
-  claim @keeps_held_robots(old self)
-
-  while @waiting_drivers.first() is some(driver) and @next_in_line() is some(name) {
-    // KeyQueue has no claim that says this, and the proofs need it.
-    if not (@waiting_robots.has(name) and @waiting_drivers.has(driver)) {
-      panic("a key that a queue gives is in that queue")
-    }
-
-    @pair(edit tx, name, driver)
-  }
-}
-
-fn Relay.pair(edit self, edit tx: Tx, name: Str, driver: Str) {
-  proved require @waiting_robots.has(name) and @drivers.has(driver) and @robot_of(driver) is none
-  claim @is_newly_paired(name, driver)
-  claim every other: Text {
-    other == name or identical(@robots.get(other), (old @robots).get(other))
-  }
-
-  claim @keeps_robots(old self, none)
-  claim if (old @waiting_drivers).has(driver) { @keeps_drivers(old self) }
-  claim @has_same_robots(old self)
-
-  now = @now()
-  @waiting_robots.remove(name)
-  prove every other: Text {
-    @waiting_robots.has(other) == (other != name and (old @waiting_robots).has(other))
-  }
-
-  @waiting_drivers.remove(driver)
-  prove every other: Text {
-    @waiting_drivers.has(other) == (other != driver and (old @waiting_drivers).has(other))
-  }
-
-  @robots.at_to_edit(name).robot.pair(driver, @drivers.at(driver).connection_id, now)
-  @drivers.at_to_edit(driver).robot = name
-  prove every other: Text {
-    other == driver or identical(@drivers.get(other), (old @drivers).get(other))
-  }
-
-  @tell(edit tx, driver, :paired(name, @robots.at(name).robot.track.drivetrain))
-  if @holds.cover(name) { @tell(edit tx, driver, :held) }
-  tx.wake_all(robot_key(name))
-  tx.log_after_commit("{driver} is driving {name}")
-}
-
-// Takes a driver out of line, or away from their robot. If that's still stuck, it waits again.
-fn Relay.make_idle(edit self, edit tx: Tx, driver: Str, why: IdleReason) {
-  claim @robot_of(driver) is none and not @waiting_drivers.has(driver)
-  claim if why is :done | :robot_left and (old self).robot_of(driver) is some(name) {
-    not @is_stuck(name)
-  }
-
-  claim @keeps_robots(old self, driver)
-  claim @keeps_stuck(
-    old self,
-    if why is :done | :robot_left { (old self).robot_of(driver) } else { none },
-  )
-
-  @waiting_drivers.remove(driver)
-  @tell(edit tx, driver, :idle(why))
-  name = @drivers.at(driver).robot else return
-  @unpair(edit tx, name, driver, why)
-  @pair_waiting(edit tx)
-}
-
-fn Relay.unpair(edit self, edit tx: Tx, name: Str, driver: Str, why: IdleReason) {
-  proved require @robot_of(driver) == name
-  claim @robot_of(driver) is none and not @waiting_drivers.has(driver)
-  claim @driver_of(name) is none and @is_stuck(name) == (why is :released | :backlog | :reassigned)
-  claim @keeps_robots(old self, driver) and @keeps_stuck(old self, name)
-
-  prove @driver_of(name) == driver
-  spec before = self
-  @drivers.at_to_edit(driver).robot = none
-  @drivers.at_to_edit(driver).sighting = none
-  edit row = @robots.at_to_edit(name)
-  row.robot.unpair()
-  match why {
-    :released | :backlog | :reassigned => @waiting_robots.push_back(name)
-    :done | :robot_left => row.is_cleared = true
-  }
-
-  prove every other: Text {
-    other == name or identical(@robots.get(other), before.robots.get(other))
-  }
-
-  prove every other: Text {
-    other == driver or identical(@drivers.get(other), before.drivers.get(other))
-  }
-
-  tx.wake_all(robot_key(name))
-  tx.log_after_commit("{driver} is no longer driving {name}: {why}")
 }
