@@ -28,7 +28,7 @@ data RobotRow {
   signed_in_at: MonotonicTime,
   beat: Int = -1,  // the last beat at which its output was taken
   last_tick: Int = -1,
-  is_cleared: Bool = false,  // Its driver has finished or it's leaving, so it needs no driver.
+  needs_driver: Bool = true,  // until its driver says `done`, or it starts to leave
 }
 
 data SupervisorRow { connection_id: ConnectionId }  // as for a driver

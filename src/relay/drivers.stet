@@ -86,7 +86,7 @@ pub fn Relay.remove_driver(edit self, edit tx: Tx, name: Str, connection_id: Con
   claim if (old self).is_replaced(:driver, name, connection_id) {
     identical(self, old self)
   } else {
-    not @drivers.has(name) and @keeps_robots(old self, name)
+    not @drivers.has(name) and @leaves_driven_robots_alone(old self, name)
   }
 
   if @is_replaced(:driver, name, connection_id) { return }
@@ -104,7 +104,7 @@ pub fn Relay.hear_driver(
   proved require if message is :request(request) { request.connection_id() == connection_id }
 
   // Nothing that a driver says touches a robot that another driver has.
-  claim @keeps_robots(old self, name)
+  claim @leaves_driven_robots_alone(old self, name)
 
   // Nor does it clear a robot that's held.
   claim every robot: Text {
@@ -112,7 +112,7 @@ pub fn Relay.hear_driver(
   }
 
   // Only `done` clears a robot, and never any but the one that it names.
-  claim @keeps_stuck(
+  claim @keeps_who_is_stuck(
     old self,
     if message is :done(named) { named else (old self).robot_of(name) } else { none },
   )
@@ -161,7 +161,7 @@ pub fn Relay.hear_driver(
 
 fn Relay.submit(edit self, edit tx: Tx, driver: Str, request: Request) {
   proved require @driver_connection(driver) == request.connection_id()
-  claim @keeps_robots(old self, driver) and @keeps_stuck(old self, none)
+  claim @leaves_driven_robots_alone(old self, driver) and @keeps_who_is_stuck(old self, none)
 
   // A request is refused as `not_driving` just when that's so. Or else it goes to the driver's own
   // robot, unless too many are waiting there.

@@ -21,10 +21,10 @@ fn Relay.next_in_line(self) -> Text? {
 // Gives the next robot in line to the driver who has waited longest.
 fn Relay.pair_waiting(edit self, edit tx: Tx) {
   claim @next_in_line() is none or @waiting_drivers.first() is none
-  claim @keeps_robots(old self, none)
+  claim @leaves_driven_robots_alone(old self, none)
   claim @keeps_drivers(old self)
-  claim @has_same_robots(old self)
-  claim @keeps_held_robots(old self)
+  claim @keeps_who_is_stuck(old self, none) and @keeps_drivetrains(old self)
+  claim @leaves_held_robots_alone(old self)
 
   while @waiting_drivers.first() is some(driver) and @next_in_line() is some(name) {
     // KeyQueue has no claim that says this, and the proofs need it.
@@ -43,9 +43,9 @@ fn Relay.pair(edit self, edit tx: Tx, name: Str, driver: Str) {
     other == name or identical(@robots.get(other), (old @robots).get(other))
   }
 
-  claim @keeps_robots(old self, none)
+  claim @leaves_driven_robots_alone(old self, none)
   claim if (old @waiting_drivers).has(driver) { @keeps_drivers(old self) }
-  claim @has_same_robots(old self)
+  claim @keeps_who_is_stuck(old self, none) and @keeps_drivetrains(old self)
 
   now = @now()
   @waiting_robots.remove(name)
@@ -77,8 +77,8 @@ fn Relay.make_idle(edit self, edit tx: Tx, driver: Str, why: IdleReason) {
     not @is_stuck(name)
   }
 
-  claim @keeps_robots(old self, driver)
-  claim @keeps_stuck(
+  claim @leaves_driven_robots_alone(old self, driver)
+  claim @keeps_who_is_stuck(
     old self,
     if why is :done | :robot_left { (old self).robot_of(driver) } else { none },
   )
@@ -94,7 +94,7 @@ fn Relay.unpair(edit self, edit tx: Tx, name: Str, driver: Str, why: IdleReason)
   proved require @robot_of(driver) == name
   claim @robot_of(driver) is none and not @waiting_drivers.has(driver)
   claim @driver_of(name) is none and @is_stuck(name) == (why is :released | :backlog | :reassigned)
-  claim @keeps_robots(old self, driver) and @keeps_stuck(old self, name)
+  claim @leaves_driven_robots_alone(old self, driver) and @keeps_who_is_stuck(old self, name)
 
   prove @driver_of(name) == driver
   spec before = self
@@ -104,7 +104,7 @@ fn Relay.unpair(edit self, edit tx: Tx, name: Str, driver: Str, why: IdleReason)
   row.robot.unpair()
   match why {
     :released | :backlog | :reassigned => @waiting_robots.push_back(name)
-    :done | :robot_left => row.is_cleared = true
+    :done | :robot_left => row.needs_driver = false
   }
 
   prove every other: Text {

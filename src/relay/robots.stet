@@ -2,7 +2,11 @@
 part of relay
 
 // What to send to a robot, at once.
-pub data RobotOutput { orders: List<Order> = [], tick: Time? = none, is_cleared: Bool }
+pub data RobotOutput {
+  orders: List<Order> = [],
+  tick: Time? = none,
+  is_cleared: Bool,  // It's to hear `bye cleared`, and may then drive off by itself.
+}
 
 // Makes a tick due for every robot. Sending it also checks that robot for silence.
 pub fn Relay.start_beat(edit self, edit tx: Tx) {
@@ -15,7 +19,7 @@ pub fn Relay.add_robot(edit self, edit tx: Tx, name: Str, drivetrain: Drivetrain
   claim result == not (old @robots).has(name)
   claim if result { @is_stuck(name) } else { identical(self, old self) }
   claim if result { @drivetrain_of(name) == drivetrain }
-  claim @keeps_robots(old self, none)
+  claim @leaves_driven_robots_alone(old self, none)
 
   if @robots.has(name) { return false }
   robot = Robot(Track(drivetrain, @approach_speed), is_held: @holds.cover(name))
@@ -26,7 +30,7 @@ pub fn Relay.add_robot(edit self, edit tx: Tx, name: Str, drivetrain: Drivetrain
 }
 
 pub fn Relay.remove_robot(edit self, edit tx: Tx, name: Str) {
-  claim not @robots.has(name) and @keeps_robots(old self, (old self).driver_of(name))
+  claim not @robots.has(name) and @leaves_driven_robots_alone(old self, (old self).driver_of(name))
 
   if @robots.at(name).robot.driver() is some(driver) { @make_idle(edit tx, driver, :robot_left) }
   spec before = self
@@ -105,8 +109,8 @@ pub fn Relay.take_robot_output(edit self, edit tx: Tx, name: Str) -> RobotOutput
   now = @now()
   edit row = @robots.at_to_edit(name)
 
-  // A cleared robot drives off by itself, and a hold may have come just after its driver's `done`.
-  is_cleared = row.is_cleared and not row.robot.is_held
+  // A hold may have come just after its driver's `done`.
+  is_cleared = not row.needs_driver and not row.robot.is_held
   var output = RobotOutput { orders: take_orders(edit row.robot, now), is_cleared }
   if row.beat != @beat and now > row.last_tick {
     row.last_tick = now

@@ -38,7 +38,7 @@ spec fn Relay.latest_view(self, robot: Str) -> View? {
 }
 
 spec fn Relay.is_stuck(self, robot: Str) -> Bool {
-  @robots.get(robot) is some(row) and not row.is_cleared
+  @robots.get(robot) is some(row) and row.needs_driver
 }
 
 // Whether that driver has the robot, a stop is due, and no earlier driver's request is waiting.
@@ -50,7 +50,7 @@ spec fn Relay.is_newly_paired(self, name: Str, driver: Str) -> Bool {
 }
 
 // Whether every robot that had a driver in `before` is just as it was, apart from `driver`'s.
-spec fn Relay.keeps_robots(self, before: Relay, driver: Text?) -> Bool {
+spec fn Relay.leaves_driven_robots_alone(self, before: Relay, driver: Text?) -> Bool {
   every name: Text {
     if before.driver_of(name) is not none and before.driver_of(name) != driver {
       identical(@robots.get(name), before.robots.get(name))
@@ -58,22 +58,20 @@ spec fn Relay.keeps_robots(self, before: Relay, driver: Text?) -> Bool {
   }
 }
 
-spec fn Relay.keeps_held_robots(self, before: Relay) -> Bool {
+spec fn Relay.leaves_held_robots_alone(self, before: Relay) -> Bool {
   every name: Text {
     if before.holds.cover(name) { identical(@robots.get(name), before.robots.get(name)) }
   }
 }
 
 // Whether the same robots are stuck as in `before`, apart from `robot`.
-spec fn Relay.keeps_stuck(self, before: Relay, robot: Text?) -> Bool {
+spec fn Relay.keeps_who_is_stuck(self, before: Relay, robot: Text?) -> Bool {
   every name: Text { name == robot or @is_stuck(name) == before.is_stuck(name) }
 }
 
-// Whether the same robots are stuck as in `before`, and each has the same drivetrain.
-spec fn Relay.has_same_robots(self, before: Relay) -> Bool {
-  every name: Text {
-    @is_stuck(name) == before.is_stuck(name) and @drivetrain_of(name) == before.drivetrain_of(name)
-  }
+// Whether the same robots are here as in `before`, and each has the same drivetrain.
+spec fn Relay.keeps_drivetrains(self, before: Relay) -> Bool {
+  every name: Text { @drivetrain_of(name) == before.drivetrain_of(name) }
 }
 
 spec fn Relay.keeps_tracks(self, before: Relay) -> Bool {

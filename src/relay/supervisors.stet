@@ -148,7 +148,7 @@ fn places_in(line: KeyQueue<Text>) -> Map<Text, Int> {
 fn Relay.list_robots(self) -> List<ListedRobot> {
   now = Clock.monotonic()
   places = places_in(@waiting_robots)
-  @robots.keys_where((_, row) => not row.is_cleared).sorted().map(name => {
+  @robots.keys_where((_, row) => row.needs_driver).sorted().map(name => {
     row = @robots.at(name)
     status: RobotStatus = match row.robot.driver() {
       some(driver) => :driven(driver)
@@ -227,7 +227,7 @@ fn names_in(scope: Scope, robots: Table<Text, RobotRow>) -> List<Text> {
 // Whether a robot's row was held or resumed to match `is_covered`, and is otherwise as it was.
 spec fn RobotRow.follows(self, before: RobotRow, is_covered: Bool) -> Bool {
   @robot.is_held == is_covered
-    and @is_cleared == before.is_cleared
+    and @needs_driver == before.needs_driver
     and @robot.driver() == before.robot.driver()
     and @robot.connection_id() == before.robot.connection_id()
     and identical(@robot.track, before.robot.track)
@@ -277,7 +277,7 @@ fn apply_holds(
 }
 
 fn Relay.assignment_error(self, robot: Str, driver: Str) -> Reply? {
-  if not (@robots.get(robot) is some(row) and not row.is_cleared) { return :not_stuck }
+  if not (@robots.get(robot) is some(row) and row.needs_driver) { return :not_stuck }
   assignee = @drivers.get(driver) else return :no_driver
   if assignee.robot is not none { :already_driving } else { none }
 }
@@ -287,7 +287,7 @@ fn Relay.assign(edit self, edit tx: Tx, name: Str, driver: Str) {
   claim @is_newly_paired(name, driver)
 
   // No other pairing is touched.
-  claim @keeps_robots(old self, (old self).driver_of(name))
+  claim @leaves_driven_robots_alone(old self, (old self).driver_of(name))
 
   // This isn't `make_idle`, which would offer the robot to the first driver in line.
   if @robots.at(name).robot.driver() is some(former) {
