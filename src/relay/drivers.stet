@@ -140,23 +140,26 @@ pub fn Relay.hear_driver(
   }
 
   if @is_replaced(:driver, name, connection_id) { return }
-  is_driving = @drivers.at(name).robot is not none
   match message {
-    :ready if is_driving => @tell(edit tx, name, :already_driving)
+    :ready if @drivers.at(name).robot is not none => @tell(edit tx, name, :already_driving)
     :ready => {
       if not @waiting_drivers.has(name) { @waiting_drivers.push_back(name) }
       @tell(edit tx, name, :waiting)
       @pair_waiting(edit tx)
     }
     :release => @make_idle(edit tx, name, :released)
-    :done(some(robot)) if @drivers.at(name).robot != robot => @tell(edit tx, name, :not_driving)
-    :done(_) if @drivers.at(name).robot is some(robot) and @holds.cover(robot) =>
-      @tell(edit tx, name, :cant_clear)
-    :done(_) if is_driving => @make_idle(edit tx, name, :done)
-    :done(_) => @tell(edit tx, name, :not_driving)
+    :done(named) => @hear_done(edit tx, name, named)
     :ping => @tell(edit tx, name, :pong)
     :request(request) => @submit(edit tx, name, request)
   }
+}
+
+// `named` is the robot that the driver named, if they named one.
+fn Relay.hear_done(edit self, edit tx: Tx, driver: Str, named: Text?) {
+  robot = @drivers.at(driver).robot else return @tell(edit tx, driver, :not_driving)
+  if named is some(meant) and meant != robot { return @tell(edit tx, driver, :not_driving) }
+  if @holds.cover(robot) { return @tell(edit tx, driver, :cant_clear) }
+  @make_idle(edit tx, driver, :done)
 }
 
 fn Relay.submit(edit self, edit tx: Tx, driver: Str, request: Request) {
