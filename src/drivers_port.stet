@@ -2,8 +2,8 @@
 import net
 import shared_state
 import tasks
-import server/config
 import server/listener
+import ./access { Access }
 import ./driver_link
 import ./link
 import ./relay { Shared }
@@ -23,22 +23,18 @@ pub const options: listener.Options = listener.Options {
 }
 
 // The first line says whether a driver or a supervisor has come.
-pub fn handle_connection(
-  edit connection: listener.Connection,
-  driver_tokens: config.Tokens,
-  supervisor_tokens: config.Tokens,
-) {
+pub fn handle_connection(edit connection: listener.Connection, tokens: Access) {
   // Nothing may wait before this, or a later connection could get a lower number.
   connection_id = shared_state.change(Shared, (state, _) => state.accept())
   connection.mark_idle()
   hello = connection.read_line(wire.max_short_line_size)
   {
     if wire.parse_supervisor_hello(hello) is some(token) {
-      supervisor = sign_in(edit connection, connection_id, :supervisor, token, supervisor_tokens)
+      supervisor = sign_in(edit connection, connection_id, :supervisor, token, tokens.supervisors)
       supervisor_link.serve(edit connection, supervisor)
     } else {
       token = wire.parse_driver_hello(hello) else fail Goodbye.bad_line
-      driver = sign_in(edit connection, connection_id, :driver, token, driver_tokens)
+      driver = sign_in(edit connection, connection_id, :driver, token, tokens.drivers)
       driver_link.serve(edit connection, driver)
     }
   } catch Goodbye(why) {
