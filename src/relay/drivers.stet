@@ -122,16 +122,7 @@ pub fn Relay.hear_driver(
     _ if (old self).is_replaced(:driver, name, connection_id) => identical(self, old self)
     :ready => @waiting_drivers.has(name) or @robot_of(name) is not none
     :release => @robot_of(name) is none
-    :done(named) => if (old self).robot_of(name) is some(robot) and (named else robot) == robot {
-      if @holds.cover(robot) {
-        identical(@robots, old @robots) and @notices_for(name).last() == Notice.cant_clear
-      } else {
-        @robot_of(name) is none and not @is_stuck(robot)
-      }
-    } else {
-      identical(self, Relay { ..old self, drivers: @drivers })
-        and @notices_for(name).last() == Notice.not_driving
-    }
+    :done(named) => @has_answered_done(old self, name, named)
     :request(request) => if (old self).robot_of(name) is some(robot) {
       @requests_for(robot) == (old self).requests_for(robot) + [request]
         or ((old self).requests_for(robot).size >= 256 and @robot_of(name) is none)
@@ -156,6 +147,8 @@ pub fn Relay.hear_driver(
 
 // `named` is the robot that the driver named, if they named one.
 fn Relay.hear_done(edit self, edit tx: Tx, driver: Str, named: Text?) {
+  claim @has_answered_done(old self, driver, named)
+
   robot = @drivers.at(driver).robot else return @tell(edit tx, driver, :not_driving)
   if named is some(meant) and meant != robot { return @tell(edit tx, driver, :not_driving) }
   if @holds.cover(robot) { return @tell(edit tx, driver, :cant_clear) }

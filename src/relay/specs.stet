@@ -49,6 +49,20 @@ spec fn Relay.is_newly_paired(self, name: Str, driver: Str) -> Bool {
     and row.robot.requests().is_empty()
 }
 
+// Whether a driver's `done` cleared their robot, or else was refused for the right reason.
+spec fn Relay.has_answered_done(self, before: Relay, driver: Str, named: Text?) -> Bool {
+  if before.robot_of(driver) is some(robot) and (named else robot) == robot {
+    if @holds.cover(robot) {
+      identical(@robots, before.robots) and @notices_for(driver).last() == Notice.cant_clear
+    } else {
+      @robot_of(driver) is none and not @is_stuck(robot)
+    }
+  } else {
+    identical(self, Relay { ..before, drivers: @drivers })
+      and @notices_for(driver).last() == Notice.not_driving
+  }
+}
+
 // Whether every robot that had a driver in `before` is just as it was, apart from `driver`'s.
 spec fn Relay.leaves_driven_robots_alone(self, before: Relay, driver: Text?) -> Bool {
   every name: Text {
