@@ -28,7 +28,5 @@ say driver ready; hear driver stopped; hear robot stop
 say robot "frame $tick 0 forward 0 0 400 30 30 aW1hZ2U="; hear driver frame
 say driver "drive 1 1 forward 300 500"; hear driver refused; hear robot stop
 say driver "drive 2 1 back 900 500"; hear driver trimmed; hear robot move
-hear robot stop
-sleep 0.1
-say driver "drive 3 1 back 100 500"; hear driver refused
+say robot "frame $tick 1 back 0 390 10 2000 2000 aW1hZ2U="; hear driver frame
 say driver "done r1"; hear driver idle; hear robot bye
